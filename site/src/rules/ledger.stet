@@ -1,0 +1,86 @@
+// Where every log is, and each owner's running totals. Other modules can only change a Ledger
+// through these methods, so its rules hold whatever the river does.
+import ./owners { Owner, owner_count }
+
+// A jammed log is in a numbered slot of the jam on a numbered rock. A log that's sawn at another
+// owner's mill still counts as its own owner's.
+pub type Place = banked | afloat | jammed(rock: Size, slot: Size) | milled(mill: Owner)
+
+pub data Timber { owner: Owner, place: Place }
+
+// `home` is how many of the milled logs reached their owner's own mill.
+pub data Account {
+  cut: Int = 0,
+  banked: Int = 0,
+  afloat: Int = 0,
+  jammed: Int = 0,
+  milled: Int = 0,
+  home: Int = 0,
+}
+
+// A log's id is its position in `logs`.
+pub type Ledger { pub readonly logs: List<Timber>, accounts: [Account; owner_count] }
+  // The totals are what a count of the logs themselves would give.
+  claim every owner: Owner { is_true_count(@accounts[Int(owner)], owner, @logs) }
+  // No log is ever lost, or in two places.
+  claim every owner: Owner { adds_up(@accounts[Int(owner)]) }
+
+spec fn is_true_count(account: Account, owner: Owner, logs: [Timber]) -> Bool {
+  account.cut == logs.count(log => log.owner == owner)
+    and account.banked == logs.count(log => log.owner == owner and log.place is :banked)
+    and account.afloat == logs.count(log => log.owner == owner and log.place is :afloat)
+    and account.jammed == logs.count(log => log.owner == owner and log.place is :jammed(_, _))
+    and account.milled == logs.count(log => log.owner == owner and log.place is :milled(_))
+    and account.home == logs.count(log => log.owner == owner and log.place == :milled(owner))
+}
+
+spec fn adds_up(account: Account) -> Bool {
+  account.banked + account.afloat + account.jammed + account.milled == account.cut
+}
+
+pub fn Ledger.new() -> Ledger {
+  claim result.logs.is_empty()
+
+  Ledger { logs: [], accounts: [Account {}; owner_count] }
+}
+
+pub fn Ledger.account(self, owner: Owner) -> Account {
+  claim is_true_count(result, owner, @logs) and adds_up(result)
+
+  @accounts[Int(owner)]
+}
+
+// Adds a log to the bank, and returns its id.
+pub fn Ledger.cut(edit self, owner: Owner) -> Size {
+  claim @logs == old @logs + [Timber { owner, place: :banked }]
+  claim result == old @logs.size
+
+  @logs.push(Timber { owner, place: :banked })
+  @accounts[Int(owner)].cut += 1
+  @accounts[Int(owner)].banked += 1
+  @logs.size - 1
+}
+
+pub fn Ledger.move(edit self, log: Size, place: Place) {
+  require log < @logs.size
+
+  // The log keeps its brand, and no other log is touched.
+  claim @logs == (old @logs).with_item_at(log, Timber { owner: old @logs[log].owner, place })
+
+  Timber { owner, place: from } = @logs[log]
+  @accounts[Int(owner)].add(owner, from, -1)
+  @accounts[Int(owner)].add(owner, place, 1)
+  @logs[log] = Timber { owner, place }
+}
+
+fn Account.add(edit self, owner: Owner, place: Place, change: Int) {
+  match place {
+    :banked => @banked += change
+    :afloat => @afloat += change
+    :jammed(_, _) => @jammed += change
+    :milled(mill) => {
+      @milled += change
+      if mill == owner { @home += change }
+    }
+  }
+}

@@ -1,0 +1,12 @@
+// The four companies that share the river. Each has a creek, a dam, a brand and a mill.
+
+pub table Owner | title: Str | creek: Str     | paint: u32 {
+  garnet        | "Garnet"   | "Fox Creek"    | 0xe8503a
+  amber         | "Amber"    | "Tamarack Run" | 0xf7b82e
+  frost         | "Frost"    | "Loon Brook"   | 0xcfeaf7
+  heather       | "Heather"  | "Moose Creek"  | 0xc078e8
+}
+
+pub const owner_count = 4
+
+claim Owner.all.size == owner_count
