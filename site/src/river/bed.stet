@@ -1,0 +1,101 @@
+// The river bed as a grid. The logs and the picture both read it, so they agree on where the water
+// is.
+import shading { Vec2, exp, smoothstep, vec2 }
+import ./course { Station, stations }
+
+pub const cell_size: F32 = 4
+pub const columns = 480
+pub const rows = 270
+
+// Distances from the shore aren't measured farther inland than this.
+pub const far_inland: F32 = 70
+
+// `shore` is the distance to the water's edge, and is negative in the water. `current` is the
+// water's velocity when there's no surge, and `station` is the one that's nearest.
+pub data Cell { shore: F32 = far_inland, current: Vec2 = Vec2.zero(), station: Size = 0 }
+
+pub type Bed { pub readonly cells: List<Cell> }
+
+// A point beyond the map gets a cell near the edge, so every answer has four neighbors.
+pub fn cell_at(at: Vec2) -> Size {
+  column = (at.x / cell_size).to_int_clamped(1, columns - 2)
+  row = (at.y / cell_size).to_int_clamped(1, rows - 2)
+  row * columns + column
+}
+
+pub fn center_of(cell: Size) -> Vec2 {
+  vec2(F32(cell % columns) + 0.5, F32(cell / columns) + 0.5) * cell_size
+}
+
+// Calls `visit` for each cell in the square around a circle.
+pub fn each_cell_near(at: Vec2, radius: F32, visit: fn(Size)) {
+  (first, last) = (cell_at(at - radius), cell_at(at + radius))
+  for row in first / columns..=last / columns {
+    for column in first % columns..=last % columns { visit(row * columns + column) }
+  }
+}
+
+pub fn Bed.new() -> Bed {
+  var bed = Bed { cells: List.filled(columns * rows, Cell {}) }
+  bed.dig()
+  bed.fill()
+  bed.fend_off_banks()
+  bed
+}
+
+pub fn Bed.at(self, at: Vec2) -> Cell { @cells[cell_at(at)] }
+
+fn Bed.dig(edit self) {
+  for station in stations {
+    each_cell_near(station.at, station.radius + far_inland, cell => {
+      @cells[cell].shore =
+        min(@cells[cell].shore, (center_of(cell) - station.at).length() - station.radius)
+    })
+  }
+}
+
+// A cell's current is the weighted mean of what the stations near it would give it.
+fn Bed.fill(edit self) {
+  var total = List.filled(@cells.size, F32(0)), heaviest = copy total
+  for k, station in stations {
+    each_cell_near(station.at, station.radius + 12, cell => {
+      offset = center_of(cell) - station.at
+      weight = influence(station, offset)
+      total[cell] += weight
+      @cells[cell].current =
+        @cells[cell].current.mix(current_near(station, offset), weight / total[cell])
+      if weight > heaviest[cell] { (heaviest[cell], @cells[cell].station) = (weight, k) }
+    })
+  }
+}
+
+// A race hardly draws on the main river, so logs go past it unless a boom turns them in.
+fn influence(station: Station, offset: Vec2) -> F32 {
+  (along, across) = (offset.dot(station.heading) / 12, station.heading.cross(offset).abs())
+  strength: F32 = if station.stream is :race(_) { 0.01 } else { 1 }
+  strength * (
+    exp(-along * along) * smoothstep(0, -8, across - station.radius) + 1e-5 / (1 + offset.length())
+  )
+}
+
+// The water spreads out as a stream widens, and drags along the banks.
+fn current_near(station: Station, offset: Vec2) -> Vec2 {
+  across = (station.heading.cross(offset) / station.radius).clamp(-1, 1)
+  direction = station.heading + station.heading.perpendicular() * (across * station.flare)
+  direction * (station.speed() * (1.1 - 0.35 * across * across))
+}
+
+// Turns the current away from the land, so that whatever follows it stays afloat.
+fn Bed.fend_off_banks(edit self) {
+  for cell in columns..@cells.size - columns {
+    if not (-8 < @cells[cell].shore < 8) { continue }
+    inland = vec2(
+      @cells[cell + 1].shore - @cells[cell - 1].shore,
+      @cells[cell + columns].shore - @cells[cell - columns].shore,
+    ).normalize_or_zero()
+
+    edit here = @cells[cell]
+    here.current -= inland
+      * ((max(here.current.dot(inland), 0) + 14) * smoothstep(-8, 0, here.shore))
+  }
+}
