@@ -1,6 +1,6 @@
 // The river bed as a grid. The logs and the picture both read it, so they agree on where the water
 // is.
-import shading { Vec2, exp, smoothstep, vec2 }
+import shading { Vec2, exp, noise, smoothstep, vec2 }
 import ./course { Station, stations }
 
 pub const cell_size: F32 = 4
@@ -52,6 +52,11 @@ fn Bed.dig(edit self) {
         min(@cells[cell].shore, (center_of(cell) - station.at).length() - station.radius)
     })
   }
+
+  // Coves and points make the banks less regular.
+  for k, edit cell in @cells {
+    if cell.shore < far_inland { cell.shore += noise(center_of(k) / 33) * 8 - 4 }
+  }
 }
 
 // A cell's current is the weighted mean of what the stations near it would give it.
@@ -72,7 +77,12 @@ fn Bed.fill(edit self) {
 // A race hardly draws on the main river, so logs go past it unless a boom turns them in.
 fn influence(station: Station, offset: Vec2) -> F32 {
   (along, across) = (offset.dot(station.heading) / 12, station.heading.cross(offset).abs())
-  strength: F32 = if station.stream is :race(_) { 0.01 } else { 1 }
+  strength: F32 = match station.stream {
+    :creek(_) | :main => 1
+    :race(_) => 0.01
+    :inlet(_) | :tail(_) => 0.0001
+  }
+
   strength * (
     exp(-along * along) * smoothstep(0, -8, across - station.radius) + 1e-5 / (1 + offset.length())
   )

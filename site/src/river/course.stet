@@ -71,9 +71,12 @@ pub fn downstream_of(station: Size) -> Size? {
 }
 
 // Water runs faster where a stream is narrower than usual.
-pub fn Station.speed(self) -> F32 {
-  usual_radius: F32 = if @stream is :main { 50 } else { 21 }
-  38 * sqrt(usual_radius / @radius)
+pub fn Station.speed(self) -> F32 { 38 * sqrt(usual_radius(@stream) / @radius) }
+
+table usual_radius(stream: Stream) -> F32 {
+  :main                 => 50
+  :creek(_) or :race(_) => 21
+  _                     => 6
 }
 
 // A point that's this far to the right of the center line, looking downstream.

@@ -10,7 +10,8 @@ pub data Bend { at: Vec2, radius: F32 }
 pub fn bend(x: F32, y: F32, radius: F32) -> Bend { Bend { at: vec2(x, y), radius } }
 
 // A creek starts in a pond behind a dam. A race is a side channel that leads to a mill.
-pub type Stream = creek(Owner) | main | race(Owner)
+// The rills are too small for logs: an inlet feeds a pond, and a tail drains a mill.
+pub type Stream = inlet(Owner) | creek(Owner) | main | race(Owner) | tail(Owner)
 
 // The main river ends in this owner's mill pond, so it needs no race.
 pub const last_owner = Owner.heather
@@ -53,7 +54,7 @@ pub const streams: List<(Stream, List<Bend>)> = [
       bend(935, 350, 36), bend(1000, 310, 72), bend(1075, 275, 70), bend(1170, 245, 27),
       bend(1240, 225, 58), bend(1350, 205, 122), bend(1480, 215, 108), bend(1590, 280, 56),
       bend(1645, 390, 46), bend(1640, 510, 46), bend(1580, 630, 46), bend(1480, 725, 46),
-      bend(1360, 780, 44), bend(1240, 785, 40), bend(1140, 745, 34), bend(1070, 690, 52),
+      bend(1360, 780, 44), bend(1240, 785, 40), bend(1150, 770, 28), bend(1050, 765, 48),
     ],
   ),
   (
@@ -75,6 +76,32 @@ pub const streams: List<(Stream, List<Bend>)> = [
     [
       bend(1405, 785, 24), bend(1372, 838, 22), bend(1368, 905, 21), bend(1415, 965, 22),
       bend(1490, 985, 42),
+    ],
+  ),
+  (:inlet(:garnet), [bend(-20, 150, 5), bend(25, 160, 5), bend(40, 200, 6), bend(90, 215, 8)]),
+  (:inlet(:amber), [bend(-20, 365, 5), bend(20, 375, 6), bend(55, 410, 8)]),
+  (:inlet(:frost), [bend(-20, 720, 5), bend(20, 715, 5), bend(40, 680, 6), bend(85, 665, 8)]),
+  (:inlet(:heather), [bend(1085, 1100, 5), bend(1075, 1035, 6), bend(1015, 1010, 8)]),
+  (
+    :tail(:garnet),
+    [
+      bend(1805, 620, 9), bend(1830, 700, 7), bend(1795, 790, 6), bend(1850, 870, 8),
+      bend(1940, 890, 7),
+    ],
+  ),
+  (
+    :tail(:amber),
+    [
+      bend(1335, 530, 9), bend(1260, 540, 6), bend(1235, 610, 7), bend(1185, 660, 6),
+      bend(1175, 760, 8),
+    ],
+  ),
+  (:tail(:frost), [bend(1500, 990, 9), bend(1580, 1015, 6), bend(1605, 1100, 7)]),
+  (
+    :tail(:heather),
+    [
+      bend(1050, 780, 12), bend(1070, 860, 10), bend(1160, 910, 9), bend(1200, 1000, 11),
+      bend(1205, 1100, 10),
     ],
   ),
 ]

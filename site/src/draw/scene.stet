@@ -1,0 +1,64 @@
+// Draws the valley, from the ground up.
+import browser
+import gpu
+import graphics { Frame, RenderPass, Sampler, Texture }
+import shading { Camera2d, Vec2, sin, vec2, black, noise, rgba, transparent }
+import ../river/bed { Bed }
+import ../river/map
+import ./land
+import ./view { View }
+import ./water
+
+// All that stays on the GPU from frame to frame.
+pub type Scene { bed: Texture }
+
+pub fn Scene.new(river: Bed) -> Scene { Scene { bed: picture_of(river) } }
+
+// Red is the distance to the shore, and green and blue are the current.
+fn picture_of(river: Bed) -> Texture {
+  cells =
+    gpu.Buffer.of(river.cells.map(cell => rgba(cell.shore, cell.current.x, cell.current.y, 1)))
+  graphics.create_texture_by_drawing(
+    bed.columns,
+    bed.rows,
+    transparent,
+    (edit pass) => pass.fill_with_alpha(
+      :replace,
+      pixel => cells.items()[pixel.row() * bed.columns + pixel.column()],
+    ),
+    sampler: Sampler { repeats: false, mipmaps: false },
+  )
+}
+
+pub fn Scene.draw(self, canvas: HTMLCanvasElement, camera: Camera2d, time: F32) {
+  frame = Frame.new(canvas)
+  view = View { camera, pixel: camera.size.y / F32(frame.height), time, thaw: 0 }
+  frame.render_to_screen(black, (edit pass) => {
+    pass.camera = camera
+    @draw_ground(edit pass, view)
+  })
+}
+
+fn Scene.draw_ground(self, edit pass: RenderPass, view: View) {
+  pass.fill(pixel => {
+    at = pixel.position_2d()
+    cell = @bed.sample(onto_map(at) / map.size)
+    shore = cell.r + noise(at / 9) * 2 - 2.5
+    wetness = view.cover(shore)
+
+    var color = black
+    if wetness < 1 { color = land.color_at(at, shore, view) }
+    if wetness > 0 {
+      color = color.mix(water.color_at(at, -shore, cell.gb(), view), wetness)
+    }
+
+    color
+  })
+}
+
+// Beyond the map, its edge is drawn out in waves, so that the rills go winding on.
+fn onto_map(at: Vec2) -> Vec2 {
+  (low, high) = (vec2(6, 6), map.size - 6)
+  beyond = at - at.max(low).min(high)
+  (at + vec2(sin(beyond.y / 60).powi(2), sin(beyond.x / 60).powi(2)) * 30).max(low).min(high)
+}
