@@ -45,6 +45,8 @@ pub fn Bed.new() -> Bed {
 
 pub fn Bed.at(self, at: Vec2) -> Cell { @cells[cell_at(at)] }
 
+pub fn Bed.is_wet(self, at: Vec2) -> Bool { @cells[cell_at(at)].shore < 0 }
+
 fn Bed.dig(edit self) {
   for station in stations {
     each_cell_near(station.at, station.radius + far_inland, cell => {

@@ -1,5 +1,6 @@
 // The streams' center lines, as evenly spaced stations.
 import shading { Vec2, sqrt }
+import ../rules/owners { Owner }
 import ./map { Bend, Stream, bend }
 
 // A point on a stream's center line. `flare` is how much the radius grows in each unit downstream.
@@ -52,6 +53,12 @@ pub fn head_of(stream: Stream) -> Size {
 
 pub fn mouth_of(stream: Stream) -> Size {
   stations.find_last_where(station => station.stream == stream) else panic("no such stream")
+}
+
+// A dam stands where its pond has narrowed to a creek.
+pub fn dam_of(owner: Owner) -> Size {
+  stations.find_where(station => station.stream == :creek(owner) and station.radius < 21)
+    else panic("a creek has no neck")
 }
 
 pub fn nearest_on(stream: Stream, at: Vec2) -> Size {

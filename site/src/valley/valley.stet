@@ -1,0 +1,91 @@
+// The whole world, with nothing about how it's drawn. This decides when logs move from one place to
+// another, and the Drive keeps the rules about them.
+import random { Rng }
+import shading { Vec2 }
+import ../river/bed { Bed }
+import ../river/course { stations }
+import ../rules/drive { Drive }
+import ../rules/owners { Owner }
+import ../rules/waters { Waters }
+import ./drift { Crowd, Drifter }
+import ./mills
+import ./piles { Pile }
+
+pub const logs_per_owner = 25_000
+
+pub type Valley {
+  pub readonly bed: Bed,
+  pub readonly drive: Drive,
+  pub readonly waters: Waters,
+  pub readonly piles: List<Pile>,
+  pub readonly drifters: List<Drifter> = [],
+  pub readonly steps: Int = 0,
+  crowd: Crowd = Crowd(),
+  rng: Rng,
+}
+
+pub fn Valley.new(seed: Int, cut: Size = logs_per_owner) -> Valley {
+  var rng = random.new(seed), drive = Drive(0), all_piles = List<Pile>()
+  for owner in Owner.all {
+    all_piles.append(piles.cut(edit drive, owner, cut, edit rng))
+  }
+
+  waters = Waters(List.filled_by(stations.size, k => course.downstream_of(k)), course.dam_of)
+  Valley { bed: Bed(), drive, waters, piles: all_piles, rng }
+}
+
+pub fn Valley.toggle_dam(edit self, owner: Owner) {
+  @waters.set_gate(owner, not @waters.dam(owner).is_open)
+}
+
+// The part of the cut that has been milled, from 0 to 1.
+pub fn Valley.progress(self) -> F32 {
+  F32(Owner.all.sum(owner => @drive.ledger.account(owner).milled))
+    / F32(max(@drive.ledger.logs.size, 1))
+}
+
+pub fn Valley.step(edit self) {
+  @steps += 1
+  @waters.step()
+  @roll_logs_in()
+  @float_logs()
+}
+
+fn Valley.roll_logs_in(edit self) {
+  for edit pile in @piles {
+    drifter = pile.roll(@waters.swell(pile.station), edit @rng) else continue
+    @drive.launch(drifter.log)
+    @drifters.push(drifter)
+  }
+}
+
+// The logs that stay afloat keep their order, or they'd flicker where they overlap.
+fn Valley.float_logs(edit self) {
+  var drifters = replace(edit @drifters, [])
+  @crowd.recount(drifters)
+  for edit drifter in drifters {
+    drifter.follow(@water_at(drifter.at))
+    drifter.advance(@bed)
+  }
+
+  drifters.retain(drifter => not @saw(drifter))
+  @drifters = drifters
+}
+
+fn Valley.water_at(self, at: Vec2) -> Vec2 {
+  cell = bed.cell_at(at)
+  here = @bed.cells[cell]
+  if mills.pond_at(at, here.station) is some(mill) {
+    return mill.pull(at) + here.current * 0.3 + @crowd.shove(cell)
+  }
+
+  here.current * (1 + 0.45 * min(@waters.swell(here.station), 1.5)) + @crowd.shove(cell)
+}
+
+// Returns whether a mill took the log.
+fn Valley.saw(edit self, drifter: Drifter) -> Bool {
+  mill = mills.pond_at(drifter.at, @bed.at(drifter.at).station) else return false
+  if not mill.can_take(drifter.at) { return false }
+  @drive.saw(drifter.log, mill.owner)
+  true
+}
