@@ -4,8 +4,9 @@ import gpu
 import graphics
 import shading { Camera2d, vec2 }
 import ./draw/scene { Scene }
-import ./river/bed { Bed }
 import ./river/map
+import ./valley/drift { step_seconds }
+import ./valley/valley { Valley }
 
 var screen: HTMLCanvasElement? = none
 var has_gpu: Bool? = none
@@ -26,12 +27,25 @@ task find_gpu {
 task play {
   run while @has_gpu == true and @screen is some(canvas)
 
-  scene = Scene(Bed())
+  var valley = Valley(1)
+  valley.toggle_dam(:garnet)
+  valley.toggle_dam(:frost)
+  scene = Scene(valley)
+  var last_frame = await Window.next_frame(), lag: F32 = 0
   loop {
     now = await Window.next_frame()
+
+    // Steps are all the same length. A hidden tab gets no frames, so the gap is limited.
+    lag += F32(min(now - last_frame, 250.0) / 1000.0)
+    last_frame = now
+    while lag >= step_seconds {
+      valley.step()
+      lag -= step_seconds
+    }
+
     graphics.resize_to_display(canvas)
     size = vec2(1, F32(canvas.height) / F32(max(canvas.width, 1))) * map.size.x
-    scene.draw(canvas, Camera2d { top_left: (map.size - size) / 2, size }, F32(now / 1000.0))
+    scene.draw(canvas, Camera2d { top_left: (map.size - size) / 2, size }, valley, lag)
   }
 }
 

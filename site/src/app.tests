@@ -18,10 +18,38 @@ fn color_at(tab: BrowserTab, at: Vec2) -> TestColor {
 }
 
 test "the lake is blue, and the land is green" {
+  set_time_limit(5m)
   tab = open_valley()
   (lake, land) = (color_at(tab, vec2(1400, 110)), color_at(tab, vec2(1150, 500)))
   expect lake.b > lake.g > lake.r
   expect land.g > land.r and land.g > land.b
+}
+
+// Lets time pass without the cost of drawing it, and then draws.
+fn pass_time(tab: BrowserTab, time: Duration) {
+  tab.set_gpu_drawing(false)
+  tab.set_frame_rate(4)
+  wait(time)
+  tab.set_gpu_drawing(true)
+  wait(500ms)
+}
+
+// How many of 25 pixels around a point pass a test.
+fn count_near(tab: BrowserTab, at: Vec2, passes: fn(TestColor) -> Bool) -> Int {
+  List
+    .filled_by(25, k => at + vec2(F32(k % 5 - 2), F32(k / 5 - 2)) * 4)
+    .count(point => passes(color_at(tab, point)))
+}
+
+fn is_garnet(color: TestColor) -> Bool { color.r > color.g + 40 and color.r > color.b + 40 }
+
+test "logs are piled on the banks, and a surge carries them down the creek" {
+  set_time_limit(5m)
+  tab = open_valley()
+  expect count_near(tab, vec2(400, 115), is_garnet) > 10
+  expect count_near(tab, vec2(630, 275), is_garnet) == 0
+  pass_time(tab, 10s)
+  expect count_near(tab, vec2(630, 275), is_garnet) > 10
 }
 
 test "a browser that has no GPU is told so" {

@@ -5,14 +5,18 @@ import graphics { Frame, RenderPass, Sampler, Texture }
 import shading { Camera2d, Vec2, sin, vec2, black, noise, rgba, transparent }
 import ../river/bed { Bed }
 import ../river/map
+import ../valley/valley { Valley }
 import ./land
+import ./logs
 import ./view { View }
 import ./water
 
 // All that stays on the GPU from frame to frame.
-pub type Scene { bed: Texture }
+pub type Scene { bed: Texture, banked: gpu.Buffer<logs.Banked> }
 
-pub fn Scene.new(river: Bed) -> Scene { Scene { bed: picture_of(river) } }
+pub fn Scene.new(valley: Valley) -> Scene {
+  Scene { bed: picture_of(valley.bed), banked: logs.tops_of(valley.piles) }
+}
 
 // Red is the distance to the shore, and green and blue are the current.
 fn picture_of(river: Bed) -> Texture {
@@ -30,26 +34,37 @@ fn picture_of(river: Bed) -> Texture {
   )
 }
 
-pub fn Scene.draw(self, canvas: HTMLCanvasElement, camera: Camera2d, time: F32) {
-  frame = Frame.new(canvas)
-  view = View { camera, pixel: camera.size.y / F32(frame.height), time, thaw: 0 }
+// `lag` is the time since the valley's last step.
+pub fn Scene.draw(self, canvas: HTMLCanvasElement, camera: Camera2d, valley: Valley, lag: F32) {
+  var frame = Frame.new(canvas)
+  view = View {
+    camera,
+    pixel: camera.size.y / F32(frame.height),
+    time: valley.clock() + lag,
+    thaw: valley.progress(),
+  }
+
+  swells = water.picture_of_swells(edit frame, valley.waters)
   frame.render_to_screen(black, (edit pass) => {
     pass.camera = camera
-    @draw_ground(edit pass, view)
+    @draw_ground(edit pass, swells, view)
+    logs.draw_banked(edit pass, @banked, valley.piles, view)
+    logs.draw_afloat(edit pass, valley.drifters, lag, view)
   })
 }
 
-fn Scene.draw_ground(self, edit pass: RenderPass, view: View) {
+fn Scene.draw_ground(self, edit pass: RenderPass, swells: Texture, view: View) {
   pass.fill(pixel => {
     at = pixel.position_2d()
     cell = @bed.sample(onto_map(at) / map.size)
-    shore = cell.r + noise(at / 9) * 2 - 2.5
+    swell = swells.sample(at / map.size).r
+    shore = cell.r + noise(at / 9) * 2 - 2.5 - swell * 4
     wetness = view.cover(shore)
 
     var color = black
     if wetness < 1 { color = land.color_at(at, shore, view) }
     if wetness > 0 {
-      color = color.mix(water.color_at(at, -shore, cell.gb(), view), wetness)
+      color = color.mix(water.color_at(at, -shore, cell.gb(), swell, view), wetness)
     }
 
     color

@@ -1,9 +1,14 @@
 // What every shader needs to know, and the shapes that they share.
-import shading { Camera2d, Rgb, Rgba, Vec2, noise, rgb, saturate, vec2 }
+import shading { Camera2d, Rgb, Rgba, Vec2, noise, rgb, saturate, srgb, vec2 }
+import ../rules/owners { Owner }
 
 // Shadows are this color, and fall this way from a thing that's one unit high.
 pub const shadow = rgb(0.004, 0.014, 0.02)
 pub const shadow_fall = vec2(0.6, 0.35)
+
+const paints: List<Rgb> = Owner.all.map(owner => srgb(owner.paint))
+
+pub fn paint_of(owner: Owner) -> Rgb { paints[Int(owner)] }
 
 // `pixel` is the width of one of the screen's pixels on the map. `thaw` goes from 0 to 1 as the
 // spring goes on.

@@ -1,21 +1,27 @@
 // The river's surface.
-import shading { Rgb, Vec2, fract, mix, noise, smoothstep, srgb }
+import gpu
+import graphics { Frame, Texture }
+import shading { Camera2d, Quad, Rgb, Vec2, gray, transparent, fract, mix, noise, smoothstep, srgb }
+import ../river/course { stations }
+import ../river/map
+import ../rules/waters { Waters }
 import ./view { View }
 
 const shallow = srgb(0x4a9792)
 const deep = srgb(0x164a66)
 const deepest = srgb(0x10374f)
+const churned = srgb(0x4fb0bd)
 pub const foam = srgb(0xe6f6f2)
 
 // `depth` is the distance from the shore.
-pub fn color_at(at: Vec2, depth: F32, current: Vec2, view: View) -> Rgb {
+pub fn color_at(at: Vec2, depth: F32, current: Vec2, swell: F32, view: View) -> Rgb {
   ripple = drifting_ripples(at, current, view.time)
   body = shallow.mix(deep, smoothstep(-3, 15, depth)).mix(deepest, smoothstep(15, 90, depth))
 
-  rapids = smoothstep(40, 62, current.length())
+  rapids = smoothstep(40, 62, current.length() * (1 + swell * 0.6))
   whitecaps = smoothstep(0.6, 0.85, ripple + rapids * 0.16) * (0.03 + rapids * 0.5)
   lapping = smoothstep(0.4 + ripple * 1.6, 0, depth) * 0.4
-  (body * (0.8 + ripple * 0.4)).mix(foam, max(whitecaps, lapping))
+  (body.mix(churned, swell * 0.6) * (0.8 + ripple * 0.4)).mix(foam, max(whitecaps, lapping))
 }
 
 // Ripples that were carried along for ever would be sheared to threads. So two sets take turns,
@@ -31,4 +37,28 @@ fn drifting_ripples(at: Vec2, current: Vec2, time: F32) -> F32 {
 fn streaks(at: Vec2, current: Vec2) -> F32 {
   (here, step) = (at / 2.6, current / 50)
   (noise(here) + noise(here + step) + noise(here - step) + noise(at / 13)) * 0.36 - 0.22
+}
+
+data Swell { at: Vec2, radius: F32, height: F32 }
+
+// A small picture of the whole map, whose red says how high the surge is. The same water stands
+// lower where the river is wide.
+pub fn picture_of_swells(edit frame: Frame, waters: Waters) -> Texture {
+  swells = List.filled_by(stations.size, k => {
+    radius = stations[k].radius
+    Swell { at: stations[k].at, radius: radius + 24, height: min(waters.swell(k) * 20 / radius, 1) }
+  })
+
+  frame.render_to_texture(240, 135, transparent, (edit pass) => {
+    pass.camera = Camera2d { top_left: Vec2.zero(), size: map.size }
+    pass.draw_quads(
+      gpu.Buffer.of(swells),
+      :max,
+      swell => Quad.square(swell.at, swell.radius),
+      (pixel, swell) => {
+        distance = (pixel.position_2d() - swell.at).length()
+        gray(swell.height * smoothstep(1, 0.4, distance / swell.radius)).opaque()
+      },
+    )
+  })
 }

@@ -44,6 +44,11 @@ pub fn Valley.progress(self) -> F32 {
     / F32(max(@drive.ledger.logs.size, 1))
 }
 
+// The time in seconds, for animation. It starts again each hour, since an F32 has few digits.
+pub fn Valley.clock(self) -> F32 {
+  F32(@steps % (3600 * drift.steps_per_second)) * drift.step_seconds
+}
+
 pub fn Valley.step(edit self) {
   @steps += 1
   @waters.step()
