@@ -29,7 +29,7 @@ task play {
 
   var valley = Valley(1)
   valley.toggle_dam(:garnet)
-  valley.toggle_dam(:frost)
+  valley.toggle_dam(:jade)
   scene = Scene(valley)
   var last_frame = await Window.next_frame(), lag: F32 = 0
   loop {

@@ -13,8 +13,9 @@ const radius: F32 = 0.62
 const dark_bark = srgb(0x6b4528)
 const pale_bark = srgb(0xc39a62)
 
-// A log as it's to be drawn. `quirk` sets its size and shade.
-pub data Pose { owner: Owner, at: Vec2, axis: Vec2, quirk: F32 }
+// A log as it's to be drawn. `quirk` sets its size and shade, and `tint` is how far its bark
+// takes the color of its paint from far off.
+pub data Pose { owner: Owner, at: Vec2, axis: Vec2, quirk: F32, tint: F32 = 0.35 }
 
 pub fn Pose.quad(self, view: View) -> Quad {
   margin = 0.5 + view.pixel
@@ -35,7 +36,7 @@ pub fn Pose.color_at(self, pixel: Fragment, view: View) -> Rgba {
 
   tone = shading.fract(@quirk * 37)
   bark = dark_bark.mix(pale_bark, tone * 0.6 + noise(at * vec2(0.7, 6) + tone * 90) * 0.4)
-  painted = max(view.cover(reach * 0.62 - at.x.abs()), smoothstep(0.1, 1.2, view.pixel) * 0.45)
+  painted = max(view.cover(reach * 0.72 - at.x.abs()), smoothstep(0.1, 1.2, view.pixel) * @tint)
   across = (at.y / radius).clamp(-1, 1)
   rounding = 0.35 + 0.7 * sqrt(saturate(1 - across * across)) - across * fall.y * 0.45
   light = mix(rounding, 0.65 + tone * 0.45, smoothstep(0.3, 1.2, view.pixel))
@@ -79,7 +80,7 @@ pub fn tops_of(piles: [Pile]) -> gpu.Buffer<Banked> {
       log = pile.logs[rank]
       axis = pile.inland.perpendicular().rotate(shading.direction(random(log + 1) * 0.14 - 0.07))
       at = pile.foot + axis * (random(log + 2) * 1.6 - 0.8)
-      pose = Pose { owner: pile.owner, at, axis, quirk: random(log) * 2 - 1 }
+      pose = Pose { owner: pile.owner, at, axis, quirk: random(log) * 2 - 1, tint: 0 }
       tops.push(Banked { pose, pile: u32(k), rank: F32(rank), inland: pile.inland })
     }
   }

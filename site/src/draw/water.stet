@@ -19,7 +19,7 @@ pub fn color_at(at: Vec2, depth: F32, current: Vec2, swell: F32, view: View) -> 
   body = shallow.mix(deep, smoothstep(-3, 15, depth)).mix(deepest, smoothstep(15, 90, depth))
 
   rapids = smoothstep(40, 62, current.length() * (1 + swell * 0.6))
-  whitecaps = smoothstep(0.6, 0.85, ripple + rapids * 0.16) * (0.03 + rapids * 0.5)
+  whitecaps = smoothstep(0.55, 1, ripple + rapids * 0.12) * (0.04 + rapids * 0.6)
   lapping = smoothstep(0.4 + ripple * 1.6, 0, depth) * 0.4
   (body.mix(churned, swell * 0.6) * (0.8 + ripple * 0.4)).mix(foam, max(whitecaps, lapping))
 }
@@ -35,7 +35,7 @@ fn drifting_ripples(at: Vec2, current: Vec2, time: F32) -> F32 {
 
 // Noise that's smeared along the current.
 fn streaks(at: Vec2, current: Vec2) -> F32 {
-  (here, step) = (at / 2.6, current / 50)
+  (here, step) = (at / 1.8, current / 50)
   (noise(here) + noise(here + step) + noise(here - step) + noise(at / 13)) * 0.36 - 0.22
 }
 

@@ -2,6 +2,7 @@
 // is.
 import shading { Vec2, exp, noise, smoothstep, vec2 }
 import ./course { Station, stations }
+import ./map
 
 pub const cell_size: F32 = 4
 pub const columns = 480
@@ -52,6 +53,13 @@ fn Bed.dig(edit self) {
     each_cell_near(station.at, station.radius + far_inland, cell => {
       @cells[cell].shore =
         min(@cells[cell].shore, (center_of(cell) - station.at).length() - station.radius)
+    })
+  }
+
+  for island in map.islands {
+    each_cell_near(island.at, 150, cell => {
+      @cells[cell].shore =
+        max(@cells[cell].shore, island.radius - (center_of(cell) - island.at).length())
     })
   }
 

@@ -41,7 +41,7 @@ pub const streams: List<(Stream, List<Bend>)> = [
     ],
   ),
   (
-    :creek(:frost),
+    :creek(:jade),
     [
       bend(85, 665, 36), bend(140, 655, 41), bend(205, 645, 17), bend(330, 610, 17),
       bend(460, 625, 18), bend(590, 650, 18), bend(705, 612, 27), bend(785, 555, 44),
@@ -72,7 +72,7 @@ pub const streams: List<(Stream, List<Bend>)> = [
     ],
   ),
   (
-    :race(:frost),
+    :race(:jade),
     [
       bend(1405, 785, 24), bend(1372, 838, 22), bend(1368, 905, 21), bend(1415, 965, 22),
       bend(1490, 985, 42),
@@ -80,7 +80,7 @@ pub const streams: List<(Stream, List<Bend>)> = [
   ),
   (:inlet(:garnet), [bend(-20, 150, 5), bend(25, 160, 5), bend(40, 200, 6), bend(90, 215, 8)]),
   (:inlet(:amber), [bend(-20, 365, 5), bend(20, 375, 6), bend(55, 410, 8)]),
-  (:inlet(:frost), [bend(-20, 720, 5), bend(20, 715, 5), bend(40, 680, 6), bend(85, 665, 8)]),
+  (:inlet(:jade), [bend(-20, 720, 5), bend(20, 715, 5), bend(40, 680, 6), bend(85, 665, 8)]),
   (:inlet(:heather), [bend(1085, 1100, 5), bend(1075, 1035, 6), bend(1015, 1010, 8)]),
   (
     :tail(:garnet),
@@ -96,7 +96,7 @@ pub const streams: List<(Stream, List<Bend>)> = [
       bend(1175, 760, 8),
     ],
   ),
-  (:tail(:frost), [bend(1500, 990, 9), bend(1580, 1015, 6), bend(1605, 1100, 7)]),
+  (:tail(:jade), [bend(1500, 990, 9), bend(1580, 1015, 6), bend(1605, 1100, 7)]),
   (
     :tail(:heather),
     [
@@ -106,9 +106,14 @@ pub const streams: List<(Stream, List<Bend>)> = [
   ),
 ]
 
+// Each of these is a circle of land in the lake.
+pub const islands: List<Bend> = [
+  bend(1405, 160, 13), bend(1424, 162, 19), bend(1447, 170, 12), bend(1470, 255, 10),
+]
+
 pub table outlet(stream: Stream) -> Stream? {
   :creek(:garnet)  => :creek(:amber)
-  :creek(:heather) => :creek(:frost)
+  :creek(:heather) => :creek(:jade)
   :creek(_)        => :main
   _                => none
 }

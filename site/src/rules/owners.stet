@@ -3,7 +3,7 @@
 pub table Owner | title: Str | creek: Str     | paint: u32 {
   garnet        | "Garnet"   | "Fox Creek"    | 0xe8503a
   amber         | "Amber"    | "Tamarack Run" | 0xf7b82e
-  frost         | "Frost"    | "Loon Brook"   | 0xcfeaf7
+  jade          | "Jade"     | "Loon Brook"   | 0x62e0a0
   heather       | "Heather"  | "Moose Creek"  | 0xc078e8
 }
 

@@ -27,10 +27,10 @@ test "a surge travels downstream from the gate that was opened" {
 
 test "a gate drops shut when its pond is dry, and the pond fills again" {
   var waters = straight_river()
-  waters.set_gate(:frost, true)
+  waters.set_gate(:jade, true)
   waters.run(240)
-  expect waters.dam(:frost) == Dam { station: 20, stored: 0, is_open: false }
+  expect waters.dam(:jade) == Dam { station: 20, stored: 0, is_open: false }
 
   waters.run(1200)
-  expect waters.dam(:frost).stored == pond_capacity and waters.levels.sum() == 0
+  expect waters.dam(:jade).stored == pond_capacity and waters.levels.sum() == 0
 }

@@ -34,7 +34,7 @@ fn build(owner: Owner) -> Mill {
 table house_bearing(owner: Owner) -> F32 {
   :garnet  => 2.2
   :amber   => -1.9
-  :frost   => -1
+  :jade    => -1
   :heather => -2.2
 }
 
