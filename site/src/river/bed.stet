@@ -1,7 +1,8 @@
 // The river bed as a grid. The logs and the picture both read it, so they agree on where the water
 // is.
-import shading { Vec2, exp, noise, smoothstep, vec2 }
+import shading { Vec2, exp, mix, noise, smoothstep, vec2 }
 import ./course { Station, stations }
+import ./narrows
 import ./map
 
 pub const cell_size: F32 = 4
@@ -12,8 +13,14 @@ pub const rows = 270
 pub const far_inland: F32 = 70
 
 // `shore` is the distance to the water's edge, and is negative in the water. `current` is the
-// water's velocity when there's no surge, and `station` is the one that's nearest.
-pub data Cell { shore: F32 = far_inland, current: Vec2 = Vec2.zero(), station: Size = 0 }
+// water's velocity when there's no surge, and `station` is the one that's nearest. `shoal` goes
+// from 0 in deep water to 1 in the shallows.
+pub data Cell {
+  shore: F32 = far_inland,
+  current: Vec2 = Vec2.zero(),
+  station: Size = 0,
+  shoal: F32 = 0,
+}
 
 pub type Bed { pub readonly cells: List<Cell> }
 
@@ -56,17 +63,21 @@ fn Bed.dig(edit self) {
     })
   }
 
-  for island in map.islands {
-    each_cell_near(island.at, 150, cell => {
-      @cells[cell].shore =
-        max(@cells[cell].shore, island.radius - (center_of(cell) - island.at).length())
-    })
-  }
+  for island in map.islands { @raise(island.at, island.radius) }
 
   // Coves and points make the banks less regular.
   for k, edit cell in @cells {
     if cell.shore < far_inland { cell.shore += noise(center_of(k) / 33) * 8 - 4 }
   }
+
+  for rock in narrows.rocks { @raise(rock.at, rock.radius - 1) }
+}
+
+// Makes a circle of dry land.
+fn Bed.raise(edit self, at: Vec2, radius: F32) {
+  each_cell_near(at, 150, cell => {
+    @cells[cell].shore = max(@cells[cell].shore, radius - (center_of(cell) - at).length())
+  })
 }
 
 // A cell's current is the weighted mean of what the stations near it would give it.
@@ -79,6 +90,8 @@ fn Bed.fill(edit self) {
       total[cell] += weight
       @cells[cell].current =
         @cells[cell].current.mix(current_near(station, offset), weight / total[cell])
+      shoal: F32 = if narrows.at_station[k] is none { 0 } else { 1 }
+      @cells[cell].shoal = mix(@cells[cell].shoal, shoal, weight / total[cell])
       if weight > heaviest[cell] { (heaviest[cell], @cells[cell].station) = (weight, k) }
     })
   }

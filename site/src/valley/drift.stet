@@ -1,6 +1,7 @@
 // How a floating log moves.
 import shading { Vec2, random, vec2 }
 import ../river/bed { Bed }
+import ../river/narrows { Narrows }
 import ../rules/owners { Owner }
 
 pub const steps_per_second = 30
@@ -9,12 +10,33 @@ pub const step_seconds: F32 = 1 / F32(steps_per_second)
 // A log of middling size reaches this far each way from its center.
 pub const half_length: F32 = 3.8
 
+const rush_seconds: F32 = 8
+
 // A log in the river. `axis` is a unit vector along it, and `quirk` is a number from -1 to 1 that
-// makes it drift a little unlike the others.
-pub data Drifter { log: u32, owner: Owner, at: Vec2, velocity: Vec2, axis: Vec2, quirk: F32 }
+// makes it drift a little unlike the others. `cell` is the bed's cell that it's in. A log that's
+// plucked free has a `rush` that fades from 1 to 0, and doesn't lodge again in the same narrows.
+pub data Drifter {
+  log: u32,
+  owner: Owner,
+  at: Vec2,
+  velocity: Vec2,
+  axis: Vec2,
+  quirk: F32,
+  cell: u32,
+  rush: F32 = 0,
+  freed_from: Narrows? = none,
+}
 
 pub fn Drifter.new(log: Size, owner: Owner, at: Vec2, velocity: Vec2, axis: Vec2) -> Drifter {
-  Drifter { log: u32(log), owner, at, velocity, axis, quirk: random(log) * 2 - 1 }
+  Drifter {
+    log: u32(log),
+    owner,
+    at,
+    velocity,
+    axis,
+    quirk: random(log) * 2 - 1,
+    cell: u32(bed.cell_at(at)),
+  }
 }
 
 // How many floating logs are in each of the bed's cells. Logs jostle by this, and not pair by pair.
@@ -24,7 +46,7 @@ pub fn Crowd.new() -> Crowd { Crowd { counts: List.filled(bed.columns * bed.rows
 
 pub fn Crowd.recount(edit self, drifters: [Drifter]) {
   @counts.fill(0)
-  for drifter in drifters { @counts[bed.cell_at(drifter.at)] += 1 }
+  for drifter in drifters { @counts[drifter.cell] += 1 }
 }
 
 // A velocity toward emptier water. It's limited, so that no crowd can hold back the current.
@@ -36,7 +58,8 @@ pub fn Crowd.shove(self, cell: Size) -> Vec2 {
 
 // A log takes a moment to match the water around it, and tends to swing into line with it.
 pub fn Drifter.follow(edit self, water: Vec2) {
-  @velocity = @velocity.mix(water * (1 + @quirk * 0.1), 4 * step_seconds)
+  @velocity = @velocity.mix(water * (1 + @quirk * 0.1 + @rush), 4 * step_seconds)
+  @rush = max(@rush - step_seconds / rush_seconds, 0)
   swing = @axis.cross(water) * @axis.dot(water) * 0.001 + @quirk * 0.6
   turned = @axis + @axis.perpendicular() * (swing * step_seconds)
   @axis = turned / turned.length()
@@ -52,4 +75,6 @@ pub fn Drifter.advance(edit self, river: Bed) {
   } else if river.is_wet(vec2(@at.x, ahead.y)) {
     @at.y = ahead.y
   }
+
+  @cell = u32(bed.cell_at(@at))
 }

@@ -2,7 +2,7 @@ fn Valley.run(edit self, seconds: Int) {
   for _ in 0..seconds * drift.steps_per_second { @step() }
 }
 
-// Every log is just where the ledger says: once in a pile, once on the water, or nowhere.
+// Every log is just where the ledger says: once in a pile, on the water or in a jam, or else sawn.
 fn expect_ledger_matches(valley: Valley) {
   logs = valley.drive.ledger.logs
   var sightings = List.filled(logs.size, 0)
@@ -19,6 +19,14 @@ fn expect_ledger_matches(valley: Valley) {
     sightings[drifter.log] += 1
   }
 
+  for rock, jam in valley.drive.jams {
+    for slot, lodged in valley.tangle.lodged[rock] {
+      if not jam.holds(slot) { continue }
+      expect logs[lodged.struck.log].place == :jammed(rock, slot)
+      sightings[lodged.struck.log] += 1
+    }
+  }
+
   for id, log in logs { expect sightings[id] == Int(log.place is not :milled(_)) }
 }
 
@@ -32,7 +40,8 @@ test "a surge lifts logs from the banks of its own creek" {
   var valley = Valley(1)
   valley.toggle_dam(:amber)
   valley.run(14)
-  expect valley.drive.ledger.account(:amber).afloat > 1800
+  amber = valley.drive.ledger.account(:amber)
+  expect amber.afloat + amber.jammed > 1800
   expect 0 < valley.drive.ledger.account(:garnet).afloat < 200
   expect_ledger_matches(valley)
 }
@@ -42,8 +51,55 @@ test "every log reaches a mill in the end" {
   for owner in Owner.all { valley.toggle_dam(owner) }
   for _ in 0..15 {
     valley.run(10)
+    for rock in 0..rocks.size { _ = valley.pluck(rock, key_slot) }
     expect_ledger_matches(valley)
   }
 
   expect valley.drifters == [] and valley.progress() == 1
+}
+
+// A valley in which two surges have run into the Needle, and the rock that they're jammed on.
+fn jammed_valley() -> (Valley, Size) {
+  var valley = Valley(3, cut: 1500)
+  valley.toggle_dam(:garnet)
+  valley.toggle_dam(:amber)
+  valley.run(18)
+  rock = tangle.jammed_rock(valley.drive, :needle) else panic("nothing jammed")
+  (valley, rock)
+}
+
+test "each jammed log lies in the shallows, against what it rests on" {
+  (valley, rock) = jammed_valley()
+  lodged = valley.tangle.lodged[rock]
+  expect lodged.size > 1000
+  for k, slot in valley.drive.jams[rock].slots {
+    at = lodged[k].struck.at
+    expect narrows.at_station[valley.bed.at(at).station] == Narrows.needle
+    match slot.support {
+      :rock => expect (at - rocks[rock].at).length() < rocks[rock].radius + drift.half_length
+      :logs(a, b) => expect [a, b].all(other => (at - lodged[other].struck.at).length() < 9.5)
+    }
+  }
+}
+
+test "the logs that start to float after a pluck are the ones that were previewed" {
+  (jammed, rock) = jammed_valley()
+  var valley = jammed
+  for slot in [700, 300, 40, 9, 3, 3, key_slot] {
+    jam = copy valley.drive.jams[rock]
+    var previewed = List<Int>()
+    for k, is_freed in jam.preview(slot) {
+      if is_freed { previewed.push(jam.slots[k].log) }
+    }
+
+    already_afloat = valley.drifters.size
+    expect valley.pluck(rock, slot) == previewed.size
+    expect valley.drifters[already_afloat..].map(drifter => Int(drifter.log)) == previewed
+    valley.run(1)
+    expect_ledger_matches(valley)
+  }
+
+  valley.run(10)
+  expect tangle.jammed_rock(valley.drive, :needle) is none
+  expect valley.drifters.all(drifter => drifter.freed_from != Narrows.needle or drifter.at.x > 850)
 }

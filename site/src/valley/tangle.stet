@@ -1,0 +1,126 @@
+// Where the jammed logs lie, and what a floating log runs into. The Drive has what rests on what.
+import random { Rng }
+import shading { Vec2, direction }
+import ../river/bed
+import ../river/narrows { Narrows, rocks }
+import ../rules/drive { Drive }
+import ../rules/jam { Support }
+import ./drift { Drifter, half_length }
+
+// Logs heap up this high in one of the bed's cells. After that they're swept underneath.
+const highest_heap = 3
+
+// At each step, a log that touches a bare rock or a jam has these chances of lodging there.
+const rock_grip = 0.02
+const jam_grip = 0.6
+
+// How often a log that touches two others rests on both.
+const second_support_chance = 0.3
+
+// The jammed logs in one cell. `top` is the slot of the latest.
+data Heap { rock: Size, top: Size, height: Int }
+
+// A jammed log, as it was when it struck at step `since`, and the axis that it then slewed to.
+pub data Lodged { struck: Drifter, axis: Vec2, since: Int }
+
+// `lodged` has a list for each rock, with an item for each of its jam's slots.
+pub type Tangle { pub readonly lodged: List<List<Lodged>>, heaps: List<Heap?> }
+
+pub fn Tangle.new() -> Tangle {
+  Tangle { lodged: List.filled(rocks.size, []), heaps: List.filled(bed.columns * bed.rows, none) }
+}
+
+pub fn Tangle.covers(self, cell: Size) -> Bool { @heaps[cell] is not none }
+
+// The rock that a narrows is jammed on. Once it has a jam, logs glance off its other rocks.
+pub fn jammed_rock(drive: Drive, place: Narrows) -> Size? {
+  for k, rock in rocks {
+    if rock.narrows == place and not drive.jams[k].slots.is_empty() { return k }
+  }
+
+  none
+}
+
+// Makes this the key log of a new jam if it strands on a rock, and returns whether it did.
+pub fn Tangle.strand(
+  edit self,
+  edit drive: Drive,
+  drifter: Drifter,
+  now: Int,
+  edit rng: Rng,
+) -> Bool {
+  rock = rocks.find_where(each => (each.at - drifter.at).length() < each.radius + half_length)
+    else return false
+  toward = (rocks[rock].at - drifter.at).normalize_or_zero()
+  if toward.dot(drifter.velocity) < 10 or not rng.chance(rock_grip) { return false }
+  @lodge(edit drive, rock, :rock, Lodged { struck: drifter, axis: toward, since: now })
+  true
+}
+
+// Adds a log to a rock's jam if it catches on the logs there, and returns whether it did.
+pub fn Tangle.snag(
+  edit self,
+  edit drive: Drive,
+  rock: Size,
+  drifter: Drifter,
+  now: Int,
+  edit rng: Rng,
+) -> Bool {
+  if @heaps[drifter.cell]?.height == highest_heap { return false }
+  (on, also_on) = @contacts(rock, drifter) else return false
+  if not rng.chance(jam_grip) { return false }
+
+  support: Support = :logs(on, if rng.chance(second_support_chance) { also_on } else { on })
+  axis = drifter.axis.rotate(direction(F32(rng.float()) * 2.4 - 1.2))
+  @lodge(edit drive, rock, support, Lodged { struck: drifter, axis, since: now })
+  true
+}
+
+// The first and the last of the jammed logs that are ahead of this one, beside it or under it.
+fn Tangle.contacts(self, rock: Size, drifter: Drifter) -> (Size, Size)? {
+  ahead = drifter.velocity.normalize_or_zero() * half_length
+  var found: (Size, Size)? = none
+  for offset in [ahead, ahead.perpendicular(), ahead.perpendicular() * -1, Vec2.zero()] {
+    if @heaps[bed.cell_at(drifter.at + offset)] is some(heap) and heap.rock == rock {
+      found = (found?.0 else heap.top, heap.top)
+    }
+  }
+
+  found
+}
+
+fn Tangle.lodge(edit self, edit drive: Drive, rock: Size, support: Support, log: Lodged) {
+  slot = drive.lodge(log.struck.log, rock, support)
+  @lodged[rock].push(log)
+  @heap_up(rock, slot)
+}
+
+fn Tangle.heap_up(edit self, rock: Size, slot: Size) {
+  cell = @lodged[rock][slot].struck.cell
+  @heaps[cell] = Heap { rock, top: slot, height: (@heaps[cell]?.height else 0) + 1 }
+}
+
+// Returns the logs that came free.
+pub fn Tangle.pluck(edit self, edit drive: Drive, rock: Size, plucked: Size) -> List<Drifter> {
+  is_freed = drive.pluck(rock, plucked)
+  var freed = List<Drifter>()
+  for slot, log in @lodged[rock] {
+    @heaps[log.struck.cell] = none
+    if is_freed[slot] {
+      freed.push(Drifter {
+        ..log.struck,
+        velocity: Vec2.zero(),
+        axis: log.axis,
+        rush: 1,
+        freed_from: rocks[rock].narrows,
+      })
+    }
+  }
+
+  @lodged[rock].truncate(drive.jams[rock].slots.size)
+  for slot in 0..@lodged[rock].size {
+    if drive.jams[rock].holds(slot) { @heap_up(rock, slot) }
+  }
+
+  freed
+}
