@@ -1,5 +1,6 @@
 import shading { Vec2 }
 import test_tabs { BrowserTab, TestColor, css, open_blank_tab, open_tab, wait }
+import ./river/narrows
 
 with test_tabs
 
@@ -41,6 +42,8 @@ fn count_near(tab: BrowserTab, at: Vec2, passes: fn(TestColor) -> Bool) -> Int {
     .count(point => passes(color_at(tab, point)))
 }
 
+fn is_wood(color: TestColor) -> Bool { color.r > color.g > color.b }
+
 fn is_garnet(color: TestColor) -> Bool { color.r > color.g + 40 and color.r > color.b + 40 }
 
 test "logs are piled on the banks, and a surge carries them down the creek" {
@@ -50,6 +53,16 @@ test "logs are piled on the banks, and a surge carries them down the creek" {
   expect count_near(tab, vec2(630, 275), is_garnet) == 0
   pass_time(tab, 10s)
   expect count_near(tab, vec2(630, 275), is_garnet) > 10
+}
+
+test "a jam builds up against a rock, and stays when the surge has passed" {
+  set_time_limit(5m)
+  tab = open_valley()
+  stone = color_at(tab, narrows.rocks[4].at)
+  expect (stone.r - stone.b).abs() < 25
+  expect count_near(tab, vec2(795, 322), is_wood) == 0
+  pass_time(tab, 35s)
+  expect count_near(tab, vec2(795, 322), is_wood) > 15
 }
 
 test "a browser that has no GPU is told so" {

@@ -5,23 +5,30 @@ import graphics { Frame, RenderPass, Sampler, Texture }
 import shading { Camera2d, Vec2, sin, vec2, black, noise, rgba, transparent }
 import ../river/bed { Bed }
 import ../river/map
+import ../river/narrows
 import ../valley/valley { Valley }
+import ./jams
 import ./land
 import ./logs
 import ./view { View }
-import ./water
+import ./water { Water }
 
 // All that stays on the GPU from frame to frame.
-pub type Scene { bed: Texture, banked: gpu.Buffer<logs.Banked> }
+pub type Scene { bed: Texture, banked: gpu.Buffer<logs.Banked>, rocks: gpu.Buffer<narrows.Rock> }
 
 pub fn Scene.new(valley: Valley) -> Scene {
-  Scene { bed: picture_of(valley.bed), banked: logs.tops_of(valley.piles) }
+  Scene {
+    bed: picture_of(valley.bed),
+    banked: logs.tops_of(valley.piles),
+    rocks: gpu.Buffer.of(narrows.rocks),
+  }
 }
 
-// Red is the distance to the shore, and green and blue are the current.
+// Red is the distance to the shore, green and blue are the current, and alpha is the shoal.
 fn picture_of(river: Bed) -> Texture {
-  cells =
-    gpu.Buffer.of(river.cells.map(cell => rgba(cell.shore, cell.current.x, cell.current.y, 1)))
+  cells = gpu.Buffer.of(
+    river.cells.map(cell => rgba(cell.shore, cell.current.x, cell.current.y, cell.shoal))
+  )
   graphics.create_texture_by_drawing(
     bed.columns,
     bed.rows,
@@ -50,6 +57,8 @@ pub fn Scene.draw(self, canvas: HTMLCanvasElement, camera: Camera2d, valley: Val
     @draw_ground(edit pass, swells, view)
     logs.draw_banked(edit pass, @banked, valley.piles, view)
     logs.draw_afloat(edit pass, valley.drifters, lag, view)
+    jams.draw_rocks(edit pass, @rocks, view)
+    jams.draw_logs(edit pass, valley, view)
   })
 }
 
@@ -64,7 +73,10 @@ fn Scene.draw_ground(self, edit pass: RenderPass, swells: Texture, view: View) {
     var color = black
     if wetness < 1 { color = land.color_at(at, shore, view) }
     if wetness > 0 {
-      color = color.mix(water.color_at(at, -shore, cell.gb(), swell, view), wetness)
+      color = color.mix(
+        Water { depth: -shore, current: cell.gb(), shoal: cell.a, swell }.color_at(at, view),
+        wetness,
+      )
     }
 
     color

@@ -10,18 +10,24 @@ import ./view { View }
 const shallow = srgb(0x4a9792)
 const deep = srgb(0x164a66)
 const deepest = srgb(0x10374f)
+const gravel_bar = srgb(0x5d9480)
 const churned = srgb(0x4fb0bd)
 pub const foam = srgb(0xe6f6f2)
 
-// `depth` is the distance from the shore.
-pub fn color_at(at: Vec2, depth: F32, current: Vec2, swell: F32, view: View) -> Rgb {
-  ripple = drifting_ripples(at, current, view.time)
-  body = shallow.mix(deep, smoothstep(-3, 15, depth)).mix(deepest, smoothstep(15, 90, depth))
+// The water at one point. `depth` is its distance from the shore.
+pub data Water { depth: F32, current: Vec2, shoal: F32, swell: F32 }
 
-  rapids = smoothstep(40, 62, current.length() * (1 + swell * 0.6))
+pub fn Water.color_at(self, at: Vec2, view: View) -> Rgb {
+  ripple = drifting_ripples(at, @current, view.time)
+  open_water =
+    shallow.mix(deep, smoothstep(-3, 15, @depth)).mix(deepest, smoothstep(15, 90, @depth))
+  gravel_showing = @shoal * (0.1 + 0.3 * noise(at / 16) + 0.2 * noise(at / 2.5 + ripple))
+  body = open_water.mix(gravel_bar, gravel_showing).mix(churned, @swell * 0.6)
+
+  rapids = smoothstep(40, 62, @current.length() * (1 + @swell * 0.6))
   whitecaps = smoothstep(0.55, 1, ripple + rapids * 0.12) * (0.04 + rapids * 0.6)
-  lapping = smoothstep(0.4 + ripple * 1.6, 0, depth) * 0.4
-  (body.mix(churned, swell * 0.6) * (0.8 + ripple * 0.4)).mix(foam, max(whitecaps, lapping))
+  lapping = smoothstep(0.4 + max(ripple, 0) * 1.6, 0, @depth) * 0.4
+  (body * (0.8 + ripple * 0.4)).mix(foam, max(whitecaps, lapping))
 }
 
 // Ripples that were carried along for ever would be sheared to threads. So two sets take turns,
