@@ -2,13 +2,16 @@
 import browser
 import gpu
 import graphics
-import shading { Camera2d, vec2 }
+import extra/gestures
+import extra/zoomable/buttons { Buttons }
+import ./camera { Camera }
 import ./draw/scene { Scene }
-import ./river/map
 import ./valley/drift { step_seconds }
 import ./valley/valley { Valley }
 
 var screen: HTMLCanvasElement? = none
+var camera = Camera()
+var pointers = gestures.Pointers()
 var has_gpu: Bool? = none
 
 // A browser may take its GPU away, as after a long sleep, and then have none for a while.
@@ -44,18 +47,41 @@ task play {
     }
 
     graphics.resize_to_display(canvas)
-    size = vec2(1, F32(canvas.height) / F32(max(canvas.width, 1))) * map.size.x
-    scene.draw(canvas, Camera2d { top_left: (map.size - size) / 2, size }, valley, lag)
+    (width, height) = Window.size()
+    @camera.resize(width, height)
+    scene.draw(canvas, @camera.shown(), valley, lag)
   }
 }
 
+fn zoom_by(scale: F64) {
+  (width, height) = Window.size()
+  @camera.follow(gestures.Motion { x: F64(width) / 2.0, y: F64(height) / 2.0, scale })
+}
+
+fn steer_by_key(event: KeyEvent) {
+  (width, height) = Window.size()
+  if gestures.key(event, F64(width), F64(height)) is some(motion) { @camera.follow(motion) }
+}
+
 view Page() {
-  <main>
+  <main class="dark">
     <canvas
       role="img"
-      aria-label="A branching river in spring"
+      aria-label="A branching river in spring, full of logs"
+      tabindex="0"
       on.mount={@screen = element}
+      on.pointerdown={@pointers.press(event)}
+      on.pointermove={if @pointers.move(event) is some(motion) { @camera.follow(motion) }}
+      on.pointerup={@pointers.lift(event)}
+      on.pointercancel={@pointers.cancel(event)}
+      on.wheel.prevent={@camera.follow(gestures.wheel(event, always_zooms: true))}
+      on.keydown={steer_by_key(event)}
     ></canvas>
-    if @has_gpu == false { <p>"This page needs WebGPU."</p> }
+    <Buttons
+      can_zoom_in={@camera.can_zoom_in()}
+      can_zoom_out={@camera.can_zoom_out()}
+      on.zoom={zoom_by(value)}
+    />
+    if @has_gpu == false { <p class="no-gpu">"This page needs WebGPU."</p> }
   </main>
 }
