@@ -1,0 +1,42 @@
+// Choosing a jammed log, and what plucking it would do.
+import shading { Vec2 }
+import ../rules/jam { key_slot }
+import ../valley/drift { half_length }
+import ../valley/valley { Valley }
+
+pub data Target { rock: Size, slot: Size }
+
+// `is_freed` has an item for each of the jam's slots. `chain` has the places of the logs that lead
+// from the target down to the rock.
+pub data Preview { target: Target, at: Vec2, is_freed: List<Bool>, chain: List<Vec2> }
+
+// Of the logs within reach, this is the oldest, since that tends to hold the most.
+pub fn pick(valley: Valley, at: Vec2, reach: F32) -> Target? {
+  for rock, logs in valley.tangle.lodged {
+    for slot, log in logs {
+      offset = at - log.struck.at
+      gap = offset - log.axis * offset.dot(log.axis).clamp(-half_length, half_length)
+      if gap.length() <= reach and valley.drive.jams[rock].holds(slot) { return Target { rock, slot } }
+    }
+  }
+
+  none
+}
+
+// It's none if the log is no longer jammed.
+pub fn Preview.of(valley: Valley, target: Target) -> Preview? {
+  jam = valley.drive.jams[target.rock]
+  logs = valley.tangle.lodged[target.rock]
+  if not jam.holds(target.slot) { return none }
+
+  Preview {
+    target,
+    at: logs[target.slot].struck.at,
+    is_freed: jam.preview(target.slot),
+    chain: jam.chain(target.slot).map(slot => logs[slot].struck.at),
+  }
+}
+
+pub fn Preview.count(self) -> Int { @is_freed.count(is_freed => is_freed) }
+
+pub fn Preview.is_key(self) -> Bool { @target.slot == key_slot }

@@ -1,0 +1,65 @@
+// The valley as a visitor meets it: what they can do, and what they're pointing at.
+import shading { Vec2 }
+import ../river/narrows { Narrows }
+import ../rules/jam { key_slot }
+import ../valley/drift { step_seconds }
+import ../valley/tangle
+import ../valley/valley { Valley }
+import ./preview { Preview, Target }
+
+// `at` is on the map, and `reach` is how far from there the pointer can pick something.
+pub type Command = hover(at: Vec2, reach: F32) | tap(at: Vec2, reach: F32) | tap_key_log(Narrows)
+
+// A pluck, and how many seconds ago it was.
+pub data Release { at: Vec2, count: Size, age: F32 = 0 }
+
+pub const release_seconds: F32 = 4
+
+// `preview` follows `aim`, but only at the end of a frame, so it's always what's on the screen.
+// `lag` is the time since the valley's last step.
+pub type Visit {
+  pub readonly valley: Valley,
+  pub readonly preview: Preview? = none,
+  pub readonly release: Release? = none,
+  pub readonly lag: F32 = 0,
+  aim: Target? = none,
+}
+
+pub fn Visit.new(take valley: Valley) -> Visit { Visit { valley } }
+
+// The commands go first, so that a jam can't grow between a preview and its pluck.
+pub fn Visit.run_frame(edit self, commands: [Command], seconds: F32) {
+  for command in commands { @obey(command) }
+
+  @lag += seconds
+  while @lag >= step_seconds {
+    @step()
+    @lag -= step_seconds
+  }
+
+  @preview = if @aim is some(target) { Preview.of(@valley, target) } else { none }
+}
+
+fn Visit.step(edit self) {
+  @valley.step()
+  if edit @release is some(release) { release.age += step_seconds }
+  if @release is some(release) and release.age > release_seconds { @release = none }
+}
+
+fn Visit.obey(edit self, command: Command) {
+  match command {
+    :hover(at, reach) => @aim = preview.pick(@valley, at, reach)
+    :tap(at, reach) => @tap_log(preview.pick(@valley, at, reach))
+    :tap_key_log(place) => @tap_log(tangle.jammed_rock(@valley.drive, place)
+      .map(rock => Target { rock, slot: key_slot }))
+  }
+}
+
+// Only the log that's being previewed can be plucked. A finger can't hover, so it taps twice.
+fn Visit.tap_log(edit self, tapped: Target?) {
+  @aim = tapped
+  if @preview is some(shown) and shown.target == tapped {
+    @release = Release { at: shown.at, count: @valley.pluck(shown.target.rock, shown.target.slot) }
+    (@aim, @preview) = (none, none)
+  }
+}
