@@ -65,6 +65,32 @@ test "a jam builds up against a rock, and stays when the surge has passed" {
   expect count_near(tab, vec2(795, 322), is_wood) > 15
 }
 
+// The first number in an element's text.
+fn number_in(tab: BrowserTab, selector: Str) -> Int {
+  text = tab.texts(css(selector)).join(" ").replace(",", "")
+  text.split(' ').list().filter_map(word => word.to_int()).first() else panic("no number")
+}
+
+fn is_lit(color: TestColor) -> Bool { color.r > 170 and color.g > 150 and color.b < color.g }
+
+test "the key log lights up its whole jam, and plucking it frees that many" {
+  set_time_limit(5m)
+  tab = open_valley()
+  pass_time(tab, 25s)
+  expect count_near(tab, vec2(745, 318), is_lit) < 5
+
+  tab.click(css(".sign.needle"))
+  wait(250ms)
+  jammed = number_in(tab, ".needle .count")
+  expect tab.texts(css(".aim")) == ["The key log! Frees {jammed.with_commas()} logs"]
+  expect count_near(tab, vec2(745, 318), is_lit) > 15
+
+  tab.click(css(".sign.needle"))
+  wait(250ms)
+  expect tab.texts(css(".release")) == ["{jammed.with_commas()} logs came free"]
+  expect not tab.is_visible(css(".sign.needle"))
+}
+
 test "a browser that has no GPU is told so" {
   expect open_tab("/").is_visible("This page needs WebGPU.")
 }

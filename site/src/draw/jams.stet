@@ -4,6 +4,7 @@ import graphics { RenderPass }
 import shading { Quad, Rgba, Vec2, noise, smoothstep, srgb, transparent, vec2 }
 import ../river/narrows { Rock }
 import ../valley/valley { Valley }
+import ../visit/preview { Preview }
 import ./logs { Pose }
 import ./view { View, shadow, shadow_fall }
 import ./water { foam }
@@ -14,12 +15,19 @@ const pale_stone = srgb(0xb9b5a8)
 // A log takes this many steps to slew round after it strikes.
 const slewing_steps: F32 = 14
 
-// The oldest logs are drawn last, so that the ones that matter most are never buried.
-pub fn draw_logs(edit pass: RenderPass, valley: Valley, view: View) {
+// The oldest logs are drawn last, so that the ones that matter most are never buried. In a preview,
+// the logs that would come free are lit, and the rest of their jam is dimmed.
+pub fn draw_logs(edit pass: RenderPass, valley: Valley, preview: Preview?, view: View) {
   var poses = List<Pose>()
   for rock, jam in valley.drive.jams {
     for slot in reverse 0..jam.slots.size {
-      if jam.holds(slot) { poses.push(pose_of(valley, rock, slot)) }
+      if not jam.holds(slot) { continue }
+      var pose = pose_of(valley, rock, slot)
+      if preview is some(shown) and shown.target.rock == rock {
+        pose.glow = if shown.is_freed[slot] { 0.7 } else { -0.55 }
+      }
+
+      poses.push(pose)
     }
   }
 

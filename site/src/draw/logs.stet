@@ -10,12 +10,13 @@ import ../valley/piles { Pile }
 import ./view { View, box, paint_of, shadow, shadow_fall }
 
 const radius: F32 = 0.62
-const dark_bark = srgb(0x6b4528)
-const pale_bark = srgb(0xc39a62)
+const lit = srgb(0xffefb8) * 1.35
+const dark_bark = srgb(0x7a5230)
+const pale_bark = srgb(0xd8b078)
 
 // A log as it's to be drawn. `quirk` sets its size and shade, and `tint` is how far its bark
-// takes the color of its paint from far off.
-pub data Pose { owner: Owner, at: Vec2, axis: Vec2, quirk: F32, tint: F32 = 0.35 }
+// takes the color of its paint from far off. `glow` lights it up, or dims it if it's negative.
+pub data Pose { owner: Owner, at: Vec2, axis: Vec2, quirk: F32, tint: F32 = 0.35, glow: F32 = 0 }
 
 pub fn Pose.quad(self, view: View) -> Quad {
   margin = 0.5 + view.pixel
@@ -41,9 +42,16 @@ pub fn Pose.color_at(self, pixel: Fragment, view: View) -> Rgba {
   rounding = 0.35 + 0.7 * sqrt(saturate(1 - across * across)) - across * fall.y * 0.45
   light = mix(rounding, 0.65 + tone * 0.45, smoothstep(0.3, 1.2, view.pixel))
 
+  color = (bark.mix(paint_of(@owner), painted) * (1 + min(@glow, 0))).mix(lit, max(@glow, 0))
+
   var picture = transparent
-  view.paint(edit picture, box(at - fall * 0.5, reach + 0.1, radius + 0.1), shadow, opacity: 0.55)
-  view.paint(edit picture, box(at, reach, radius), bark.mix(paint_of(@owner), painted) * light)
+  view.paint(
+    edit picture,
+    box(at - fall * 0.5, reach + 0.1, radius + 0.1),
+    shadow,
+    opacity: 0.55 - max(@glow, 0) * 0.4,
+  )
+  view.paint(edit picture, box(at, reach, radius), color * light)
   picture
 }
 

@@ -7,9 +7,11 @@ import ../river/bed { Bed }
 import ../river/map
 import ../river/narrows
 import ../valley/valley { Valley }
+import ../visit/visit { Visit }
 import ./jams
 import ./land
 import ./logs
+import ./marks
 import ./view { View }
 import ./water { Water }
 
@@ -41,13 +43,13 @@ fn picture_of(river: Bed) -> Texture {
   )
 }
 
-// `lag` is the time since the valley's last step.
-pub fn Scene.draw(self, canvas: HTMLCanvasElement, camera: Camera2d, valley: Valley, lag: F32) {
+pub fn Scene.draw(self, canvas: HTMLCanvasElement, camera: Camera2d, visit: Visit) {
+  valley = visit.valley
   var frame = Frame.new(canvas)
   view = View {
     camera,
     pixel: camera.size.y / F32(frame.height),
-    time: valley.clock() + lag,
+    time: valley.clock() + visit.lag,
     thaw: valley.progress(),
   }
 
@@ -56,9 +58,11 @@ pub fn Scene.draw(self, canvas: HTMLCanvasElement, camera: Camera2d, valley: Val
     pass.camera = camera
     @draw_ground(edit pass, swells, view)
     logs.draw_banked(edit pass, @banked, valley.piles, view)
-    logs.draw_afloat(edit pass, valley.drifters, lag, view)
+    logs.draw_afloat(edit pass, valley.drifters, visit.lag, view)
     jams.draw_rocks(edit pass, @rocks, view)
-    jams.draw_logs(edit pass, valley, view)
+    jams.draw_logs(edit pass, valley, visit.preview, view)
+    if visit.release is some(release) { marks.draw_release(edit pass, release, view) }
+    if visit.preview is some(shown) { marks.draw_preview(edit pass, shown, view) }
   })
 }
 

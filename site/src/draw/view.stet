@@ -27,6 +27,12 @@ pub fn box(at: Vec2, half_width: F32, half_height: F32) -> F32 {
   max(at.x.abs() - half_width, at.y.abs() - half_height)
 }
 
+// The distance from a point to the line between two others.
+pub fn from_segment(at: Vec2, from: Vec2, to: Vec2) -> F32 {
+  span = to - from
+  (at - from - span * saturate((at - from).dot(span) / max(span.length_squared(), 1e-6))).length()
+}
+
 // Noise with finer detail, from 0 to 1. Each layer is turned, so that no grid shows.
 pub fn rough_noise(at: Vec2) -> F32 {
   turn = vec2(1.7, 1.3)

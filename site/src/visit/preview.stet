@@ -16,7 +16,9 @@ pub fn pick(valley: Valley, at: Vec2, reach: F32) -> Target? {
     for slot, log in logs {
       offset = at - log.struck.at
       gap = offset - log.axis * offset.dot(log.axis).clamp(-half_length, half_length)
-      if gap.length() <= reach and valley.drive.jams[rock].holds(slot) { return Target { rock, slot } }
+      if gap.length() <= reach and valley.drive.jams[rock].holds(slot) {
+        return Target { rock, slot }
+      }
     }
   }
 

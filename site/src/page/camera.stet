@@ -1,7 +1,7 @@
 // Which part of the map the window shows.
 import shading { Camera2d, Vec2, vec2 }
 import extra/gestures { Motion }
-import ./river/map
+import ../river/map
 
 // The closest view has this many of the page's pixels for each of the map's units.
 const closest_scale: F32 = 10

@@ -1,0 +1,19 @@
+.pin { position: absolute; translate: -50% -50%; white-space: nowrap; pointer-events: none; }
+
+.sign {
+  display: grid; gap: 0; justify-items: center; height: auto; min-height: 0; padding: 0.3em 0.7em;
+  border: 1px solid #ffffff26; border-radius: 0.5em; background: var(--board); color: var(--chalk);
+  box-shadow: 0 2px 6px #0006; font-size: var(--map-text); font-weight: 400; line-height: 1.25;
+  font-variant-numeric: tabular-nums; cursor: pointer; pointer-events: auto;
+}
+.sign:hover { border-color: var(--gold); }
+.sign b { font-family: var(--font-heading); }
+.sign small { color: var(--gold); font-size: 0.95em; }
+
+.callout {
+  margin: 0; padding: 0.15em 0.7em; border-radius: 1em; translate: calc(50% + 1.2em) -1.9em;
+  background: var(--chalk); color: #2a1d10; box-shadow: 0 2px 6px #0008;
+  font-size: calc(var(--map-text) * 1.1); font-weight: 600; font-variant-numeric: tabular-nums;
+}
+.callout.key { background: var(--gold); }
+.callout.release { translate: calc(50% - 1em) 4em; }

@@ -1,0 +1,125 @@
+// The canvas: it passes input to the valley, and has it run and drawn on each frame.
+import browser
+import gpu
+import graphics
+import shading { Vec2, vec2 }
+import extra/gestures { Motion }
+import extra/zoomable/buttons { Buttons }
+import ../draw/scene { Scene }
+import ../valley/valley { Valley }
+import ../visit/report { Report }
+import ../visit/visit { Command, Visit }
+import ./camera { Camera }
+
+// A hidden tab gets no frames, so the time that one frame can cover is limited.
+const longest_frame_ms = 250.0
+
+pub var camera = Camera()
+pub var report: Report? = none
+
+var screen: HTMLCanvasElement? = none
+var has_gpu: Bool? = none
+var pointers = gestures.Pointers()
+var commands: List<Command> = []
+
+// The command is obeyed at the start of the next frame.
+pub fn send(command: Command) {
+  if @has_gpu == true { @commands.push(command) }
+}
+
+// A browser may take its GPU away, as after a long sleep, and then have none for a while.
+task find_gpu {
+  loop {
+    @has_gpu = await gpu.start()
+    if @has_gpu == true {
+      await gpu.lost()
+      @has_gpu = none
+    }
+
+    await sleep(2s)
+  }
+}
+
+// Only the scene is on the GPU, so the drive outlives the loss of one.
+task play {
+  run while @screen is some(canvas)
+
+  var valley = Valley(1)
+  valley.toggle_dam(:garnet)
+  valley.toggle_dam(:jade)
+  var visit = Visit(valley), scene: Scene? = none
+  var last_frame = await Window.next_frame()
+  loop {
+    now = await Window.next_frame()
+    seconds = F32(min(now - last_frame, longest_frame_ms) / 1000.0)
+    last_frame = now
+    if @has_gpu != true {
+      (scene, @report) = (none, none)
+      continue
+    }
+
+    visit.run_frame(replace(edit @commands, []), seconds)
+    @report = Report.of(visit)
+    if scene is none { scene = Scene(visit.valley) }
+    if scene is some(ready) { draw(canvas, ready, visit) }
+  }
+}
+
+fn draw(canvas: HTMLCanvasElement, scene: Scene, visit: Visit) {
+  (width, height) = Window.size()
+  @camera.resize(width, height)
+  graphics.resize_to_display(canvas)
+  scene.draw(canvas, @camera.shown(), visit)
+}
+
+fn place_of(event: PointerEvent) -> Vec2 { @camera.to_map(vec2(F32(event.x), F32(event.y))) }
+
+// A finger covers more of the screen than a mouse does.
+fn reach_of(event: PointerEvent) -> F32 {
+  pixels: F32 = if event.touch { 14 } else { 6 }
+  pixels / @camera.scale()
+}
+
+fn move_pointer(event: PointerEvent) {
+  if @pointers.move(event) is some(motion) {
+    @camera.follow(motion)
+  } else if @pointers.count() == 0 {
+    send(:hover(place_of(event), reach_of(event)))
+  }
+}
+
+fn lift_pointer(event: PointerEvent) {
+  if @pointers.lift(event) { send(:tap(place_of(event), reach_of(event))) }
+}
+
+fn zoom_by(scale: F64) {
+  (width, height) = Window.size()
+  @camera.follow(Motion { x: F64(width) / 2.0, y: F64(height) / 2.0, scale })
+}
+
+fn steer_by_key(event: KeyEvent) {
+  (width, height) = Window.size()
+  if gestures.key(event, F64(width), F64(height)) is some(motion) { @camera.follow(motion) }
+}
+
+pub view Stage() {
+  <canvas
+    role="img"
+    aria-label="A branching river in spring, full of logs"
+    tabindex="0"
+    class.aiming={@report?.aim is not none}
+    on.mount={@screen = element}
+    on.pointerdown={if event.button == 0 { @pointers.press(event) }}
+    on.pointermove={move_pointer(event)}
+    on.pointerup={lift_pointer(event)}
+    on.pointercancel={@pointers.cancel(event)}
+    on.wheel.prevent={@camera.follow(gestures.wheel(event, always_zooms: true))}
+    on.keydown={steer_by_key(event)}
+  ></canvas>
+  <Buttons
+    can_zoom_in={@camera.can_zoom_in()}
+    can_zoom_out={@camera.can_zoom_out()}
+    on.zoom={zoom_by(value)}
+  />
+  if @has_gpu == false { <p class="no-gpu">"This page needs WebGPU."</p> }
+}

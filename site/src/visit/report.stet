@@ -1,0 +1,26 @@
+// The figures that the page shows. The valley is too large to keep in a var, so this is kept
+// instead.
+import shading { Vec2 }
+import ../river/narrows { Narrows, rocks }
+import ../valley/tangle
+import ./visit { Release, Visit }
+
+pub data JamReport { key place: Narrows, count: Int }
+pub data AimReport { place: Narrows, at: Vec2, count: Int, is_key: Bool }
+
+pub data Report { jams: List<JamReport>, aim: AimReport?, release: Release? }
+
+pub fn Report.of(visit: Visit) -> Report {
+  drive = visit.valley.drive
+  Report {
+    jams: Narrows.all.filter_map(place => tangle.jammed_rock(drive, place)
+      .map(rock => JamReport { place, count: drive.jams[rock].log_count() })),
+    aim: visit.preview.map(shown => AimReport {
+      place: rocks[shown.target.rock].narrows,
+      at: shown.at,
+      count: shown.count(),
+      is_key: shown.is_key(),
+    }),
+    release: visit.release,
+  }
+}
