@@ -12,6 +12,9 @@ pub const half_length: F32 = 3.8
 
 const rush_seconds: F32 = 8
 
+// How a log was sorted at the last boom that it met.
+pub data Sorting { boom: Owner, is_turned: Bool }
+
 // A log in the river. `axis` is a unit vector along it, and `quirk` is a number from -1 to 1 that
 // makes it drift a little unlike the others. `cell` is the bed's cell that it's in. A log that's
 // plucked free has a `rush` that fades from 1 to 0, and doesn't lodge again in the same narrows.
@@ -25,6 +28,7 @@ pub data Drifter {
   cell: u32,
   rush: F32 = 0,
   freed_from: Narrows? = none,
+  sorting: Sorting? = none,
 }
 
 pub fn Drifter.new(log: Size, owner: Owner, at: Vec2, velocity: Vec2, axis: Vec2) -> Drifter {

@@ -9,6 +9,7 @@ import ../rules/drive { Drive }
 import ../rules/jam { key_slot }
 import ../rules/owners { Owner }
 import ../rules/waters { Waters }
+import ./booms { Boom, BoomId }
 import ./drift { Crowd, Drifter }
 import ./mills
 import ./piles { Pile }
@@ -30,6 +31,7 @@ pub type Valley {
   pub readonly drifters: List<Drifter> = [],
   pub readonly steps: Int = 0,
   pub readonly tangle: Tangle = Tangle(),
+  pub readonly booms: List<Boom> = booms.moorings.map(mooring => Boom(mooring)),
   clear_until: List<Int> = List.filled(Narrows.all.size, 0),
   crowd: Crowd = Crowd(),
   rng: Rng,
@@ -47,6 +49,29 @@ pub fn Valley.new(seed: Int, cut: Size = logs_per_owner) -> Valley {
 
 pub fn Valley.toggle_dam(edit self, owner: Owner) {
   @waters.set_gate(owner, not @waters.dam(owner).is_open)
+}
+
+pub fn Valley.swing_boom(edit self, boom: BoomId, swing: F32) { @booms[boom].swing_to(swing) }
+
+// Takes up to `count` logs from an owner's piles, and scatters them on the water between two
+// stations, most thickly in the middle.
+pub fn Valley.scatter(edit self, owner: Owner, count: Size, from: Size, to: Size) {
+  owned = List.filled_by(@piles.size, k => k).filter(k => @piles[k].owner == owner)
+  for k in 0..count {
+    station = stations[(@rng.between(from, to) + @rng.between(from, to)) / 2]
+    (across, along) = @rng.float32_pair()
+    at = station.beside((across * 2 - 1) * (station.radius - 5))
+      + station.heading * (along * course.station_spacing)
+    if not @bed.is_wet(at) { continue }
+
+    log = @piles[owned[k % owned.size]].logs.pop() else continue
+    @launch(Drifter(log, owner, at, @bed.at(at).current, station.heading))
+  }
+}
+
+fn Valley.launch(edit self, drifter: Drifter) {
+  @drive.launch(drifter.log)
+  @drifters.push(drifter)
 }
 
 // Returns how many logs came free.
@@ -74,15 +99,15 @@ pub fn Valley.clock(self) -> F32 {
 pub fn Valley.step(edit self) {
   @steps += 1
   @waters.step()
+  for edit boom in @booms { boom.step() }
   @roll_logs_in()
   @float_logs()
 }
 
 fn Valley.roll_logs_in(edit self) {
-  for edit pile in @piles {
-    drifter = pile.roll(@waters.swell(pile.station), edit @rng) else continue
-    @drive.launch(drifter.log)
-    @drifters.push(drifter)
+  for k in 0..@piles.size {
+    swell = @waters.swell(@piles[k].station)
+    if @piles[k].roll(swell, edit @rng) is some(drifter) { @launch(drifter) }
   }
 }
 
@@ -91,7 +116,13 @@ fn Valley.float_logs(edit self) {
   var drifters = replace(edit @drifters, [])
   @crowd.recount(drifters)
   for edit drifter in drifters {
-    drifter.follow(@water_at(drifter))
+    var water = @water_at(drifter)
+    station = @bed.cells[drifter.cell].station
+    if booms.at_station[station] is some(boom) {
+      water = @booms[boom].guide(edit drifter, stations[station].stream, water)
+    }
+
+    drifter.follow(water)
     drifter.advance(@bed)
   }
 

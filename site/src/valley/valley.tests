@@ -103,3 +103,39 @@ test "the logs that start to float after a pluck are the ones that were previewe
   expect tangle.jammed_rock(valley.drive, :needle) is none
   expect valley.drifters.all(drifter => drifter.freed_from != Narrows.needle or drifter.at.x > 850)
 }
+
+// Starts this many of each owner's logs in the lake, and lets just those run down to the mills.
+fn sort_from_lake(count: Size, swings: [F32]) -> Valley {
+  var valley = Valley(4, cut: 4000)
+  for boom in 0..booms.moorings.size { valley.swing_boom(boom, swings[boom]) }
+  lake = Narrows.gorge.throat() + 5
+  for owner in Owner.all { valley.scatter(owner, count, lake, lake + 25) }
+  for edit pile in valley.piles { pile.logs.clear() }
+  valley.run(60)
+  expect valley.drifters.map(drifter => drifter.at) == []
+  valley
+}
+
+fn Valley.sawn_at(self, mill: Owner) -> Int {
+  @drive.ledger.logs.count(log => log.place == :milled(mill))
+}
+
+fn Valley.strays(self) -> Int {
+  @drive.ledger.logs.count(log => log.place is :milled(mill) and mill != log.owner)
+}
+
+test "when logs come slowly, the booms send every one to its own mill" {
+  valley = sort_from_lake(300, [1, 1, 1])
+  expect valley.strays() == 0
+  for owner in Owner.all { expect valley.sawn_at(owner) > 250 }
+}
+
+test "a boom that's shut lets nothing into its race, and one that's half out takes a part" {
+  valley = sort_from_lake(300, [0, 0.5, 0])
+  expect valley.sawn_at(:garnet) == 0 and valley.sawn_at(:jade) == 0
+  expect 50 < valley.sawn_at(:amber) < 230
+}
+
+test "a great rush swamps the sorters, and logs go to the wrong mill" {
+  expect sort_from_lake(1800, [1, 1, 1]).strays() > 1000
+}
