@@ -15,3 +15,8 @@ main { position: fixed; inset: 0; overflow: clip; }
 canvas { position: absolute; inset: 0; width: 100%; height: 100%; touch-action: none; cursor: grab; }
 .no-gpu { position: absolute; inset: 40% 0 auto; text-align: center; }
 canvas.aiming { cursor: pointer; }
+
+.garnet { --brand: #ff8470; }
+.amber { --brand: #f7b82e; }
+.jade { --brand: #62f0c0; }
+.heather { --brand: #d69cf7; }

@@ -7,7 +7,7 @@ import shading {
 import ../rules/owners { Owner }
 import ../valley/drift { Drifter, half_length }
 import ../valley/piles { Pile }
-import ./view { View, box, paint_of, shadow, shadow_fall }
+import ./view { View, box, paint_of, shadow, shadow_fall, turned_back }
 
 const radius: F32 = 0.62
 const lit = srgb(0xffefb8) * 1.35
@@ -30,9 +30,8 @@ pub fn Pose.quad(self, view: View) -> Quad {
 // A log has bark in the middle, and its owner's paint at each end. From far off the paint is
 // spread over it, or no brand could be told from another.
 pub fn Pose.color_at(self, pixel: Fragment, view: View) -> Rgba {
-  turn_back = vec2(@axis.x, -@axis.y)
-  at = (pixel.position_2d() - @at).rotate(turn_back)
-  fall = shadow_fall.rotate(turn_back)
+  at = turned_back(pixel.position_2d() - @at, @axis)
+  fall = turned_back(shadow_fall, @axis)
   reach = half_length * (1 + @quirk * 0.2)
 
   tone = shading.fract(@quirk * 37)

@@ -14,6 +14,7 @@ import ./logs
 import ./marks
 import ./view { View }
 import ./water { Water }
+import ./works
 
 // All that stays on the GPU from frame to frame.
 pub type Scene { bed: Texture, banked: gpu.Buffer<logs.Banked>, rocks: gpu.Buffer<narrows.Rock> }
@@ -59,6 +60,8 @@ pub fn Scene.draw(self, canvas: HTMLCanvasElement, camera: Camera2d, visit: Visi
     @draw_ground(edit pass, swells, view)
     logs.draw_banked(edit pass, @banked, valley.piles, view)
     logs.draw_afloat(edit pass, valley.drifters, visit.lag, view)
+    works.draw_dams(edit pass, valley.waters, view)
+    works.draw_booms(edit pass, valley.booms, view)
     jams.draw_rocks(edit pass, @rocks, view)
     jams.draw_logs(edit pass, valley, visit.preview, view)
     if visit.release is some(release) { marks.draw_release(edit pass, release, view) }

@@ -22,6 +22,9 @@ pub fn View.paint(self, edit picture: Rgba, distance: F32, color: Rgb, opacity: 
   picture = picture.mix(color.opaque(), @cover(distance) * opacity)
 }
 
+// An offset as it's seen by a thing that points along the unit vector `axis`.
+pub fn turned_back(offset: Vec2, axis: Vec2) -> Vec2 { vec2(axis.dot(offset), axis.cross(offset)) }
+
 // The distance from a point to a box that's centered on the origin.
 pub fn box(at: Vec2, half_width: F32, half_height: F32) -> F32 {
   max(at.x.abs() - half_width, at.y.abs() - half_height)

@@ -9,6 +9,12 @@
 .sign:hover { border-color: var(--gold); }
 .sign b { font-family: var(--font-heading); }
 .sign small { color: var(--gold); font-size: 0.95em; }
+.sign.dam b, .sign.boom b { color: var(--brand); }
+.sign.swamped { background: #8c2412f0; }
+.sign.swamped b { color: white; }
+
+.gauge { display: flex; width: 100%; height: 0.3em; margin-block: 0.25em 0.15em; border-radius: 1em; background: #ffffff26; }
+.gauge span { border-radius: 1em; background: #6cc6e8; }
 
 .callout {
   margin: 0; padding: 0.15em 0.7em; border-radius: 1em; translate: calc(50% + 1.2em) -1.9em;

@@ -1,6 +1,10 @@
 // The labels and buttons that stand on the map.
 import shading { Vec2, vec2 }
+import ../river/course { stations }
 import ../river/narrows { Narrows }
+import ../rules/owners { Owner }
+import ../rules/waters { Dam }
+import ../valley/booms { Boom, BoomId }
 import ../visit/report { AimReport, JamReport, Report }
 import ./stage
 
@@ -10,11 +14,15 @@ table sign_of(place: Narrows) -> Vec2 {
   :gorge   => vec2(1040, 135)
 }
 
+const boom_signs = [vec2(1800, 365), vec2(1660, 720), vec2(1520, 835)]
+
 fn logs(count: Int) -> Text {
   if count == 1 { "1 log" } else { "{count.with_commas()} logs" }
 }
 
 pub view Signs(report: Report) {
+  for each in report.dams { <DamSign owner={each.owner} dam={each.dam}/> }
+  for k, boom in report.booms key k { <BoomSign id={k} boom={boom}/> }
   for jam in report.jams { <JamSign jam={jam} aim={report.aim}/> }
 
   if report.aim is some(aim) {
@@ -31,6 +39,43 @@ pub view Signs(report: Report) {
       <Pin at={release.at}><p class="callout release">"{logs(release.count)} came free"</p></Pin>
     }
   </div>
+}
+
+view DamSign(owner: Owner, dam: Dam) {
+  live verb = if dam.is_open { "Shut" } else { "Open" }
+
+  <Pin at={stations[dam.station - 7].at + vec2(0, -72)}>
+    <button
+      class="sign dam {owner.name}"
+      aria-label="{@verb} {owner.title}'s dam"
+      on.click={stage.send(:toggle_dam(owner))}
+    >
+      <b>{owner.creek}</b>
+      <small>"{@verb} the dam"</small>
+      <span class="gauge">
+        <span style.width="{dam.stored * 100 / waters.pond_capacity}%"></span>
+      </span>
+    </button>
+  </Pin>
+}
+
+view BoomSign(id: BoomId, boom: Boom) {
+  live owner = boom.mooring.owner
+  live way = if boom.is_out() { "in" } else { "out" }
+
+  <Pin at={boom_signs[id]}>
+    <button
+      class="sign boom {@owner.name}"
+      class.swamped={boom.is_swamped()}
+      aria-label="Swing {@owner.title}'s boom {@way}"
+      on.click={stage.send(:toggle_boom(id))}
+    >
+      <b>
+        if boom.is_swamped() { "Swamped!" } else { "{@owner.title}'s boom" }
+      </b>
+      <small>"Swing it {@way}"</small>
+    </button>
+  </Pin>
 }
 
 view JamSign(jam: JamReport, aim: AimReport?) {

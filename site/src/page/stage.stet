@@ -6,6 +6,7 @@ import shading { Vec2, vec2 }
 import extra/gestures { Motion }
 import extra/zoomable/buttons { Buttons }
 import ../draw/scene { Scene }
+import ../valley/booms { BoomId }
 import ../valley/valley { Valley }
 import ../visit/report { Report }
 import ../visit/visit { Command, Visit }
@@ -20,6 +21,7 @@ pub var report: Report? = none
 var screen: HTMLCanvasElement? = none
 var has_gpu: Bool? = none
 var pointers = gestures.Pointers()
+var held_boom: BoomId? = none
 var commands: List<Command> = []
 
 // The command is obeyed at the start of the next frame.
@@ -80,9 +82,24 @@ fn reach_of(event: PointerEvent) -> F32 {
   pixels / @camera.scale()
 }
 
+// A drag that starts on a boom swings it, and any other moves the map.
+fn press_pointer(event: PointerEvent) {
+  if event.button != 0 { return }
+  @pointers.press(event)
+  if @report is some(shown) {
+    @held_boom = booms.find(shown.booms, place_of(event), reach_of(event))
+  }
+
+  if @pointers.count() > 1 { @held_boom = none }
+}
+
 fn move_pointer(event: PointerEvent) {
   if @pointers.move(event) is some(motion) {
-    @camera.follow(motion)
+    if @held_boom is some(boom) {
+      send(:drag_boom(boom, place_of(event)))
+    } else {
+      @camera.follow(motion)
+    }
   } else if @pointers.count() == 0 {
     send(:hover(place_of(event), reach_of(event)))
   }
@@ -109,7 +126,7 @@ pub view Stage() {
     tabindex="0"
     class.aiming={@report?.aim is not none}
     on.mount={@screen = element}
-    on.pointerdown={if event.button == 0 { @pointers.press(event) }}
+    on.pointerdown={press_pointer(event)}
     on.pointermove={move_pointer(event)}
     on.pointerup={lift_pointer(event)}
     on.pointercancel={@pointers.cancel(event)}

@@ -1,10 +1,10 @@
 // The four companies that share the river. Each has a creek, a dam, a brand and a mill.
 
 pub table Owner | title: Str | creek: Str     | paint: u32 {
-  garnet        | "Garnet"   | "Fox Creek"    | 0xe8503a
+  garnet        | "Garnet"   | "Fox Creek"    | 0xf5402e
   amber         | "Amber"    | "Tamarack Run" | 0xf7b82e
-  jade          | "Jade"     | "Loon Brook"   | 0x62e0a0
-  heather       | "Heather"  | "Moose Creek"  | 0xc078e8
+  jade          | "Jade"     | "Loon Brook"   | 0x3ff0c0
+  heather       | "Heather"  | "Moose Creek"  | 0xc678ff
 }
 
 pub const owner_count = 4

@@ -30,7 +30,11 @@ pub const moorings: List<Mooring> = [
 pub type BoomId = Int where 0 <= it < moorings.size
 
 // The boom that each station is near, so that most logs needn't be measured against any.
-pub const at_station: List<BoomId?> = stations.map(station => BoomId.of(try moorings.find_where(each => (each.midstream() - station.at).length() < 95)))
+pub const at_station: List<BoomId?> = stations.map(
+  station => BoomId.of(
+    try moorings.find_where(each => (each.midstream() - station.at).length() < 95)
+  )
+)
 
 fn Mooring.midstream(self) -> Vec2 { @hinge + direction(@out) * (length / 2) }
 
@@ -60,7 +64,12 @@ pub fn Mooring.swing_toward(self, at: Vec2) -> F32 {
   0.5 + middle.cross(offset).atan2(middle.dot(offset)) / (@out - @shut)
 }
 
-pub fn Boom.distance_to(self, at: Vec2) -> F32 {
+// The boom that a pointer can take hold of from here.
+pub fn find(all: [Boom], at: Vec2, slack: F32) -> BoomId? {
+  BoomId.of(try all.find_where(boom => boom.distance_to(at) < slack + 6))
+}
+
+fn Boom.distance_to(self, at: Vec2) -> F32 {
   offset = at - @mooring.hinge
   (offset - @arm * offset.dot(@arm).clamp(0, length)).length()
 }
@@ -91,7 +100,10 @@ fn Boom.deflect(edit self, edit drifter: Drifter, water: Vec2) -> Vec2 {
   (along, side) = (offset.dot(@arm), offset.dot(millward))
   is_touching = side.abs() < reach and -reach < along < length + reach / 2
   if is_touching and drifter.sorting?.boom != @mooring.owner {
-    drifter.sorting = Sorting { boom: @mooring.owner, is_turned: side > 0 and @turns(drifter.owner) }
+    drifter.sorting = Sorting {
+      boom: @mooring.owner,
+      is_turned: side > 0 and @turns(drifter.owner),
+    }
   }
 
   is_turned = @has_turned(drifter)

@@ -53,6 +53,10 @@ pub fn Valley.toggle_dam(edit self, owner: Owner) {
 
 pub fn Valley.swing_boom(edit self, boom: BoomId, swing: F32) { @booms[boom].swing_to(swing) }
 
+pub fn Valley.toggle_boom(edit self, boom: BoomId) {
+  @swing_boom(boom, if @booms[boom].is_out() { 0 } else { 1 })
+}
+
 // Takes up to `count` logs from an owner's piles, and scatters them on the water between two
 // stations, most thickly in the middle.
 pub fn Valley.scatter(edit self, owner: Owner, count: Size, from: Size, to: Size) {

@@ -2,17 +2,29 @@
 // instead.
 import shading { Vec2 }
 import ../river/narrows { Narrows, rocks }
+import ../rules/owners { Owner }
+import ../rules/waters { Dam }
+import ../valley/booms { Boom }
 import ../valley/tangle
 import ./visit { Release, Visit }
 
 pub data JamReport { key place: Narrows, count: Int }
 pub data AimReport { place: Narrows, at: Vec2, count: Int, is_key: Bool }
+pub data DamReport { key owner: Owner, dam: Dam }
 
-pub data Report { jams: List<JamReport>, aim: AimReport?, release: Release? }
+pub data Report {
+  dams: List<DamReport>,
+  booms: List<Boom>,
+  jams: List<JamReport>,
+  aim: AimReport?,
+  release: Release?,
+}
 
 pub fn Report.of(visit: Visit) -> Report {
   drive = visit.valley.drive
   Report {
+    dams: Owner.all.map(owner => DamReport { owner, dam: visit.valley.waters.dam(owner) }),
+    booms: visit.valley.booms,
     jams: Narrows.all.filter_map(place => tangle.jammed_rock(drive, place)
       .map(rock => JamReport { place, count: drive.jams[rock].log_count() })),
     aim: visit.preview.map(shown => AimReport {

@@ -1,14 +1,23 @@
 // The valley as a visitor meets it: what they can do, and what they're pointing at.
 import shading { Vec2 }
+import ../river/course { stations }
 import ../river/narrows { Narrows }
 import ../rules/jam { key_slot }
+import ../rules/owners { Owner }
+import ../valley/booms { BoomId }
 import ../valley/drift { step_seconds }
 import ../valley/tangle
 import ../valley/valley { Valley }
 import ./preview { Preview, Target }
 
 // `at` is on the map, and `reach` is how far from there the pointer can pick something.
-pub type Command = hover(at: Vec2, reach: F32) | tap(at: Vec2, reach: F32) | tap_key_log(Narrows)
+pub type Command =
+  | hover(at: Vec2, reach: F32)
+  | tap(at: Vec2, reach: F32)
+  | tap_key_log(Narrows)
+  | toggle_dam(Owner)
+  | toggle_boom(BoomId)
+  | drag_boom(BoomId, Vec2)
 
 // A pluck, and how many seconds ago it was.
 pub data Release { at: Vec2, count: Size, age: F32 = 0 }
@@ -49,9 +58,21 @@ fn Visit.step(edit self) {
 fn Visit.obey(edit self, command: Command) {
   match command {
     :hover(at, reach) => @aim = preview.pick(@valley, at, reach)
-    :tap(at, reach) => @tap_log(preview.pick(@valley, at, reach))
+    :tap(at, reach) => @tap(at, reach)
+    :toggle_dam(owner) => @valley.toggle_dam(owner)
+    :toggle_boom(boom) => @valley.toggle_boom(boom)
+    :drag_boom(boom, to) => @valley.swing_boom(boom, booms.moorings[boom].swing_toward(to))
     :tap_key_log(place) => @tap_log(tangle.jammed_rock(@valley.drive, place)
       .map(rock => Target { rock, slot: key_slot }))
+  }
+}
+
+fn Visit.tap(edit self, at: Vec2, reach: F32) {
+  @tap_log(preview.pick(@valley, at, reach))
+  if booms.find(@valley.booms, at, reach) is some(boom) { @valley.toggle_boom(boom) }
+  for owner in Owner.all {
+    dam = stations[@valley.waters.dam(owner).station]
+    if (dam.at - at).length() < dam.radius + reach { @valley.toggle_dam(owner) }
   }
 }
 

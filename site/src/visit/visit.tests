@@ -40,3 +40,22 @@ test "pointing at open water, or at a narrows that has no jam, previews nothing"
   visit.run_frame([each(Command.hover(vec2(1350, 200), 5), Command.tap_key_log(:gorge))], 0.1)
   expect visit.preview is none and visit.release is none
 }
+
+test "a tap works the dam or the boom that it's on, and no other" {
+  var visit = Visit(Valley(1, cut: 10))
+  boom = booms.moorings[1]
+  visit.run_frame(
+    [:tap(vec2(200, 645), 5), :tap(boom.hinge + shading.direction(boom.out) * 90, 5)],
+    2,
+  )
+  expect Owner.all.filter(owner => visit.valley.waters.dam(owner).is_open) == [Owner.jade]
+  expect visit.valley.booms.map(each => each.swing) == [1, 0, 1]
+}
+
+test "a dragged boom comes to point at the pointer" {
+  var visit = Visit(Valley(1, cut: 10))
+  pointer = vec2(1645, 360)
+  visit.run_frame([:drag_boom(0, pointer)], 2)
+  boom = visit.valley.booms[0]
+  expect boom.arm.dot((pointer - boom.mooring.hinge).normalize_or_zero()) > 0.9999
+}
