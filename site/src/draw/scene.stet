@@ -12,6 +12,7 @@ import ./jams
 import ./land
 import ./logs
 import ./marks
+import ./sawmills
 import ./view { View }
 import ./water { Water }
 import ./works
@@ -64,6 +65,7 @@ pub fn Scene.draw(self, canvas: HTMLCanvasElement, camera: Camera2d, visit: Visi
     works.draw_booms(edit pass, valley.booms, view)
     jams.draw_rocks(edit pass, @rocks, view)
     jams.draw_logs(edit pass, valley, visit.preview, view)
+    sawmills.draw(edit pass, valley.outputs, view)
     if visit.release is some(release) { marks.draw_release(edit pass, release, view) }
     if visit.preview is some(shown) { marks.draw_preview(edit pass, shown, view) }
   })

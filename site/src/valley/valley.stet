@@ -11,7 +11,7 @@ import ../rules/owners { Owner }
 import ../rules/waters { Waters }
 import ./booms { Boom, BoomId }
 import ./drift { Crowd, Drifter }
-import ./mills
+import ./mills { Output }
 import ./piles { Pile }
 import ./tangle { Tangle }
 
@@ -32,6 +32,7 @@ pub type Valley {
   pub readonly steps: Int = 0,
   pub readonly tangle: Tangle = Tangle(),
   pub readonly booms: List<Boom> = booms.moorings.map(mooring => Boom(mooring)),
+  pub readonly outputs: List<Output> = List.filled(mills.all.size, Output {}),
   clear_until: List<Int> = List.filled(Narrows.all.size, 0),
   crowd: Crowd = Crowd(),
   rng: Rng,
@@ -104,6 +105,7 @@ pub fn Valley.step(edit self) {
   @steps += 1
   @waters.step()
   for edit boom in @booms { boom.step() }
+  for edit output in @outputs { output.step() }
   @roll_logs_in()
   @float_logs()
 }
@@ -153,6 +155,7 @@ fn Valley.take_out(edit self, drifter: Drifter) -> Bool {
   mill = mills.pond_at(drifter.at, station) else return false
   if not mill.can_take(drifter.at) { return false }
   @drive.saw(drifter.log, mill.owner)
+  @outputs[Int(mill.owner)].add_log()
   true
 }
 

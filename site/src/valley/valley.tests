@@ -127,7 +127,9 @@ fn Valley.strays(self) -> Int {
 test "when logs come slowly, the booms send every one to its own mill" {
   valley = sort_from_lake(300, [1, 1, 1])
   expect valley.strays() == 0
-  for owner in Owner.all { expect valley.sawn_at(owner) > 250 }
+  for owner in Owner.all {
+    expect valley.outputs[Int(owner)].sawn == valley.sawn_at(owner) and valley.sawn_at(owner) > 250
+  }
 }
 
 test "a boom that's shut lets nothing into its race, and one that's half out takes a part" {
