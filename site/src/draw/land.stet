@@ -1,6 +1,7 @@
 // The valley's ground: gravel by the water, then grass, and old snow on the heights.
-import shading { Rgb, Vec2, noise, smoothstep, srgb, vec2 }
+import shading { Rgb, Vec2, noise, sin, smoothstep, srgb, vec2 }
 import ../river/bed { far_inland }
+import ../river/map
 import ./view { View, rough_noise }
 
 const new_grass = srgb(0x7fa052)
@@ -8,7 +9,7 @@ const old_grass = srgb(0xa3a464)
 const forest_floor = srgb(0x40633f)
 const gravel = srgb(0xc4b58f)
 const wet_gravel = srgb(0x6d6650)
-const snow = srgb(0xf1f4ef)
+pub const snow = srgb(0xf1f4ef)
 const shaded_snow = srgb(0xb4c8d8)
 
 // How thickly the trees grow, from 0 to 1.
@@ -19,7 +20,7 @@ pub fn woodland(at: Vec2, shore: F32) -> F32 {
 // The snow lies where this is above 0. It draws back toward the headwaters as it thaws.
 pub fn snow_depth(at: Vec2, shore: F32, thaw: F32) -> F32 {
   height = 0.17 - at.x / 2600 + 0.3 * shore / far_inland
-  rough_noise(at / 110) + noise(at / 7) * 0.04 + height - 0.72 - thaw * 0.45
+  rough_noise(at / 110) + noise(at / 7) * 0.04 + height - 0.77 - thaw * 0.45
 }
 
 pub fn color_at(at: Vec2, shore: F32, view: View) -> Rgb {
@@ -35,4 +36,11 @@ pub fn color_at(at: Vec2, shore: F32, view: View) -> Rgb {
   beach_width = 1.5 + 11 * noise(at / 47).powi(2)
   beach = wet_gravel.mix(gravel, smoothstep(0, 3, shore)) * (0.8 + grain * 1.8)
   beach.mix(ground, smoothstep(-1, 1.5, shore - beach_width + grain * 8))
+}
+
+// Beyond the map, its edge is drawn out in waves, so that the rills go winding on.
+pub fn onto_map(at: Vec2) -> Vec2 {
+  (low, high) = (vec2(6, 6), map.size - 6)
+  beyond = at - at.max(low).min(high)
+  (at + vec2(sin(beyond.y / 60).powi(2), sin(beyond.x / 60).powi(2)) * 30).max(low).min(high)
 }

@@ -16,7 +16,7 @@ const pale_bark = srgb(0xd8b078)
 
 // A log as it's to be drawn. `quirk` sets its size and shade, and `tint` is how far its bark
 // takes the color of its paint from far off. `glow` lights it up, or dims it if it's negative.
-pub data Pose { owner: Owner, at: Vec2, axis: Vec2, quirk: F32, tint: F32 = 0.35, glow: F32 = 0 }
+pub data Pose { owner: Owner, at: Vec2, axis: Vec2, quirk: F32, tint: F32 = 0.45, glow: F32 = 0 }
 
 pub fn Pose.quad(self, view: View) -> Quad {
   margin = 0.5 + view.pixel
@@ -39,7 +39,7 @@ pub fn Pose.color_at(self, pixel: Fragment, view: View) -> Rgba {
   painted = max(view.cover(reach * 0.72 - at.x.abs()), smoothstep(0.1, 1.2, view.pixel) * @tint)
   across = (at.y / radius).clamp(-1, 1)
   rounding = 0.35 + 0.7 * sqrt(saturate(1 - across * across)) - across * fall.y * 0.45
-  light = mix(rounding, 0.65 + tone * 0.45, smoothstep(0.3, 1.2, view.pixel))
+  light = mix(rounding, 0.8 + tone * 0.55, smoothstep(0.3, 1.2, view.pixel))
 
   color = (bark.mix(paint_of(@owner), painted) * (1 + min(@glow, 0))).mix(lit, max(@glow, 0))
 
@@ -96,12 +96,31 @@ pub fn tops_of(piles: [Pile]) -> gpu.Buffer<Banked> {
 }
 
 pub fn draw_banked(edit pass: RenderPass, tops: gpu.Buffer<Banked>, piles: [Pile], view: View) {
+  draw_pile_shadows(edit pass, piles, view)
   sizes = gpu.Buffer.of(piles.map(pile => F32(pile.logs.size)))
   pass.draw_quads(
     tops,
     :premultiplied,
     top => top.pose_in(sizes.items())?.quad(view) else Quad.square(Vec2.zero(), 0),
     (pixel, top) => top.pose_in(sizes.items())?.color_at(pixel, view),
+  )
+}
+
+fn draw_pile_shadows(edit pass: RenderPass, piles: [Pile], view: View) {
+  quads = piles.map(pile => {
+    half = pile.inland * (F32(pile.logs.size) / F32(pile_depth) * row_width / 2)
+    Quad {
+      center: pile.foot + half + shadow_fall * 3,
+      across: half,
+      down: pile.inland.perpendicular() * 6,
+    }
+  })
+
+  pass.draw_quads(
+    gpu.Buffer.of(quads),
+    :alpha,
+    quad => quad,
+    (pixel, _) => shadow.with_alpha(0.7 * view.cover((pixel.uv.y - 0.5).abs() * 12 - 5)),
   )
 }
 

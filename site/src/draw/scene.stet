@@ -2,29 +2,39 @@
 import browser
 import gpu
 import graphics { Frame, RenderPass, Sampler, Texture }
-import shading { Camera2d, Vec2, sin, vec2, black, noise, rgba, transparent }
+import shading { Camera2d, black, noise, rgb, rgba, smoothstep, transparent, vec2 }
 import ../river/bed { Bed }
 import ../river/map
 import ../river/narrows
 import ../valley/valley { Valley }
 import ../visit/visit { Visit }
+import ./forest
 import ./jams
 import ./land
 import ./logs
 import ./marks
 import ./sawmills
-import ./view { View }
+import ./view { View, rough_noise }
 import ./water { Water }
 import ./works
 
+const sunlight = rgb(1, 0.97, 0.9)
+const cloud_shade = rgb(0.66, 0.74, 0.85)
+
 // All that stays on the GPU from frame to frame.
-pub type Scene { bed: Texture, banked: gpu.Buffer<logs.Banked>, rocks: gpu.Buffer<narrows.Rock> }
+pub type Scene {
+  bed: Texture,
+  banked: gpu.Buffer<logs.Banked>,
+  rocks: gpu.Buffer<narrows.Rock>,
+  forest: gpu.Buffer<forest.Prop>,
+}
 
 pub fn Scene.new(valley: Valley) -> Scene {
   Scene {
     bed: picture_of(valley.bed),
     banked: logs.tops_of(valley.piles),
     rocks: gpu.Buffer.of(narrows.rocks),
+    forest: forest.plant(valley),
   }
 }
 
@@ -59,13 +69,15 @@ pub fn Scene.draw(self, canvas: HTMLCanvasElement, camera: Camera2d, visit: Visi
   frame.render_to_screen(black, (edit pass) => {
     pass.camera = camera
     @draw_ground(edit pass, swells, view)
-    logs.draw_banked(edit pass, @banked, valley.piles, view)
     logs.draw_afloat(edit pass, valley.drifters, visit.lag, view)
+    forest.draw(edit pass, @forest, view)
+    logs.draw_banked(edit pass, @banked, valley.piles, view)
     works.draw_dams(edit pass, valley.waters, view)
     works.draw_booms(edit pass, valley.booms, view)
     jams.draw_rocks(edit pass, @rocks, view)
     jams.draw_logs(edit pass, valley, visit.preview, view)
     sawmills.draw(edit pass, valley.outputs, view)
+    draw_daylight(edit pass, view)
     if visit.release is some(release) { marks.draw_release(edit pass, release, view) }
     if visit.preview is some(shown) { marks.draw_preview(edit pass, shown, view) }
   })
@@ -74,7 +86,7 @@ pub fn Scene.draw(self, canvas: HTMLCanvasElement, camera: Camera2d, visit: Visi
 fn Scene.draw_ground(self, edit pass: RenderPass, swells: Texture, view: View) {
   pass.fill(pixel => {
     at = pixel.position_2d()
-    cell = @bed.sample(onto_map(at) / map.size)
+    cell = @bed.sample(land.onto_map(at) / map.size)
     swell = swells.sample(at / map.size).r
     shore = cell.r + noise(at / 9) * 2 - 2.5 - swell * 4
     wetness = view.cover(shore)
@@ -92,9 +104,11 @@ fn Scene.draw_ground(self, edit pass: RenderPass, swells: Texture, view: View) {
   })
 }
 
-// Beyond the map, its edge is drawn out in waves, so that the rills go winding on.
-fn onto_map(at: Vec2) -> Vec2 {
-  (low, high) = (vec2(6, 6), map.size - 6)
-  beyond = at - at.max(low).min(high)
-  (at + vec2(sin(beyond.y / 60).powi(2), sin(beyond.x / 60).powi(2)) * 30).max(low).min(high)
+// Clouds drift over, so that the sun is warm in some places and the shade cool in others.
+fn draw_daylight(edit pass: RenderPass, view: View) {
+  pass.fill_with_alpha(:multiply, pixel => {
+    cloud = rough_noise((pixel.position_2d() - vec2(9, 3) * view.time) / 420)
+    vignette = 1 - (pixel.uv - 0.5).length_squared().powi(2) * 1.5
+    (sunlight.mix(cloud_shade, smoothstep(0.52, 0.72, cloud)) * vignette).opaque()
+  })
 }

@@ -120,7 +120,7 @@ fn BoomPose.color_at(self, offset: Vec2, view: View) -> Rgba {
   for k in 1..=3 {
     paint_driver(
       edit picture,
-      offset - @arm * (F32(k) * booms.length / 4),
+      offset - @arm * ((F32(k * 2) + 0.5) * stick),
       paint,
       view.time * @effort + F32(k * 2),
       view,

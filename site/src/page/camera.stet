@@ -6,16 +6,14 @@ import ../river/map
 // The closest view has this many of the page's pixels for each of the map's units.
 const closest_scale: F32 = 10
 
-// A tall or a wide window shows only part of the map, in place of more than this around it.
-pub const widest_view = vec2(2600, 1500)
-
 // `window` is its size in the page's pixels, and a `zoom` of 1 is all the way out.
 pub type Camera { window: Vec2 = map.size, center: Vec2 = map.size / 2, zoom: F32 = 1 }
 
 pub fn Camera.new() -> Camera { Camera {} }
 
+// The whole map shows, unless the window is so tall or so wide that the scenery would run out.
 fn Camera.widest_scale(self) -> F32 {
-  (fitting, least) = (@window / map.size, @window / widest_view)
+  (fitting, least) = (@window / map.size, @window / map.widest_view)
   max(min(fitting.x, fitting.y), max(least.x, least.y))
 }
 

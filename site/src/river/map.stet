@@ -4,6 +4,9 @@ import ../rules/owners { Owner }
 
 pub const size = vec2(1920, 1080)
 
+// The scenery goes on beyond the map, to fill a view of this size.
+pub const widest_view = vec2(2600, 1500)
+
 // A stream is a smooth curve through its bends. `radius` is half of its width there.
 pub data Bend { at: Vec2, radius: F32 }
 

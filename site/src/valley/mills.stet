@@ -24,19 +24,14 @@ fn build(owner: Owner) -> Mill {
   end = stations[course.mouth_of(stream)]
   (house, yard) = site_of(owner)
   toward = (house - end.at).normalize_or_zero()
-  Mill {
-    owner,
-    pond: end.at,
-    intake: end.at + toward * (end.radius - 12),
-    house, yard,
-  }
+  Mill { owner, pond: end.at, intake: end.at + toward * (end.radius - 12), house, yard }
 }
 
 // Where a mill's house and its lumber yard stand.
 table site_of(owner: Owner) -> (Vec2, Vec2) {
-  :garnet => (vec2(1866, 560), vec2(1862, 462))
-  :amber => (vec2(1322, 458), vec2(1425, 462))
-  :jade => (vec2(1530, 915), vec2(1630, 930))
+  :garnet  => (vec2(1866, 560), vec2(1862, 462))
+  :amber   => (vec2(1322, 458), vec2(1425, 462))
+  :jade    => (vec2(1530, 915), vec2(1630, 930))
   :heather => (vec2(1004, 692), vec2(1105, 668))
 }
 
