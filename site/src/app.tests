@@ -1,94 +1,125 @@
-import shading { Vec2, vec2 }
-import test_tabs { BrowserTab, TestColor, css, open_blank_tab, open_tab, wait }
+import shading { Vec2, direction, vec2 }
+import test_tabs { css, open_tab }
+import ./looking {
+  click_here, color_at, count_near, is_green, is_lit, is_painted, is_water, look, next_frame,
+  numbers_in, open_valley, pass_time, point_at,
+}
+import ./river/course { stations }
 import ./river/narrows
+import ./valley/booms
+import ./valley/mills
 
 with test_tabs
 
-// In a window of this size, a pixel is two of the map's units.
-fn open_valley() -> BrowserTab {
-  tab = open_blank_tab()
-  tab.add_gpu()
-  tab.resize(960, 540)
-  tab.visit("/")
-  wait(50ms)
-  tab
-}
+const in_the_gorge = vec2(1110, 265)
+const in_the_lake = vec2(1310, 215)
 
-fn color_at(tab: BrowserTab, at: Vec2) -> TestColor {
-  tab.color_at(css("canvas"), F64(at.x / 2), F64(at.y / 2))
-}
-
-test "the lake is blue, and the land is green" {
-  set_time_limit(5m)
+test "the first screen has water, woods, snow, piles, dams, rocks, a jam and the mills" {
+  set_time_limit(10m)
   tab = open_valley()
-  (lake, land) = (color_at(tab, vec2(1400, 110)), color_at(tab, vec2(1150, 500)))
-  expect lake.b > lake.g > lake.r
-  expect land.g > land.r and land.g > land.b
+  look(tab)
+  expect count_near(tab, vec2(130, 660), is_water) == 9
+  expect count_near(tab, vec2(1560, 440), is_green) == 9
+  expect count_near(tab, vec2(1120, 520), c => is_green(c) and c.r < 35, apart: 10) > 1
+  expect count_near(tab, vec2(660, 460), c => min(c.r, c.b) > 160) > 5
+  expect count_near(tab, in_the_gorge, is_water) == 0
+  for rock in narrows.rocks {
+    stone = color_at(tab, rock.at)
+    expect (stone.r - stone.b).abs() < 25 and (stone.r - stone.g).abs() < 15
+  }
+
+  for mill in mills.all {
+    (owner, dam) = (mill.owner, course.dam_of(mill.owner))
+    expect is_painted(color_at(tab, mill.house + vec2(6, -5)), owner)
+    expect count_near(tab, stations[dam + 18].beside(-30), c => is_painted(c, owner), apart: 2) > 0
+    if owner != :garnet {
+      expect is_painted(color_at(tab, stations[dam].beside(5)), owner)
+    }
+  }
 }
 
-// Lets time pass without the cost of drawing it, and then draws.
-fn pass_time(tab: BrowserTab, time: Duration) {
-  tab.set_gpu_drawing(false)
-  tab.set_frame_rate(4)
-  wait(time)
-  tab.set_gpu_drawing(true)
-  wait(500ms)
-}
-
-// How many of 25 pixels around a point pass a test.
-fn count_near(tab: BrowserTab, at: Vec2, passes: fn(TestColor) -> Bool) -> Int {
-  List
-    .filled_by(25, k => at + vec2(F32(k % 5 - 2), F32(k / 5 - 2)) * 4)
-    .count(point => passes(color_at(tab, point)))
-}
-
-fn is_wood(color: TestColor) -> Bool { color.r > color.g > color.b }
-
-fn is_garnet(color: TestColor) -> Bool { color.r > color.g + 40 and color.r > color.b + 40 }
-
-test "logs are piled on the banks, and a surge carries them down the creek" {
-  set_time_limit(5m)
+test "a click on a dam opens it, and its surge carries logs down the creek" {
+  set_time_limit(10m)
   tab = open_valley()
-  expect count_near(tab, vec2(400, 115), is_garnet) > 10
-  expect count_near(tab, vec2(630, 275), is_garnet) == 0
-  pass_time(tab, 10s)
-  expect count_near(tab, vec2(630, 275), is_garnet) > 10
+  dam = course.dam_of(:amber)
+  (spillway, creek) = (stations[dam + 1].at, stations[dam + 34].at)
+  look(tab)
+  expect color_at(tab, spillway).r < 100
+  expect count_near(tab, creek, c => is_painted(c, :amber)) < 2
+
+  point_at(tab, stations[dam].at)
+  click_here(tab)
+  pass_time(tab, 6s)
+  look(tab)
+  expect color_at(tab, spillway).r > 140
+  expect count_near(tab, creek, c => is_painted(c, :amber)) > 3
+
+  tab.click("Shut Amber's dam")
+  next_frame(tab)
+  expect tab.is_visible("Open Amber's dam")
 }
 
-test "a jam builds up against a rock, and stays when the surge has passed" {
-  set_time_limit(5m)
+test "the key log lights its whole jam, and plucking it fans that many out over the lake" {
+  set_time_limit(10m)
   tab = open_valley()
-  stone = color_at(tab, narrows.rocks[4].at)
-  expect (stone.r - stone.b).abs() < 25
-  expect count_near(tab, vec2(795, 322), is_wood) == 0
-  pass_time(tab, 35s)
-  expect count_near(tab, vec2(795, 322), is_wood) > 15
+  tab.click(css(".sign.gorge"))
+  pass_time(tab, 6s)
+  look(tab)
+  jammed = numbers_in(tab, ".gorge .count")[0].with_commas()
+  expect tab.texts(css(".aim")) == ["The key log! Frees {jammed} logs"]
+  expect count_near(tab, in_the_gorge, is_lit) > 6
+  expect count_near(tab, in_the_lake, is_water) > 6
+
+  tab.click(css(".sign.gorge"))
+  pass_time(tab, 3s)
+  expect tab.texts(css(".release")) == ["{jammed} logs came free"]
+  expect not tab.is_visible(css(".sign.gorge"))
+  look(tab)
+  expect count_near(tab, in_the_lake, is_water) < 4
 }
 
-// The first number in an element's text.
-fn number_in(tab: BrowserTab, selector: Str) -> Int {
-  text = tab.texts(css(selector)).join(" ").replace(",", "")
-  text.split(' ').list().filter_map(word => word.to_int()).first() else panic("no number")
-}
-
-fn is_lit(color: TestColor) -> Bool { color.r > 170 and color.g > 150 and color.b < color.g }
-
-test "the key log lights up its whole jam, and plucking it frees that many" {
-  set_time_limit(5m)
+test "pointing at another log dims the rest of the jam, and a click frees only what it held" {
+  set_time_limit(10m)
   tab = open_valley()
-  pass_time(tab, 25s)
-  expect count_near(tab, vec2(745, 318), is_lit) < 5
+  point_at(tab, vec2(1075, 275))
+  look(tab)
+  (jammed, held) = (numbers_in(tab, ".gorge .count")[0], numbers_in(tab, ".aim")[0])
+  expect 0 < held < jammed / 2
 
-  tab.click(css(".sign.needle"))
-  wait(250ms)
-  jammed = number_in(tab, ".needle .count")
-  expect tab.texts(css(".aim")) == ["The key log! Frees {jammed.with_commas()} logs"]
-  expect count_near(tab, vec2(745, 318), is_lit) > 15
+  // The thread to the rock has to cross this line.
+  line = List.filled_by(50, k => color_at(tab, vec2(1110, 215 + F32(k * 2))))
+  expect line.any(c => c.g > 180 and c.b > 200)
+  expect line.count(c => max(c.r, c.g) < 180) > 40
 
-  tab.click(css(".sign.needle"))
-  wait(250ms)
-  expect tab.texts(css(".release")) == ["{jammed.with_commas()} logs came free"]
-  expect not tab.is_visible(css(".sign.needle"))
+  click_here(tab)
+  expect numbers_in(tab, ".release") == [held]
+  expect numbers_in(tab, ".gorge .count")[0] >= jammed - held
+}
+
+test "a boom swings when it's dragged, and when its sign is pressed" {
+  set_time_limit(10m)
+  tab = open_valley()
+  boom = booms.moorings[0]
+  (out, shut) = (
+    boom.hinge + direction(boom.out) * booms.length,
+    boom.hinge + direction(boom.shut) * booms.length,
+  )
+  point_at(tab, out)
+  tab.pointer_down()
+  point_at(tab, shut + vec2(20, 0))
+  tab.pointer_up()
+  pass_time(tab, 2s)
+  look(tab)
+  expect is_painted(color_at(tab, shut), :garnet) and not is_painted(color_at(tab, out), :garnet)
+
+  tab.click("Swing Garnet's boom out")
+  pass_time(tab, 2s)
+  look(tab)
+  expect is_painted(color_at(tab, out), :garnet)
+
+  // By now the mill has sawn its first stack of lumber.
+  stack = color_at(tab, mills.all[0].yard + vec2(-39, -28))
+  expect stack.r > stack.g > stack.b > 110
 }
 
 test "a browser that has no GPU is told so" {

@@ -74,8 +74,8 @@ pub fn Scene.draw(self, canvas: HTMLCanvasElement, camera: Camera2d, visit: Visi
     logs.draw_banked(edit pass, @banked, valley.piles, view)
     works.draw_dams(edit pass, valley.waters, view)
     works.draw_booms(edit pass, valley.booms, view)
-    jams.draw_rocks(edit pass, @rocks, view)
     jams.draw_logs(edit pass, valley, visit.preview, view)
+    jams.draw_rocks(edit pass, @rocks, view)
     sawmills.draw(edit pass, valley.outputs, view)
     draw_daylight(edit pass, view)
     if visit.release is some(release) { marks.draw_release(edit pass, release, view) }

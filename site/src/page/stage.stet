@@ -7,7 +7,7 @@ import extra/gestures { Motion }
 import extra/zoomable/buttons { Buttons }
 import ../draw/scene { Scene }
 import ../valley/booms { BoomId }
-import ../valley/valley { Valley }
+import ../valley/opening
 import ../visit/report { Report }
 import ../visit/visit { Command, Visit }
 import ./camera { Camera }
@@ -46,10 +46,7 @@ task find_gpu {
 task play {
   run while @screen is some(canvas)
 
-  var valley = Valley(1)
-  valley.toggle_dam(:garnet)
-  valley.toggle_dam(:jade)
-  var visit = Visit(valley), scene: Scene? = none
+  var visit = Visit(opening.under_way(1)), scene: Scene? = none
   var last_frame = await Window.next_frame()
   loop {
     now = await Window.next_frame()

@@ -10,9 +10,11 @@ import ./drift { Drifter, half_length }
 // Logs heap up this high in one of the bed's cells. After that they're swept underneath.
 const highest_heap = 3
 
-// At each step, a log that touches a bare rock or a jam has these chances of lodging there.
-const rock_grip = 0.02
-const jam_grip = 0.6
+// At each step, a log has these chances of lodging on a bare rock, at the edge of a jam, and inside
+// one. The edge's is low, so that a jam packs tight before it spreads.
+const rock_grip = 0.03
+const edge_grip = 0.07
+const heap_grip = 0.5
 
 // How often a log that touches two others rests on both.
 const second_support_chance = 0.3
@@ -68,7 +70,7 @@ pub fn Tangle.snag(
 ) -> Bool {
   if @heaps[drifter.cell]?.height == highest_heap { return false }
   (on, also_on) = @contacts(rock, drifter) else return false
-  if not rng.chance(jam_grip) { return false }
+  if not rng.chance(if @covers(drifter.cell) { heap_grip } else { edge_grip }) { return false }
 
   support: Support = :logs(on, if rng.chance(second_support_chance) { also_on } else { on })
   axis = drifter.axis.rotate(direction(F32(rng.float()) * 2.4 - 1.2))

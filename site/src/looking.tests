@@ -1,0 +1,71 @@
+// Helpers for the tests that open the page and look at its picture.
+import shading { Vec2, vec2 }
+import test_tabs { BrowserTab, TestColor, css, open_blank_tab, wait }
+import ./rules/owners { Owner }
+
+// In a window of this size, a pixel is two of the map's units. The GPU is software, and slow, so
+// nothing is drawn except by `look`.
+pub fn open_valley() -> BrowserTab {
+  tab = open_blank_tab()
+  tab.add_gpu()
+  tab.resize(960, 540)
+  tab.set_frame_rate(4)
+  tab.visit("/")
+  pass_time(tab, 500ms)
+  tab
+}
+
+pub fn pass_time(tab: BrowserTab, time: Duration) {
+  tab.set_gpu_drawing(false)
+  wait(time)
+}
+
+pub fn next_frame(tab: BrowserTab) { pass_time(tab, 250ms) }
+
+pub fn look(tab: BrowserTab) {
+  tab.set_gpu_drawing(true)
+  wait(500ms)
+}
+
+pub fn point_at(tab: BrowserTab, at: Vec2) {
+  tab.point_at(css("canvas"), F64(at.x / 2), F64(at.y / 2))
+}
+
+pub fn click_here(tab: BrowserTab) {
+  tab.pointer_down()
+  tab.pointer_up()
+  next_frame(tab)
+}
+
+pub fn color_at(tab: BrowserTab, at: Vec2) -> TestColor {
+  tab.color_at(css("canvas"), F64(at.x / 2), F64(at.y / 2))
+}
+
+// How many of the nine pixels around a point of the map pass a test.
+pub fn count_near(tab: BrowserTab, at: Vec2, passes: fn(TestColor) -> Bool, apart: F32 = 4) -> Int {
+  List
+    .filled_by(9, k => at + vec2(F32(k % 3 - 1), F32(k / 3 - 1)) * apart)
+    .count(point => passes(color_at(tab, point)))
+}
+
+pub fn is_water(c: TestColor) -> Bool { c.b > c.r + 25 and c.b > c.g - 15 and c.g > c.r }
+
+pub fn is_green(c: TestColor) -> Bool { c.g > c.r and c.g > c.b }
+
+pub fn is_lit(c: TestColor) -> Bool { c.r > 190 and c.g > 170 and 130 < c.b < c.g }
+
+// Whether a color has the hue of an owner's paint, even when that's mixed with bark.
+pub fn is_painted(c: TestColor, owner: Owner) -> Bool {
+  match owner {
+    :garnet => c.r > c.g + 45 and c.r - c.g > c.g - c.b and c.r > c.b + 45
+    :amber => c.r > c.g and c.g > c.b + 45 and c.g - c.b > c.r - c.g
+    :jade => c.g > c.r + 20 and c.g > c.b + 15 and c.b > 110
+    :heather => c.r > c.g + 20 and c.b > c.g + 15
+  }
+}
+
+// The numbers in the text of whatever matches a selector.
+pub fn numbers_in(tab: BrowserTab, selector: Str) -> List<Int> {
+  text = tab.texts(css(selector)).join(" ").replace(",", "")
+  text.split(' ').list().filter_map(word => word.to_int())
+}
