@@ -57,9 +57,10 @@ task play {
       continue
     }
 
+    spring = visit.spring
     visit.run_frame(replace(edit @commands, []), seconds)
     @report = Report.of(visit)
-    if scene is none { scene = Scene(visit.valley) }
+    if scene is none or visit.spring != spring { scene = Scene(visit.valley) }
     if scene is some(ready) { draw(canvas, ready, visit) }
   }
 }

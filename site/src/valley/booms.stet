@@ -106,6 +106,12 @@ fn Boom.deflect(edit self, edit drifter: Drifter, water: Vec2) -> Vec2 {
     }
   }
 
+  // A log that has slipped under the boom or past its hinge is let go. Poling it on toward the race
+  // would pin it against the bank.
+  if @has_turned(drifter) and (side < -2 or along < -4) {
+    drifter.sorting = Sorting { boom: @mooring.owner, is_turned: false }
+  }
+
   is_turned = @has_turned(drifter)
 
   // At the hinge, a turned log is poled off into the race.

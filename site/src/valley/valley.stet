@@ -91,10 +91,11 @@ pub fn Valley.pluck(edit self, rock: Size, slot: Size) -> Size {
 }
 
 // The part of the cut that has been milled, from 0 to 1.
-pub fn Valley.progress(self) -> F32 {
-  F32(Owner.all.sum(owner => @drive.ledger.account(owner).milled))
-    / F32(max(@drive.ledger.logs.size, 1))
-}
+pub fn Valley.progress(self) -> F32 { F32(@milled()) / F32(max(@drive.ledger.logs.size, 1)) }
+
+pub fn Valley.is_done(self) -> Bool { @milled() == @drive.ledger.logs.size }
+
+fn Valley.milled(self) -> Int { Owner.all.sum(owner => @drive.ledger.account(owner).milled) }
 
 // The time in seconds, for animation. It starts again each hour, since an F32 has few digits.
 pub fn Valley.clock(self) -> F32 {

@@ -141,3 +141,19 @@ test "a boom that's shut lets nothing into its race, and one that's half out tak
 test "a great rush swamps the sorters, and logs go to the wrong mill" {
   expect sort_from_lake(1800, [1, 1, 1]).strays() > 1000
 }
+
+test "no log is left behind, however the booms are swung in a rush" {
+  set_time_limit(5m)
+  seed = each(1..=6)
+  var valley = Valley(seed, cut: 2000), rng = random.new(seed)
+  lake = Narrows.gorge.throat() + 5
+  for owner in Owner.all { valley.scatter(owner, 2000, lake, lake + 80) }
+  for edit pile in valley.piles { pile.logs.clear() }
+  for _ in 0..30 {
+    valley.swing_boom(rng.below(3), F32(rng.float()) * 2 - 0.5)
+    valley.run(1)
+  }
+
+  valley.run(35)
+  expect valley.drifters.map(drifter => drifter.at) == []
+}

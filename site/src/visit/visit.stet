@@ -5,9 +5,11 @@ import ../river/narrows { Narrows }
 import ../rules/jam { key_slot }
 import ../rules/owners { Owner }
 import ../valley/booms { BoomId }
-import ../valley/drift { step_seconds }
+import ../valley/drift { step_seconds, steps_per_second }
+import ../valley/opening
 import ../valley/tangle
 import ../valley/valley { Valley }
+import ./crew
 import ./preview { Preview, Target }
 
 // `at` is on the map, and `reach` is how far from there the pointer can pick something.
@@ -18,29 +20,45 @@ pub type Command =
   | toggle_dam(Owner)
   | toggle_boom(BoomId)
   | drag_boom(BoomId, Vec2)
+  | toggle_pause
+  | next_spring
 
 // A pluck, and how many seconds ago it was.
 pub data Release { at: Vec2, count: Size, age: F32 = 0 }
 
 pub const release_seconds: F32 = 4
 
+// The crew takes over when the visitor has done nothing for this long, and then acts this often.
+const handover_steps = 20 * steps_per_second
+const crew_interval = 5 * steps_per_second / 2
+
+// When the last log is in, the crew waits this long before it starts another spring.
+const rest_steps = 20 * steps_per_second
+
 // `preview` follows `aim`, but only at the end of a frame, so it's always what's on the screen.
-// `lag` is the time since the valley's last step.
+// `lag` is the time since the valley's last step, and `spring` counts the drives from 1.
 pub type Visit {
   pub readonly valley: Valley,
   pub readonly preview: Preview? = none,
   pub readonly release: Release? = none,
   pub readonly lag: F32 = 0,
+  pub readonly spring: Int = 1,
+  pub readonly is_paused: Bool = false,
   aim: Target? = none,
+  idle_steps: Int = 0,
+  steps_since_done: Int = 0,
 }
 
 pub fn Visit.new(take valley: Valley) -> Visit { Visit { valley } }
 
+pub fn Visit.is_crew_driving(self) -> Bool { @idle_steps >= handover_steps }
+
 // The commands go first, so that a jam can't grow between a preview and its pluck.
 pub fn Visit.run_frame(edit self, commands: [Command], seconds: F32) {
   for command in commands { @obey(command) }
+  if not commands.is_empty() { @idle_steps = 0 }
 
-  @lag += seconds
+  if not @is_paused { @lag += seconds }
   while @lag >= step_seconds {
     @step()
     @lag -= step_seconds
@@ -50,9 +68,18 @@ pub fn Visit.run_frame(edit self, commands: [Command], seconds: F32) {
 }
 
 fn Visit.step(edit self) {
+  @idle_steps += 1
+  if @valley.is_done() { @steps_since_done += 1 }
+  if @is_crew_driving() and @idle_steps % crew_interval == 0 { @let_crew_act() }
+
   @valley.step()
   if edit @release is some(release) { release.age += step_seconds }
   if @release is some(release) and release.age > release_seconds { @release = none }
+}
+
+fn Visit.let_crew_act(edit self) {
+  for command in crew.orders(@valley, @preview) { @obey(command) }
+  if @steps_since_done >= rest_steps { @obey(:next_spring) }
 }
 
 fn Visit.obey(edit self, command: Command) {
@@ -62,6 +89,12 @@ fn Visit.obey(edit self, command: Command) {
     :toggle_dam(owner) => @valley.toggle_dam(owner)
     :toggle_boom(boom) => @valley.toggle_boom(boom)
     :drag_boom(boom, to) => @valley.swing_boom(boom, booms.moorings[boom].swing_toward(to))
+    :toggle_pause => @is_paused = not @is_paused
+    :next_spring => self = Visit {
+      valley: opening.under_way(@spring + 1),
+      spring: @spring + 1,
+      idle_steps: @idle_steps,
+    }
     :tap_key_log(place) => @tap_log(tangle.jammed_rock(@valley.drive, place)
       .map(rock => Target { rock, slot: key_slot }))
   }

@@ -59,3 +59,41 @@ test "a dragged boom comes to point at the pointer" {
   boom = visit.valley.booms[0]
   expect boom.arm.dot((pointer - boom.mooring.hinge).normalize_or_zero()) > 0.9999
 }
+
+test "the crew touches nothing while a visitor is driving, and takes over when they stop" {
+  var visit = growing_jam()
+  for _ in 0..4 { visit.run_frame([:hover(vec2(0, 0), 5)], 15) }
+  expect tangle.jammed_rock(visit.valley.drive, :needle) is not none
+  expect visit.valley.waters.levels.sum() == 0 and not visit.is_crew_driving()
+
+  visit.run_frame([], 6)
+  shown = visit.preview else panic("no preview")
+  expect shown.is_key() and visit.valley.waters.levels.sum() > 0
+  visit.run_frame([], 2)
+  expect visit.release?.at == shown.at
+}
+
+test "nothing moves during a pause" {
+  var visit = growing_jam()
+  before = copy visit.valley.drifters
+  visit.run_frame([:toggle_pause], 30)
+  expect visit.valley.drifters == before
+  visit.run_frame([:toggle_pause], 0.1)
+  expect visit.valley.drifters != before
+}
+
+test "left alone, the crew mills all hundred thousand logs, most at home, and starts again" {
+  set_time_limit(10m)
+  var visit = Visit(opening.under_way(1))
+  while not visit.valley.is_done() and visit.valley.steps < 15 * 60 * steps_per_second {
+    visit.run_frame([], 1)
+  }
+
+  accounts = Owner.all.map(owner => visit.valley.drive.ledger.account(owner))
+  for account in accounts { expect account.milled == 25_000 and account.home > 15_000 }
+
+  visit.run_frame([], 18)
+  expect visit.spring == 1
+  visit.run_frame([], 5)
+  expect visit.spring == 2 and visit.valley.progress() < 0.01
+}

@@ -1,0 +1,66 @@
+// What the river's own crew does while no visitor is driving. They use a visitor's commands.
+import ../river/course
+import ../river/narrows { Narrows, rocks }
+import ../rules/jam { key_slot }
+import ../rules/owners { Owner }
+import ../rules/waters { pond_capacity }
+import ../valley/booms { Boom }
+import ../valley/drift { steps_per_second }
+import ../valley/tangle
+import ../valley/valley { Valley }
+import ./preview { Preview }
+import ./visit { Command }
+
+pub fn orders(valley: Valley, preview: Preview?) -> List<Command> {
+  var commands = List<Command>()
+  if dam_to_open(valley) is some(owner) { commands.push(:toggle_dam(owner)) }
+  if jam_to_break(valley, preview) is some(place) { commands.push(:tap_key_log(place)) }
+  for k, boom in valley.booms {
+    if boom.is_out() != is_needed(boom, valley) { commands.push(:toggle_boom(k)) }
+  }
+
+  commands
+}
+
+// They open one dam at a time, for the owner who has the most logs waiting.
+fn dam_to_open(valley: Valley) -> Owner? {
+  if Owner.all.any(owner => valley.waters.dam(owner).is_open) { return none }
+
+  ledger = valley.drive.ledger
+  Owner.all
+    .filter(owner => valley.waters.dam(owner).stored == pond_capacity and ledger.account(owner).banked > 0)
+    .max_by(owner => ledger.account(owner).banked)
+}
+
+// They let a jam grow for this many seconds, so that it's worth watching when it goes.
+table patience(place: Narrows) -> Int {
+  :needle => 24
+  :hogback => 27
+  :gorge => 36
+}
+
+// A key log takes two taps, so an onlooker sees its preview first.
+fn jam_to_break(valley: Valley, preview: Preview?) -> Narrows? {
+  if preview is some(shown) and shown.is_key() { return rocks[shown.target.rock].narrows }
+
+  is_sweeping_up = valley.progress() > 0.9
+  for place in Narrows.all {
+    rock = tangle.jammed_rock(valley.drive, place) else continue
+    age = valley.steps - valley.tangle.lodged[rock][key_slot].since
+    if age > (if is_sweeping_up { 4 } else { patience(place) }) * steps_per_second { return place }
+  }
+
+  none
+}
+
+// A boom is swung in ahead of a rush that has few of its own logs.
+fn is_needed(boom: Boom, valley: Valley) -> Bool {
+  hinge = course.nearest_on(:main, boom.mooring.hinge)
+  var own = 0, others = 0
+  for drifter in valley.drifters {
+    if not (hinge - 24 < valley.bed.cells[drifter.cell].station <= hinge) { continue }
+    if drifter.owner == boom.mooring.owner { own += 1 } else { others += 1 }
+  }
+
+  others < 1100 + own * 2
+}
