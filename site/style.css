@@ -20,3 +20,22 @@ canvas.aiming { cursor: pointer; }
 .amber { --brand: #f7b82e; }
 .jade { --brand: #62f0c0; }
 .heather { --brand: #d69cf7; }
+
+.panel {
+  position: absolute; bottom: 0.7em; left: 0.7em; width: 33.5em; max-width: calc(100% - 1.4em); padding: 0.6em 0.9em 0.7em;
+  border: 1px solid #ffffff26; border-radius: 0.7em; background: #1d1812f2; color: var(--chalk);
+  box-shadow: 0 3px 12px #0007; font-size: var(--map-text); line-height: 1.35;
+}
+.panel header { display: flex; align-items: center; }
+.panel h1 { flex: 1; margin: 0; font-size: 1.9em; }
+.panel .advice { margin: 0 0 0.5em; color: var(--gold); font-size: 1.1em; }
+
+/* The columns have fixed widths, so that they keep still while the figures change. */
+.tally, .tally :is(table, thead, tr, th, td) { border: 0; background: none; box-shadow: none; font-size: inherit; }
+.tally table { width: 100%; min-width: 0; table-layout: fixed; }
+.tally :is(th, td) { height: auto; padding: 0.15em 0; white-space: nowrap; }
+.tally .owner { color: var(--brand); }
+
+@media (max-width: 600px) {
+  .panel { bottom: auto; top: 0.7em; width: 100%; }
+}

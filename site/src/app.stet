@@ -1,10 +1,75 @@
 // The page: the valley fills the window, and everything else lies over it.
+import icons { Icon }
+import widgets/shortcuts
+import widgets/tooltips { Tooltips }
+import ./page/dialogs { DriveIsIn, Help }
+import ./page/keys
 import ./page/signs { Signs }
 import ./page/stage { Stage }
+import ./page/tally { Tally }
+import ./visit/report { Report }
 
 view Page() {
-  <main class="dark">
+  var listener = shortcuts.Listener()
+
+  <main
+    class="dark"
+    on.keydown={if @listener.press(event, keys.all) is some(command) { stage.send(command) }}
+  >
     <Stage/>
-    if stage.report is some(report) { <Signs report={report}/> }
+    if stage.report is some(report) {
+      <Signs report={report}/>
+      <Panel report={report}/>
+      if report.is_done {
+        <DriveIsIn accounts={report.accounts} on.close={stage.send(:next_spring)}/>
+      }
+    }
+    <Tooltips/>
   </main>
+}
+
+view Panel(report: Report) {
+  var shows_help = false
+  live pause_label = if report.is_paused { "Resume" } else { "Pause" }
+
+  <section class="panel">
+    <header>
+      <h1>"The Spring Log Drive"</h1>
+      <button
+        class="ghost icon"
+        aria-label={@pause_label}
+        data-tip={@pause_label}
+        on.click={stage.send(:toggle_pause)}
+      >
+        if report.is_paused { <Icon name={icons.play}/> } else { <Icon name={icons.pause}/> }
+      </button>
+      <button class="ghost icon" aria-label="Help" data-tip="Help" on.click={@shows_help = true}>
+        <Icon name={icons.info}/>
+      </button>
+    </header>
+    <p class="advice">{advice(report)}</p>
+    <Tally accounts={report.accounts}/>
+  </section>
+  if @shows_help { <Help on.close={@shows_help = false}/> }
+}
+
+fn advice(report: Report) -> Text {
+  if report.is_crew_driving { return "The crew is driving. Touch anything to take over." }
+  if report.aim is some(aim) {
+    return if aim.is_key {
+      "This log holds the whole jam. Pluck it!"
+    } else {
+      "Follow the blue thread to the key log."
+    }
+  }
+
+  if report.booms.any(boom => boom.is_swamped()) {
+    return "A swamped boom sends logs to the wrong mill."
+  }
+
+  if report.jams.any(jam => jam.count > 500) {
+    return "Point at a jam, and find the log that holds it together."
+  }
+
+  "Open a dam to float more logs off the banks."
 }

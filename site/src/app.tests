@@ -1,5 +1,5 @@
 import shading { Vec2, direction, vec2 }
-import test_tabs { css, open_tab }
+import test_tabs { BrowserTab, becomes_true, css, open_tab }
 import ./looking {
   click_here, color_at, count_near, is_green, is_lit, is_painted, is_water, look, next_frame,
   numbers_in, open_valley, pass_time, point_at,
@@ -120,6 +120,68 @@ test "a boom swings when it's dragged, and when its sign is pressed" {
   // By now the mill has sawn its first stack of lumber.
   stack = color_at(tab, mills.all[0].yard + vec2(-39, -28))
   expect stack.r > stack.g > stack.b > 110
+}
+
+// Each owner's banked, afloat, jammed, milled and cut, as the table shows them.
+fn figures(tab: BrowserTab) -> List<List<Int>> {
+  List.filled_by(4, k => numbers_in(tab, ".tally tbody tr:nth-child({k + 1}) td"))
+}
+
+test "the table adds up, and a pluck moves just the previewed logs from jammed to afloat" {
+  set_time_limit(10m)
+  tab = open_valley()
+  pass_time(tab, 8s)
+  tab.press("p")
+  tab.click(css(".sign.needle"))
+  next_frame(tab)
+  expect tab.texts(css(".tally thead th"))
+    == ["Brand", "Banks", "Afloat", "Jammed", "Milled", "= Cut", "Own mill"]
+  expect tab.texts(css(".tally .owner")) == ["Garnet", "Amber", "Jade", "Heather"]
+  expect tab.texts(css(".advice")) == ["This log holds the whole jam. Pluck it!"]
+
+  (before, previewed) = (figures(tab), numbers_in(tab, ".aim")[0])
+  for row in before {
+    expect row[..4].sum() == 25_000 and row[4] == 25_000 and row[0] > 20_000 and row[3] > 0
+  }
+
+  expect before.sum(row => row[2]) == numbers_in(tab, ".sign .count").sum()
+
+  tab.click(css(".sign.needle"))
+  pass_time(tab, 1s)
+  after = figures(tab)
+  expect after.sum(row => row[1]) == before.sum(row => row[1]) + previewed
+  expect after.sum(row => row[2]) == before.sum(row => row[2]) - previewed
+
+  // Only the first two owners' creeks lead to the Needle.
+  expect after[2..] == before[2..]
+}
+
+test "a finger previews with one tap, and plucks with a second" {
+  set_time_limit(10m)
+  tab = open_valley()
+  for taps in 1..=2 {
+    tab.finger_down(css("canvas"), 550.0, 135.0)
+    tab.finger_up()
+    next_frame(tab)
+    expect tab.is_visible(css(".aim")) == (taps == 1)
+      and tab.is_visible(css(".release")) == (taps == 2)
+  }
+}
+
+test "the drive is still there after the GPU has been lost" {
+  set_time_limit(10m)
+  tab = open_valley()
+  pass_time(tab, 2s)
+  tab.click("Pause")
+  next_frame(tab)
+  before = figures(tab)
+  tab.lose_gpu()
+  pass_time(tab, 5s)
+  tab.set_gpu_drawing(true)
+  expect becomes_true(5s, () => tab.is_visible("Resume"))
+  look(tab)
+  expect figures(tab) == before
+  expect is_water(color_at(tab, vec2(130, 660))) and is_green(color_at(tab, vec2(1560, 440)))
 }
 
 test "a browser that has no GPU is told so" {

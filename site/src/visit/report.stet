@@ -2,6 +2,7 @@
 // instead.
 import shading { Vec2 }
 import ../river/narrows { Narrows, rocks }
+import ../rules/ledger { Account }
 import ../rules/owners { Owner }
 import ../rules/waters { Dam }
 import ../valley/booms { Boom }
@@ -18,6 +19,10 @@ pub data Report {
   jams: List<JamReport>,
   aim: AimReport?,
   release: Release?,
+  accounts: List<Account>,
+  is_paused: Bool,
+  is_crew_driving: Bool,
+  is_done: Bool,
 }
 
 pub fn Report.of(visit: Visit) -> Report {
@@ -34,5 +39,9 @@ pub fn Report.of(visit: Visit) -> Report {
       is_key: shown.is_key(),
     }),
     release: visit.release,
+    accounts: Owner.all.map(owner => drive.ledger.account(owner)),
+    is_paused: visit.is_paused,
+    is_crew_driving: visit.is_crew_driving(),
+    is_done: visit.valley.is_done(),
   }
 }
