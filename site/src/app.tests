@@ -12,6 +12,7 @@ import ./valley/mills
 with test_tabs
 
 const in_the_gorge = vec2(1110, 265)
+const in_the_needle = vec2(765, 320)
 const in_the_lake = vec2(1310, 215)
 
 test "the first screen has water, woods, snow, piles, dams, rocks, a jam and the mills" {
@@ -132,8 +133,10 @@ test "the table adds up, and a pluck moves just the previewed logs from jammed t
   tab = open_valley()
   pass_time(tab, 8s)
   tab.press("p")
-  tab.click(css(".sign.needle"))
   next_frame(tab)
+  tab.click(css(".sign.needle"))
+  look(tab)
+  expect count_near(tab, in_the_needle, is_lit) > 5
   expect tab.texts(css(".tally thead th"))
     == ["Brand", "Banks", "Afloat", "Jammed", "Milled", "= Cut", "Own mill"]
   expect tab.texts(css(".tally .owner")) == ["Garnet", "Amber", "Jade", "Heather"]
@@ -151,6 +154,10 @@ test "the table adds up, and a pluck moves just the previewed logs from jammed t
   after = figures(tab)
   expect after.sum(row => row[1]) == before.sum(row => row[1]) + previewed
   expect after.sum(row => row[2]) == before.sum(row => row[2]) - previewed
+
+  // The picture follows too, though no step has been taken.
+  look(tab)
+  expect count_near(tab, in_the_needle, is_lit) < 2
 
   // Only the first two owners' creeks lead to the Needle.
   expect after[2..] == before[2..]

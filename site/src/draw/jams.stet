@@ -17,7 +17,7 @@ const slewing_steps: F32 = 14
 
 // The oldest logs are drawn last, so that the ones that matter most are never buried. In a preview,
 // the logs that would come free are lit, and the rest of their jam is dimmed.
-pub fn draw_logs(edit pass: RenderPass, valley: Valley, preview: Preview?, view: View) {
+pub fn poses_of(valley: Valley, preview: Preview?) -> List<Pose> {
   var poses = List<Pose>()
   for rock, jam in valley.drive.jams {
     for slot in reverse 0..jam.slots.size {
@@ -31,8 +31,12 @@ pub fn draw_logs(edit pass: RenderPass, valley: Valley, preview: Preview?, view:
     }
   }
 
+  poses
+}
+
+pub fn draw_logs(edit pass: RenderPass, poses: gpu.Buffer<Pose>, view: View) {
   pass.draw_quads(
-    gpu.Buffer.of(poses),
+    poses,
     :premultiplied,
     pose => pose.quad(view),
     (pixel, pose) => pose.color_at(pixel, view),

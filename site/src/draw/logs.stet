@@ -55,16 +55,16 @@ pub fn Pose.color_at(self, pixel: Fragment, view: View) -> Rgba {
 }
 
 // `lag` is the time since the last step, so that logs move smoothly between steps.
-pub fn draw_afloat(edit pass: RenderPass, drifters: [Drifter], lag: F32, view: View) {
+pub fn draw_afloat(edit pass: RenderPass, drifters: gpu.Buffer<Drifter>, lag: F32, view: View) {
   pass.draw_quads(
-    gpu.Buffer.of(drifters),
+    drifters,
     :premultiplied,
     drifter => pose_of(drifter, lag).quad(view),
     (pixel, drifter) => pose_of(drifter, lag).color_at(pixel, view),
   )
 }
 
-pub fn pose_of(drifter: Drifter, lag: F32) -> Pose {
+fn pose_of(drifter: Drifter, lag: F32) -> Pose {
   Pose {
     owner: drifter.owner,
     at: drifter.at + drifter.velocity * lag,

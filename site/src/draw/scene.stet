@@ -6,7 +6,8 @@ import shading { Camera2d, black, noise, rgb, rgba, smoothstep, transparent, vec
 import ../river/bed { Bed }
 import ../river/map
 import ../river/narrows
-import ../valley/valley { Valley }
+import ../valley/drift { Drifter }
+import ../visit/preview { Target }
 import ../visit/visit { Visit }
 import ./forest
 import ./jams
@@ -27,14 +28,36 @@ pub type Scene {
   banked: gpu.Buffer<logs.Banked>,
   rocks: gpu.Buffer<narrows.Rock>,
   forest: gpu.Buffer<forest.Prop>,
+  river: RiverLogs,
 }
 
-pub fn Scene.new(valley: Valley) -> Scene {
+// Sending the river's logs to the GPU is the costliest part of a frame, so it's only done when
+// their `stamp` has changed.
+type RiverLogs { afloat: gpu.Buffer<Drifter>, jammed: gpu.Buffer<logs.Pose>, stamp: Stamp }
+
+// The count is here because a pluck can come between two steps.
+data Stamp { steps: Int, afloat_count: Size, previewed: Target? }
+
+fn Stamp.of(visit: Visit) -> Stamp {
+  Stamp { steps: visit.valley.steps, afloat_count: visit.valley.drifters.size, previewed: visit.preview?.target }
+}
+
+fn RiverLogs.of(visit: Visit) -> RiverLogs {
+  RiverLogs {
+    afloat: gpu.Buffer.of(visit.valley.drifters),
+    jammed: gpu.Buffer.of(jams.poses_of(visit.valley, visit.preview)),
+    stamp: Stamp.of(visit),
+  }
+}
+
+pub fn Scene.new(visit: Visit) -> Scene {
+  valley = visit.valley
   Scene {
     bed: picture_of(valley.bed),
     banked: logs.tops_of(valley.piles),
     rocks: gpu.Buffer.of(narrows.rocks),
     forest: forest.plant(valley),
+    river: RiverLogs.of(visit),
   }
 }
 
@@ -55,7 +78,9 @@ fn picture_of(river: Bed) -> Texture {
   )
 }
 
-pub fn Scene.draw(self, canvas: HTMLCanvasElement, camera: Camera2d, visit: Visit) {
+pub fn Scene.draw(edit self, canvas: HTMLCanvasElement, camera: Camera2d, visit: Visit) {
+  if @river.stamp != Stamp.of(visit) { @river = RiverLogs.of(visit) }
+
   valley = visit.valley
   var frame = Frame.new(canvas)
   view = View {
@@ -69,12 +94,12 @@ pub fn Scene.draw(self, canvas: HTMLCanvasElement, camera: Camera2d, visit: Visi
   frame.render_to_screen(black, (edit pass) => {
     pass.camera = camera
     @draw_ground(edit pass, swells, view)
-    logs.draw_afloat(edit pass, valley.drifters, visit.lag, view)
+    logs.draw_afloat(edit pass, @river.afloat, visit.lag, view)
     forest.draw(edit pass, @forest, view)
     logs.draw_banked(edit pass, @banked, valley.piles, view)
     works.draw_dams(edit pass, valley.waters, view)
     works.draw_booms(edit pass, valley.booms, view)
-    jams.draw_logs(edit pass, valley, visit.preview, view)
+    jams.draw_logs(edit pass, @river.jammed, view)
     jams.draw_rocks(edit pass, @rocks, view)
     sawmills.draw(edit pass, valley.outputs, view)
     draw_daylight(edit pass, view)

@@ -60,12 +60,12 @@ task play {
     spring = visit.spring
     visit.run_frame(replace(edit @commands, []), seconds)
     @report = Report.of(visit)
-    if scene is none or visit.spring != spring { scene = Scene(visit.valley) }
-    if scene is some(ready) { draw(canvas, ready, visit) }
+    if scene is none or visit.spring != spring { scene = Scene(visit) }
+    if edit scene is some(ready) { draw(canvas, edit ready, visit) }
   }
 }
 
-fn draw(canvas: HTMLCanvasElement, scene: Scene, visit: Visit) {
+fn draw(canvas: HTMLCanvasElement, edit scene: Scene, visit: Visit) {
   (width, height) = Window.size()
   @camera.resize(width, height)
   graphics.resize_to_display(canvas)
