@@ -72,6 +72,11 @@ fn draw(canvas: HTMLCanvasElement, edit scene: Scene, visit: Visit) {
   scene.draw(canvas, @camera.shown(), visit)
 }
 
+fn move_camera(motion: Motion) {
+  @camera.follow(motion)
+  send(:look_around)
+}
+
 fn place_of(event: PointerEvent) -> Vec2 { @camera.to_map(vec2(F32(event.x), F32(event.y))) }
 
 // A finger covers more of the screen than a mouse does.
@@ -96,7 +101,7 @@ fn move_pointer(event: PointerEvent) {
     if @held_boom is some(boom) {
       send(:drag_boom(boom, place_of(event)))
     } else {
-      @camera.follow(motion)
+      move_camera(motion)
     }
   } else if @pointers.count() == 0 {
     send(:hover(place_of(event), reach_of(event)))
@@ -109,12 +114,12 @@ fn lift_pointer(event: PointerEvent) {
 
 fn zoom_by(scale: F64) {
   (width, height) = Window.size()
-  @camera.follow(Motion { x: F64(width) / 2.0, y: F64(height) / 2.0, scale })
+  move_camera(Motion { x: F64(width) / 2.0, y: F64(height) / 2.0, scale })
 }
 
 fn steer_by_key(event: KeyEvent) {
   (width, height) = Window.size()
-  if gestures.key(event, F64(width), F64(height)) is some(motion) { @camera.follow(motion) }
+  if gestures.key(event, F64(width), F64(height)) is some(motion) { move_camera(motion) }
 }
 
 pub view Stage() {
@@ -128,7 +133,7 @@ pub view Stage() {
     on.pointermove={move_pointer(event)}
     on.pointerup={lift_pointer(event)}
     on.pointercancel={@pointers.cancel(event)}
-    on.wheel.prevent={@camera.follow(gestures.wheel(event, always_zooms: true))}
+    on.wheel.prevent={move_camera(gestures.wheel(event, always_zooms: true))}
     on.keydown={steer_by_key(event)}
   ></canvas>
   <Buttons

@@ -1,7 +1,9 @@
 // Choosing a jammed log, and what plucking it would do.
 import shading { Vec2 }
+import ../river/narrows { Narrows }
 import ../rules/jam { key_slot }
 import ../valley/drift { half_length }
+import ../valley/tangle
 import ../valley/valley { Valley }
 
 pub data Target { rock: Size, slot: Size }
@@ -23,6 +25,10 @@ pub fn pick(valley: Valley, at: Vec2, reach: F32) -> Target? {
   }
 
   none
+}
+
+pub fn key_log(valley: Valley, place: Narrows) -> Target? {
+  Target { rock: try tangle.jammed_rock(valley.drive, place), slot: key_slot }
 }
 
 // It's none if the log is no longer jammed.

@@ -2,17 +2,16 @@
 import shading { Vec2 }
 import ../river/course { stations }
 import ../river/narrows { Narrows }
-import ../rules/jam { key_slot }
 import ../rules/owners { Owner }
 import ../valley/booms { BoomId }
 import ../valley/drift { step_seconds, steps_per_second }
 import ../valley/opening
-import ../valley/tangle
 import ../valley/valley { Valley }
 import ./crew
 import ./preview { Preview, Target }
 
-// `at` is on the map, and `reach` is how far from there the pointer can pick something.
+// `at` is on the map, and `reach` is how far from there the pointer can pick something. Looking
+// around does nothing but keep the crew from taking over.
 pub type Command =
   | hover(at: Vec2, reach: F32)
   | tap(at: Vec2, reach: F32)
@@ -22,6 +21,7 @@ pub type Command =
   | drag_boom(BoomId, Vec2)
   | toggle_pause
   | next_spring
+  | look_around
 
 // A pluck, and how many seconds ago it was.
 pub data Release { at: Vec2, count: Size, age: F32 = 0 }
@@ -46,6 +46,7 @@ pub type Visit {
   pub readonly is_paused: Bool = false,
   aim: Target? = none,
   idle_steps: Int = 0,
+  crew_due: Int = 0,
   steps_since_done: Int = 0,
 }
 
@@ -57,6 +58,7 @@ pub fn Visit.is_crew_driving(self) -> Bool { @idle_steps >= handover_steps }
 pub fn Visit.run_frame(edit self, commands: [Command], seconds: F32) {
   for command in commands { @obey(command) }
   if not commands.is_empty() { @idle_steps = 0 }
+  if @is_crew_driving() and @valley.steps >= @crew_due { @let_crew_act() }
 
   if not @is_paused { @lag += seconds }
   while @lag >= step_seconds {
@@ -70,7 +72,6 @@ pub fn Visit.run_frame(edit self, commands: [Command], seconds: F32) {
 fn Visit.step(edit self) {
   @idle_steps += 1
   if @valley.is_done() { @steps_since_done += 1 }
-  if @is_crew_driving() and @idle_steps % crew_interval == 0 { @let_crew_act() }
 
   @valley.step()
   if edit @release is some(release) { release.age += step_seconds }
@@ -78,8 +79,9 @@ fn Visit.step(edit self) {
 }
 
 fn Visit.let_crew_act(edit self) {
+  @crew_due = @valley.steps + crew_interval
   for command in crew.orders(@valley, @preview) { @obey(command) }
-  if @steps_since_done >= rest_steps { @obey(:next_spring) }
+  if @steps_since_done >= rest_steps { @start_next_spring() }
 }
 
 fn Visit.obey(edit self, command: Command) {
@@ -90,14 +92,15 @@ fn Visit.obey(edit self, command: Command) {
     :toggle_boom(boom) => @valley.toggle_boom(boom)
     :drag_boom(boom, to) => @valley.swing_boom(boom, booms.moorings[boom].swing_toward(to))
     :toggle_pause => @is_paused = not @is_paused
-    :next_spring => self = Visit {
-      valley: opening.under_way(@spring + 1),
-      spring: @spring + 1,
-      idle_steps: @idle_steps,
-    }
-    :tap_key_log(place) => @tap_log(tangle.jammed_rock(@valley.drive, place)
-      .map(rock => Target { rock, slot: key_slot }))
+    :next_spring => if @valley.is_done() { @start_next_spring() }
+    :tap_key_log(place) => @tap_log(preview.key_log(@valley, place))
+    :look_around => {}
   }
+}
+
+fn Visit.start_next_spring(edit self) {
+  spring = @spring + 1
+  self = Visit { valley: opening.under_way(spring), spring, idle_steps: @idle_steps }
 }
 
 fn Visit.tap(edit self, at: Vec2, reach: F32) {

@@ -11,6 +11,10 @@ fn growing_jam() -> Visit {
   visit
 }
 
+fn Visit.idle(edit self, seconds: Int) {
+  for _ in 0..seconds * 4 { @run_frame([], 0.25) }
+}
+
 test "the key log frees as many as were shown, though the jam grows at every step" {
   var visit = growing_jam()
   visit.run_frame([:tap_key_log(:needle)], 0.1)
@@ -62,15 +66,27 @@ test "a dragged boom comes to point at the pointer" {
 
 test "the crew touches nothing while a visitor is driving, and takes over when they stop" {
   var visit = growing_jam()
-  for _ in 0..4 { visit.run_frame([:hover(vec2(0, 0), 5)], 15) }
-  expect tangle.jammed_rock(visit.valley.drive, :needle) is not none
+  for _ in 0..4 { visit.run_frame([:look_around], 15) }
+  expect preview.key_log(visit.valley, :needle) is not none
   expect visit.valley.waters.levels.sum() == 0 and not visit.is_crew_driving()
 
-  visit.run_frame([], 6)
+  visit.idle(6)
   shown = visit.preview else panic("no preview")
   expect shown.is_key() and visit.valley.waters.levels.sum() > 0
-  visit.run_frame([], 2)
+  visit.idle(2)
   expect visit.release?.at == shown.at
+}
+
+test "the crew's plucks match their previews too, even when frames are slow" {
+  var visit = Visit(opening.under_way(1)), plucks = 0
+  while plucks < 3 {
+    shown = visit.preview?.count()
+    visit.run_frame([], 0.23)
+    if shown is not none and visit.preview is none {
+      expect visit.release?.count == shown
+      plucks += 1
+    }
+  }
 }
 
 test "nothing moves during a pause" {
@@ -92,8 +108,8 @@ test "left alone, the crew mills all hundred thousand logs, most at home, and st
   accounts = Owner.all.map(owner => visit.valley.drive.ledger.account(owner))
   for account in accounts { expect account.milled == 25_000 and account.home > 15_000 }
 
-  visit.run_frame([], 18)
+  visit.idle(18)
   expect visit.spring == 1
-  visit.run_frame([], 5)
+  visit.idle(5)
   expect visit.spring == 2 and visit.valley.progress() < 0.01
 }
