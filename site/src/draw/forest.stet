@@ -39,7 +39,9 @@ pub fn plant(valley: Valley) -> gpu.Buffer<Prop> {
     plot = vec2(F32(k % columns) + random(k * 4), F32(k / columns) + random(k * 4 + 1))
     at = (map.size - map.widest_view) / 2 + plot * spacing
     (tone, shore) = (random(k * 4 + 2), valley.bed.at(land.onto_map(at)).shore)
-    kind = kind_at(at, shore, is_cleared[bed.cell_at(at)], random(k * 4 + 3)) else continue
+    is_on_map = land.onto_map(at) == at
+    kind =
+      kind_at(at, shore, is_on_map and is_cleared[bed.cell_at(at)], random(k * 4 + 3)) else continue
     props.push(Prop {
       kind,
       at,

@@ -10,7 +10,7 @@ import ../valley/piles { Pile }
 import ./view { View, box, paint_of, shadow, shadow_fall, turned_back }
 
 const radius: F32 = 0.62
-const lit = srgb(0xffefb8) * 1.35
+const lit = srgb(0xffefb8) * 1.1
 const dark_bark = srgb(0x7a5230)
 const pale_bark = srgb(0xd8b078)
 

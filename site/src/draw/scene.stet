@@ -2,7 +2,7 @@
 import browser
 import gpu
 import graphics { Frame, RenderPass, Sampler, Texture }
-import shading { Camera2d, black, noise, rgb, rgba, smoothstep, transparent, vec2 }
+import shading { Camera2d, black, noise, rgba, transparent }
 import ../river/bed { Bed }
 import ../river/map
 import ../river/narrows
@@ -15,12 +15,10 @@ import ./land
 import ./logs
 import ./marks
 import ./sawmills
-import ./view { View, rough_noise }
+import ./sky
+import ./view { View }
 import ./water { Water }
 import ./works
-
-const sunlight = rgb(1, 0.97, 0.9)
-const cloud_shade = rgb(0.66, 0.74, 0.85)
 
 // All that stays on the GPU from frame to frame.
 pub type Scene {
@@ -39,7 +37,11 @@ type RiverLogs { afloat: gpu.Buffer<Drifter>, jammed: gpu.Buffer<logs.Pose>, sta
 data Stamp { steps: Int, afloat_count: Size, previewed: Target? }
 
 fn Stamp.of(visit: Visit) -> Stamp {
-  Stamp { steps: visit.valley.steps, afloat_count: visit.valley.drifters.size, previewed: visit.preview?.target }
+  Stamp {
+    steps: visit.valley.steps,
+    afloat_count: visit.valley.drifters.size,
+    previewed: visit.preview?.target,
+  }
 }
 
 fn RiverLogs.of(visit: Visit) -> RiverLogs {
@@ -94,6 +96,7 @@ pub fn Scene.draw(edit self, canvas: HTMLCanvasElement, camera: Camera2d, visit:
   frame.render_to_screen(black, (edit pass) => {
     pass.camera = camera
     @draw_ground(edit pass, swells, view)
+    water.draw_wakes(edit pass, @river.afloat, visit.lag)
     logs.draw_afloat(edit pass, @river.afloat, visit.lag, view)
     forest.draw(edit pass, @forest, view)
     logs.draw_banked(edit pass, @banked, valley.piles, view)
@@ -102,7 +105,7 @@ pub fn Scene.draw(edit self, canvas: HTMLCanvasElement, camera: Camera2d, visit:
     jams.draw_logs(edit pass, @river.jammed, view)
     jams.draw_rocks(edit pass, @rocks, view)
     sawmills.draw(edit pass, valley.outputs, view)
-    draw_daylight(edit pass, view)
+    sky.draw(edit pass, view)
     if visit.release is some(release) { marks.draw_release(edit pass, release, view) }
     if visit.preview is some(shown) { marks.draw_preview(edit pass, shown, view) }
   })
@@ -126,14 +129,5 @@ fn Scene.draw_ground(self, edit pass: RenderPass, swells: Texture, view: View) {
     }
 
     color
-  })
-}
-
-// Clouds drift over, so that the sun is warm in some places and the shade cool in others.
-fn draw_daylight(edit pass: RenderPass, view: View) {
-  pass.fill_with_alpha(:multiply, pixel => {
-    cloud = rough_noise((pixel.position_2d() - vec2(9, 3) * view.time) / 420)
-    vignette = 1 - (pixel.uv - 0.5).length_squared().powi(2) * 1.5
-    (sunlight.mix(cloud_shade, smoothstep(0.52, 0.72, cloud)) * vignette).opaque()
   })
 }

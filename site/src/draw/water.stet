@@ -1,10 +1,11 @@
 // The river's surface.
 import gpu
-import graphics { Frame, Texture }
+import graphics { Frame, RenderPass, Texture }
 import shading { Camera2d, Quad, Rgb, Vec2, gray, transparent, fract, mix, noise, smoothstep, srgb }
 import ../river/course { stations }
 import ../river/map
 import ../rules/waters { Waters }
+import ../valley/drift { Drifter }
 import ./view { View }
 
 const shallow = srgb(0x4a9792)
@@ -67,4 +68,20 @@ pub fn picture_of_swells(edit frame: Frame, waters: Waters) -> Texture {
       },
     )
   })
+}
+
+// Logs that have just come free trail white water.
+pub fn draw_wakes(edit pass: RenderPass, drifters: gpu.Buffer<Drifter>, lag: F32) {
+  pass.draw_quads(
+    drifters,
+    :alpha,
+    drifter => {
+      at = drifter.at + drifter.velocity * lag
+      radius: F32 = if drifter.rush > 0 and drifter.quirk > 0.4 { 3.5 } else { 0 }
+      Quad.stroke(at + drifter.axis, at - drifter.velocity * 0.3, radius)
+    },
+    (pixel, drifter) => foam.with_alpha(
+      drifter.rush * 0.3 * smoothstep(0.5, 0.1, (pixel.uv - 0.5).length())
+    ),
+  )
 }
