@@ -9,6 +9,8 @@ pub const cell_size: F32 = 4
 pub const columns = 480
 pub const rows = 270
 
+const cove_depth: F32 = 4
+
 // Distances from the shore aren't measured farther inland than this.
 pub const far_inland: F32 = 70
 
@@ -20,6 +22,7 @@ pub data Cell {
   current: Vec2 = Vec2.zero(),
   station: Size = 0,
   shoal: F32 = 0,
+  floats_logs: Bool = false,
 }
 
 pub type Bed { pub readonly cells: List<Cell> }
@@ -48,12 +51,13 @@ pub fn Bed.new() -> Bed {
   bed.dig()
   bed.fill()
   bed.fend_off_banks()
+  bed.mark_channels()
   bed
 }
 
 pub fn Bed.at(self, at: Vec2) -> Cell { @cells[cell_at(at)] }
 
-pub fn Bed.is_wet(self, at: Vec2) -> Bool { @cells[cell_at(at)].shore < 0 }
+pub fn Bed.floats_logs(self, at: Vec2) -> Bool { @cells[cell_at(at)].floats_logs }
 
 fn Bed.dig(edit self) {
   for station in stations {
@@ -67,7 +71,9 @@ fn Bed.dig(edit self) {
 
   // Coves and points make the banks less regular.
   for k, edit cell in @cells {
-    if cell.shore < far_inland { cell.shore += noise(center_of(k) / 33) * 8 - 4 }
+    if cell.shore < far_inland {
+      cell.shore += (noise(center_of(k) / 33) * 2 - 1) * cove_depth
+    }
   }
 
   for rock in narrows.rocks { @raise(rock.at, rock.radius - 1) }
@@ -130,5 +136,20 @@ fn Bed.fend_off_banks(edit self) {
     edit here = @cells[cell]
     here.current -= inland
       * ((max(here.current.dot(inland), 0) + 14) * smoothstep(-8, 0, here.shore))
+  }
+}
+
+// Logs are kept out of the ponds, and out of the rills, which would carry them off the map.
+fn Bed.mark_channels(edit self) {
+  for k, station in stations {
+    if station.stream is :inlet(_) | :tail(_) { continue }
+    if station.stream is :creek(owner) and k < course.dam_of(owner) { continue }
+
+    reach = station.radius + cove_depth
+    each_cell_near(station.at, reach, cell => {
+      if (center_of(cell) - station.at).length() < reach {
+        @cells[cell].floats_logs = @cells[cell].shore < 0
+      }
+    })
   }
 }

@@ -72,11 +72,11 @@ pub fn Drifter.follow(edit self, water: Vec2) {
 // A log that would run aground slides along the edge of the dry cell.
 pub fn Drifter.advance(edit self, river: Bed) {
   ahead = @at + @velocity * step_seconds
-  if river.is_wet(ahead) {
+  if river.floats_logs(ahead) {
     @at = ahead
-  } else if river.is_wet(vec2(ahead.x, @at.y)) {
+  } else if river.floats_logs(vec2(ahead.x, @at.y)) {
     @at.x = ahead.x
-  } else if river.is_wet(vec2(@at.x, ahead.y)) {
+  } else if river.floats_logs(vec2(@at.x, ahead.y)) {
     @at.y = ahead.y
   }
 

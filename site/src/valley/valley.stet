@@ -67,7 +67,7 @@ pub fn Valley.scatter(edit self, owner: Owner, count: Size, from: Size, to: Size
     (across, along) = @rng.float32_pair()
     at = station.beside((across * 2 - 1) * (station.radius - 5))
       + station.heading * (along * course.station_spacing)
-    if not @bed.is_wet(at) { continue }
+    if not @bed.floats_logs(at) { continue }
 
     log = @piles[owned[k % owned.size]].logs.pop() else continue
     @launch(Drifter(log, owner, at, @bed.at(at).current, station.heading))

@@ -15,7 +15,7 @@ fn expect_ledger_matches(valley: Valley) {
 
   for drifter in valley.drifters {
     expect logs[drifter.log].place is :afloat and logs[drifter.log].owner == drifter.owner
-    expect valley.bed.at(drifter.at).shore < 0
+    expect valley.bed.at(drifter.at).shore < 0 and valley.bed.floats_logs(drifter.at)
     sightings[drifter.log] += 1
   }
 
@@ -156,4 +156,34 @@ test "no log is left behind, however the booms are swung in a rush" {
 
   valley.run(35)
   expect valley.drifters.map(drifter => drifter.at) == []
+}
+
+// With no crowd to jostle it loose, a lone log is the likeliest to be caught in a nook.
+test "a lone log reaches a mill from anywhere that it can float" {
+  set_time_limit(5m)
+  valley = Valley(1, cut: 0)
+  var trapped = Set<(Int, Int)>()
+  for cell in 0..valley.bed.cells.size {
+    start = bed.center_of(cell)
+    if not valley.bed.floats_logs(start) { continue }
+    if drift_alone(valley, start) is some(at) {
+      _ = trapped.add((at.x.to_int_clamped(), at.y.to_int_clamped()))
+    }
+  }
+
+  expect trapped == Set<(Int, Int)>()
+}
+
+// Where the log is after two minutes, or none if a mill could have taken it.
+fn drift_alone(valley: Valley, start: Vec2) -> Vec2? {
+  var log = Drifter(bed.cell_at(start), :amber, start, Vec2.zero(), shading.vec2(1, 0))
+  for _ in 0..120 * drift.steps_per_second {
+    log.follow(valley.water_at(log))
+    log.advance(valley.bed)
+    if mills.pond_at(log.at, valley.bed.cells[log.cell].station)?.can_take(log.at) == true {
+      return none
+    }
+  }
+
+  log.at
 }
