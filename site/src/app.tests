@@ -184,7 +184,6 @@ test "the drive is still there after the GPU has been lost" {
   before = figures(tab)
   tab.lose_gpu()
   pass_time(tab, 5s)
-  tab.set_gpu_drawing(true)
   expect becomes_true(5s, () => tab.is_visible("Resume"))
   look(tab)
   expect figures(tab) == before

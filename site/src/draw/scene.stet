@@ -1,7 +1,7 @@
 // Draws the valley, from the ground up.
 import browser
 import gpu
-import graphics { Frame, RenderPass, Sampler, Texture }
+import graphics { Frame, RenderPass, Texture }
 import shading { Camera2d, black, noise, rgba, transparent }
 import ../river/bed { Bed }
 import ../river/map
@@ -68,16 +68,9 @@ fn picture_of(river: Bed) -> Texture {
   cells = gpu.Buffer.of(
     river.cells.map(cell => rgba(cell.shore, cell.current.x, cell.current.y, cell.shoal))
   )
-  graphics.create_texture_by_drawing(
-    bed.columns,
-    bed.rows,
-    transparent,
-    (edit pass) => pass.fill_with_alpha(
-      :replace,
-      pixel => cells.items()[pixel.row() * bed.columns + pixel.column()],
-    ),
-    sampler: Sampler { repeats: false, mipmaps: false },
-  )
+  picture = graphics.create_writable_texture(bed.columns, bed.rows)
+  picture.fill((column, row) => cells.items()[row * bed.columns + column])
+  picture
 }
 
 pub fn Scene.draw(edit self, canvas: HTMLCanvasElement, camera: Camera2d, visit: Visit) {
