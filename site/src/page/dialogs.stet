@@ -8,10 +8,21 @@ import ./tally { percent_home }
 pub view Help(on.close) {
   <Dialog aria-label="How to drive logs" on.close={on.close()}>
     <h2 tabindex="-1" autofocus>"How to drive logs"</h2>
-    <p>"Four companies have piled the winter's cut along their creeks. Bring each log to the mill whose roof matches its paint."</p>
-    <p><b>"Open a dam"</b> " to send a surge down its creek and lift logs off the banks. The pond then takes a while to fill."</p>
-    <p><b>"Point at a jam"</b> " to light up what one log holds. The blue thread runs through its supports to the key log, which holds them all. Click to pluck a log, or tap it twice."</p>
-    <p><b>"Click or drag a boom"</b> " to swing it. It turns logs toward its mill, and its sorters let other brands through. A rush swamps them, so swing it in, or just far enough to skim off its own color."</p>
+    <p>
+      "Four companies have piled the winter's cut along their creeks. Bring each log to the mill whose roof matches its paint."
+    </p>
+    <p>
+      <b>"Open a dam"</b>
+      " to send a surge down its creek and lift logs off the banks. The pond then takes a while to fill."
+    </p>
+    <p>
+      <b>"Point at a jam"</b>
+      " to light up what one log holds. The blue thread runs through its supports to the key log, which holds them all. Click to pluck a log, or tap it twice."
+    </p>
+    <p>
+      <b>"Click or drag a boom"</b>
+      " to swing it. It turns logs toward its mill, and its sorters let other brands through. A rush swamps them, so swing it in, or just far enough to skim off its own color."
+    </p>
     <p>"Scroll or pinch to look closer, and drag to move."</p>
     <details><summary>"Keys"</summary><shortcuts.Sheet commands={keys.all}/></details>
     <footer><button class="primary" on.click={on.close()}>"To the river"</button></footer>
@@ -23,7 +34,9 @@ pub view DriveIsIn(accounts: List<Account>, on.close) {
 
   <Dialog aria-label="The drive is in" on.close={on.close()}>
     <h2>"The drive is in"</h2>
-    <p>"All {@milled.with_commas()} logs have been sawn, and {percent_home(accounts)} of them reached their own mill."</p>
+    <p>
+      "All {@milled.with_commas()} logs have been sawn, and {percent_home(accounts)} of them reached their own mill."
+    </p>
     <footer><button class="primary" on.click={on.close()}>"Start next spring"</button></footer>
   </Dialog>
 }

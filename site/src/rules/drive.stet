@@ -1,6 +1,6 @@
 // The only ways in which a log can move from the bank to a mill. This ties the ledger to the jams,
 // so that what's proved of a jam holds for every log that the ledger calls jammed.
-import ./jam { Jam, Support }
+import ./jam { Jam, Support, held_log_reaches_rock, no_slot, reaches_rock }
 import ./ledger { Ledger, Place, Timber }
 import ./owners { Owner }
 
@@ -89,5 +89,16 @@ spec fn is_release(before: [Timber], after: [Timber], rock: Size, freed: [Bool])
   after.size == before.size and every id, log in before {
     is_freed = log.place is :jammed(on, slot) and on == rock and slot < freed.size and freed[slot]
     after[id] == if is_freed { Timber { owner: log.owner, place: :afloat } } else { log }
+  }
+}
+
+// No log hangs in the water with nothing to hold it, whatever has been lodged or plucked.
+pub proof fn every_jammed_log_reaches_a_rock(drive: Drive, log: Size) {
+  claim if drive.ledger.logs.get(log)?.place is some(:jammed(rock, slot)) {
+    reaches_rock(drive.jams[rock].slots, slot, no_slot)
+  }
+
+  if drive.ledger.logs.get(log)?.place is some(:jammed(rock, slot)) {
+    held_log_reaches_rock(drive.jams[rock], slot)
   }
 }

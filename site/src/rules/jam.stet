@@ -38,6 +38,12 @@ pub spec fn reaches_rock(slots: [Slot], at: Int, without: Int) -> Bool {
   }
 }
 
+pub const no_slot = -1
+
+pub proof fn held_log_reaches_rock(jam: Jam, at: Size) {
+  claim if jam.holds(at) { reaches_rock(jam.slots, at, no_slot) }
+}
+
 pub spec fn rests_on(slot: Slot, lower: Int) -> Bool {
   slot.support is :logs(a, b) and (a == lower or b == lower)
 }

@@ -22,7 +22,7 @@ pub type Waters {
   collected: Int,
   drained: Int = 0,
 }
-  // A surge is made only of water that a dam stored, and none vanishes before the river's end.
+  // All the water that the ponds have collected is still stored, in a surge, or drained away.
   claim @dams.sum(dam => dam.stored) + @levels.sum() + @drained == @collected
   claim every level in @levels { level >= 0 }
 

@@ -28,15 +28,17 @@ fn dam_to_open(valley: Valley) -> Owner? {
 
   ledger = valley.drive.ledger
   Owner.all
-    .filter(owner => valley.waters.dam(owner).stored == pond_capacity and ledger.account(owner).banked > 0)
+    .filter(
+      owner => valley.waters.dam(owner).stored == pond_capacity and ledger.account(owner).banked > 0
+    )
     .max_by(owner => ledger.account(owner).banked)
 }
 
 // They let a jam grow for this many seconds, so that it's worth watching when it goes.
 table patience(place: Narrows) -> Int {
-  :needle => 24
+  :needle  => 24
   :hogback => 27
-  :gorge => 36
+  :gorge   => 36
 }
 
 // A key log takes two taps, so an onlooker sees its preview first.
