@@ -1,13 +1,14 @@
 import shading { Vec2, direction, vec2 }
 import test_tabs { BrowserTab, becomes_true, css, open_tab }
 import ./looking {
-  click_here, color_at, count_near, is_green, is_lit, is_painted, is_water, look, next_frame,
-  numbers_in, open_valley, pass_time, point_at,
+  click_here, color_at, count_near, is_green, is_lit, is_painted, is_water, is_wood, look,
+  next_frame, numbers_in, open_valley, pass_time, point_at,
 }
 import ./river/course { stations }
 import ./river/narrows
 import ./valley/booms
 import ./valley/mills
+import ./valley/opening
 
 with test_tabs
 
@@ -39,12 +40,20 @@ test "the first screen has water, woods, snow, piles, dams, rocks, a jam and the
   }
 }
 
+fn gauge(tab: BrowserTab, sign: Str) -> F64 { tab.bounding_box(css("{sign} .gauge span")).width }
+
 test "a click on a dam opens it, and its surge carries logs down the creek" {
   set_time_limit(10m)
   tab = open_valley()
   dam = course.dam_of(:amber)
   (spillway, creek) = (stations[dam + 1].at, stations[dam + 34].at)
+  pile = opening.under_way(1).piles
+      .filter(each => each.owner == :amber)
+      .max_by(each => each.logs.size)
+    else panic("no pile")
+  pile_end = pile.foot + pile.inland * (F32(pile.logs.size) * 0.13 - 2)
   look(tab)
+  expect is_wood(color_at(tab, pile_end))
   expect color_at(tab, spillway).r < 100
   expect count_near(tab, creek, c => is_painted(c, :amber)) < 2
 
@@ -58,6 +67,12 @@ test "a click on a dam opens it, and its surge carries logs down the creek" {
   tab.click("Shut Amber's dam")
   next_frame(tab)
   expect tab.is_visible("Open Amber's dam")
+
+  // The pond is nearly empty, and the far end of the pile has gone.
+  expect gauge(tab, ".amber") < gauge(tab, ".jade") / 3.0
+  pass_time(tab, 5s)
+  look(tab)
+  expect not is_wood(color_at(tab, pile_end))
 }
 
 test "the key log lights its whole jam, and plucking it fans that many out over the lake" {
@@ -142,6 +157,8 @@ test "the table adds up, and a pluck moves just the previewed logs from jammed t
   expect tab.texts(css(".tally .owner")) == ["Garnet", "Amber", "Jade", "Heather"]
   expect tab.texts(css(".advice")) == ["This log holds the whole jam. Pluck it!"]
 
+  expect tab.texts(css(".tally tbody td:last-child")) == ["100%", "100%", "100%", "100%"]
+
   (before, previewed) = (figures(tab), numbers_in(tab, ".aim")[0])
   for row in before {
     expect row[..4].sum() == 25_000 and row[4] == 25_000 and row[0] > 20_000 and row[3] > 0
@@ -188,6 +205,35 @@ test "the drive is still there after the GPU has been lost" {
   look(tab)
   expect figures(tab) == before
   expect is_water(color_at(tab, vec2(130, 660))) and is_green(color_at(tab, vec2(1560, 440)))
+}
+
+test "zooming moves the picture, the signs and what the pointer picks together" {
+  set_time_limit(10m)
+  tab = open_valley()
+  tab.click("Zoom in")
+  look(tab)
+
+  // A pixel is now one unit, and the window's corner is at (480, 270) on the map.
+  expect is_painted(tab.color_at(css("canvas"), 1010.0 - 480.0, 687.0 - 270.0), :heather)
+  sign = tab.bounding_box(css(".sign.hogback"))
+  expect (sign.y + sign.height / 2.0 - (565.0 - 270.0)).abs() < 1.0
+
+  tab.point_at(css("canvas"), 800.0 - 480.0, 535.0 - 270.0)
+  next_frame(tab)
+  expect tab.texts(css(".advice")) == ["Follow the blue thread to the key log."]
+}
+
+test "the help opens and closes, and the crew takes over from an idle visitor" {
+  set_time_limit(10m)
+  tab = open_valley()
+  tab.click("Help")
+  expect tab.is_visible("How to drive logs")
+  tab.click("To the river")
+  expect not tab.is_visible("How to drive logs")
+
+  pass_time(tab, 21s)
+  expect tab.texts(css(".advice")) == ["The crew is driving. Touch anything to take over."]
+  expect tab.texts(css(".dam small")).count(text => text == "Shut the dam") == 1
 }
 
 test "a browser that has no GPU is told so" {

@@ -52,6 +52,8 @@ pub fn is_water(c: TestColor) -> Bool { c.b > c.r + 25 and c.b > c.g - 15 and c.
 
 pub fn is_green(c: TestColor) -> Bool { c.g > c.r and c.g > c.b }
 
+pub fn is_wood(c: TestColor) -> Bool { c.r > c.g + 5 and c.g > c.b + 20 }
+
 pub fn is_lit(c: TestColor) -> Bool { c.r > 190 and c.g > 170 and 130 < c.b < c.g }
 
 // Whether a color has the hue of an owner's paint, even when that's mixed with bark.
