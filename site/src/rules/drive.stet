@@ -1,6 +1,6 @@
 // The only ways in which a log can move from the bank to a mill. This ties the ledger to the jams,
 // so that what's proved of a jam holds for every log that the ledger calls jammed.
-import ./jam { Jam, Support, held_log_reaches_rock, no_slot, reaches_rock }
+import ./jam { Jam, Slot, Support, held_log_reaches_rock, key_slot, no_slot, reaches_rock }
 import ./ledger { Ledger, Place, Timber }
 import ./owners { Owner }
 
@@ -29,13 +29,21 @@ spec fn with_moved(logs: [Timber], log: Size, place: Place) -> [Timber] {
   logs.with_item_at(log, Timber { owner: logs[log].owner, place })
 }
 
+spec fn differ_only_at(before: [Jam], after: [Jam], rock: Size) -> Bool {
+  after.size == before.size and every other, jam in before { other == rock or after[other] == jam }
+}
+
 pub fn Drive.new(rock_count: Size) -> Drive {
+  claim result.ledger.logs.is_empty() and result.jams.size == rock_count
+  claim every jam in result.jams { jam.slots.is_empty() }
+
   Drive { ledger: Ledger(), jams: List.filled(rock_count, Jam()) }
 }
 
 // Adds a log to the bank, and returns its id. No other method changes how many an owner has cut.
 pub fn Drive.cut(edit self, owner: Owner) -> Size {
   claim @ledger.logs == old @ledger.logs + [Timber { owner, place: :banked }]
+  claim result == old @ledger.logs.size and @jams == old @jams
 
   @ledger.cut(owner)
 }
@@ -43,6 +51,7 @@ pub fn Drive.cut(edit self, owner: Owner) -> Size {
 pub fn Drive.launch(edit self, log: Size) {
   require log < @ledger.logs.size and @ledger.logs[log].place is :banked
   claim @ledger.logs == with_moved(old @ledger.logs, log, :afloat)
+  claim @jams == old @jams
 
   @ledger.move(log, :afloat)
 }
@@ -50,6 +59,7 @@ pub fn Drive.launch(edit self, log: Size) {
 pub fn Drive.saw(edit self, log: Size, mill: Owner) {
   require log < @ledger.logs.size and @ledger.logs[log].place is :afloat
   claim @ledger.logs == with_moved(old @ledger.logs, log, :milled(mill))
+  claim @jams == old @jams
 
   @ledger.move(log, :milled(mill))
 }
@@ -59,6 +69,10 @@ pub fn Drive.lodge(edit self, log: Size, rock: Size, support: Support) -> Size {
   require log < @ledger.logs.size and @ledger.logs[log].place is :afloat
   require rock < @jams.size and @jams[rock].can_bear(support)
   claim @ledger.logs == with_moved(old @ledger.logs, log, :jammed(rock, result))
+
+  // It rests on the support that was given, and every other log rests on what it did before.
+  claim @jams[rock].slots == old @jams[rock].slots + [Slot { log, support }]
+  claim result == old @jams[rock].slots.size and differ_only_at(old @jams, @jams, rock)
 
   slot = @jams[rock].slots.size
   @jams[rock].lodge(log, support)
@@ -73,6 +87,16 @@ pub fn Drive.pluck(edit self, rock: Size, plucked: Size) -> List<Bool> {
   // The previewed logs are afloat afterward, and every other log in the river is where it was.
   claim result == old @jams[rock].preview(plucked)
   claim is_release(old @ledger.logs, @ledger.logs, rock, result)
+
+  // The logs that are still jammed rest on what they did before.
+  claim every at, slot in @jams[rock].slots {
+    if slot.is_held { (old @jams[rock].slots).get(at) == slot }
+  }
+
+  claim differ_only_at(old @jams, @jams, rock)
+
+  // The key log leaves its rock bare. After any other, the jam keeps all of its slots.
+  claim @jams[rock].slots.size == if plucked == key_slot { 0 } else { old @jams[rock].slots.size }
 
   slots = copy @jams[rock].slots
   freed = @jams[rock].pluck(plucked)

@@ -118,13 +118,25 @@ pub fn Jam.pluck(edit self, plucked: Size) -> List<Bool> {
   // What comes free is what was previewed, and no other log moves.
   claim result == old @preview(plucked)
   claim every at in 0..old @slots.size { @holds(at) == (old @holds(at) and not result[at]) }
-  claim @slots.size <= old @slots.size
+  claim if plucked != key_slot { @slots.size == old @slots.size }
   claim every at in 0..@slots.size {
     if @holds(at) { @slots[at] == (old @slots)[at] }
   }
 
   // The key log holds the whole jam together.
   claim if plucked == key_slot { @slots.is_empty() }
+
+  // Whatever a preview says, the plucked log never stays, and no other log leaves a support that's
+  // still there.
+  claim not @holds(plucked)
+  claim every at, slot in old @slots {
+    is_borne = match slot.support {
+      :rock => true
+      :logs(a, b) => @holds(a) or @holds(b)
+    }
+
+    if slot.is_held and at != plucked and is_borne { @holds(at) }
+  }
 
   freed = @preview(plucked)
   if plucked == key_slot {
