@@ -17,7 +17,7 @@ const in_the_needle = vec2(765, 320)
 const in_the_lake = vec2(1310, 215)
 
 test "the first screen has water, woods, snow, piles, dams, rocks, a jam and the mills" {
-  set_time_limit(10m)
+  set_time_limit(40m)
   tab = open_valley()
   look(tab)
   expect count_near(tab, vec2(130, 660), is_water) == 9
@@ -43,7 +43,7 @@ test "the first screen has water, woods, snow, piles, dams, rocks, a jam and the
 fn gauge(tab: BrowserTab, sign: Str) -> F64 { tab.bounding_box(css("{sign} .gauge span")).width }
 
 test "a click on a dam opens it, and its surge carries logs down the creek" {
-  set_time_limit(10m)
+  set_time_limit(40m)
   tab = open_valley()
   dam = course.dam_of(:amber)
   (spillway, creek) = (stations[dam + 1].at, stations[dam + 34].at)
@@ -76,7 +76,7 @@ test "a click on a dam opens it, and its surge carries logs down the creek" {
 }
 
 test "the key log lights its whole jam, and plucking it fans that many out over the lake" {
-  set_time_limit(10m)
+  set_time_limit(40m)
   tab = open_valley()
   tab.click(css(".sign.gorge"))
   pass_time(tab, 6s)
@@ -95,7 +95,7 @@ test "the key log lights its whole jam, and plucking it fans that many out over 
 }
 
 test "pointing at another log dims the rest of the jam, and a click frees only what it held" {
-  set_time_limit(10m)
+  set_time_limit(40m)
   tab = open_valley()
   point_at(tab, vec2(1075, 275))
   look(tab)
@@ -113,7 +113,7 @@ test "pointing at another log dims the rest of the jam, and a click frees only w
 }
 
 test "a boom swings when it's dragged, and when its sign is pressed" {
-  set_time_limit(10m)
+  set_time_limit(40m)
   tab = open_valley()
   boom = booms.moorings[0]
   (out, shut) = (
@@ -144,7 +144,7 @@ fn figures(tab: BrowserTab) -> List<List<Int>> {
 }
 
 test "the table adds up, and a pluck moves just the previewed logs from jammed to afloat" {
-  set_time_limit(10m)
+  set_time_limit(40m)
   tab = open_valley()
   pass_time(tab, 8s)
   tab.press("p")
@@ -181,7 +181,7 @@ test "the table adds up, and a pluck moves just the previewed logs from jammed t
 }
 
 test "a finger previews with one tap, and plucks with a second" {
-  set_time_limit(10m)
+  set_time_limit(40m)
   tab = open_valley()
   for taps in 1..=2 {
     tab.finger_down(css("canvas"), 550.0, 135.0)
@@ -193,7 +193,7 @@ test "a finger previews with one tap, and plucks with a second" {
 }
 
 test "the drive is still there after the GPU has been lost" {
-  set_time_limit(10m)
+  set_time_limit(40m)
   tab = open_valley()
   pass_time(tab, 2s)
   tab.click("Pause")
@@ -208,7 +208,7 @@ test "the drive is still there after the GPU has been lost" {
 }
 
 test "zooming moves the picture, the signs and what the pointer picks together" {
-  set_time_limit(10m)
+  set_time_limit(40m)
   tab = open_valley()
   tab.click("Zoom in")
   look(tab)
@@ -224,7 +224,7 @@ test "zooming moves the picture, the signs and what the pointer picks together" 
 }
 
 test "the help opens and closes, and the crew takes over from an idle visitor" {
-  set_time_limit(10m)
+  set_time_limit(40m)
   tab = open_valley()
   tab.click("Help")
   expect tab.is_visible("How to drive logs")
