@@ -109,7 +109,8 @@ pub fn Drive.pluck(edit self, rock: Size, plucked: Size) -> List<Bool> {
   freed
 }
 
-spec fn is_release(before: [Timber], after: [Timber], rock: Size, freed: [Bool]) -> Bool {
+// The logs in those slots of one jam have gone afloat, and no other log has moved.
+pub spec fn is_release(before: [Timber], after: [Timber], rock: Size, freed: [Bool]) -> Bool {
   after.size == before.size and every id, log in before {
     is_freed = log.place is :jammed(on, slot) and on == rock and slot < freed.size and freed[slot]
     after[id] == if is_freed { Timber { owner: log.owner, place: :afloat } } else { log }

@@ -3,8 +3,8 @@ import random { Rng }
 import shading { Vec2, direction }
 import ../river/bed
 import ../river/narrows { Narrows, rocks }
-import ../rules/drive { Drive }
-import ../rules/jam { Support }
+import ../rules/drive { Drive, is_release }
+import ../rules/jam { Jam, Support }
 import ./drift { Drifter, half_length }
 
 // Logs heap up this high in one of the bed's cells. After that they're swept underneath.
@@ -27,6 +27,15 @@ pub data Lodged { struck: Drifter, axis: Vec2, since: Int }
 
 // `lodged` has a list for each rock, with an item for each of its jam's slots.
 pub type Tangle { pub readonly lodged: List<List<Lodged>>, heaps: List<Heap?> }
+
+// Each jammed log has the same slot here as it has in the Drive.
+pub spec fn mirrors(lodged: [List<Lodged>], jams: [Jam]) -> Bool {
+  lodged.size == jams.size and every rock, jam in jams {
+    lodged[rock].size == jam.slots.size and every at, slot in jam.slots {
+      not slot.is_held or lodged[rock][at].struck.log == slot.log
+    }
+  }
+}
 
 pub fn Tangle.new() -> Tangle {
   Tangle { lodged: List.filled(rocks.size, []), heaps: List.filled(bed.columns * bed.rows, none) }
@@ -51,6 +60,9 @@ pub fn Tangle.strand(
   now: Int,
   edit rng: Rng,
 ) -> Bool {
+  proved require mirrors(@lodged, drive.jams)
+  claim mirrors(@lodged, drive.jams)
+
   rock = rocks.find_where(each => (each.at - drifter.at).length() < each.radius + half_length)
     else return false
   toward = (rocks[rock].at - drifter.at).normalize_or_zero()
@@ -68,6 +80,9 @@ pub fn Tangle.snag(
   now: Int,
   edit rng: Rng,
 ) -> Bool {
+  proved require mirrors(@lodged, drive.jams)
+  claim mirrors(@lodged, drive.jams)
+
   if @heaps[drifter.cell]?.height == highest_heap { return false }
   (on, also_on) = @contacts(rock, drifter) else return false
   if not rng.chance(if @covers(drifter.cell) { heap_grip } else { edge_grip }) { return false }
@@ -92,21 +107,47 @@ fn Tangle.contacts(self, rock: Size, drifter: Drifter) -> (Size, Size)? {
 }
 
 fn Tangle.lodge(edit self, edit drive: Drive, rock: Size, support: Support, log: Lodged) {
+  proved require mirrors(@lodged, drive.jams)
+  claim mirrors(@lodged, drive.jams)
+
   slot = drive.lodge(log.struck.log, rock, support)
   @lodged[rock].push(log)
   @heap_up(rock, slot)
 }
 
 fn Tangle.heap_up(edit self, rock: Size, slot: Size) {
+  claim identical(@lodged, old @lodged)
+
   cell = @lodged[rock][slot].struck.cell
   @heaps[cell] = Heap { rock, top: slot, height: (@heaps[cell]?.height else 0) + 1 }
 }
 
+// The logs that are in the marked slots of a jam.
+pub spec fn logs_in(jam: Jam, is_marked: [Bool]) -> [Int] {
+  require is_marked.size <= jam.slots.size
+  claim result.size == is_marked.count(each => each)
+
+  if is_marked.is_empty() { return [] }
+  last = is_marked.size - 1
+  earlier = logs_in(jam, is_marked[..last])
+  if is_marked[last] { earlier + [jam.slots[last].log] } else { earlier }
+}
+
 // Returns the logs that came free.
 pub fn Tangle.pluck(edit self, edit drive: Drive, rock: Size, plucked: Size) -> List<Drifter> {
+  proved require mirrors(@lodged, drive.jams)
+  claim mirrors(@lodged, drive.jams)
+
+  spec previewed = old drive.jams[rock].preview(plucked)
+  claim is_release(old drive.ledger.logs, drive.ledger.logs, rock, previewed)
+  claim result.map(drifter => Int(drifter.log)) == logs_in(old drive.jams[rock], previewed)
+
   is_freed = drive.pluck(rock, plucked)
   var freed = List<Drifter>()
   for slot, log in @lodged[rock] {
+    invariant freed.map(drifter => Int(drifter.log))
+      == logs_in(old drive.jams[rock], is_freed[..slot])
+
     @heaps[log.struck.cell] = none
     if is_freed[slot] {
       freed.push(Drifter {

@@ -5,7 +5,7 @@ import shading { Vec2 }
 import ../river/bed { Bed }
 import ../river/course { stations }
 import ../river/narrows { Narrows, rocks }
-import ../rules/drive { Drive }
+import ../rules/drive { Drive, is_release }
 import ../rules/jam { key_slot }
 import ../rules/owners { Owner }
 import ../rules/waters { Waters }
@@ -37,6 +37,8 @@ pub type Valley {
   crowd: Crowd = Crowd(),
   rng: Rng,
 }
+  // The logs that lie in a jam are the ones that the Drive has there.
+  claim tangle.mirrors(@tangle.lodged, @drive.jams)
 
 pub fn Valley.new(seed: Int, cut: Size = logs_per_owner) -> Valley {
   var rng = random.new(seed), drive = Drive(rocks.size), all_piles = List<Pile>()
@@ -81,6 +83,14 @@ fn Valley.launch(edit self, drifter: Drifter) {
 
 // Returns how many logs came free.
 pub fn Valley.pluck(edit self, rock: Size, slot: Size) -> Size {
+  // Just the previewed logs come free, both in the ledger and on the water.
+  spec previewed = old @drive.jams[rock].preview(slot)
+  claim is_release(old @drive.ledger.logs, @drive.ledger.logs, rock, previewed)
+  claim @drifters.map(drifter => Int(drifter.log))
+    == (old @drifters).map(drifter => Int(drifter.log))
+      + tangle.logs_in(old @drive.jams[rock], previewed)
+  claim result == previewed.count(is_freed => is_freed)
+
   freed = @tangle.pluck(edit @drive, rock, slot)
   if slot == key_slot {
     @clear_until[Int(rocks[rock].narrows)] = @steps + clear_steps
