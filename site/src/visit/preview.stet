@@ -1,6 +1,7 @@
 // Choosing a jammed log, and what plucking it would do.
 import shading { Vec2 }
 import ../river/narrows { Narrows }
+import ../rules/drive { Drive }
 import ../rules/jam { key_slot }
 import ../valley/drift { half_length }
 import ../valley/tangle
@@ -11,6 +12,13 @@ pub data Target { rock: Size, slot: Size }
 // `is_freed` has an item for each of the jam's slots. `chain` has the places of the logs that lead
 // from the target down to the rock.
 pub data Preview { target: Target, at: Vec2, is_freed: List<Bool>, chain: List<Vec2> }
+
+// Its log is jammed, and plucking that now would free just what it shows.
+pub spec fn Preview.is_true_of(self, drive: Drive) -> Bool {
+  drive.jams.get(@target.rock) is some(jam)
+    and jam.holds(@target.slot)
+    and @is_freed == jam.preview(@target.slot)
+}
 
 // Of the logs within reach, this is the oldest, since that tends to hold the most.
 pub fn pick(valley: Valley, at: Vec2, reach: F32) -> Target? {
@@ -33,6 +41,9 @@ pub fn key_log(valley: Valley, place: Narrows) -> Target? {
 
 // It's none if the log is no longer jammed.
 pub fn Preview.of(valley: Valley, target: Target) -> Preview? {
+  claim (result is not none) == valley.drive.jams[target.rock].holds(target.slot)
+  claim if result is some(shown) { shown.target == target and shown.is_true_of(valley.drive) }
+
   jam = valley.drive.jams[target.rock]
   logs = valley.tangle.lodged[target.rock]
   if not jam.holds(target.slot) { return none }

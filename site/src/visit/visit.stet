@@ -2,6 +2,7 @@
 import shading { Vec2 }
 import ../river/course { stations }
 import ../river/narrows { Narrows }
+import ../rules/drive { Drive, is_release }
 import ../rules/owners { Owner }
 import ../valley/booms { BoomId }
 import ../valley/drift { step_seconds, steps_per_second }
@@ -49,6 +50,8 @@ pub type Visit {
   crew_due: Int = 0,
   steps_since_done: Int = 0,
 }
+  // A preview is never out of date.
+  claim if @preview is some(shown) { shown.is_true_of(@valley.drive) }
 
 pub fn Visit.new(take valley: Valley) -> Visit { Visit { valley } }
 
@@ -56,7 +59,15 @@ pub fn Visit.is_crew_driving(self) -> Bool { @idle_steps >= handover_steps }
 
 // The commands go first, so that a jam can't grow between a preview and its pluck.
 pub fn Visit.run_frame(edit self, commands: [Command], seconds: F32) {
-  for command in commands { @obey(command) }
+  // Whatever the visitor and the crew do, and however long the frame is, the only log that's
+  // plucked is the one that the last frame previewed, and it still holds just what was shown.
+  claim before Drive.pluck(drive, rock, slot) {
+    old @preview is some(shown)
+      and shown.target == Target { rock, slot }
+      and shown.is_true_of(drive)
+  }
+
+  @obey_all(commands)
   if not commands.is_empty() { @idle_steps = 0 }
   if @is_crew_driving() and @valley.steps >= @crew_due { @let_crew_act() }
 
@@ -73,6 +84,8 @@ fn Visit.step(edit self) {
   @idle_steps += 1
   if @valley.is_done() { @steps_since_done += 1 }
 
+  // A jam may grow in this step, so the frame makes a new preview when it ends.
+  @preview = none
   @valley.step()
   if edit @release is some(release) { release.age += step_seconds }
   if @release is some(release) and release.age > release_seconds { @release = none }
@@ -80,11 +93,24 @@ fn Visit.step(edit self) {
 
 fn Visit.let_crew_act(edit self) {
   @crew_due = @valley.steps + crew_interval
-  for command in crew.orders(@valley, @preview) { @obey(command) }
+  @obey_all(crew.orders(@valley, @preview))
   if @steps_since_done >= rest_steps { @start_next_spring() }
 }
 
+fn Visit.obey_all(edit self, commands: [Command]) {
+  // A command can use up the preview, but can't make one that nobody has seen.
+  claim @preview is none or identical(@preview, old @preview)
+
+  for command in commands {
+    invariant @preview is none or identical(@preview, old @preview)
+
+    @obey(command)
+  }
+}
+
 fn Visit.obey(edit self, command: Command) {
+  claim @preview is none or identical(@preview, old @preview)
+
   match command {
     :hover(at, reach) => @aim = preview.pick(@valley, at, reach)
     :tap(at, reach) => @tap(at, reach)
@@ -114,6 +140,19 @@ fn Visit.tap(edit self, at: Vec2, reach: F32) {
 
 // Only the log that's being previewed can be plucked. A finger can't hover, so it taps twice.
 fn Visit.tap_log(edit self, tapped: Target?) {
+  claim if old @preview is some(shown) and shown.target == tapped {
+    is_release(
+      old @valley.drive.ledger.logs,
+      @valley.drive.ledger.logs,
+      shown.target.rock,
+      shown.is_freed,
+    )
+      and @release?.count == shown.count()
+      and @preview is none
+  } else {
+    identical(self, Visit { ..old self, aim: tapped })
+  }
+
   @aim = tapped
   if @preview is some(shown) and shown.target == tapped {
     @release = Release { at: shown.at, count: @valley.pluck(shown.target.rock, shown.target.slot) }
