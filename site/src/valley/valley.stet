@@ -7,6 +7,7 @@ import ../river/course { stations }
 import ../river/narrows { Narrows, rocks }
 import ../rules/drive { Drive, is_release }
 import ../rules/jam { key_slot }
+import ../rules/ledger { Timber }
 import ../rules/owners { Owner }
 import ../rules/waters { Waters }
 import ./booms { Boom, BoomId }
@@ -112,7 +113,16 @@ pub fn Valley.clock(self) -> F32 {
   F32(@steps % (3600 * drift.steps_per_second)) * drift.step_seconds
 }
 
+// No log has been added, lost or branded anew, and none has left a jam or a mill.
+pub spec fn is_drift(before: [Timber], after: [Timber]) -> Bool {
+  after.size == before.size and every id, log in before {
+    after[id].owner == log.owner and (log.place is :banked | :afloat or after[id] == log)
+  }
+}
+
 pub fn Valley.step(edit self) {
+  claim is_drift(old @drive.ledger.logs, @drive.ledger.logs)
+
   @steps += 1
   @waters.step()
   for edit boom in @booms { boom.step() }
@@ -123,6 +133,8 @@ pub fn Valley.step(edit self) {
 
 fn Valley.roll_logs_in(edit self) {
   for k in 0..@piles.size {
+    invariant is_drift(old @drive.ledger.logs, @drive.ledger.logs)
+
     swell = @waters.swell(@piles[k].station)
     if @piles[k].roll(swell, edit @rng) is some(drifter) { @launch(drifter) }
   }
@@ -143,7 +155,12 @@ fn Valley.float_logs(edit self) {
     drifter.advance(@bed)
   }
 
-  drifters.retain(drifter => not @take_out(drifter))
+  drifters.retain(drifter => {
+    invariant is_drift(old @drive.ledger.logs, @drive.ledger.logs)
+
+    not @take_out(drifter)
+  })
+
   @drifters = drifters
 }
 
@@ -160,6 +177,8 @@ fn Valley.water_at(self, drifter: Drifter) -> Vec2 {
 
 // Returns whether a jam or a mill took the log.
 fn Valley.take_out(edit self, drifter: Drifter) -> Bool {
+  claim is_drift(old @drive.ledger.logs, @drive.ledger.logs)
+
   station = @bed.cells[drifter.cell].station
   if narrows.at_station[station] is some(place) { return @lodge(drifter, place) }
 

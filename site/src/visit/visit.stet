@@ -7,7 +7,7 @@ import ../rules/owners { Owner }
 import ../valley/booms { BoomId }
 import ../valley/drift { step_seconds, steps_per_second }
 import ../valley/opening
-import ../valley/valley { Valley }
+import ../valley/valley { Valley, is_drift }
 import ./crew
 import ./preview { Preview, Target }
 
@@ -57,6 +57,22 @@ pub fn Visit.new(take valley: Valley) -> Visit { Visit { valley } }
 
 pub fn Visit.is_crew_driving(self) -> Bool { @idle_steps >= handover_steps }
 
+// Unless another spring has begun, each owner has the same logs, and every jammed log that wasn't
+// lit is where it was.
+spec fn keeps_logs(before: Visit, after: Visit) -> Bool {
+  (logs, later) = (before.valley.drive.ledger.logs, after.valley.drive.ledger.logs)
+  if after.spring != before.spring { return after.spring > before.spring }
+
+  later.size == logs.size and every id, log in logs {
+    must_stay = log.place is :jammed(rock, slot) and not is_lit(before.preview, rock, slot)
+    later[id].owner == log.owner and (not must_stay or later[id] == log)
+  }
+}
+
+spec fn is_lit(seen: Preview?, rock: Size, slot: Size) -> Bool {
+  seen is some(shown) and shown.target.rock == rock and shown.is_freed.get(slot) == true
+}
+
 // The commands go first, so that a jam can't grow between a preview and its pluck.
 pub fn Visit.run_frame(edit self, commands: [Command], seconds: F32) {
   // Whatever the visitor and the crew do, and however long the frame is, the only log that's
@@ -67,12 +83,16 @@ pub fn Visit.run_frame(edit self, commands: [Command], seconds: F32) {
       and shown.is_true_of(drive)
   }
 
+  claim keeps_logs(old self, self)
+
   @obey_all(commands)
   if not commands.is_empty() { @idle_steps = 0 }
   if @is_crew_driving() and @valley.steps >= @crew_due { @let_crew_act() }
 
   if not @is_paused { @lag += seconds }
   while @lag >= step_seconds {
+    invariant keeps_logs(old self, self)
+
     @step()
     @lag -= step_seconds
   }
@@ -81,6 +101,9 @@ pub fn Visit.run_frame(edit self, commands: [Command], seconds: F32) {
 }
 
 fn Visit.step(edit self) {
+  claim @spring == old @spring
+    and is_drift(old @valley.drive.ledger.logs, @valley.drive.ledger.logs)
+
   @idle_steps += 1
   if @valley.is_done() { @steps_since_done += 1 }
 
@@ -100,9 +123,11 @@ fn Visit.let_crew_act(edit self) {
 fn Visit.obey_all(edit self, commands: [Command]) {
   // A command can use up the preview, but can't make one that nobody has seen.
   claim @preview is none or identical(@preview, old @preview)
+  claim keeps_logs(old self, self)
 
   for command in commands {
     invariant @preview is none or identical(@preview, old @preview)
+    invariant keeps_logs(old self, self)
 
     @obey(command)
   }
@@ -110,6 +135,7 @@ fn Visit.obey_all(edit self, commands: [Command]) {
 
 fn Visit.obey(edit self, command: Command) {
   claim @preview is none or identical(@preview, old @preview)
+  claim keeps_logs(old self, self)
 
   match command {
     :hover(at, reach) => @aim = preview.pick(@valley, at, reach)
