@@ -82,6 +82,47 @@ test "each jammed log lies in the shallows, against what it rests on" {
   }
 }
 
+// Each jammed log that rests on two others, as its slot and theirs.
+fn Valley.bridges(self, rock: Size) -> List<(Size, Size, Size)> {
+  var found = List<(Size, Size, Size)>()
+  for at, slot in @drive.jams[rock].slots {
+    if slot.is_held and slot.support is :logs(a, b) and a != b { found.push((at, a, b)) }
+  }
+
+  found
+}
+
+test "about one jammed log in five rests on two others" {
+  (valley, rock) = jammed_valley()
+  percent = valley.bridges(rock).size * 100 / valley.drive.jams[rock].log_count()
+  expect 15 <= percent <= 25
+}
+
+test "a log that rests on two others stays when either goes, and floats when both have" {
+  (jammed, rock) = jammed_valley()
+  jam = jammed.drive.jams[rock]
+
+  // If one support depended on the other, a single pluck could take both.
+  bridges =
+    jammed.bridges(rock).filter(((_, a, b)) => not jam.preview(a)[b] and not jam.preview(b)[a])
+  expect bridges.size > 100
+  for k in 0..bridges.size by bridges.size / 8 {
+    (slot, a, b) = bridges[k]
+    log = jam.slots[slot].log
+    for (first, second) in [(a, b), (b, a)] {
+      var valley = copy jammed
+      _ = valley.pluck(rock, first)
+      valley.step()
+      expect valley.drive.ledger.logs[log].place == :jammed(rock, slot)
+      expect valley.drive.jams[rock].chain(slot)[1] == second
+
+      _ = valley.pluck(rock, second)
+      expect valley.drifters.count(drifter => drifter.log == log) == 1
+      expect_ledger_matches(valley)
+    }
+  }
+}
+
 test "the logs that start to float after a pluck are the ones that were previewed" {
   (jammed, rock) = jammed_valley()
   var valley = jammed
