@@ -12,8 +12,8 @@ needs a browser that has WebGPU.
   brands through, until a rush swamps them. Swung part way, it skims off one side of the river.
 - **Scroll, pinch or drag** to look closer. The signs on the map are buttons, and Help lists the keys.
 
-Leave it alone for twenty seconds and a crew takes over. They take about ten minutes over a drive,
-and get about four logs in five to the right mill. Then another spring begins.
+Leave it alone for twenty seconds and a crew takes over. They take ten or twelve minutes over a
+drive, and get about three logs in four to the right mill. Then another spring begins.
 
     stet run      # serves it at http://127.0.0.1:8080
     stet test     # takes some minutes, since the page's tests draw in software

@@ -98,15 +98,19 @@ test "nothing moves during a pause" {
   expect visit.valley.drifters != before
 }
 
-test "left alone, the crew mills all hundred thousand logs, most at home, and starts again" {
+test "left alone, the crew mills all hundred thousand logs, three in four at home, and starts again" {
   set_time_limit(10m)
-  var visit = Visit(opening.under_way(1))
-  while not visit.valley.is_done() and visit.valley.steps < 15 * 60 * steps_per_second {
-    visit.run_frame([], 1)
+  (seed, frames_per_second) = each((1, 60), (2, 4), (1, 1))
+  minute = 60 * steps_per_second
+  var visit = Visit(opening.under_way(seed))
+  while not visit.valley.is_done() and visit.valley.steps < 13 * minute {
+    visit.run_frame([], 1 / F32(frames_per_second))
   }
 
+  expect visit.valley.steps > 9 * minute
   accounts = Owner.all.map(owner => visit.valley.drive.ledger.account(owner))
-  for account in accounts { expect account.milled == 25_000 and account.home > 15_000 }
+  for account in accounts { expect account.milled == 25_000 and account.home > 16_000 }
+  expect 72_000 <= accounts.sum(account => account.home) <= 78_000
 
   visit.idle(18)
   expect visit.spring == 1
