@@ -1,39 +1,13 @@
+import ./auditing { expect_sound }
+
 fn Valley.run(edit self, seconds: Int) {
   for _ in 0..seconds * drift.steps_per_second { @step() }
-}
-
-// Every log is just where the ledger says: once in a pile, on the water or in a jam, or else sawn.
-fn expect_ledger_matches(valley: Valley) {
-  logs = valley.drive.ledger.logs
-  var sightings = List.filled(logs.size, 0)
-  for pile in valley.piles {
-    for log in pile.logs {
-      expect logs[log].place is :banked and logs[log].owner == pile.owner
-      sightings[log] += 1
-    }
-  }
-
-  for drifter in valley.drifters {
-    expect logs[drifter.log].place is :afloat and logs[drifter.log].owner == drifter.owner
-    expect valley.bed.at(drifter.at).shore < 0 and valley.bed.floats_logs(drifter.at)
-    sightings[drifter.log] += 1
-  }
-
-  for rock, jam in valley.drive.jams {
-    for slot, lodged in valley.tangle.lodged[rock] {
-      if not jam.holds(slot) { continue }
-      expect logs[lodged.struck.log].place == :jammed(rock, slot)
-      sightings[lodged.struck.log] += 1
-    }
-  }
-
-  for id, log in logs { expect sightings[id] == Int(log.place is not :milled(_)) }
 }
 
 test "a hundred thousand logs begin on the banks" {
   valley = Valley(1)
   for owner in Owner.all { expect valley.drive.ledger.account(owner).banked == 25_000 }
-  expect_ledger_matches(valley)
+  expect_sound(valley)
 }
 
 test "a surge lifts logs from the banks of its own creek" {
@@ -43,7 +17,7 @@ test "a surge lifts logs from the banks of its own creek" {
   amber = valley.drive.ledger.account(:amber)
   expect amber.afloat + amber.jammed > 1800
   expect 0 < valley.drive.ledger.account(:garnet).afloat < 200
-  expect_ledger_matches(valley)
+  expect_sound(valley)
 }
 
 test "every log reaches a mill in the end" {
@@ -52,7 +26,7 @@ test "every log reaches a mill in the end" {
   for _ in 0..15 {
     valley.run(10)
     for rock in 0..rocks.size { _ = valley.pluck(rock, key_slot) }
-    expect_ledger_matches(valley)
+    expect_sound(valley)
   }
 
   expect valley.drifters == [] and valley.progress() == 1
@@ -70,16 +44,31 @@ fn jammed_valley() -> (Valley, Size) {
 
 test "each jammed log lies in the shallows, against what it rests on" {
   (valley, rock) = jammed_valley()
-  lodged = valley.tangle.lodged[rock]
-  expect lodged.size > 1000
-  for k, slot in valley.drive.jams[rock].slots {
-    at = lodged[k].struck.at
-    expect narrows.at_station[valley.bed.at(at).station] == Narrows.needle
-    match slot.support {
-      :rock => expect (at - rocks[rock].at).length() < rocks[rock].radius + drift.half_length
-      :logs(a, b) => expect [a, b].all(other => (at - lodged[other].struck.at).length() < 9.5)
-    }
+  expect valley.drive.jams[rock].log_count() > 1000
+  expect_sound(valley)
+}
+
+test "once the shallows are full, logs seep under the jam" {
+  var valley = Valley(3, cut: 6000)
+  for _ in 0..2 {
+    valley.toggle_dam(:garnet)
+    valley.toggle_dam(:amber)
+    valley.run(40)
   }
+
+  rock = tangle.jammed_rock(valley.drive, :needle) else panic("nothing jammed")
+  var heights = Map<u32, Int>()
+  for log in valley.tangle.lodged[rock] { heights.get_or_insert(log.struck.cell, 0) += 1 }
+  expect heights.values().max() == 3
+
+  // These have yet to reach the jam, or are under it.
+  above = Set.of(
+    valley.drifters
+      .filter(log => log.owner is :garnet | :amber and log.at.x < 800)
+      .map(log => log.log)
+  )
+  valley.run(20)
+  expect valley.drifters.count(log => above.has(log.log) and log.at.x > 860) > above.size / 2
 }
 
 // Each jammed log that rests on two others, as its slot and theirs.
@@ -118,7 +107,7 @@ test "a log that rests on two others stays when either goes, and floats when bot
 
       _ = valley.pluck(rock, second)
       expect valley.drifters.count(drifter => drifter.log == log) == 1
-      expect_ledger_matches(valley)
+      expect_sound(valley)
     }
   }
 }
@@ -137,7 +126,7 @@ test "the logs that start to float after a pluck are the ones that were previewe
     expect valley.pluck(rock, slot) == previewed.size
     expect valley.drifters[already_afloat..].map(drifter => Int(drifter.log)) == previewed
     valley.run(1)
-    expect_ledger_matches(valley)
+    expect_sound(valley)
   }
 
   valley.run(10)

@@ -1,4 +1,5 @@
 import shading { vec2 }
+import ../valley/auditing { expect_sound }
 
 const in_the_needle = vec2(795, 322)
 
@@ -102,9 +103,13 @@ test "left alone, the crew mills all hundred thousand logs, three in four at hom
   set_time_limit(10m)
   (seed, frames_per_second) = each((1, 60), (2, 4), (1, 1))
   minute = 60 * steps_per_second
-  var visit = Visit(opening.under_way(seed))
+  var visit = Visit(opening.under_way(seed)), audit_due = 0
   while not visit.valley.is_done() and visit.valley.steps < 13 * minute {
     visit.run_frame([], 1 / F32(frames_per_second))
+    if visit.valley.steps >= audit_due {
+      expect_sound(visit.valley)
+      audit_due += minute / 6
+    }
   }
 
   expect visit.valley.steps > 9 * minute
