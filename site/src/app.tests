@@ -9,6 +9,7 @@ import ./river/narrows
 import ./valley/booms
 import ./valley/mills
 import ./valley/opening
+import ./visit/preview { Preview }
 
 with test_tabs
 
@@ -110,6 +111,36 @@ test "pointing at another log dims the rest of the jam, and a click frees only w
   click_here(tab)
   expect numbers_in(tab, ".release") == [held]
   expect numbers_in(tab, ".gorge .count")[0] >= jammed - held
+}
+
+// Ten of these, evenly spaced.
+fn sample(places: [Vec2]) -> List<Vec2> { List.filled_by(10, k => places[k * places.size / 10]) }
+
+test "a log that holds half of a jam lights just that half" {
+  set_time_limit(40m)
+  tab = open_valley()
+  tab.press("p")
+
+  // The page began with this same valley, and what a log holds only grows.
+  valley = opening.under_way(1)
+  rock = preview.key_log(valley, :gorge)?.rock else panic("no jam")
+  places = valley.tangle.lodged[rock].map(log => log.struck.at)
+  (at, shown) = places[..300]
+      .filter_map(at => (at, try Preview.of(valley, try preview.pick(valley, at, 12))))
+      .min_by(((_, each)) => (each.count() - places.size / 2).abs())
+    else panic("no log")
+  var held = List<Vec2>(), others = List<Vec2>()
+  for slot, place in places {
+    if shown.is_freed[slot] { held.push(place) } else { others.push(place) }
+  }
+
+  point_at(tab, at)
+  look(tab)
+  expect tab.texts(css(".advice")) == ["Follow the blue thread to the key log."]
+
+  // Logs are thinner than a pixel, and the two kinds overlap where they meet.
+  expect sample(held).count(place => is_lit(color_at(tab, place))) >= 7
+  expect sample(others).count(place => is_lit(color_at(tab, place))) <= 1
 }
 
 test "a boom swings when it's dragged, and when its sign is pressed" {
