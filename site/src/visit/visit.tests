@@ -99,6 +99,27 @@ test "nothing moves during a pause" {
   expect visit.valley.drifters != before
 }
 
+test "a visitor can start the next spring once the last log is in, and no sooner" {
+  var visit = Visit(Valley(1, cut: 5))
+  visit.run_frame(Owner.all.map(owner => Command.toggle_dam(owner)), 0.25)
+  while visit.valley.drive.ledger.logs.any(log => log.place is not :milled(_)) {
+    jammed = Narrows.all.first_where(place => preview.key_log(visit.valley, place) is not none)
+    visit.run_frame([:next_spring, :tap_key_log(jammed else :gorge)], 0.25)
+    expect visit.spring == 1 and visit.valley.steps < 300 * steps_per_second
+  }
+
+  // The notice waits for as long as the visitor stays.
+  for _ in 0..4 { visit.run_frame([:look_around], 15) }
+  expect visit.spring == 1 and visit.valley.is_done()
+
+  visit.run_frame([:toggle_pause, :next_spring, :next_spring], 0.25)
+  expect visit.spring == 2 and not visit.is_paused and not visit.is_crew_driving()
+  for owner in Owner.all {
+    account = visit.valley.drive.ledger.account(owner)
+    expect account.cut == 25_000 and account.milled == 0
+  }
+}
+
 test "left alone, the crew mills all hundred thousand logs, three in four at home, and starts again" {
   set_time_limit(10m)
   (seed, frames_per_second) = each((1, 60), (2, 4), (1, 1))
