@@ -17,6 +17,38 @@ const in_the_gorge = vec2(1110, 265)
 const in_the_needle = vec2(765, 320)
 const in_the_lake = vec2(1310, 215)
 
+// This is the slowest test, so it goes first, and the others run beside it.
+test "when the crew has brought the drive in, a notice says how it went, and starts the next spring" {
+  set_time_limit(1h)
+  tab = open_valley()
+
+  // The crew starts a spring by itself after twenty seconds, so this looks more often than that.
+  for _ in 0..13 * 60 / 5 {
+    if tab.is_visible("Start next spring") { break }
+    pass_time(tab, 5s)
+  }
+
+  expect figures(tab) == List.filled(4, [0, 0, 0, 25_000, 25_000])
+  notice = tab.texts(css("dialog p"))[0]
+  percent = notice.strip_prefix("All 100,000 logs have been sawn, and ")
+      ?.strip_suffix("% of them reached their own mill.")
+      ?.to_int()
+    else panic("{notice}")
+  expect 72 <= percent < 78
+
+  // Each of these is rounded down.
+  own_mill =
+    tab.texts(css(".tally tbody td:last-child")).filter_map(text => text.replace("%", "").to_int())
+  expect (own_mill.sum() - 4 * percent).abs() < 4
+
+  tab.click("Start next spring")
+  pass_time(tab, 500ms)
+  expect not tab.is_visible("Start next spring") and tab.count(css(".sign.jam")) == 3
+  for row in figures(tab) {
+    expect row[0] > 22_000 and row[3] == 0 and row[..4].sum() == 25_000
+  }
+}
+
 test "the first screen has water, woods, snow, piles, dams, rocks, a jam and the mills" {
   set_time_limit(40m)
   tab = open_valley()
