@@ -286,6 +286,61 @@ test "zooming moves the picture, the signs and what the pointer picks together" 
   expect tab.texts(css(".advice")) == ["Follow the blue thread to the key log."]
 }
 
+// Where the middle of a narrows' sign is in the window, to the nearest pixel.
+fn sign_at(tab: BrowserTab, sign: Str) -> (F64, F64) {
+  box = tab.bounding_box(css(".sign{sign}"))
+  ((box.x + box.width / 2.0).round(), (box.y + box.height / 2.0).round())
+}
+
+test "pinching, dragging and scrolling move the map, and pluck nothing" {
+  set_time_limit(40m)
+  (tab, canvas) = (open_valley(), css("canvas"))
+  expect sign_at(tab, ".gorge") == (520.0, 68.0)
+
+  // The first finger stays on the jam, and the second doubles the distance between them.
+  tab.finger_down(canvas, 550.0, 135.0)
+  tab.finger_down(canvas, 650.0, 135.0, finger: 2)
+  tab.finger_move(canvas, 750.0, 135.0, finger: 2)
+  tab.finger_up(finger: 2)
+  tab.finger_up()
+  next_frame(tab)
+  expect sign_at(tab, ".gorge") == (490.0, 0.0)
+
+  tab.point_at(canvas, 550.0, 135.0)
+  next_frame(tab)
+  expect tab.is_visible(css(".aim"))
+  tab.pointer_down()
+  tab.point_at(canvas, 610.0, 215.0)
+  tab.pointer_up()
+  next_frame(tab)
+  expect sign_at(tab, ".gorge") == (550.0, 80.0) and not tab.is_visible(css(".release"))
+
+  for _ in 0..10 { tab.scroll_by(canvas, 0.0, 500.0) }
+  next_frame(tab)
+  expect sign_at(tab, ".gorge") == (520.0, 68.0)
+}
+
+test "each key works its own dam or boom" {
+  set_time_limit(40m)
+  tab = open_valley()
+
+  // A spring begins with only Garnet's dam open, and every boom out.
+  for (key, sign) in [
+    ("1", "Open Garnet's dam"),
+    ("2", "Shut Amber's dam"),
+    ("3", "Shut Jade's dam"),
+    ("4", "Shut Heather's dam"),
+    ("q", "Swing Garnet's boom out"),
+    ("w", "Swing Amber's boom out"),
+    ("e", "Swing Jade's boom out"),
+  ] {
+    expect not tab.is_visible(sign)
+    tab.press(key)
+    next_frame(tab)
+    expect tab.is_visible(sign)
+  }
+}
+
 test "the help opens and closes, and the crew takes over from an idle visitor" {
   set_time_limit(40m)
   tab = open_valley()
