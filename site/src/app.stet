@@ -7,7 +7,12 @@ import ./page/keys
 import ./page/signs { Signs }
 import ./page/stage { Stage }
 import ./page/tally { Tally }
+import ./rules/drive { Drive }
 import ./visit/report { Report }
+import ./visit/visit { Visit }
+
+// No handler can go around what's proved of a frame.
+claim never uses Drive.pluck except [Visit.run_frame]
 
 view Page() {
   var listener = shortcuts.Listener()

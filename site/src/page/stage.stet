@@ -46,6 +46,11 @@ task find_gpu {
 task play {
   run while @screen is some(canvas)
 
+  // Each frame is drawn before the next is run, so no log is plucked on an unseen preview.
+  claim before Visit.run_frame {
+    after Visit.run_frame(shown) returned _ { Scene.draw(visit: shown) called }
+  }
+
   var visit = Visit(opening.under_way(1)), scene: Scene? = none
   var last_frame = await Window.next_frame()
   loop {
