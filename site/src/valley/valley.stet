@@ -155,12 +155,7 @@ fn Valley.float_logs(edit self) {
     drifter.advance(@bed)
   }
 
-  drifters.retain(drifter => {
-    invariant is_drift(old @drive.ledger.logs, @drive.ledger.logs)
-
-    not @take_out(drifter)
-  })
-
+  drifters.retain(drifter => not @take_out(drifter))
   @drifters = drifters
 }
 

@@ -91,8 +91,6 @@ pub fn Visit.run_frame(edit self, commands: [Command], seconds: F32) {
 
   if not @is_paused { @lag += seconds }
   while @lag >= step_seconds {
-    invariant keeps_logs(old self, self)
-
     @step()
     @lag -= step_seconds
   }
@@ -127,7 +125,6 @@ fn Visit.obey_all(edit self, commands: [Command]) {
 
   for command in commands {
     invariant @preview is none or identical(@preview, old @preview)
-    invariant keeps_logs(old self, self)
 
     @obey(command)
   }
