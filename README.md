@@ -12,8 +12,9 @@ needs a browser that has WebGPU.
   brands through, until a rush swamps them. Swung part way, it skims off one side of the river.
 - **Scroll, pinch or drag** to look closer. The signs on the map are buttons, and Help lists the keys.
 
-Leave it alone for twenty seconds and a crew takes over. They take ten or twelve minutes over a
-drive, and get about three logs in four to the right mill. Then another spring begins.
+Leave it running for twenty seconds and a crew takes over. They take ten or twelve minutes over a
+drive, and get about three logs in four to the right mill. Then another spring begins. A pause stops
+their clock too.
 
     stet run      # serves it at http://127.0.0.1:8080
     stet test     # takes some minutes, since the page's tests draw in software
@@ -21,29 +22,50 @@ drive, and get about three logs in four to the right mill. Then another spring b
 
 ## What's proved
 
-These hold of the bookkeeping in site/src/rules, whatever the rest of the program asks of it. A
-request that makes no sense, such as to saw a jammed log, is checked on every call, and panics.
+These hold of the bookkeeping in site/src/rules, whatever the rest of the program asks of it.
 
 - Each owner's logs on the banks, afloat, jammed and milled add up to the number cut. Each of those
   totals is what a count of the logs themselves would give, and no move changes a log's brand.
+- A log that lodges is recorded on the support that it was given, and keeps that until it's freed.
 - Every jammed log has a chain of jammed supports that leads to a rock.
 - A preview has just the logs whose every chain to the rock goes through the chosen one.
-- A pluck sets afloat just the logs in that jam's preview, and moves no other log.
+- A pluck sets afloat just the logs in that jam's preview, and moves no other log. The plucked log
+  always comes free, and no other does while one of its supports remains.
 - Plucking a jam's key log frees the whole jam.
 - The water that the ponds have collected is all stored, in a surge or drained away.
 
+These hold of the running world, for any commands from a visitor or the crew, in frames of any length.
+
+- The only log that a frame can pluck is the one that the last frame previewed, and it still holds
+  just the logs in that preview. The page passes each frame to the drawing code before it runs the
+  next, and has no other way to pluck.
+- A tap that picks the previewed log frees those logs, and counts them. Just those are put on the
+  water.
+- Within a spring, no log is added, lost or given another brand, and a jammed log stays in its jam
+  unless it was in the last frame's preview.
+
+The proofs stop at the pointer and at the drawing code, so which log a tap picks and how a preview
+looks are only tested. They don't show that anything moves, or that nothing panics. A request that
+makes no sense, such as to saw a jammed log or to rest one on a log that has gone, is checked on
+every call, and panics.
+
 ## What's only tested
 
-- That the logs in the piles, on the water and in the jams are the ones that the books say.
-- That a jammed log lies against the logs, or the rock, that it's recorded as resting on.
-- That a jam doesn't grow between the preview on the screen and the pluck.
-- How surges, logs and booms move, that logs stay in the water, and that they all reach a mill. One
-  test runs a whole spring at full size.
-- What the page shows. Its tests look in the picture for the water, woods, piles, logs, rocks, jams,
-  previews, dams, booms and mills, and read the signs and the table.
+- That the logs in the piles and on the water are the ones that the books say, and that each log
+  has its owner's paint.
+- That a jammed log lies in the shallows, against the logs or the rock that it's recorded as resting
+  on, that about one in five rests on two others, and that a narrows has one jam at a time.
+- That the lit logs, and the numbers on the signs, are those that a pluck frees. One test tries
+  drawn mixes of commands, pauses and frame lengths.
+- How surges, logs and booms move, that logs stay in the water, and that they all reach a mill.
+- When the crew takes over, and that a new spring waits for the last log. Three whole springs at
+  full size each have to take 9 to 13 minutes, and bring 72% to 78% of the logs to the right mill.
+  A fourth runs on the page, up to the notice at its end and that notice's button.
+- What the page shows, and its keys and gestures. Its tests look in the picture for the water, woods,
+  piles, logs, rocks, jams, previews, dams, booms and mills, and read the signs and the table.
 
-The smoke, wakes, rings, geese and drivers, and the notice at the end of a drive, were only looked
-at. It has only been drawn by a software GPU.
+The smoke, wakes, rings, geese and drivers were only looked at. It has only been drawn by a software
+GPU.
 
 ## What was decided
 
