@@ -39,15 +39,14 @@ These hold of the running world, for any commands from a visitor or the crew, in
 - The only log that a frame can pluck is the one that the last frame previewed, and it still holds
   just the logs in that preview. The page passes each frame to the drawing code before it runs the
   next, and has no other way to pluck.
-- A tap that picks the previewed log frees those logs, and counts them. Just those are put on the
-  water.
+- Plucking that log frees those logs, and counts them. Just those are put on the water.
 - Within a spring, no log is added, lost or given another brand, and a jammed log stays in its jam
   unless it was in the last frame's preview.
 
-The proofs stop at the pointer and at the drawing code, so which log a tap picks and how a preview
-looks are only tested. They don't show that anything moves, or that nothing panics. A request that
-makes no sense, such as to saw a jammed log or to rest one on a log that has gone, is checked on
-every call, and panics.
+The proofs stop at the pointer and at the drawing code, so which log a tap picks, that it leads to
+a pluck, and how a preview looks are only tested. They don't show that anything moves, or that
+nothing panics. A request that makes no sense, such as to saw a jammed log or to rest one on a log
+that has gone, is checked on every call, and panics.
 
 ## What's only tested
 

@@ -17,7 +17,7 @@ const in_the_gorge = vec2(1110, 265)
 const in_the_needle = vec2(765, 320)
 const in_the_lake = vec2(1310, 215)
 
-// This is the slowest test, so it goes first, and the others run beside it.
+// The notice only comes after a whole spring, so this takes about four minutes.
 test "when the crew has brought the drive in, a notice says how it went, and starts the next spring" {
   set_time_limit(1h)
   tab = open_valley()
