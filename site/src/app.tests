@@ -1,5 +1,5 @@
 import shading { Vec2, direction, vec2 }
-import test_tabs { BrowserTab, becomes_true, css, open_tab }
+import test_tabs { BrowserTab, becomes_true, css, open_tab, wait }
 import ./looking {
   click_here, color_at, count_near, is_green, is_lit, is_painted, is_water, is_wood, look,
   next_frame, numbers_in, open_valley, pass_time, point_at,
@@ -267,6 +267,19 @@ test "the drive is still there after the GPU has been lost" {
   expect becomes_true(5s, () => tab.is_visible("Resume"))
   look(tab)
   expect figures(tab) == before
+  expect is_water(color_at(tab, vec2(130, 660))) and is_green(color_at(tab, vec2(1560, 440)))
+}
+
+test "the drive goes on after the GPU has gone and come back while the tab was hidden" {
+  set_time_limit(40m)
+  tab = open_valley()
+  tab.hide()
+  tab.lose_gpu()
+  wait(20s)
+  tab.show()
+  before = figures(tab)
+  look(tab)
+  expect figures(tab) != before
   expect is_water(color_at(tab, vec2(130, 660))) and is_green(color_at(tab, vec2(1560, 440)))
 }
 
