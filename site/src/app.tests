@@ -283,6 +283,33 @@ test "the drive goes on after the GPU has gone and come back while the tab was h
   expect is_water(color_at(tab, vec2(130, 660))) and is_green(color_at(tab, vec2(1560, 440)))
 }
 
+test "whenever the GPU is lost, and whichever frames the tab misses, the drive is kept and drawn" {
+  set_time_limit(40m)
+  tab = open_valley()
+  tab.click("Pause")
+  next_frame(tab)
+  before = figures(tab)
+
+  // Seconds are counted from one before the loss. The tab is hidden from the first to the second.
+  for (hidden_at, shown_at) in [(0, 2), (0, 12), (2, 4), (2, 12)] {
+    for missing_for in [0s, 5s] {
+      for second in 0..14 {
+        if second == hidden_at { tab.hide() }
+        if second == 1 { tab.lose_gpu(missing_for: missing_for) }
+        if second == shown_at { tab.show() }
+        wait(1s)
+      }
+
+      expect figures(tab) == before
+    }
+  }
+
+  tab.click("Resume")
+  look(tab)
+  expect figures(tab) != before
+  expect is_water(color_at(tab, vec2(130, 660))) and is_green(color_at(tab, vec2(1560, 440)))
+}
+
 test "zooming moves the picture, the signs and what the pointer picks together" {
   set_time_limit(40m)
   tab = open_valley()
