@@ -1,5 +1,5 @@
 import shading { Vec2, direction, vec2 }
-import test_tabs { BrowserTab, becomes_true, css, open_tab, wait }
+import test_tabs { BrowserTab, becomes_true, css, open_tab, role, wait }
 import ./looking {
   click_here, color_at, count_near, is_green, is_lit, is_painted, is_water, is_wood, look,
   next_frame, numbers_in, open_valley, pass_time, point_at,
@@ -304,7 +304,7 @@ test "whenever the GPU is lost, and whichever frames the tab misses, the drive i
     }
   }
 
-  tab.click("Resume")
+  tab.click(role(:button, "Resume"))
   look(tab)
   expect figures(tab) != before
   expect is_water(color_at(tab, vec2(130, 660))) and is_green(color_at(tab, vec2(1560, 440)))

@@ -20,6 +20,7 @@ pub var report: Report? = none
 
 var screen: HTMLCanvasElement? = none
 var has_gpu: Bool? = none
+var gpus_lost = 0
 var pointers = gestures.Pointers()
 var held_boom: BoomId? = none
 var commands: List<Command> = []
@@ -36,6 +37,7 @@ task find_gpu {
     if @has_gpu == true {
       await gpu.lost()
       @has_gpu = none
+      @gpus_lost += 1
     }
 
     await sleep(2s)
@@ -51,21 +53,25 @@ task play {
     after Visit.run_frame(shown) returned _ { Scene.draw(visit: shown) called }
   }
 
-  var visit = Visit(opening.under_way(1)), scene: Scene? = none
+  var visit = Visit(opening.under_way(1))
+
+  // A scene is good for one spring on one GPU. The losses are counted, since a GPU can go and come
+  // back between two frames.
+  var scene: Scene? = none, made_for: (Int, Int)? = none
   var last_frame = await Window.next_frame()
   loop {
     now = await Window.next_frame()
     seconds = F32(min(now - last_frame, longest_frame_ms) / 1000.0)
     last_frame = now
     if @has_gpu != true {
-      (scene, @report) = (none, none)
+      @report = none
       continue
     }
 
-    spring = visit.spring
     visit.run_frame(replace(edit @commands, []), seconds)
     @report = Report.of(visit)
-    if scene is none or visit.spring != spring { scene = Scene(visit) }
+    needed_for = (visit.spring, @gpus_lost)
+    if made_for != needed_for { (scene, made_for) = (Scene(visit), needed_for) }
     if edit scene is some(ready) { draw(canvas, edit ready, visit) }
   }
 }
