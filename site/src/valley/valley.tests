@@ -172,6 +172,12 @@ test "a great rush swamps the sorters, and logs go to the wrong mill" {
   expect sort_from_lake(1800, [1, 1, 1]).strays() > 1000
 }
 
+test "a boom that's left shut, or nearly shut, holds no log back" {
+  swing: F32 = each(0, 0.1)
+  valley = sort_from_lake(1800, [swing, swing, swing])
+  expect valley.drifters == []
+}
+
 test "no log is left behind, however the booms are swung in a rush" {
   set_time_limit(5m)
   seed = each(1..=6)
