@@ -144,19 +144,21 @@ fn Valley.roll_logs_in(edit self) {
 fn Valley.float_logs(edit self) {
   var drifters = replace(edit @drifters, [])
   @crowd.recount(drifters)
-  for edit drifter in drifters {
-    var water = @water_at(drifter)
-    station = @bed.cells[drifter.cell].station
-    if booms.at_station[station] is some(boom) {
-      water = @booms[boom].guide(edit drifter, stations[station].stream, water)
-    }
-
-    drifter.follow(water)
-    drifter.advance(@bed)
-  }
+  for edit drifter in drifters { @carry(edit drifter) }
 
   drifters.retain(drifter => not @take_out(drifter))
   @drifters = drifters
+}
+
+fn Valley.carry(edit self, edit drifter: Drifter) {
+  var water = @water_at(drifter)
+  station = @bed.cells[drifter.cell].station
+  if booms.at_station[station] is some(boom) {
+    water = @booms[boom].guide(edit drifter, stations[station].stream, water)
+  }
+
+  drifter.follow(water)
+  drifter.advance(@bed)
 }
 
 fn Valley.water_at(self, drifter: Drifter) -> Vec2 {

@@ -197,29 +197,49 @@ test "no log is left behind, however the booms are swung in a rush" {
 // With no crowd to jostle it loose, a lone log is the likeliest to be caught in a nook.
 test "a lone log reaches a mill from anywhere that it can float" {
   set_time_limit(5m)
-  valley = Valley(1, cut: 0)
+  var valley = Valley(1, cut: 0)
   var trapped = Set<(Int, Int)>()
   for cell in 0..valley.bed.cells.size {
-    start = bed.center_of(cell)
-    if not valley.bed.floats_logs(start) { continue }
-    if drift_alone(valley, start) is some(at) {
-      _ = trapped.add((at.x.to_int_clamped(), at.y.to_int_clamped()))
+    if drift_alone(edit valley, cell, :amber) is some(at) { _ = trapped.add(at) }
+  }
+
+  expect trapped == Set<(Int, Int)>()
+}
+
+test "a lone log of any brand gets past the booms, wherever they're left" {
+  set_time_limit(5m)
+  twentieths = each(0..=20)
+  var valley = Valley(1, cut: 0)
+  for boom in 0..booms.moorings.size { valley.swing_boom(boom, F32(twentieths) / 20) }
+  valley.run(2)
+
+  var trapped = Set<(Int, Int)>()
+  for cell in 0..valley.bed.cells.size {
+    if booms.at_station[valley.bed.cells[cell].station] is none { continue }
+    for owner in Owner.all {
+      if drift_alone(edit valley, cell, owner) is some(at) { _ = trapped.add(at) }
     }
   }
 
   expect trapped == Set<(Int, Int)>()
 }
 
-// Where the log is after two minutes, or none if a mill could have taken it.
-fn drift_alone(valley: Valley, start: Vec2) -> Vec2? {
-  var log = Drifter(bed.cell_at(start), :amber, start, Vec2.zero(), shading.vec2(1, 0))
+// Where a log that starts in this cell is after two minutes. It's none if a mill could have taken
+// it, or if the cell floats no logs.
+fn drift_alone(edit valley: Valley, cell: Size, owner: Owner) -> (Int, Int)? {
+  start = bed.center_of(cell)
+  if not valley.bed.floats_logs(start) { return none }
+
+  // The sorters get their breath back after the last log.
+  for edit boom in valley.booms { boom.step() }
+
+  var log = Drifter(cell, owner, start, Vec2.zero(), shading.vec2(1, 0))
   for _ in 0..120 * drift.steps_per_second {
-    log.follow(valley.water_at(log))
-    log.advance(valley.bed)
+    valley.carry(edit log)
     if mills.pond_at(log.at, valley.bed.cells[log.cell].station)?.can_take(log.at) == true {
       return none
     }
   }
 
-  log.at
+  (log.at.x.to_int_clamped(), log.at.y.to_int_clamped())
 }
