@@ -1,7 +1,7 @@
 // The floating barriers that turn logs out of the main river and into a mill's race.
 import shading { Vec2, direction, mix, vec2 }
+import ../river/bed { Bed }
 import ../river/course { stations }
-import ../river/map { Stream }
 import ../rules/owners { Owner }
 import ./drift { Drifter, Sorting, step_seconds }
 
@@ -38,18 +38,26 @@ pub const at_station: List<BoomId?> = stations.map(
 
 fn Mooring.midstream(self) -> Vec2 { @hinge + direction(@out) * (length / 2) }
 
+// A log that strays into the race is poled toward this point, in the middle of the river and just
+// above the hinge. Any lower, and it would be pinned to the race's bank. Much higher, and the poles
+// and the current could hold it still between them.
+fn Mooring.way_out(self) -> Vec2 { stations[course.nearest_on(:main, @hinge) - 2].at }
+
 // `swing` goes from 0 for shut to 1 for all the way out, and follows `wanted`. `strength` is how
 // many more logs the sorters can handle just now.
 pub type Boom {
   pub readonly mooring: Mooring,
   pub readonly swing: F32 = 1,
   pub readonly arm: Vec2,
+  way_out: Vec2,
   wanted: F32 = 1,
   strength: F32 = sorting_burst,
   swamped_seconds: F32 = 0,
 }
 
-pub fn Boom.new(mooring: Mooring) -> Boom { Boom { mooring, arm: direction(mooring.out) } }
+pub fn Boom.new(mooring: Mooring) -> Boom {
+  Boom { mooring, arm: direction(mooring.out), way_out: mooring.way_out() }
+}
 
 pub fn Boom.is_out(self) -> Bool { @wanted > 0 }
 
@@ -84,17 +92,20 @@ pub fn Boom.step(edit self) {
 
 // Returns how a log near the boom is carried, where it would otherwise go with `water`. One that's
 // only been jostled into the race is poled back out.
-pub fn Boom.guide(edit self, edit drifter: Drifter, stream: Stream, water: Vec2) -> Vec2 {
-  if stream is :main { return @deflect(edit drifter, water) }
+pub fn Boom.guide(edit self, edit drifter: Drifter, river: Bed, water: Vec2) -> Vec2 {
+  if stations[river.cells[drifter.cell].station].stream is :main {
+    return @deflect(edit drifter, river, water)
+  }
+
   if @has_turned(drifter) { return water }
-  (@mooring.midstream() - drifter.at).normalize_or_zero() * sliding_speed
+  (@way_out - drifter.at).normalize_or_zero() * sliding_speed
 }
 
 fn Boom.has_turned(self, drifter: Drifter) -> Bool {
   drifter.sorting is some(sorting) and sorting.boom == @mooring.owner and sorting.is_turned
 }
 
-fn Boom.deflect(edit self, edit drifter: Drifter, water: Vec2) -> Vec2 {
+fn Boom.deflect(edit self, edit drifter: Drifter, river: Bed, water: Vec2) -> Vec2 {
   millward = @arm.perpendicular() * shading.sign(@mooring.shut - @mooring.out)
   offset = drifter.at - @mooring.hinge
   (along, side) = (offset.dot(@arm), offset.dot(millward))
@@ -122,7 +133,11 @@ fn Boom.deflect(edit self, edit drifter: Drifter, water: Vec2) -> Vec2 {
 
   // Each log keeps its own distance, so that they slide along in a ribbon and not in a line.
   berth = reach * (0.55 + drifter.quirk * 0.3)
-  millward * ((berth - side) * 6) - @arm * sliding_speed
+  sliding = @arm * -sliding_speed
+
+  // A boom that's nearly shut lies against the bank, and leaves no room for that.
+  if not river.floats_logs(drifter.at + millward * (berth - side)) { return sliding }
+  sliding + millward * ((berth - side) * 6)
 }
 
 // Whether a log that has come down on the mill's side of the boom stays on that side.

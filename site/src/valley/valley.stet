@@ -152,9 +152,8 @@ fn Valley.float_logs(edit self) {
 
 fn Valley.carry(edit self, edit drifter: Drifter) {
   var water = @water_at(drifter)
-  station = @bed.cells[drifter.cell].station
-  if booms.at_station[station] is some(boom) {
-    water = @booms[boom].guide(edit drifter, stations[station].stream, water)
+  if booms.at_station[@bed.cells[drifter.cell].station] is some(boom) {
+    water = @booms[boom].guide(edit drifter, @bed, water)
   }
 
   drifter.follow(water)
