@@ -78,6 +78,20 @@ test "the crew touches nothing while a visitor is driving, and takes over when t
   expect visit.release?.at == shown.at
 }
 
+// Drags a boom to where it's this many tenths of the way out.
+fn drag_to(boom: BoomId, tenths: Int) -> Command {
+  mooring = booms.moorings[boom]
+  angle = shading.mix(mooring.shut, mooring.out, F32(tenths) / 10)
+  :drag_boom(boom, mooring.hinge + shading.direction(angle) * booms.length)
+}
+
+test "the crew swings a boom all the way out, if a visitor left it part way" {
+  var visit = Visit(Valley(1, cut: 100))
+  visit.run_frame([drag_to(2, 3)], 0.25)
+  visit.idle(25)
+  expect visit.valley.booms.map(boom => boom.swing) == [1, 1, 1]
+}
+
 test "the crew's plucks match their previews too, even when frames are slow" {
   var visit = Visit(opening.under_way(1)), plucks = 0
   while plucks < 3 {
