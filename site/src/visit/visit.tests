@@ -92,6 +92,27 @@ test "the crew swings a boom all the way out, if a visitor left it part way" {
   expect visit.valley.booms.map(boom => boom.swing) == [1, 1, 1]
 }
 
+type Tenths = Int where 0 <= it <= 10
+type Parting = drag(BoomId, Tenths) | toggle_boom(BoomId) | toggle_dam(Owner)
+type Partings = List<Parting> where it.size <= 6
+
+// So few logs can't swamp a boom, and none gets that far before the crew has taken over.
+test "however a visitor leaves the booms and dams, the crew brings a small drive all home" (
+  partings: Partings,
+) {
+  set_time_limit(10m)
+  var visit = Visit(Valley(1, cut: 20))
+  commands = partings.map(parting => match parting {
+    :drag(boom, tenths) => drag_to(boom, tenths)
+    :toggle_boom(boom) => Command.toggle_boom(boom)
+    :toggle_dam(owner) => Command.toggle_dam(owner)
+  })
+
+  visit.run_frame(commands, 0.25)
+  while not visit.valley.is_done() and visit.valley.steps < 300 * steps_per_second { visit.idle(1) }
+  for owner in Owner.all { expect visit.valley.drive.ledger.account(owner).home == 20 }
+}
+
 test "the crew's plucks match their previews too, even when frames are slow" {
   var visit = Visit(opening.under_way(1)), plucks = 0
   while plucks < 3 {
