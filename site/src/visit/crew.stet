@@ -1,4 +1,4 @@
-// What the river's own crew does while no visitor is driving. They use a visitor's commands.
+// What the river's own crew does while no visitor is driving. They act by commands too.
 import ../river/course
 import ../river/narrows { Narrows, rocks }
 import ../rules/jam { key_slot }
@@ -16,7 +16,7 @@ pub fn orders(valley: Valley, preview: Preview?) -> List<Command> {
   if dam_to_open(valley) is some(owner) { commands.push(:toggle_dam(owner)) }
   if jam_to_break(valley, preview) is some(place) { commands.push(:tap_key_log(place)) }
   for k, boom in valley.booms {
-    if boom.is_out() != is_needed(boom, valley) { commands.push(:toggle_boom(k)) }
+    commands.push(:swing_boom(k, if is_needed(boom, valley) { 1 } else { 0 }))
   }
 
   commands

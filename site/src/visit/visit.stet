@@ -19,6 +19,7 @@ pub type Command =
   | tap_key_log(Narrows)
   | toggle_dam(Owner)
   | toggle_boom(BoomId)
+  | swing_boom(BoomId, swing: F32)
   | drag_boom(BoomId, Vec2)
   | toggle_pause
   | next_spring
@@ -139,6 +140,7 @@ fn Visit.obey(edit self, command: Command) {
     :tap(at, reach) => @tap(at, reach)
     :toggle_dam(owner) => @valley.toggle_dam(owner)
     :toggle_boom(boom) => @valley.toggle_boom(boom)
+    :swing_boom(boom, swing) => @valley.swing_boom(boom, swing)
     :drag_boom(boom, to) => @valley.swing_boom(boom, booms.moorings[boom].swing_toward(to))
     :toggle_pause => @is_paused = not @is_paused
     :next_spring => if @valley.is_done() { @start_next_spring() }
