@@ -39,6 +39,17 @@ test "a log isn't plucked until its preview has been shown" {
   expect visit.release?.count == shown.count()
 }
 
+// In a window that shows the whole map 960 pixels wide, a finger reaches this far.
+const finger_reach: F32 = 28
+
+test "a second tap plucks, though it lands two pixels from the first" {
+  var visit = Visit(opening.under_way(1))
+  visit.run_frame([:tap(vec2(1060, 270), finger_reach)], 0.1)
+  shown = visit.preview?.count() else panic("no preview")
+  visit.run_frame([:tap(vec2(1064, 270), finger_reach)], 0.1)
+  expect visit.release?.count == shown
+}
+
 test "pointing at open water, or at a narrows that has no jam, previews nothing" {
   var visit = growing_jam()
   visit.run_frame([:tap_key_log(:needle)], 0.1)
