@@ -50,6 +50,46 @@ test "a second tap plucks, though it lands two pixels from the first" {
   expect visit.release?.count == shown
 }
 
+// These go from a mouse that's zoomed right in to a finger that's zoomed out.
+table Pointer  | reach: F32 {
+  zoomed_mouse | 0.6
+  mouse        | 6
+  finger       | 14
+  phone_finger | 28
+}
+
+// How far a tap lands from where it was meant, in tenths of the pointer's reach.
+type Slip = Int where 0 <= it <= 30
+
+test "a tap that's close to the last one, or to the ringed log, plucks it, and any other picks afresh" (
+  choice: u16,
+  pointer: Pointer,
+  begins_with_hover: Bool,
+  is_meant_for_ring: Bool,
+  slip: Slip,
+  bearing: u8,
+) {
+  set_time_limit(5m)
+  var visit = growing_jam()
+  rock = preview.key_log(visit.valley, :needle)?.rock else panic("no jam")
+  logs = visit.valley.tangle.lodged[rock]
+  (first, reach) = (logs[choice % logs.size].struck.at, pointer.reach)
+  visit.run_frame([if begins_with_hover { :hover(first, reach) } else { :tap(first, reach) }], 0.2)
+  shown = copy visit.preview else panic("no preview")
+
+  // The extra hundredth keeps a tap off the very edge.
+  second = (if is_meant_for_ring { shown.at } else { first })
+    + shading.direction(F32(bearing)) * (reach * (F32(slip) / 10 + 0.01))
+  is_close = [first, shown.at].any(at => (second - at).length() < reach / 2)
+  picked = preview.pick(visit.valley, second, reach)
+  visit.run_frame([:tap(second, reach)], 0.1)
+  if is_close or picked == shown.target {
+    expect visit.release?.count == shown.count() and visit.preview is none
+  } else {
+    expect visit.release is none and visit.preview?.target == picked
+  }
+}
+
 test "pointing at open water, or at a narrows that has no jam, previews nothing" {
   var visit = growing_jam()
   visit.run_frame([:tap_key_log(:needle)], 0.1)
