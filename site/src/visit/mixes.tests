@@ -7,7 +7,7 @@ import ../rules/ledger { Timber }
 import ../rules/owners { Owner }
 import ../valley/auditing { expect_sound }
 import ../valley/valley { Valley }
-import ./preview { Target }
+import ./preview { Preview }
 import ./report { Report }
 import ./visit { Command, Visit }
 
@@ -105,7 +105,7 @@ fn Trial.run_frame(edit self, gestures: [Gesture], pace: Pace) {
 
   seen = Screen.of(@visit)
   is_tapped = @visit.preview is some(shown)
-    and commands.any(command => tapped_by(command, @visit.valley) == shown.target)
+    and commands.any(command => is_tap_on(shown, command, @visit.valley))
   crew_may_act = @seconds - @last_touch > 19.9
   crew_may_pluck = crew_may_act and seen.report.aim?.is_key == true
 
@@ -133,11 +133,13 @@ fn Trial.run_frame(edit self, gestures: [Gesture], pace: Pace) {
   @expect_clock_matches()
 }
 
-fn tapped_by(command: Command, valley: Valley) -> Target? {
+fn is_tap_on(shown: Preview, command: Command, valley: Valley) -> Bool {
   match command {
-    :tap(at, _) => preview.pick(valley, at, reach)
-    :tap_key_log(place) => preview.key_log(valley, place)
-    else => none
+    :tap(at, _) => preview.pick(valley, at, reach) == shown.target
+      or (at - shown.at).length() < reach / 2
+      or (shown.pointer is some(last) and (at - last).length() < reach / 2)
+    :tap_key_log(place) => preview.key_log(valley, place) == shown.target
+    else => false
   }
 }
 

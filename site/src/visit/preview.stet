@@ -10,8 +10,15 @@ import ../valley/valley { Valley }
 pub data Target { rock: Size, slot: Size }
 
 // `is_freed` has an item for each of the jam's slots. `chain` has the places of the logs that lead
-// from the target down to the rock.
-pub data Preview { target: Target, at: Vec2, is_freed: List<Bool>, chain: List<Vec2> }
+// from the target down to the rock. `pointer` is where the target was picked from, unless a sign
+// chose it.
+pub data Preview {
+  target: Target,
+  pointer: Vec2?,
+  at: Vec2,
+  is_freed: List<Bool>,
+  chain: List<Vec2>,
+}
 
 // Its log is jammed, and plucking that now would free just what it shows.
 pub spec fn Preview.is_true_of(self, drive: Drive) -> Bool {
@@ -35,12 +42,24 @@ pub fn pick(valley: Valley, at: Vec2, reach: F32) -> Target? {
   none
 }
 
+// No tap lands just where it's meant to, and in a jam the least slip picks another log. So one
+// that's close to the log being shown, or to where that was picked from, means that log.
+pub fn pick_again(valley: Valley, seen: Preview?, at: Vec2, reach: F32) -> Target? {
+  if seen is some(shown) {
+    for meant in [shown.at, shown.pointer else shown.at] {
+      if (at - meant).length() < reach / 2 { return shown.target }
+    }
+  }
+
+  pick(valley, at, reach)
+}
+
 pub fn key_log(valley: Valley, place: Narrows) -> Target? {
   Target { rock: try tangle.jammed_rock(valley.drive, place), slot: key_slot }
 }
 
 // It's none if the log is no longer jammed.
-pub fn Preview.of(valley: Valley, target: Target) -> Preview? {
+pub fn Preview.of(valley: Valley, target: Target, pointer: Vec2? = none) -> Preview? {
   claim (result is not none) == valley.drive.jams[target.rock].holds(target.slot)
   claim if result is some(shown) { shown.target == target and shown.is_true_of(valley.drive) }
 
@@ -50,6 +69,7 @@ pub fn Preview.of(valley: Valley, target: Target) -> Preview? {
 
   Preview {
     target,
+    pointer,
     at: logs[target.slot].struck.at,
     is_freed: jam.preview(target.slot),
     chain: jam.chain(target.slot).map(slot => logs[slot].struck.at),

@@ -37,6 +37,9 @@ const crew_interval = 5 * steps_per_second / 2
 // When the last log is in, the crew waits this long before it starts another spring.
 const rest_steps = 20 * steps_per_second
 
+// The log that's to be previewed, if any, and where the pointer was when it picked that.
+data Aim { target: Target? = none, pointer: Vec2? = none }
+
 // `preview` follows `aim`, but only at the end of a frame, so it's always what's on the screen.
 // `lag` is the time since the valley's last step, and `spring` counts the drives from 1.
 pub type Visit {
@@ -46,7 +49,7 @@ pub type Visit {
   pub readonly lag: F32 = 0,
   pub readonly spring: Int = 1,
   pub readonly is_paused: Bool = false,
-  aim: Target? = none,
+  aim: Aim = Aim {},
   idle_steps: Int = 0,
   crew_due: Int = 0,
   steps_since_done: Int = 0,
@@ -96,7 +99,11 @@ pub fn Visit.run_frame(edit self, commands: [Command], seconds: F32) {
     @lag -= step_seconds
   }
 
-  @preview = if @aim is some(target) { Preview.of(@valley, target) } else { none }
+  @preview = if @aim.target is some(target) {
+    Preview.of(@valley, target, pointer: @aim.pointer)
+  } else {
+    none
+  }
 }
 
 fn Visit.step(edit self) {
@@ -136,7 +143,7 @@ fn Visit.obey(edit self, command: Command) {
   claim keeps_logs(old self, self)
 
   match command {
-    :hover(at, reach) => @aim = preview.pick(@valley, at, reach)
+    :hover(at, reach) => @aim = Aim { target: preview.pick(@valley, at, reach), pointer: at }
     :tap(at, reach) => @tap(at, reach)
     :toggle_dam(owner) => @valley.toggle_dam(owner)
     :toggle_boom(boom) => @valley.toggle_boom(boom)
@@ -144,7 +151,7 @@ fn Visit.obey(edit self, command: Command) {
     :drag_boom(boom, to) => @valley.swing_boom(boom, booms.moorings[boom].swing_toward(to))
     :toggle_pause => @is_paused = not @is_paused
     :next_spring => if @valley.is_done() { @start_next_spring() }
-    :tap_key_log(place) => @tap_log(preview.key_log(@valley, place))
+    :tap_key_log(place) => @tap_log(Aim { target: preview.key_log(@valley, place) })
     :look_around => {}
   }
 }
@@ -155,7 +162,7 @@ fn Visit.start_next_spring(edit self) {
 }
 
 fn Visit.tap(edit self, at: Vec2, reach: F32) {
-  @tap_log(preview.pick(@valley, at, reach))
+  @tap_log(Aim { target: preview.pick_again(@valley, @preview, at, reach), pointer: at })
   if booms.find(@valley.booms, at, reach) is some(boom) { @valley.toggle_boom(boom) }
   for owner in Owner.all {
     dam = stations[@valley.waters.dam(owner).station]
@@ -164,8 +171,8 @@ fn Visit.tap(edit self, at: Vec2, reach: F32) {
 }
 
 // Only the log that's being previewed can be plucked. A finger can't hover, so it taps twice.
-fn Visit.tap_log(edit self, tapped: Target?) {
-  claim if old @preview is some(shown) and shown.target == tapped {
+fn Visit.tap_log(edit self, tapped: Aim) {
+  claim if old @preview is some(shown) and shown.target == tapped.target {
     is_release(
       old @valley.drive.ledger.logs,
       @valley.drive.ledger.logs,
@@ -179,8 +186,8 @@ fn Visit.tap_log(edit self, tapped: Target?) {
   }
 
   @aim = tapped
-  if @preview is some(shown) and shown.target == tapped {
+  if @preview is some(shown) and shown.target == tapped.target {
     @release = Release { at: shown.at, count: @valley.pluck(shown.target.rock, shown.target.slot) }
-    (@aim, @preview) = (none, none)
+    (@aim, @preview) = (Aim {}, none)
   }
 }
