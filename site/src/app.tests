@@ -394,6 +394,21 @@ test "the help opens and closes, and the crew takes over from an idle visitor" {
   expect tab.texts(css(".dam small")).count(text => text == "Shut the dam") == 1
 }
 
+fn is_crew_driving(tab: BrowserTab) -> Bool {
+  tab.texts(css(".advice")) == ["The crew is driving. Touch anything to take over."]
+}
+
+test "asking for help takes over from the crew" {
+  set_time_limit(40m)
+  tab = open_valley()
+  pass_time(tab, 21s)
+  expect is_crew_driving(tab)
+  tab.click("Help")
+  tab.click("To the river")
+  next_frame(tab)
+  expect not is_crew_driving(tab)
+}
+
 test "a browser that has no GPU is told so" {
   expect open_tab("/").is_visible("This page needs WebGPU.")
 }
