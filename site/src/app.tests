@@ -409,6 +409,26 @@ test "asking for help takes over from the crew" {
   expect not is_crew_driving(tab)
 }
 
+test "a press on any part of the page, or of any key, takes over from the crew" {
+  set_time_limit(40m)
+  tab = open_valley()
+  for part in ["canvas", ".sign.boom.jade", "h1", ".advice", ".tally"] {
+    pass_time(tab, 21s)
+    expect is_crew_driving(tab)
+    tab.tap(css(part))
+    next_frame(tab)
+    expect not is_crew_driving(tab)
+  }
+
+  for key in ["1", "tab", "x"] {
+    pass_time(tab, 21s)
+    expect is_crew_driving(tab)
+    tab.press(key)
+    next_frame(tab)
+    expect not is_crew_driving(tab)
+  }
+}
+
 test "a browser that has no GPU is told so" {
   expect open_tab("/").is_visible("This page needs WebGPU.")
 }
