@@ -17,9 +17,11 @@ claim never uses Drive.pluck except [Visit.run_frame]
 view Page() {
   var listener = shortcuts.Listener()
 
+  // Any press takes over from the crew, even one that does nothing else.
   <main
     class="dark"
-    on.keydown={if @listener.press(event, keys.all) is some(command) { stage.send(command) }}
+    on.pointerdown={stage.send(:look_around)}
+    on.keydown={stage.send(@listener.press(event, keys.all) else :look_around)}
   >
     <Stage/>
     if stage.report is some(report) {
