@@ -108,6 +108,12 @@ test "a tap works the dam or the boom that it's on, and no other" {
   expect visit.valley.booms.map(each => each.swing) == [1, 0, 1]
 }
 
+test "a click on the end of a dam opens it, when the map is zoomed in" {
+  var visit = Visit(Valley(1, cut: 10))
+  visit.run_frame([:tap(stations[course.dam_of(:amber)].beside(30), 2)], 0)
+  expect visit.valley.waters.dam(:amber).is_open
+}
+
 test "a dragged boom comes to point at the pointer" {
   var visit = Visit(Valley(1, cut: 10))
   pointer = vec2(1645, 360)
