@@ -114,6 +114,37 @@ test "a click on the end of a dam opens it, when the map is zoomed in" {
   expect visit.valley.waters.dam(:amber).is_open
 }
 
+// Which dams a tap opens, and which booms it swings in. A second tap puts them back.
+fn Visit.worked_by_tap(edit self, at: Vec2, reach: F32) -> (List<Owner>, List<Owner>) {
+  @run_frame([:tap(at, reach)], 0)
+  opened = Owner.all.filter(owner => @valley.waters.dam(owner).is_open)
+  swung = @valley.booms.filter(boom => not boom.is_out()).map(boom => boom.mooring.owner)
+  @run_frame([:tap(at, reach)], 0)
+  (opened, swung)
+}
+
+test "each dam and boom answers along its whole length, at any zoom, and not far beyond" {
+  var visit = Visit(Valley(1, cut: 10))
+  reach = each(Pointer.all).reach
+  for owner in Owner.all {
+    gate = stations[course.dam_of(owner)]
+    for across in -33..=33 {
+      expect visit.worked_by_tap(gate.beside(F32(across)), reach) == ([owner], [])
+    }
+
+    expect visit.worked_by_tap(gate.beside(40 + reach), reach) == ([], [])
+  }
+
+  for mooring in booms.moorings {
+    arm = shading.direction(mooring.out)
+    for along in -5..=141 {
+      expect visit.worked_by_tap(mooring.hinge + arm * F32(along), reach) == ([], [mooring.owner])
+    }
+
+    expect visit.worked_by_tap(mooring.hinge + arm * (145 + reach), reach) == ([], [])
+  }
+}
+
 test "a dragged boom comes to point at the pointer" {
   var visit = Visit(Valley(1, cut: 10))
   pointer = vec2(1645, 360)
