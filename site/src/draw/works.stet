@@ -6,7 +6,7 @@ import shading {
 }
 import ../rules/owners { Owner }
 import ../rules/waters { Waters }
-import ../river/course { stations }
+import ../river/course { dam_half_length, stations }
 import ../valley/booms { Boom }
 import ./view { View, box, from_segment, paint_of, shadow, shadow_fall, turned_back }
 import ./water { foam }
@@ -50,11 +50,11 @@ fn DamPose.color_at(self, offset: Vec2, view: View) -> Rgba {
   crib = timber.mix(planks, 0.15 + 0.4 * sin(at.x * 1.6).abs())
   view.paint(
     edit picture,
-    box(turned_back(offset - shadow_fall * 5, @heading), 6, 33),
+    box(turned_back(offset - shadow_fall * 5, @heading), 6, dam_half_length),
     shadow,
     opacity: 0.45,
   )
-  view.paint(edit picture, box(vec2(at.x, at.y.abs() - 22), 6, 11), crib)
+  view.paint(edit picture, box(vec2(at.x, at.y.abs() - (dam_half_length - 11)), 6, 11), crib)
   view.paint(edit picture, box(vec2(at.x, at.y.abs() - 12), 8, 2), timber)
 
   // The gate's two leaves slide apart.

@@ -55,6 +55,9 @@ pub fn mouth_of(stream: Stream) -> Size {
   stations.find_last_where(station => station.stream == stream) else panic("no such stream")
 }
 
+// A dam reaches this far each way from the middle of its gate.
+pub const dam_half_length: F32 = 33
+
 // A dam stands where its pond has narrowed to a creek.
 pub fn dam_of(owner: Owner) -> Size {
   stations.find_where(station => station.stream == :creek(owner) and station.radius < 21)

@@ -1,6 +1,6 @@
 // The valley as a visitor meets it: what they can do, and what they're pointing at.
 import shading { Vec2 }
-import ../river/course { stations }
+import ../river/course { dam_half_length, stations }
 import ../river/narrows { Narrows }
 import ../rules/drive { Drive, is_release }
 import ../rules/owners { Owner }
@@ -166,7 +166,7 @@ fn Visit.tap(edit self, at: Vec2, reach: F32) {
   if booms.find(@valley.booms, at, reach) is some(boom) { @valley.toggle_boom(boom) }
   for owner in Owner.all {
     dam = stations[@valley.waters.dam(owner).station]
-    if (dam.at - at).length() < dam.radius + reach { @valley.toggle_dam(owner) }
+    if (dam.at - at).length() < dam_half_length + reach { @valley.toggle_dam(owner) }
   }
 }
 
