@@ -57,7 +57,7 @@ task play {
 
   // A scene is good for one spring on one GPU. The losses are counted, since a GPU can go and come
   // back between two frames.
-  var scene: Scene? = none, made_for: (Int, Int)? = none
+  var scene: Scene? = none, made_for = (visit.spring, @gpus_lost)
   var last_frame = await Window.next_frame()
   loop {
     now = await Window.next_frame()
@@ -71,7 +71,7 @@ task play {
     visit.run_frame(replace(edit @commands, []), seconds)
     @report = Report.of(visit)
     needed_for = (visit.spring, @gpus_lost)
-    if made_for != needed_for { (scene, made_for) = (Scene(visit), needed_for) }
+    if scene is none or made_for != needed_for { (scene, made_for) = (Scene(visit), needed_for) }
     if edit scene is some(ready) { draw(canvas, edit ready, visit) }
   }
 }
