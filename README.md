@@ -6,19 +6,32 @@ needs a browser that has WebGPU.
 
 - **Click a dam** to send a surge down its creek, which lifts logs off the banks.
 - **Point at a jam.** The logs that depend on that one alone light up, and a blue thread runs
-  through its supports to the rock. Click to pluck it, or tap it twice. The log at the end of the
-  thread is the key log, and frees them all.
+  through its supports to the rock. Click to pluck it. A finger taps twice, and the second tap can
+  be near the first or on the ringed log. The log at the end of the thread is the key log, and
+  frees them all.
 - **Click or drag a boom** to swing it. It turns logs toward its mill, and its sorters let other
   brands through, until a rush swamps them. Swung part way, it skims off one side of the river.
-- **Scroll, pinch or drag** to look closer. The signs on the map are buttons, and Help lists the keys.
+- **Scroll, pinch or drag** to look closer, or use the arrows, + and - while the map has the focus.
+  The signs on the map are buttons, and Help lists the other keys.
 
-Leave it running for twenty seconds and a crew takes over. They take ten or twelve minutes over a
-drive, and get about three logs in four to the right mill. Then another spring begins. A pause stops
-their clock too.
+Leave it running for twenty seconds and a crew takes over, until someone presses anything. They take
+ten or twelve minutes over a drive, and get about three logs in four to the right mill. Then another
+spring begins. A pause stops their clock too.
 
     stet run      # serves it at http://127.0.0.1:8080
     stet test     # takes some minutes, since the page's tests draw in software
     stet prove
+
+## Questions for the owner
+
+- **Should the exhibit tidy up after a visitor who walks away?** A pause lasts until someone ends it,
+  so the river can stand still all day. Help stays open over the map, and the map stays zoomed in,
+  while the crew drives. The crew could undo all three after a few minutes.
+- **Should the crew wait while Help is being read?** They take over after twenty seconds, as usual.
+- **Does the keyboard need all that a pointer has?** It can finish a drive, but can only preview and
+  pluck key logs, and can't leave a boom part way out.
+- **Will it be used on a phone that's held sideways?** There the table covers two of the dams, and
+  most of Moose Creek's sign, until the map is zoomed in.
 
 ## What's proved
 
@@ -56,10 +69,14 @@ that has gone, is checked on every call, and panics.
   on, that about one in five rests on two others, and that a narrows has one jam at a time.
 - That the lit logs, and the numbers on the signs, are those that a pluck frees. One test tries
   drawn mixes of commands, pauses and frame lengths.
-- How surges, logs and booms move, that logs stay in the water, and that they all reach a mill.
-- When the crew takes over, and that a new spring waits for the last log. Three whole springs at
-  full size each have to take 9 to 13 minutes, and bring 72% to 78% of the logs to the right mill.
-  A fourth runs on the page, up to the notice at its end and that notice's button.
+- Which log, dam or boom a tap works, with drawn slips of a mouse or a finger.
+- How surges, logs and booms move, that logs stay in the water, and that they all reach a mill,
+  wherever the booms are left.
+- When the crew takes over, that they cope with the booms and dams as a visitor left them, and that
+  a new spring waits for the last log. Three whole springs at full size each have to take 9 to 13
+  minutes, and bring 72% to 78% of the logs to the right mill. A fourth runs on the page, up to the
+  notice at its end and that notice's button.
+- That a drive outlives the loss of the GPU, even while its tab is hidden.
 - What the page shows, and its keys and gestures. Its tests look in the picture for the water, woods,
   piles, logs, rocks, jams, previews, dams, booms and mills, and read the signs and the table.
 
