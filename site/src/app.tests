@@ -1,8 +1,8 @@
 import shading { Vec2, direction, vec2 }
 import test_tabs { BrowserTab, becomes_true, css, open_tab, role, wait }
 import ./looking {
-  click_here, color_at, count_near, is_green, is_lit, is_painted, is_water, is_wood, look,
-  next_frame, numbers_in, open_valley, pass_time, point_at,
+  click_here, color_at, count_near, figures, is_crew_driving, is_green, is_lit, is_painted,
+  is_water, is_wood, look, next_frame, numbers_in, open_valley, pass_time, point_at,
 }
 import ./river/course { stations }
 import ./river/narrows
@@ -201,11 +201,6 @@ test "a boom swings when it's dragged, and when its sign is pressed" {
   expect stack.r > stack.g > stack.b > 110
 }
 
-// Each owner's banked, afloat, jammed, milled and cut, as the table shows them.
-fn figures(tab: BrowserTab) -> List<List<Int>> {
-  List.filled_by(4, k => numbers_in(tab, ".tally tbody tr:nth-child({k + 1}) td"))
-}
-
 test "the table adds up, and a pluck moves just the previewed logs from jammed to afloat" {
   set_time_limit(40m)
   tab = open_valley()
@@ -392,10 +387,6 @@ test "the help opens and closes, and the crew takes over from an idle visitor" {
   pass_time(tab, 21s)
   expect tab.texts(css(".advice")) == ["The crew is driving. Touch anything to take over."]
   expect tab.texts(css(".dam small")).count(text => text == "Shut the dam") == 1
-}
-
-fn is_crew_driving(tab: BrowserTab) -> Bool {
-  tab.texts(css(".advice")) == ["The crew is driving. Touch anything to take over."]
 }
 
 test "asking for help takes over from the crew" {

@@ -3,12 +3,12 @@ import shading { Vec2, vec2 }
 import test_tabs { BrowserTab, TestColor, css, open_blank_tab, wait }
 import ./rules/owners { Owner }
 
-// In a window of this size, a pixel is two of the map's units. The GPU is software, and slow, so
-// nothing is drawn except by `look`.
-pub fn open_valley() -> BrowserTab {
+// In a window of the usual size, a pixel is two of the map's units, as `point_at` and `color_at`
+// assume. The GPU is software, and slow, so nothing is drawn except by `look`.
+pub fn open_valley(width: Int = 960, height: Int = 540) -> BrowserTab {
   tab = open_blank_tab()
   tab.add_gpu()
-  tab.resize(960, 540)
+  tab.resize(width, height)
   tab.set_frame_rate(4)
   tab.visit("/")
   pass_time(tab, 500ms)
@@ -70,4 +70,13 @@ pub fn is_painted(c: TestColor, owner: Owner) -> Bool {
 pub fn numbers_in(tab: BrowserTab, selector: Str) -> List<Int> {
   text = tab.texts(css(selector)).join(" ").replace(",", "")
   text.split(' ').list().filter_map(word => word.to_int())
+}
+
+// Each owner's banked, afloat, jammed, milled and cut, as the table shows them.
+pub fn figures(tab: BrowserTab) -> List<List<Int>> {
+  List.filled_by(4, k => numbers_in(tab, ".tally tbody tr:nth-child({k + 1}) td"))
+}
+
+pub fn is_crew_driving(tab: BrowserTab) -> Bool {
+  tab.texts(css(".advice")) == ["The crew is driving. Touch anything to take over."]
 }
