@@ -1,5 +1,5 @@
 // What the page does when a visitor stops touching it.
-import test_tabs { BrowserTab, css, role }
+import test_tabs { BrowserTab, css, role, wait }
 import ./looking { figures, is_crew_driving, next_frame, open_valley, pass_time }
 
 with test_tabs
@@ -47,4 +47,61 @@ test "the advice says that the river is paused, and a touch starts the two minut
   expect tab.is_visible(role(:button, "Resume")) and figures(tab) == before
   pass_time(tab, 15s)
   expect tab.is_visible(role(:button, "Pause")) and figures(tab) != before
+}
+
+type Parting = scrolled | mid_pinch | dragged_on_a_phone | key_log_under_help
+
+fn leave(tab: BrowserTab, parting: Parting) {
+  canvas = css("canvas")
+  match parting {
+    :scrolled => tab.scroll_by(canvas, 0.0, -500.0)
+    :mid_pinch => {
+      tab.press("p")
+      tab.finger_down(canvas, 550.0, 300.0)
+      tab.finger_down(canvas, 600.0, 300.0, finger: 2)
+      tab.finger_move(canvas, 750.0, 300.0, finger: 2)
+    }
+    :dragged_on_a_phone => {
+      tab.press("p")
+      tab.finger_down(canvas, 60.0, 600.0)
+      tab.finger_move(canvas, 300.0, 600.0)
+      tab.finger_up()
+    }
+    :key_log_under_help => for button in ["Pause", css(".sign.gorge"), "Zoom in", "Help"] {
+      tab.click(button)
+    }
+  }
+
+  next_frame(tab)
+}
+
+test "however the map was left, it stays for two minutes, and then the crew drives at the opening view" {
+  set_time_limit(40m)
+  parting = each(Parting.all)
+  tab = if parting is :dragged_on_a_phone { open_valley(390, 844) } else { open_valley() }
+  opening_view = view_of(tab)
+  leave(tab, parting)
+  pass_time(tab, 119s)
+  expect view_of(tab) != opening_view
+  pass_time(tab, 1500ms)
+  expect view_of(tab) == opening_view and is_crew_driving(tab) and not is_help_open(tab)
+
+  // The next visitor's zoom isn't undone.
+  tab.click("Zoom in")
+  pass_time(tab, 1s)
+  expect view_of(tab) != opening_view
+}
+
+test "the two minutes don't run while the tab is hidden" {
+  set_time_limit(40m)
+  tab = open_valley()
+  tab.click("Pause")
+  pass_time(tab, 60s)
+  tab.hide()
+  wait(5m)
+  tab.show()
+  pass_time(tab, 58s)
+  expect tab.is_visible(role(:button, "Resume"))
+  pass_time(tab, 4s)
+  expect is_crew_driving(tab)
 }

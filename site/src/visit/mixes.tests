@@ -39,13 +39,15 @@ type Turns = List<Turn> where it.size <= 24
 const reach: F32 = 2
 const open_water = vec2(1350, 200)
 
-// A visit, and a plain record of what its visitor has done. The times leave out pauses.
+// A visit, and a plain record of what its visitor has done. `seconds` and `last_touch` leave out
+// pauses, and `time_away` doesn't.
 type Trial {
   visit: Visit,
   pointer: Vec2 = open_water,
   is_paused: Bool = false,
   seconds: F64 = 0.0,
   last_touch: F64 = 0.0,
+  time_away: F32 = 0,
   plucks: Int = 0,
 }
 
@@ -99,18 +101,20 @@ fn Trial.run_frame(edit self, gestures: [Gesture], pace: Pace) {
   var commands = List<Command>()
   for gesture in gestures {
     commands.push(@command_for(gesture))
-    @last_touch = @seconds
+    (@last_touch, @time_away) = (@seconds, 0)
     if gesture is :toggle_pause { @is_paused = not @is_paused }
   }
 
   seen = Screen.of(@visit)
   is_tapped = @visit.preview is some(shown)
     and commands.any(command => is_tap_on(shown, command, @visit.valley))
-  crew_may_act = @seconds - @last_touch > 19.9
+  crew_may_act = @seconds - @last_touch > 19.9 or @time_away >= 120
   crew_may_pluck = crew_may_act and seen.report.aim?.is_key == true
 
   @visit.run_frame(commands, pace.seconds)
   if not @is_paused { @seconds += F64(pace.seconds) }
+  @time_away += pace.seconds
+  if @time_away >= 120 { @is_paused = false }
 
   is_asked = gestures.has(:ask_for_next_spring)
   if seen.report.is_done and (is_asked or @visit.spring > 1) {
@@ -150,7 +154,9 @@ fn Trial.expect_clock_matches(self) {
 
   // The crew counts whole steps.
   idle = @seconds - @last_touch
-  if (idle - 20.0).abs() > 0.04 { expect @visit.is_crew_driving() == (idle > 20.0) }
+  if (idle - 20.0).abs() > 0.04 {
+    expect @visit.is_crew_driving() == (idle > 20.0 or @time_away >= 120)
+  }
 }
 
 // What a frame showed, and where the logs were then.
@@ -189,6 +195,22 @@ test "whatever a visitor does, a pluck frees the logs that were lit, and nothing
   set_time_limit(5m)
   var trial = Trial()
   for turn in turns { trial.play(turn) }
+}
+
+test "however a visitor leaves, two minutes later the river is running and the crew is driving" (
+  earlier: Turn,
+  parting: Gestures,
+  pace: Pace,
+) {
+  set_time_limit(10m)
+  var trial = Trial()
+  trial.play(earlier)
+  trial.play(:several(parting, pace))
+  while trial.time_away < 120 { trial.run_frame([], :slowest) }
+
+  steps = trial.visit.valley.steps
+  trial.run_frame([], :slowest)
+  expect trial.visit.valley.steps > steps and trial.visit.is_crew_driving()
 }
 
 // This also shows that the drawn turns have something to pluck.
