@@ -18,15 +18,16 @@ Leave it running for twenty seconds and a crew takes over, until someone presses
 ten or twelve minutes over a drive, and get about three logs in four to the right mill. Then another
 spring begins. A pause stops their clock too.
 
+Two minutes after the last touch, the exhibit tidies itself: a pause ends, Help closes, the map goes
+back to its opening view, and the crew drives on in the same spring. The two minutes run during a
+pause and under Help, but not while the tab is hidden or the browser has taken its GPU away.
+
     stet run      # serves it at http://127.0.0.1:8080
     stet test     # takes some minutes, since the page's tests draw in software
     stet prove
 
 ## Questions for the owner
 
-- **Should the exhibit tidy up after a visitor who walks away?** A pause lasts until someone ends it,
-  so the river can stand still all day. Help stays open over the map, and the map stays zoomed in,
-  while the crew drives. The crew could undo all three after a few minutes.
 - **Should the crew wait while Help is being read?** They take over after twenty seconds, as usual.
 - **Does the keyboard need all that a pointer has?** It can finish a drive, but can only preview and
   pluck key logs, and can't leave a boom part way out.

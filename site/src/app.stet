@@ -36,7 +36,6 @@ view Page() {
 }
 
 view Panel(report: Report) {
-  var shows_help = false
   live pause_label = if report.is_paused { "Resume" } else { "Pause" }
 
   <section class="panel">
@@ -50,17 +49,18 @@ view Panel(report: Report) {
       >
         if report.is_paused { <Icon name={icons.play}/> } else { <Icon name={icons.pause}/> }
       </button>
-      <button class="ghost icon" aria-label="Help" data-tip="Help" on.click={@shows_help = true}>
+      <button class="ghost icon" aria-label="Help" data-tip="Help" on.click={stage.show_help(true)}>
         <Icon name={icons.info}/>
       </button>
     </header>
     <p class="advice">{advice(report)}</p>
     <Tally accounts={report.accounts}/>
   </section>
-  if @shows_help { <Help on.close={@shows_help = false}/> }
+  if stage.shows_help { <Help on.close={stage.show_help(false)}/> }
 }
 
 fn advice(report: Report) -> Text {
+  if report.is_paused { return "The river is paused. Press Resume (▷) to go on." }
   if report.is_crew_driving { return "The crew is driving. Touch anything to take over." }
   if report.aim is some(aim) {
     return if aim.is_key {

@@ -116,6 +116,7 @@ test "the key log lights its whole jam, and plucking it fans that many out over 
   look(tab)
   jammed = numbers_in(tab, ".gorge .count")[0].with_commas()
   expect tab.texts(css(".aim")) == ["The key log! Frees {jammed} logs"]
+  expect tab.texts(css(".advice")) == ["This log holds the whole jam. Pluck it!"]
   expect count_near(tab, in_the_gorge, is_lit) > 6
   expect count_near(tab, in_the_lake, is_water) > 6
 
@@ -134,6 +135,7 @@ test "pointing at another log dims the rest of the jam, and a click frees only w
   look(tab)
   (jammed, held) = (numbers_in(tab, ".gorge .count")[0], numbers_in(tab, ".aim")[0])
   expect 0 < held < jammed / 2
+  expect tab.texts(css(".advice")) == ["Follow the blue thread to the key log."]
 
   // The thread to the rock has to cross this line.
   line = List.filled_by(50, k => color_at(tab, vec2(1110, 215 + F32(k * 2))))
@@ -168,7 +170,7 @@ test "a log that holds half of a jam lights just that half" {
 
   point_at(tab, at)
   look(tab)
-  expect tab.texts(css(".advice")) == ["Follow the blue thread to the key log."]
+  expect tab.texts(css(".aim"))[0].starts_with("Frees ")
 
   // Logs are thinner than a pixel, and the two kinds overlap where they meet.
   expect sample(held).count(place => is_lit(color_at(tab, place))) >= 7
@@ -213,7 +215,7 @@ test "the table adds up, and a pluck moves just the previewed logs from jammed t
   expect tab.texts(css(".tally thead th"))
     == ["Brand", "Banks", "Afloat", "Jammed", "Milled", "= Cut", "Own mill"]
   expect tab.texts(css(".tally .owner")) == ["Garnet", "Amber", "Jade", "Heather"]
-  expect tab.texts(css(".advice")) == ["This log holds the whole jam. Pluck it!"]
+  expect tab.texts(css(".advice")) == ["The river is paused. Press Resume (▷) to go on."]
 
   expect tab.texts(css(".tally tbody td:last-child")) == ["100%", "100%", "100%", "100%"]
 

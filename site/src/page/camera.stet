@@ -37,6 +37,8 @@ pub fn Camera.resize(edit self, width: Int, height: Int) {
   @keep_on_map()
 }
 
+pub fn Camera.go_to_opening_view(edit self) { self = Camera { window: @window } }
+
 // What was under a gesture stays under it, until the map's edge stops it.
 pub fn Camera.follow(edit self, motion: Motion) {
   to = vec2(F32(motion.x), F32(motion.y))

@@ -17,6 +17,7 @@ const longest_frame_ms = 250.0
 
 pub var camera = Camera()
 pub var report: Report? = none
+pub var shows_help = false
 
 var screen: HTMLCanvasElement? = none
 var has_gpu: Bool? = none
@@ -29,6 +30,8 @@ var commands: List<Command> = []
 pub fn send(command: Command) {
   if @has_gpu == true { @commands.push(command) }
 }
+
+pub fn show_help(is_shown: Bool) { @shows_help = is_shown }
 
 // A browser may take its GPU away, as after a long sleep, and then have none for a while.
 task find_gpu {
@@ -70,10 +73,16 @@ task play {
 
     visit.run_frame(replace(edit @commands, []), seconds)
     @report = Report.of(visit)
+    if visit.is_deserted() { tidy_up() }
     needed_for = (visit.spring, @gpus_lost)
     if scene is none or made_for != needed_for { (scene, made_for) = (Scene(visit), needed_for) }
     if edit scene is some(ready) { draw(canvas, edit ready, visit) }
   }
+}
+
+fn tidy_up() {
+  @camera.go_to_opening_view()
+  @shows_help = false
 }
 
 fn draw(canvas: HTMLCanvasElement, edit scene: Scene, visit: Visit) {

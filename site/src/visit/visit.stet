@@ -37,11 +37,15 @@ const crew_interval = 5 * steps_per_second / 2
 // When the last log is in, the crew waits this long before it starts another spring.
 const rest_steps = 20 * steps_per_second
 
+// The exhibit tidies itself when nobody has touched it for this long.
+const tidying_seconds: F32 = 120
+
 // The log that's to be previewed, if any, and where the pointer was when it picked that.
 data Aim { target: Target? = none, pointer: Vec2? = none }
 
 // `preview` follows `aim`, but only at the end of a frame, so it's always what's on the screen.
 // `lag` is the time since the valley's last step, and `spring` counts the drives from 1.
+// `untouched_seconds` goes on while the river stands still, and the counts of steps don't.
 pub type Visit {
   pub readonly valley: Valley,
   pub readonly preview: Preview? = none,
@@ -50,6 +54,7 @@ pub type Visit {
   pub readonly spring: Int = 1,
   pub readonly is_paused: Bool = false,
   aim: Aim = Aim {},
+  untouched_seconds: F32 = 0,
   idle_steps: Int = 0,
   crew_due: Int = 0,
   steps_since_done: Int = 0,
@@ -59,7 +64,10 @@ pub type Visit {
 
 pub fn Visit.new(take valley: Valley) -> Visit { Visit { valley } }
 
-pub fn Visit.is_crew_driving(self) -> Bool { @idle_steps >= handover_steps }
+// While this is true, the page keeps to its opening view.
+pub fn Visit.is_deserted(self) -> Bool { @untouched_seconds >= tidying_seconds }
+
+pub fn Visit.is_crew_driving(self) -> Bool { @idle_steps >= handover_steps or @is_deserted() }
 
 // Unless another spring has begun, each owner has the same logs, and every jammed log that wasn't
 // lit is where it was.
@@ -89,8 +97,16 @@ pub fn Visit.run_frame(edit self, commands: [Command], seconds: F32) {
 
   claim keeps_logs(old self, self)
 
+  // Each touch starts the two minutes again, and nothing else does, not even a new spring. When
+  // they're up, the river is running and the crew is driving.
+  claim identical(
+    @untouched_seconds,
+    (if commands.is_empty() { old @untouched_seconds } else { 0 }) + seconds,
+  )
+  claim if @untouched_seconds >= 120 { not @is_paused and @is_crew_driving() }
+
   @obey_all(commands)
-  if not commands.is_empty() { @idle_steps = 0 }
+  if not commands.is_empty() { (@idle_steps, @untouched_seconds) = (0, 0) }
   if @is_crew_driving() and @valley.steps >= @crew_due { @let_crew_act() }
 
   if not @is_paused { @lag += seconds }
@@ -99,6 +115,9 @@ pub fn Visit.run_frame(edit self, commands: [Command], seconds: F32) {
     @lag -= step_seconds
   }
 
+  @untouched_seconds += seconds
+  if @is_deserted() and @is_paused { @tidy_up() }
+
   @preview = if @aim.target is some(target) {
     Preview.of(@valley, target, pointer: @aim.pointer)
   } else {
@@ -106,9 +125,16 @@ pub fn Visit.run_frame(edit self, commands: [Command], seconds: F32) {
   }
 }
 
+// The visitor's preview may have been out of sight, so it's dropped, and the crew shows its own.
+fn Visit.tidy_up(edit self) {
+  @is_paused = false
+  (@aim, @crew_due) = (Aim {}, @valley.steps)
+}
+
 fn Visit.step(edit self) {
   claim @spring == old @spring
     and is_drift(old @valley.drive.ledger.logs, @valley.drive.ledger.logs)
+  claim identical(@untouched_seconds, old @untouched_seconds)
 
   @idle_steps += 1
   if @valley.is_done() { @steps_since_done += 1 }
@@ -130,6 +156,7 @@ fn Visit.obey_all(edit self, commands: [Command]) {
   // A command can use up the preview, but can't make one that nobody has seen.
   claim @preview is none or identical(@preview, old @preview)
   claim keeps_logs(old self, self)
+  claim identical(@untouched_seconds, old @untouched_seconds)
 
   for command in commands {
     invariant @preview is none or identical(@preview, old @preview)
@@ -158,7 +185,12 @@ fn Visit.obey(edit self, command: Command) {
 
 fn Visit.start_next_spring(edit self) {
   spring = @spring + 1
-  self = Visit { valley: opening.under_way(spring), spring, idle_steps: @idle_steps }
+  self = Visit {
+    valley: opening.under_way(spring),
+    spring,
+    untouched_seconds: @untouched_seconds,
+    idle_steps: @idle_steps,
+  }
 }
 
 fn Visit.tap(edit self, at: Vec2, reach: F32) {

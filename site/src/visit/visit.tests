@@ -1,5 +1,6 @@
 import shading { vec2 }
 import ../valley/auditing { expect_sound }
+import ./report { Report }
 
 const in_the_needle = vec2(795, 322)
 
@@ -220,6 +221,39 @@ test "nothing moves during a pause" {
   expect visit.valley.drifters == before
   visit.run_frame([:toggle_pause], 0.1)
   expect visit.valley.drifters != before
+}
+
+test "the tidying moves no log, and the crew shows a key log afresh before it plucks one" {
+  var visit = Visit(opening.under_way(1))
+  visit.run_frame([:look_around], 19)
+  visit.run_frame([:toggle_pause, :tap_key_log(:needle)], 0.25)
+  before = copy visit.valley
+  visit.idle(119)
+  expect visit.preview is not none
+  while visit.is_paused { visit.run_frame([], 0.25) }
+  expect visit.valley.drifters == before.drifters and visit.valley.steps == before.steps
+  expect visit.valley.drive.ledger.logs == before.drive.ledger.logs
+  expect visit.spring == 1 and visit.preview is none
+
+  // The jam is old enough to break, so the crew goes to it at once.
+  visit.run_frame([], 0.25)
+  shown = visit.preview else panic("no preview")
+  expect shown.is_key() and visit.release is none
+  visit.idle(3)
+  expect visit.release?.at == shown.at
+}
+
+test "a spring that nobody touches goes just as it would with no tidying" {
+  set_time_limit(10m)
+  var visit = Visit(opening.under_way(1)), untidied = Visit(opening.under_way(1))
+  for _ in 0..160 * 4 {
+    visit.run_frame([], 0.25)
+    untidied.run_frame([], 0.25)
+    untidied.untouched_seconds = 0
+    expect Report.of(visit) == Report.of(untidied)
+  }
+
+  expect visit.is_deserted() and visit.valley.drifters == untidied.valley.drifters
 }
 
 test "a visitor can start the next spring once the last log is in, and no sooner" {
