@@ -105,3 +105,40 @@ test "the two minutes don't run while the tab is hidden" {
   pass_time(tab, 4s)
   expect is_crew_driving(tab)
 }
+
+// The table, the ponds' gauges, and all that the signs say of the dams, booms and jams.
+fn readings(tab: BrowserTab) -> (List<List<Int>>, List<Text?>, List<Text>) {
+  ponds = ["garnet", "amber", "jade", "heather"].map(
+    owner => tab.attribute(css(".{owner} .gauge span"), "style")
+  )
+  (figures(tab), ponds, tab.texts(css(".sign")))
+}
+
+test "the river and the crew wait while Help is read, and then the visitor has twenty seconds" {
+  set_time_limit(40m)
+  tab = open_valley()
+  pass_time(tab, 21s)
+  expect is_crew_driving(tab)
+  tab.click("Help")
+  before = readings(tab)
+  pass_time(tab, 60s)
+  expect readings(tab) == before
+
+  tab.click("To the river")
+  pass_time(tab, 18s)
+  expect figures(tab) != before.0 and not is_crew_driving(tab)
+  pass_time(tab, 4s)
+  expect is_crew_driving(tab)
+}
+
+test "a river that was paused before Help is still paused after it" {
+  set_time_limit(40m)
+  tab = open_valley()
+  tab.click("Pause")
+  tab.click("Help")
+  before = readings(tab)
+  pass_time(tab, 60s)
+  tab.click("To the river")
+  pass_time(tab, 22s)
+  expect tab.is_visible(role(:button, "Resume")) and readings(tab) == before
+}
