@@ -1,6 +1,6 @@
 // What the page does when a visitor stops touching it.
 import test_tabs { BrowserTab, css, role, wait }
-import ./looking { figures, is_crew_driving, next_frame, open_valley, pass_time }
+import ./looking { click_here, figures, is_crew_driving, next_frame, open_valley, pass_time }
 
 with test_tabs
 
@@ -141,4 +141,55 @@ test "a river that was paused before Help is still paused after it" {
   tab.click("To the river")
   pass_time(tab, 22s)
   expect tab.is_visible(role(:button, "Resume")) and readings(tab) == before
+}
+
+type WayOut = button | escape | press_outside | after_losing_the_gpu
+
+test "however Help is closed, nothing has moved under it, and the twenty seconds start afresh" {
+  set_time_limit(40m)
+  tab = open_valley()
+  for way_out in WayOut.all {
+    tab.click("Help")
+    before = readings(tab)
+    if way_out is :after_losing_the_gpu { tab.lose_gpu() }
+    pass_time(tab, 25s)
+    expect readings(tab) == before and not is_crew_driving(tab)
+
+    match way_out {
+      :button | :after_losing_the_gpu => tab.click("To the river")
+      :escape => tab.press("escape")
+      :press_outside => {
+        tab.point_at(css("dialog"), -50.0, 50.0)
+        click_here(tab)
+      }
+    }
+
+    pass_time(tab, 19s)
+    expect not is_help_open(tab) and readings(tab) != before and not is_crew_driving(tab)
+    pass_time(tab, 2s)
+    expect is_crew_driving(tab)
+  }
+}
+
+type Reading = tap | key | wheel
+
+test "Help stays open for a reader who touches it in any way" {
+  set_time_limit(40m)
+  tab = open_valley()
+  tab.click("Help")
+  before = readings(tab)
+  pass_time(tab, 65s)
+  for reading in Reading.all {
+    match reading {
+      :tap => tab.tap(css("dialog h2"))
+      :key => tab.press("down")
+      :wheel => tab.scroll_by(css("dialog h2"), 0.0, 50.0)
+    }
+
+    pass_time(tab, 65s)
+    expect is_help_open(tab) and readings(tab) == before
+  }
+
+  pass_time(tab, 56s)
+  expect not is_help_open(tab) and is_crew_driving(tab) and readings(tab) != before
 }
