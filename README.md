@@ -16,11 +16,14 @@ needs a browser that has WebGPU.
 
 Leave it running for twenty seconds and a crew takes over, until someone presses anything. They take
 ten or twelve minutes over a drive, and get about three logs in four to the right mill. Then another
-spring begins. A pause stops their clock too.
+spring begins. While it's paused or Help is open, the river stands still and the crew waits, and
+afterward the visitor has a fresh twenty seconds.
 
 Two minutes after the last touch, the exhibit tidies itself: a pause ends, Help closes, the map goes
 back to its opening view, and the crew drives on in the same spring. The two minutes run during a
-pause and under Help, but not while the tab is hidden or the browser has taken its GPU away.
+pause and under Help, but not while the tab is hidden or the browser has taken its GPU away. A touch
+is whatever holds off the crew: a press, a key, moving the mouse over the map, or turning its wheel
+over the map or Help.
 
     stet run      # serves it at http://127.0.0.1:8080
     stet test     # takes some minutes, since the page's tests draw in software
@@ -28,7 +31,6 @@ pause and under Help, but not while the tab is hidden or the browser has taken i
 
 ## Questions for the owner
 
-- **Should the crew wait while Help is being read?** They take over after twenty seconds, as usual.
 - **Does the keyboard need all that a pointer has?** It can finish a drive, but can only preview and
   pluck key logs, and can't leave a boom part way out.
 - **Will it be used on a phone that's held sideways?** There the table covers two of the dams, and

@@ -56,7 +56,9 @@ view Panel(report: Report) {
     <p class="advice">{advice(report)}</p>
     <Tally accounts={report.accounts}/>
   </section>
-  if stage.shows_help { <Help on.close={stage.show_help(false)}/> }
+  if stage.shows_help {
+    <Help on.read={stage.send(:look_around)} on.close={stage.show_help(false)}/>
+  }
 }
 
 fn advice(report: Report) -> Text {

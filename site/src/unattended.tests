@@ -149,7 +149,7 @@ test "however Help is closed, nothing has moved under it, and the twenty seconds
   set_time_limit(40m)
   tab = open_valley()
   for way_out in WayOut.all {
-    tab.click("Help")
+    tab.click(role(:button, "Help"))
     before = readings(tab)
     if way_out is :after_losing_the_gpu { tab.lose_gpu() }
     pass_time(tab, 25s)
@@ -173,6 +173,7 @@ test "however Help is closed, nothing has moved under it, and the twenty seconds
 
 type Reading = tap | key | wheel
 
+// The key is a dam's shortcut, which mustn't work behind Help.
 test "Help stays open for a reader who touches it in any way" {
   set_time_limit(40m)
   tab = open_valley()
@@ -182,7 +183,7 @@ test "Help stays open for a reader who touches it in any way" {
   for reading in Reading.all {
     match reading {
       :tap => tab.tap(css("dialog h2"))
-      :key => tab.press("down")
+      :key => tab.press("1")
       :wheel => tab.scroll_by(css("dialog h2"), 0.0, 50.0)
     }
 

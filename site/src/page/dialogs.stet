@@ -5,8 +5,15 @@ import ../rules/ledger { Account }
 import ./keys
 import ./tally { percent_home }
 
-pub view Help(on.close) {
-  <Dialog aria-label="How to drive logs" on.close={on.close()}>
+// The page doesn't hear what's done in a dialog, so `on.read` reports each press, key and scroll.
+pub view Help(on.read, on.close) {
+  <Dialog
+    aria-label="How to drive logs"
+    on.pointerdown={on.read()}
+    on.keydown={on.read()}
+    on.wheel={on.read()}
+    on.close={on.close()}
+  >
     <h2 tabindex="-1" autofocus>"How to drive logs"</h2>
     <p>
       "Four companies have piled the winter's cut along their creeks. Bring each log to the mill whose roof matches its paint."

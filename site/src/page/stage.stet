@@ -31,7 +31,11 @@ pub fn send(command: Command) {
   if @has_gpu == true { @commands.push(command) }
 }
 
-pub fn show_help(is_shown: Bool) { @shows_help = is_shown }
+// Help comes and goes at once, and from the next frame the visit says whether it's open.
+pub fn show_help(is_shown: Bool) {
+  @shows_help = is_shown
+  send(if is_shown { :open_help } else { :close_help })
+}
 
 // A browser may take its GPU away, as after a long sleep, and then have none for a while.
 task find_gpu {
@@ -73,16 +77,12 @@ task play {
 
     visit.run_frame(replace(edit @commands, []), seconds)
     @report = Report.of(visit)
-    if visit.is_deserted() { tidy_up() }
+    @shows_help = visit.is_help_open
+    if visit.is_deserted() { @camera.go_to_opening_view() }
     needed_for = (visit.spring, @gpus_lost)
     if scene is none or made_for != needed_for { (scene, made_for) = (Scene(visit), needed_for) }
     if edit scene is some(ready) { draw(canvas, edit ready, visit) }
   }
-}
-
-fn tidy_up() {
-  @camera.go_to_opening_view()
-  @shows_help = false
 }
 
 fn draw(canvas: HTMLCanvasElement, edit scene: Scene, visit: Visit) {

@@ -20,6 +20,8 @@ type Gesture =
   | point_away
   | toggle_dam(Owner)
   | toggle_pause
+  | open_help
+  | close_help
   | ask_for_next_spring
 
 table Pace | seconds: F32 {
@@ -40,11 +42,12 @@ const reach: F32 = 2
 const open_water = vec2(1350, 200)
 
 // A visit, and a plain record of what its visitor has done. `seconds` and `last_touch` leave out
-// pauses, and `time_away` doesn't.
+// pauses and Help, and `time_away` doesn't.
 type Trial {
   visit: Visit,
   pointer: Vec2 = open_water,
   is_paused: Bool = false,
+  is_help_open: Bool = false,
   seconds: F64 = 0.0,
   last_touch: F64 = 0.0,
   time_away: F32 = 0,
@@ -87,6 +90,8 @@ fn Trial.command_for(edit self, gesture: Gesture) -> Command {
     :point_away => :hover(open_water, reach)
     :toggle_dam(owner) => :toggle_dam(owner)
     :toggle_pause => :toggle_pause
+    :open_help => :open_help
+    :close_help => :close_help
     :ask_for_next_spring => :next_spring
   }
 }
@@ -103,6 +108,7 @@ fn Trial.run_frame(edit self, gestures: [Gesture], pace: Pace) {
     commands.push(@command_for(gesture))
     (@last_touch, @time_away) = (@seconds, 0)
     if gesture is :toggle_pause { @is_paused = not @is_paused }
+    if gesture is :open_help | :close_help { @is_help_open = gesture is :open_help }
   }
 
   seen = Screen.of(@visit)
@@ -112,9 +118,9 @@ fn Trial.run_frame(edit self, gestures: [Gesture], pace: Pace) {
   crew_may_pluck = crew_may_act and seen.report.aim?.is_key == true
 
   @visit.run_frame(commands, pace.seconds)
-  if not @is_paused { @seconds += F64(pace.seconds) }
+  if not @is_paused and not @is_help_open { @seconds += F64(pace.seconds) }
   @time_away += pace.seconds
-  if @time_away >= 120 { @is_paused = false }
+  if @time_away >= 120 { (@is_paused, @is_help_open) = (false, false) }
 
   is_asked = gestures.has(:ask_for_next_spring)
   if seen.report.is_done and (is_asked or @visit.spring > 1) {
@@ -148,7 +154,9 @@ fn is_tap_on(shown: Preview, command: Command, valley: Valley) -> Bool {
 }
 
 fn Trial.expect_clock_matches(self) {
-  expect @visit.spring == 1 and @visit.is_paused == @is_paused
+  expect @visit.spring == 1
+    and @visit.is_paused == @is_paused
+    and @visit.is_help_open == @is_help_open
   expect (F64(@visit.valley.steps - head_start_steps) / 30.0 + F64(@visit.lag) - @seconds).abs()
     < 0.001
 

@@ -22,6 +22,8 @@ pub type Command =
   | swing_boom(BoomId, swing: F32)
   | drag_boom(BoomId, Vec2)
   | toggle_pause
+  | open_help
+  | close_help
   | next_spring
   | look_around
 
@@ -53,6 +55,7 @@ pub type Visit {
   pub readonly lag: F32 = 0,
   pub readonly spring: Int = 1,
   pub readonly is_paused: Bool = false,
+  pub readonly is_help_open: Bool = false,
   aim: Aim = Aim {},
   untouched_seconds: F32 = 0,
   idle_steps: Int = 0,
@@ -63,6 +66,8 @@ pub type Visit {
   claim if @preview is some(shown) { shown.is_true_of(@valley.drive) }
 
 pub fn Visit.new(take valley: Valley) -> Visit { Visit { valley } }
+
+fn Visit.stands_still(self) -> Bool { @is_paused or @is_help_open }
 
 // While this is true, the page keeps to its opening view.
 pub fn Visit.is_deserted(self) -> Bool { @untouched_seconds >= tidying_seconds }
@@ -85,6 +90,8 @@ spec fn is_lit(seen: Preview?, rock: Size, slot: Size) -> Bool {
   seen is some(shown) and shown.target.rock == rock and shown.is_freed.get(slot) == true
 }
 
+spec fn is_idle(command: Command) -> Bool { command is :open_help | :look_around }
+
 // The commands go first, so that a jam can't grow between a preview and its pluck.
 pub fn Visit.run_frame(edit self, commands: [Command], seconds: F32) {
   // Whatever the visitor and the crew do, and however long the frame is, the only log that's
@@ -103,20 +110,29 @@ pub fn Visit.run_frame(edit self, commands: [Command], seconds: F32) {
     @untouched_seconds,
     (if commands.is_empty() { old @untouched_seconds } else { 0 }) + seconds,
   )
-  claim if @untouched_seconds >= 120 { not @is_paused and @is_crew_driving() }
+  claim if @untouched_seconds >= 120 { not @is_paused and not @is_help_open and @is_crew_driving() }
+
+  // Under Help or a pause, nothing changes unless the visitor changes it. That includes the frame
+  // that opens Help, and the one that tidies up.
+  claim if commands.all(is_idle)
+      and (old @is_paused or old @is_help_open or commands.has(:open_help)) {
+    identical(@valley, old @valley)
+  }
 
   @obey_all(commands)
   if not commands.is_empty() { (@idle_steps, @untouched_seconds) = (0, 0) }
-  if @is_crew_driving() and @valley.steps >= @crew_due { @let_crew_act() }
+  if not @stands_still() {
+    if @is_crew_driving() and @valley.steps >= @crew_due { @let_crew_act() }
 
-  if not @is_paused { @lag += seconds }
-  while @lag >= step_seconds {
-    @step()
-    @lag -= step_seconds
+    @lag += seconds
+    while @lag >= step_seconds {
+      @step()
+      @lag -= step_seconds
+    }
   }
 
   @untouched_seconds += seconds
-  if @is_deserted() and @is_paused { @tidy_up() }
+  if @is_deserted() and @stands_still() { @tidy_up() }
 
   @preview = if @aim.target is some(target) {
     Preview.of(@valley, target, pointer: @aim.pointer)
@@ -127,7 +143,7 @@ pub fn Visit.run_frame(edit self, commands: [Command], seconds: F32) {
 
 // The visitor's preview may have been out of sight, so it's dropped, and the crew shows its own.
 fn Visit.tidy_up(edit self) {
-  @is_paused = false
+  (@is_paused, @is_help_open) = (false, false)
   (@aim, @crew_due) = (Aim {}, @valley.steps)
 }
 
@@ -157,9 +173,21 @@ fn Visit.obey_all(edit self, commands: [Command]) {
   claim @preview is none or identical(@preview, old @preview)
   claim keeps_logs(old self, self)
   claim identical(@untouched_seconds, old @untouched_seconds)
+  claim if commands.all(is_idle) {
+    identical(self, Visit {
+      ..old self,
+      is_help_open: old @is_help_open or commands.has(:open_help),
+    })
+  }
 
-  for command in commands {
+  for k, command in commands {
     invariant @preview is none or identical(@preview, old @preview)
+    invariant if commands.all(is_idle) {
+      identical(self, Visit {
+        ..old self,
+        is_help_open: old @is_help_open or commands[..k].has(:open_help),
+      })
+    }
 
     @obey(command)
   }
@@ -177,6 +205,8 @@ fn Visit.obey(edit self, command: Command) {
     :swing_boom(boom, swing) => @valley.swing_boom(boom, swing)
     :drag_boom(boom, to) => @valley.swing_boom(boom, booms.moorings[boom].swing_toward(to))
     :toggle_pause => @is_paused = not @is_paused
+    :open_help => @is_help_open = true
+    :close_help => @is_help_open = false
     :next_spring => if @valley.is_done() { @start_next_spring() }
     :tap_key_log(place) => @tap_log(Aim { target: preview.key_log(@valley, place) })
     :look_around => {}
