@@ -1,0 +1,77 @@
+// What lies over the map, and what it mustn't hide, in windows of several sizes.
+import shading { Vec2, vec2 }
+import test_tabs { BoundingBox, BrowserTab, css }
+import ./looking { next_frame, open_valley }
+import ./page/camera { Camera }
+import ./river/narrows { Narrows }
+import ./valley/opening
+import ./visit/preview { Preview }
+
+with test_tabs
+
+table Screen     | width: Int | height: Int {
+  desktop        | 1440       | 810
+  tablet         | 1024       | 768
+  sideways_phone | 844        | 390
+  small_phone    | 667        | 375
+  upright_phone  | 390        | 844
+}
+
+// The river is paused, so its jams are still much as they are in `opening.under_way(1)`.
+fn Screen.open_paused(self) -> BrowserTab {
+  tab = open_valley(@width, @height)
+  tab.press("p")
+  next_frame(tab)
+  tab
+}
+
+fn Screen.opening_view(self) -> Camera {
+  var camera = Camera()
+  camera.resize(@width, @height)
+  camera
+}
+
+fn Screen.holds(self, box: BoundingBox) -> Bool {
+  0.0 <= box.x <= F64(@width) - box.width and 0.0 <= box.y <= F64(@height) - box.height
+}
+
+// The part of the window that shows all that's within `radius` of a point of the map, and
+// `pixels` more.
+fn Screen.around(self, at: Vec2, radius: F32, pixels: F32 = 0) -> BoundingBox {
+  camera = @opening_view()
+  (center, reach) = (camera.to_window(at), F64(radius * camera.scale() + pixels))
+  BoundingBox {
+    x: F64(center.x) - reach,
+    y: F64(center.y) - reach,
+    width: reach * 2.0,
+    height: reach * 2.0,
+  }
+}
+
+// The ring pulses, and this is as large as it gets.
+fn Screen.ring_at(self, at: Vec2) -> BoundingBox { @around(at, 4, pixels: 10) }
+
+fn covered_by(box: BoundingBox, others: [BoundingBox]) -> List<BoundingBox> {
+  others.filter(other => other.overlaps(box))
+}
+
+fn expect_clear_label(tab: BrowserTab, screen: Screen, selector: Str, ringed: Vec2) {
+  label = tab.bounding_box(css(selector))
+  expect screen.holds(label) and not tab.overflows_horizontally(css(selector))
+  expect covered_by(label, tab.bounding_boxes(css(".sign, .panel"))) == []
+  expect not label.overlaps(screen.ring_at(ringed))
+}
+
+test "a key log's label is whole, and hides neither a sign nor the ringed log" {
+  set_time_limit(40m)
+  screen = each(Screen.all)
+  (tab, valley) = (screen.open_paused(), opening.under_way(1))
+  for place in Narrows.all {
+    key_log =
+      Preview.of(valley, preview.key_log(valley, place) else panic("no jam")) else panic("no log")
+    tab.click(css(".sign.{place.name}"))
+    next_frame(tab)
+    expect tab.texts(css(".sign.{place.name} small")) == ["Pluck it"]
+    expect_clear_label(tab, screen, ".aim", key_log.at)
+  }
+}
