@@ -1,10 +1,11 @@
 // What lies over the map, and what it mustn't hide, in windows of several sizes.
-import shading { Vec2, vec2 }
+import shading { Vec2, direction, vec2 }
 import test_tabs { BoundingBox, BrowserTab, css }
-import ./looking { next_frame, open_valley }
+import ./looking { click_here, next_frame, open_valley }
 import ./page/camera { Camera }
 import ./river/narrows { Narrows }
 import ./valley/opening
+import ./valley/valley { Valley }
 import ./visit/preview { Preview }
 
 with test_tabs
@@ -73,5 +74,47 @@ test "a key log's label is whole, and hides neither a sign nor the ringed log" {
     next_frame(tab)
     expect tab.texts(css(".sign.{place.name} small")) == ["Pluck it"]
     expect_clear_label(tab, screen, ".aim", key_log.at)
+  }
+}
+
+fn logs_in(valley: Valley, place: Narrows) -> List<Vec2> {
+  rock = preview.key_log(valley, place)?.rock else panic("no jam")
+  valley.tangle.lodged[rock].map(log => log.struck.at)
+}
+
+// The logs that are farthest out in eight directions, and eight from inside the jam.
+fn spread_through(logs: [Vec2]) -> List<Vec2> {
+  List.filled_by(8, k => logs.max_by(at => at.dot(direction(F32(k) * 0.785))) else panic("no log"))
+    + List.filled_by(8, k => logs[(k + 1) * logs.size / 9])
+}
+
+test "whichever log is previewed or plucked, its label is whole, and hides no sign and no ring" {
+  set_time_limit(40m)
+  screen = each(Screen.all)
+  (tab, valley, camera) = (screen.open_paused(), opening.under_way(1), screen.opening_view())
+  for place in Narrows.all {
+    signs = tab.bounding_boxes(css(".sign, .panel"))
+    in_sight = spread_through(logs_in(valley, place))
+      .filter(at => covered_by(screen.around(at, 0, pixels: 1), signs).is_empty())
+    expect in_sight.size >= 10
+
+    var ringed = Vec2.zero()
+    for at in in_sight {
+      pixel = camera.to_window(at)
+      tab.point_at(css("canvas"), F64(pixel.x), F64(pixel.y))
+      next_frame(tab)
+      target = preview.pick(valley, at, 6 / camera.scale()) else panic("no log")
+      ringed = valley.tangle.lodged[target.rock][target.slot].struck.at
+      expect_clear_label(tab, screen, ".aim", ringed)
+
+      // The last pluck's label stays for as long as the pause does.
+      if tab.is_visible(css(".release")) {
+        expect not tab.bounding_box(css(".release")).overlaps(tab.bounding_box(css(".aim")))
+        expect not tab.bounding_box(css(".release")).overlaps(screen.ring_at(ringed))
+      }
+    }
+
+    click_here(tab)
+    expect_clear_label(tab, screen, ".release", ringed)
   }
 }
