@@ -94,6 +94,8 @@ GPU.
   doesn't lodge in the same narrows again.
 - A log that's sawn at the wrong mill counts as milled for its own owner, and lowers their "Own
   mill" figure. Heather's mill is at the river's end, so it has no boom, and takes whatever is left.
+- The label of a preview or a pluck stands by its log, or as near as it can without leaving the
+  window or hiding a sign, the panel or the ringed log. If the log is out of sight, it goes too.
 - Every log is kept by itself, but a pile is ten deep, and only its top is drawn.
 
 ## The code
@@ -105,8 +107,9 @@ GPU.
 | valley | The simulation, which runs on the CPU 30 times a second. Start at valley.stet |
 | visit | What a visitor can do, and the crew |
 | draw | The shaders. There are no images: each shape is cut from a quad |
-| page | The canvas, the camera, the signs and the table |
+| page | The canvas, the camera, the signs, the labels and the table |
 
 The page uses Stet's look, data_table, gestures, icons, dialog, tooltips and shortcuts. Of zoomable
 it uses only the buttons, since its frame enlarges markup, and the canvas has to be drawn afresh at
-each scale. It has no toasts, since news of a pluck belongs beside the jam and not in a corner.
+each scale. It has no toasts, since news of a pluck belongs beside the jam and not in a corner. The
+labels aren't widgets/floating, which keeps a box in the window but doesn't steer it around signs.

@@ -4,6 +4,7 @@ import widgets/shortcuts
 import widgets/tooltips { Tooltips }
 import ./page/dialogs { DriveIsIn, Help }
 import ./page/keys
+import ./page/labels { Labels }
 import ./page/signs { Signs }
 import ./page/stage { Stage }
 import ./page/tally { Tally }
@@ -26,6 +27,7 @@ view Page() {
     <Stage/>
     if stage.report is some(report) {
       <Signs report={report}/>
+      <Labels report={report}/>
       <Panel report={report}/>
       if report.is_done {
         <DriveIsIn accounts={report.accounts} on.close={stage.send(:next_spring)}/>

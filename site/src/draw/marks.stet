@@ -30,6 +30,9 @@ pub fn draw_preview(edit pass: RenderPass, shown: Preview, view: View) {
   )
 }
 
+// How far a preview's ring gets from its log, at the top of its pulse and with its outline.
+pub fn widest_ring(pixel: F32) -> F32 { 4 + 10 * pixel }
+
 fn draw_links(
   edit pass: RenderPass,
   links: gpu.Buffer<Link>,

@@ -28,6 +28,11 @@ pub fn Camera.to_map(self, pixel: Vec2) -> Vec2 { @center + (pixel - @window / 2
 
 pub fn Camera.to_window(self, at: Vec2) -> Vec2 { (at - @center) * @scale() + @window / 2 }
 
+pub fn Camera.shows(self, at: Vec2) -> Bool {
+  pixel = @to_window(at)
+  0 <= pixel.x <= @window.x and 0 <= pixel.y <= @window.y
+}
+
 pub fn Camera.shown(self) -> Camera2d {
   Camera2d { top_left: @to_map(Vec2.zero()), size: @window / @scale() }
 }

@@ -15,11 +15,3 @@
 
 .gauge { display: flex; width: 100%; height: 0.3em; margin-block: 0.25em 0.15em; border-radius: 1em; background: #ffffff26; }
 .gauge span { border-radius: 1em; background: #6cc6e8; }
-
-.callout {
-  margin: 0; padding: 0.15em 0.7em; border-radius: 1em; translate: -2em -3.6em;
-  background: var(--chalk); color: #2a1d10; box-shadow: 0 2px 6px #0008;
-  font-size: calc(var(--map-text) * 1.1); font-weight: 600; font-variant-numeric: tabular-nums;
-}
-.callout.key { background: var(--gold); }
-.callout.release { translate: calc(50% - 1em) 4em; }

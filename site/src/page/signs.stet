@@ -16,7 +16,7 @@ table sign_of(place: Narrows) -> Vec2 {
 
 const boom_signs = [vec2(1800, 365), vec2(1660, 720), vec2(1520, 835)]
 
-fn logs(count: Int) -> Text {
+pub fn logs(count: Int) -> Text {
   if count == 1 { "1 log" } else { "{count.with_commas()} logs" }
 }
 
@@ -24,21 +24,6 @@ pub view Signs(report: Report) {
   for each in report.dams { <DamSign owner={each.owner} dam={each.dam}/> }
   for k, boom in report.booms key k { <BoomSign id={k} boom={boom}/> }
   for jam in report.jams { <JamSign jam={jam} aim={report.aim}/> }
-
-  if report.aim is some(aim) {
-    <Pin at={aim.at}>
-      <p class="callout aim" class.key={aim.is_key}>
-        if aim.is_key { "The key log! " }
-        "Frees {logs(aim.count)}"
-      </p>
-    </Pin>
-  }
-
-  <div role="status">
-    if report.release is some(release) {
-      <Pin at={release.at}><p class="callout release">"{logs(release.count)} came free"</p></Pin>
-    }
-  </div>
 }
 
 view DamSign(owner: Owner, dam: Dam) {
@@ -93,7 +78,7 @@ view JamSign(jam: JamReport, aim: AimReport?) {
 }
 
 // Centers something on a point of the map.
-view Pin(at: Vec2, children: view()) {
+pub view Pin(at: Vec2, children: view()) {
   live pixel = stage.camera.to_window(at)
 
   <div class="pin" style.left="{F64(@pixel.x).round()}px" style.top="{F64(@pixel.y).round()}px">

@@ -1,0 +1,107 @@
+// The labels of a preview and of a pluck. Each stands by its log, unless that would hide something.
+import page
+import shading { Vec2 }
+import ../draw/marks
+import ../river/narrows { Narrows }
+import ../rules/owners { Owner }
+import ../visit/report { Report }
+import ./room { Area }
+import ./signs { Pin, logs }
+import ./stage
+
+// A label stays this many pixels from everything else.
+const gap = 3
+
+const kept_clear: List<Text> = Owner.all.flat_map(owner => [
+  ".dam.{owner.name}",
+  ".boom.{owner.name}",
+])
+  + Narrows.all.map(place => ".jam.{place.name}")
+  + [".panel"]
+
+// How many pixels a label has been moved from its usual spot.
+data Shift { x: Int = 0, y: Int = 0 }
+
+pub view Labels(report: Report) {
+  var aim_shift = Shift {}
+  var release_shift = Shift {}
+
+  // The sizes of the words depend on the device's fonts, so they're measured.
+  task make_room {
+    run while report.aim is not none or report.release is not none
+    restart on report, stage.camera
+
+    await next_draw()
+    var taken = kept_clear.filter_map(selector => measure(selector))
+    if report.aim is some(aim) {
+      taken.push(ring_at(aim.at))
+      @aim_shift = claim_room(".aim-spot", aim.at, edit taken)
+    }
+
+    if report.release is some(release) {
+      @release_shift = claim_room(".release-spot", release.at, edit taken)
+    }
+  }
+
+  if report.aim is some(aim) {
+    <Pin at={aim.at}>
+      <div class="aim-spot">
+        <p
+          class="callout aim"
+          class.key={aim.is_key}
+          style.translate="{@aim_shift.x}px {@aim_shift.y}px"
+        >
+          if aim.is_key { "The key log! " }
+          "Frees {logs(aim.count)}"
+        </p>
+      </div>
+    </Pin>
+  }
+
+  <div role="status">
+    if report.release is some(release) {
+      <Pin at={release.at}>
+        <div class="release-spot">
+          <p class="callout release" style.translate="{@release_shift.x}px {@release_shift.y}px">
+            "{logs(release.count)} came free"
+          </p>
+        </div>
+      </Pin>
+    }
+  </div>
+}
+
+// Adds the label's place to what's taken. If its log is out of the window, or there's no room
+// anywhere, it stays at its usual spot.
+fn claim_room(spot: Str, log: Vec2, edit taken: List<Area>) -> Shift {
+  if not stage.camera.shows(log) { return Shift {} }
+
+  (width, height) = Window.size()
+  wanted = measure(spot, margin: gap) else return Shift {}
+  found = room.find(wanted, Area { x: 0, y: 0, width, height }, taken) else wanted
+  taken.push(found)
+  Shift { x: found.x - wanted.x, y: found.y - wanted.y }
+}
+
+fn measure(selector: Str, margin: Int = 0) -> Area? {
+  box = try page.rect(selector)
+  Area {
+    x: whole(box.x) - margin,
+    y: whole(box.y) - margin,
+    width: whole(box.width) + 2 * margin,
+    height: whole(box.height) + 2 * margin,
+  }
+}
+
+fn ring_at(at: Vec2) -> Area {
+  scale = stage.camera.scale()
+  (center, radius) = (stage.camera.to_window(at), whole(F64(marks.widest_ring(1 / scale) * scale)))
+  Area {
+    x: whole(F64(center.x)) - radius,
+    y: whole(F64(center.y)) - radius,
+    width: 2 * radius,
+    height: 2 * radius,
+  }
+}
+
+fn whole(pixels: F64) -> Int { pixels.round().to_int() else panic("no size") }
