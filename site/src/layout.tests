@@ -1,9 +1,11 @@
 // What lies over the map, and what it mustn't hide, in windows of several sizes.
 import shading { Vec2, direction, vec2 }
 import test_tabs { BoundingBox, BrowserTab, css }
-import ./looking { click_here, next_frame, open_valley }
+import ./looking { click_here, figures, next_frame, open_valley }
 import ./page/camera { Camera }
+import ./river/course { dam_half_length, stations }
 import ./river/narrows { Narrows }
+import ./rules/owners { Owner }
 import ./valley/opening
 import ./valley/valley { Valley }
 import ./visit/preview { Preview }
@@ -116,5 +118,42 @@ test "whichever log is previewed or plucked, its label is whole, and hides no si
 
     click_here(tab)
     expect_clear_label(tab, screen, ".release", ringed)
+  }
+}
+
+test "on a phone held sideways, a tap on each dam works it, and the table is one press away" {
+  set_time_limit(40m)
+  screen = each(Screen.sideways_phone, :small_phone)
+  tab = open_valley(screen.width, screen.height, has_touch_screen: true)
+  for owner in Owner.all {
+    before = tab.texts(css(".dam small"))
+    pixel = screen.opening_view().to_window(stations[course.dam_of(owner)].at)
+    tab.finger_down(css("canvas"), F64(pixel.x), F64(pixel.y))
+    tab.finger_up()
+    next_frame(tab)
+    for k, words in tab.texts(css(".dam small")) {
+      expect (words != before[k]) == (k == Int(owner))
+    }
+  }
+
+  tab.tap("Show the table")
+  expect screen.holds(tab.bounding_box(css(".tally")))
+  for row in figures(tab) { expect row[..4].sum() == 25_000 and row[4] == 25_000 }
+  tab.tap("Hide the table")
+  expect not tab.is_visible(css(".tally"))
+}
+
+test "the table's headings are at least a line's height apart" {
+  set_time_limit(40m)
+  tab = open_valley()
+  for screen in Screen.all {
+    tab.resize(screen.width, screen.height)
+    next_frame(tab)
+    if tab.is_visible("Show the table") { tab.click("Show the table") }
+    headings = tab.bounding_boxes(css(".tally th > *"))
+    expect headings.size == 7 and not tab.overflows_horizontally(css(".tally, .tally td"))
+    for k in 1..7 {
+      expect headings[k].x - (headings[k - 1].x + headings[k - 1].width) >= headings[k].height
+    }
   }
 }
