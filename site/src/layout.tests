@@ -1,11 +1,13 @@
 // What lies over the map, and what it mustn't hide, in windows of several sizes.
 import shading { Vec2, direction, vec2 }
-import test_tabs { BoundingBox, BrowserTab, css }
-import ./looking { click_here, figures, next_frame, open_valley }
+import test_tabs { BoundingBox, BrowserTab, css, role }
+import ./looking { click_here, figures, next_frame, open_valley, pass_time }
 import ./page/camera { Camera }
 import ./river/course { dam_half_length, stations }
 import ./river/narrows { Narrows }
 import ./rules/owners { Owner }
+import ./valley/booms
+import ./valley/mills
 import ./valley/opening
 import ./valley/valley { Valley }
 import ./visit/preview { Preview }
@@ -155,5 +157,68 @@ test "the table's headings are at least a line's height apart" {
     for k in 1..7 {
       expect headings[k].x - (headings[k - 1].x + headings[k - 1].width) >= headings[k].height
     }
+  }
+}
+
+fn Screen.dams(self) -> List<BoundingBox> {
+  Owner.all.map(owner => @around(stations[course.dam_of(owner)].at, dam_half_length))
+}
+
+// The dams, the shallows where jams can form, the booms at any swing, and the mills.
+fn Screen.landmarks(self) -> List<BoundingBox> {
+  var boxes = @dams()
+  for k, station in stations {
+    if narrows.at_station[k] is not none { boxes.push(@around(station.at, station.radius)) }
+  }
+
+  for mooring in booms.moorings { boxes.push(@around(mooring.hinge, booms.length)) }
+  for mill in mills.all {
+    for at in [mill.pond, mill.house, mill.yard] { boxes.push(@around(at, 55)) }
+  }
+
+  boxes
+}
+
+fn expect_all_in_sight(tab: BrowserTab, screen: Screen) {
+  (panel, signs) = (tab.bounding_box(css(".panel")), tab.bounding_boxes(css(".sign")))
+  expect screen.holds(panel) and not tab.overflows_horizontally(css(".panel > *"))
+  expect covered_by(panel, screen.landmarks() + signs) == []
+  expect tab.is_visible(css(".advice")) and tab.is_visible(role(:button, "Help"))
+  expect tab.is_visible(role(:button, "Pause")) or tab.is_visible(role(:button, "Resume"))
+
+  // A key log can lie against any of the rocks.
+  rings = narrows.rocks.map(rock => screen.ring_at(rock.at))
+  expect signs.size == 10
+  for sign in signs {
+    expect screen.holds(sign) and covered_by(sign, signs + rings) == [sign]
+  }
+}
+
+test "the panel hides no dam, jam, boom, mill or sign, and every sign is whole" {
+  set_time_limit(40m)
+  tab = open_valley(has_touch_screen: each(true, false))
+
+  // By now each sign counts its jam in thousands, and is as wide as it gets.
+  pass_time(tab, 10s)
+  for screen in Screen.all.filter(screen => screen.width > screen.height) {
+    tab.resize(screen.width, screen.height)
+
+    // The advice changes, and with it the panel's height.
+    for _ in 0..2 {
+      tab.press("p")
+      next_frame(tab)
+      expect_all_in_sight(tab, screen)
+    }
+  }
+}
+
+test "only a phone that's held sideways folds its table away" {
+  set_time_limit(40m)
+  tab = open_valley()
+  for screen in Screen.all {
+    tab.resize(screen.width, screen.height)
+    folds = screen is :sideways_phone | :small_phone
+    expect tab.is_visible(css(".tally")) != folds and tab.is_visible("Show the table") == folds
+    expect (tab.bounding_box(css(".panel")).y < 10.0) == (screen is :upright_phone)
   }
 }

@@ -92,6 +92,17 @@ test "however the map was left, it stays for two minutes, and then the crew driv
   expect view_of(tab) != opening_view
 }
 
+test "a table that was unfolded on a phone is folded away again" {
+  set_time_limit(40m)
+  tab = open_valley(844, 390)
+  tab.click("Pause")
+  tab.click("Show the table")
+  pass_time(tab, 115s)
+  expect tab.is_visible(css(".tally"))
+  pass_time(tab, 6s)
+  expect not tab.is_visible(css(".tally"))
+}
+
 test "the two minutes don't run while the tab is hidden" {
   set_time_limit(40m)
   tab = open_valley()
