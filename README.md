@@ -13,6 +13,8 @@ needs a browser that has WebGPU.
   brands through, until a rush swamps them. Swung part way, it skims off one side of the river.
 - **Scroll, pinch or drag** to look closer, or use the arrows, + and - while the map has the focus.
   The signs on the map are buttons, and Help lists the other keys.
+- **On a phone held sideways,** or in any wide window up to 500 pixels high, the table folds away
+  behind a button. Unfolded, it lies over part of the map.
 
 Leave it running for twenty seconds and a crew takes over, until someone presses anything. They take
 ten or twelve minutes over a drive, and get about three logs in four to the right mill. Then another
@@ -20,10 +22,10 @@ spring begins. While it's paused or Help is open, the river stands still and the
 afterward the visitor has a fresh twenty seconds.
 
 Two minutes after the last touch, the exhibit tidies itself: a pause ends, Help closes, the map goes
-back to its opening view, and the crew drives on in the same spring. The two minutes run during a
-pause and under Help, but not while the tab is hidden or the browser has taken its GPU away. A touch
-is whatever holds off the crew: a press, a key, moving the mouse over the map, or turning its wheel
-over the map or Help.
+back to its opening view, a phone's table folds away, and the crew drives on in the same spring. The
+two minutes run during a pause and under Help, but not while the tab is hidden or the browser has
+taken its GPU away. A touch is whatever holds off the crew: a press, a key, moving the mouse over
+the map, or turning its wheel over the map or Help.
 
     stet run      # serves it at http://127.0.0.1:8080
     stet test     # takes some minutes, since the page's tests draw in software
@@ -33,8 +35,6 @@ over the map or Help.
 
 - **Does the keyboard need all that a pointer has?** It can finish a drive, but can only preview and
   pluck key logs, and can't leave a boom part way out.
-- **Will it be used on a phone that's held sideways?** There the table covers two of the dams, and
-  most of Moose Creek's sign, until the map is zoomed in.
 
 ## What's proved
 

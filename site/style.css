@@ -29,13 +29,30 @@ canvas.aiming { cursor: pointer; }
 .panel header { display: flex; align-items: center; }
 .panel h1 { flex: 1; margin: 0; font-size: 1.9em; }
 .panel .advice { margin: 0 0 0.5em; color: var(--gold); font-size: 1.1em; }
+.panel .fold { display: none; }
 
 /* The columns have fixed widths, so that they keep still while the figures change. */
 .tally, .tally :is(table, thead, tr, th, td) { border: 0; background: none; box-shadow: none; font-size: inherit; }
 .tally table { width: 100%; min-width: 0; table-layout: fixed; }
 .tally :is(th, td) { height: auto; padding: 0.15em 0; white-space: nowrap; }
+/* These two have the longest headings. */
+.tally th:is(:nth-child(4), :nth-child(7)) { width: 17%; }
 .tally .owner { color: var(--brand); }
 
 @media (max-width: 600px) {
   .panel { bottom: auto; top: 0.7em; width: 100%; }
+}
+
+/* On a phone that's held sideways, the panel fits in the woods below Loon Brook. The table unfolds
+   above it, so that the buttons stay where they are. */
+@media (max-height: 500px) and (orientation: landscape) {
+  .panel { bottom: 0.5em; top: auto; left: 0.5em; width: 21em; padding: 0.2em 0.2em 0.5em 0.8em; }
+  .panel h1 { font-size: 1.25em; line-height: 1.1; }
+  .panel .advice { min-height: 2.7em; margin: 0; }
+  .panel .fold { display: inline-flex; }
+  .drawer {
+    position: absolute; bottom: calc(100% + 0.5em); left: -1px; width: 33.5em; padding: 0.6em 0.9em;
+    border: inherit; border-radius: inherit; background: inherit; box-shadow: inherit;
+  }
+  .drawer.folded { display: none; }
 }

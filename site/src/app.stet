@@ -39,10 +39,23 @@ view Page() {
 
 view Panel(report: Report) {
   live pause_label = if report.is_paused { "Resume" } else { "Pause" }
+  live fold_label = if stage.shows_table { "Hide the table" } else { "Show the table" }
 
   <section class="panel">
     <header>
       <h1>"The Spring Log Drive"</h1>
+      <button
+        class="ghost icon fold"
+        aria-label={@fold_label}
+        data-tip={@fold_label}
+        on.click={stage.toggle_table()}
+      >
+        if stage.shows_table {
+          <Icon name={icons.chevron_down}/>
+        } else {
+          <Icon name={icons.sheet}/>
+        }
+      </button>
       <button
         class="ghost icon"
         aria-label={@pause_label}
@@ -56,7 +69,9 @@ view Panel(report: Report) {
       </button>
     </header>
     <p class="advice">{advice(report)}</p>
-    <Tally accounts={report.accounts}/>
+    <div class="drawer" class.folded={not stage.shows_table}>
+      <Tally accounts={report.accounts}/>
+    </div>
   </section>
   if stage.shows_help {
     <Help on.read={stage.send(:look_around)} on.close={stage.show_help(false)}/>

@@ -181,7 +181,7 @@ fn Screen.landmarks(self) -> List<BoundingBox> {
 
 fn expect_all_in_sight(tab: BrowserTab, screen: Screen) {
   (panel, signs) = (tab.bounding_box(css(".panel")), tab.bounding_boxes(css(".sign")))
-  expect screen.holds(panel) and not tab.overflows_horizontally(css(".panel > *"))
+  expect screen.holds(panel) and not tab.overflows_horizontally(css("header, .advice, .tally"))
   expect covered_by(panel, screen.landmarks() + signs) == []
   expect tab.is_visible(css(".advice")) and tab.is_visible(role(:button, "Help"))
   expect tab.is_visible(role(:button, "Pause")) or tab.is_visible(role(:button, "Resume"))

@@ -5,7 +5,11 @@ import ./rules/owners { Owner }
 
 // In a window of the usual size, a pixel is two of the map's units, as `point_at` and `color_at`
 // assume. The GPU is software, and slow, so nothing is drawn except by `look`.
-pub fn open_valley(width: Int = 960, height: Int = 540, has_touch_screen: Bool = false) -> BrowserTab {
+pub fn open_valley(
+  width: Int = 960,
+  height: Int = 540,
+  has_touch_screen: Bool = false,
+) -> BrowserTab {
   tab = open_blank_tab()
   tab.add_gpu()
   if has_touch_screen { tab.add_touch_screen() }

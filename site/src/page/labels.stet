@@ -17,7 +17,7 @@ const kept_clear: List<Text> = Owner.all.flat_map(owner => [
   ".boom.{owner.name}",
 ])
   + Narrows.all.map(place => ".jam.{place.name}")
-  + [".panel"]
+  + [".panel", ".drawer"]
 
 // How many pixels a label has been moved from its usual spot.
 data Shift { x: Int = 0, y: Int = 0 }
@@ -29,7 +29,7 @@ pub view Labels(report: Report) {
   // The sizes of the words depend on the device's fonts, so they're measured.
   task make_room {
     run while report.aim is not none or report.release is not none
-    restart on report, stage.camera
+    restart on report, stage.camera, stage.shows_table
 
     await next_draw()
     var taken = kept_clear.filter_map(selector => measure(selector))

@@ -15,3 +15,12 @@
 
 .gauge { display: flex; width: 100%; height: 0.3em; margin-block: 0.25em 0.15em; border-radius: 1em; background: #ffffff26; }
 .gauge span { border-radius: 1em; background: #6cc6e8; }
+
+/* On a phone that's held sideways the signs are large for the map, so some stand back: from their
+   dams and jams, from each other, and from the window's edge. */
+@media (max-height: 500px) and (orientation: landscape) {
+  .sign.dam { translate: 0 -1em; }
+  .sign.dam.amber { translate: 1.2em -1em; }
+  .sign.gorge { translate: 1.6em -1em; }
+  .sign.hogback { translate: 2.4em 0; }
+}

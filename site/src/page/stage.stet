@@ -19,6 +19,9 @@ pub var camera = Camera()
 pub var report: Report? = none
 pub var shows_help = false
 
+// This only matters in a window that's so small that the table folds away.
+pub var shows_table = false
+
 var screen: HTMLCanvasElement? = none
 var has_gpu: Bool? = none
 var gpus_lost = 0
@@ -35,6 +38,11 @@ pub fn send(command: Command) {
 pub fn show_help(is_shown: Bool) {
   @shows_help = is_shown
   send(if is_shown { :open_help } else { :close_help })
+}
+
+pub fn toggle_table() {
+  @shows_table = not @shows_table
+  send(:look_around)
 }
 
 // A browser may take its GPU away, as after a long sleep, and then have none for a while.
@@ -78,11 +86,16 @@ task play {
     visit.run_frame(replace(edit @commands, []), seconds)
     @report = Report.of(visit)
     @shows_help = visit.is_help_open
-    if visit.is_deserted() { @camera.go_to_opening_view() }
+    if visit.is_deserted() { tidy_up() }
     needed_for = (visit.spring, @gpus_lost)
     if scene is none or made_for != needed_for { (scene, made_for) = (Scene(visit), needed_for) }
     if edit scene is some(ready) { draw(canvas, edit ready, visit) }
   }
+}
+
+fn tidy_up() {
+  @camera.go_to_opening_view()
+  @shows_table = false
 }
 
 fn draw(canvas: HTMLCanvasElement, edit scene: Scene, visit: Visit) {
