@@ -177,6 +177,31 @@ test "a log that holds half of a jam lights just that half" {
   expect sample(others).count(place => is_lit(color_at(tab, place))) <= 1
 }
 
+// In how many of twelve directions there's white, as far from a point as a ring would be.
+fn white_around(tab: BrowserTab, at: Vec2) -> Int {
+  List.filled_by(12, k => direction(F32(k) * 0.5236)).count(way => {
+    List
+      .filled_by(5, k => color_at(tab, at + way * F32(14 + 2 * k)))
+      .any(c => min(c.r, min(c.g, c.b)) > 235)
+  })
+}
+
+test "the previewed log has a white ring, which goes when the pointer leaves" {
+  set_time_limit(40m)
+  tab = open_valley()
+  tab.press("p")
+  (valley, at) = (opening.under_way(1), vec2(1075, 275))
+  shown = Preview.of(valley, preview.pick(valley, at, 12) else panic("no log")) else panic("no log")
+  expect (shown.at - narrows.rocks[shown.target.rock].at).length() > 40
+
+  point_at(tab, at)
+  look(tab)
+  expect white_around(tab, shown.at) == 12
+  point_at(tab, vec2(1560, 440))
+  look(tab)
+  expect white_around(tab, shown.at) == 0
+}
+
 test "a boom swings when it's dragged, and when its sign is pressed" {
   set_time_limit(40m)
   tab = open_valley()
@@ -249,6 +274,39 @@ test "a finger previews with one tap, and plucks with a second" {
     next_frame(tab)
     expect tab.is_visible(css(".aim")) == (taps == 1)
       and tab.is_visible(css(".release")) == (taps == 2)
+  }
+}
+
+fn tap_pixel(tab: BrowserTab, pixel: Vec2) {
+  tab.finger_down(css("canvas"), F64(pixel.x), F64(pixel.y))
+  tab.finger_up()
+  next_frame(tab)
+}
+
+test "a finger's second tap plucks what the first previewed, though it slips by six pixels" {
+  set_time_limit(40m)
+  tab = open_valley(1440, 810)
+  tab.press("p")
+  next_frame(tab)
+
+  // This follows the page's valley, to find logs that are still jammed.
+  var valley = opening.under_way(1)
+  scale: F32 = 0.75
+  for k in 0..12 {
+    rock = preview.key_log(valley, narrows.Narrows.all[k % 3])?.rock else panic("no jam")
+    slots = List
+      .filled_by(valley.tangle.lodged[rock].size, slot => slot)
+      .filter(slot => valley.drive.jams[rock].holds(slot))
+    at = valley.tangle.lodged[rock][slots[slots.size * (23 - k) / 24]].struck.at
+    tap_pixel(tab, at * scale)
+    (previewed, jammed) = (numbers_in(tab, ".aim")[0], figures(tab).sum(row => row[2]))
+
+    tap_pixel(tab, at * scale + direction(F32(k) * 0.5236) * 6)
+    expect not tab.is_visible(css(".aim")) and numbers_in(tab, ".release") == [previewed]
+    expect figures(tab).sum(row => row[2]) == jammed - previewed
+
+    target = preview.pick(valley, at, 14 / scale) else panic("no log")
+    _ = valley.pluck(target.rock, target.slot)
   }
 }
 
@@ -420,6 +478,22 @@ test "a press on any part of the page, or of any key, takes over from the crew" 
     next_frame(tab)
     expect not is_crew_driving(tab)
   }
+}
+
+test "turning the wheel over the map holds off the crew" {
+  set_time_limit(40m)
+  tab = open_valley()
+
+  // Moving the mouse would hold them off too, so it's put in place first, and stays there.
+  tab.hover(css("canvas"))
+  for turn in 0..6 {
+    tab.scroll_by(css("canvas"), 0.0, if turn % 2 == 0 { -100.0 } else { 100.0 })
+    pass_time(tab, 10s)
+    expect not is_crew_driving(tab)
+  }
+
+  pass_time(tab, 11s)
+  expect is_crew_driving(tab)
 }
 
 test "a browser that has no GPU is told so" {
