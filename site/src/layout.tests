@@ -5,12 +5,13 @@ import ./looking { click_here, figures, next_frame, open_valley, pass_time }
 import ./page/camera { Camera }
 import ./river/course { dam_half_length, stations }
 import ./river/narrows { Narrows }
+import ./rules/jam { key_slot }
 import ./rules/owners { Owner }
 import ./valley/booms
 import ./valley/mills
 import ./valley/opening
 import ./valley/valley { Valley }
-import ./visit/preview { Preview }
+import ./visit/preview
 
 with test_tabs
 
@@ -23,11 +24,16 @@ table Screen     | width: Int | height: Int {
 }
 
 // The river is paused, so its jams are still much as they are in `opening.under_way(1)`.
-fn Screen.open_paused(self) -> BrowserTab {
-  tab = open_valley(@width, @height)
+fn open_paused() -> BrowserTab {
+  tab = open_valley()
   tab.press("p")
-  next_frame(tab)
   tab
+}
+
+// Opening a tab is slow, so one can serve for several screens.
+fn Screen.show(self, tab: BrowserTab) {
+  tab.resize(@width, @height)
+  next_frame(tab)
 }
 
 fn Screen.opening_view(self) -> Camera {
@@ -69,18 +75,19 @@ fn expect_clear_label(tab: BrowserTab, screen: Screen, selector: Str, ringed: Ve
 
 test "a key log's label is whole, and hides neither a sign nor the ringed log" {
   set_time_limit(40m)
-  screen = each(Screen.all)
-  (tab, valley) = (screen.open_paused(), opening.under_way(1))
-  for place in Narrows.all {
-    key_log =
-      Preview.of(valley, preview.key_log(valley, place) else panic("no jam")) else panic("no log")
-    tab.click(css(".sign.{place.name}"))
-    next_frame(tab)
-    expect tab.texts(css(".sign.{place.name} small")) == ["Pluck it"]
-    expect_clear_label(tab, screen, ".aim", key_log.at)
+  (tab, valley) = (open_paused(), opening.under_way(1))
+  for screen in Screen.all {
+    screen.show(tab)
+    for place in Narrows.all {
+      tab.click(css(".sign.{place.name}"))
+      next_frame(tab)
+      expect tab.texts(css(".sign.{place.name} small")) == ["Pluck it"]
+      expect_clear_label(tab, screen, ".aim", logs_in(valley, place)[key_slot])
+    }
   }
 }
 
+// Where a narrows' jammed logs lie, from the oldest to the newest.
 fn logs_in(valley: Valley, place: Narrows) -> List<Vec2> {
   rock = preview.key_log(valley, place)?.rock else panic("no jam")
   valley.tangle.lodged[rock].map(log => log.struck.at)
@@ -95,7 +102,8 @@ fn spread_through(logs: [Vec2]) -> List<Vec2> {
 test "whichever log is previewed or plucked, its label is whole, and hides no sign and no ring" {
   set_time_limit(40m)
   screen = each(Screen.all)
-  (tab, valley, camera) = (screen.open_paused(), opening.under_way(1), screen.opening_view())
+  (tab, valley, camera) = (open_paused(), opening.under_way(1), screen.opening_view())
+  screen.show(tab)
   for place in Narrows.all {
     signs = tab.bounding_boxes(css(".sign, .panel"))
     in_sight = spread_through(logs_in(valley, place))
@@ -121,6 +129,22 @@ test "whichever log is previewed or plucked, its label is whole, and hides no si
     click_here(tab)
     expect_clear_label(tab, screen, ".release", ringed)
   }
+}
+
+test "a label follows its log as the map moves, and goes out of sight with it" {
+  set_time_limit(40m)
+  (tab, screen) = (open_paused(), Screen.desktop)
+  screen.show(tab)
+  tab.click(css(".sign.gorge"))
+  next_frame(tab)
+  at_first = tab.bounding_box(css(".aim"))
+
+  for _ in 0..3 { tab.click("Zoom in") }
+  next_frame(tab)
+  expect tab.bounding_box(css(".aim")).y < 0.0
+  tab.click("Show all")
+  next_frame(tab)
+  expect tab.bounding_box(css(".aim")) == at_first
 }
 
 test "on a phone held sideways, a tap on each dam works it, and the table is one press away" {
@@ -149,8 +173,7 @@ test "the table's headings are at least a line's height apart" {
   set_time_limit(40m)
   tab = open_valley()
   for screen in Screen.all {
-    tab.resize(screen.width, screen.height)
-    next_frame(tab)
+    screen.show(tab)
     if tab.is_visible("Show the table") { tab.click("Show the table") }
     headings = tab.bounding_boxes(css(".tally th > *"))
     expect headings.size == 7 and not tab.overflows_horizontally(css(".tally, .tally td"))
@@ -201,7 +224,7 @@ test "the panel hides no dam, jam, boom, mill or sign, and every sign is whole" 
   // By now each sign counts its jam in thousands, and is as wide as it gets.
   pass_time(tab, 10s)
   for screen in Screen.all.filter(screen => screen.width > screen.height) {
-    tab.resize(screen.width, screen.height)
+    screen.show(tab)
 
     // The advice changes, and with it the panel's height.
     for _ in 0..2 {
@@ -216,7 +239,7 @@ test "only a phone that's held sideways folds its table away" {
   set_time_limit(40m)
   tab = open_valley()
   for screen in Screen.all {
-    tab.resize(screen.width, screen.height)
+    screen.show(tab)
     folds = screen is :sideways_phone | :small_phone
     expect tab.is_visible(css(".tally")) != folds and tab.is_visible("Show the table") == folds
     expect (tab.bounding_box(css(".panel")).y < 10.0) == (screen is :upright_phone)
