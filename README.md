@@ -31,10 +31,13 @@ the map, or turning its wheel over the map or Help.
     stet test     # takes some minutes, since the page's tests draw in software
     stet prove
 
-## Questions for the owner
+## Limits
 
-- **Does the keyboard need all that a pointer has?** It can finish a drive, but can only preview and
-  pluck key logs, and can't leave a boom part way out.
+- The keyboard can finish a drive, but it previews and plucks only key logs, and swings a boom only
+  right in or right out.
+- The crew gets about three logs in four home.
+- A frame counts for a quarter of a second at most. So below four frames a second the river runs
+  slow, and the twenty seconds and the two minutes take longer.
 
 ## What's proved
 
@@ -58,11 +61,18 @@ These hold of the running world, for any commands from a visitor or the crew, in
 - Plucking that log frees those logs, and counts them. Just those are put on the water.
 - Within a spring, no log is added, lost or given another brand, and a jammed log stays in its jam
   unless it was in the last frame's preview.
+- Once the frames since the last touch add up to two minutes, the pause is over, Help is closed and
+  the crew is in charge. Each touch starts that count again, and nothing else does.
+- Under Help or a pause, no log, pond or boom changes unless the visitor works something. That
+  includes the frame that opens Help, and the one in which the tidying ends either.
 
-The proofs stop at the pointer and at the drawing code, so which log a tap picks, that it leads to
-a pluck, and how a preview looks are only tested. They don't show that anything moves, or that
-nothing panics. A request that makes no sense, such as to saw a jammed log or to rest one on a log
-that has gone, is checked on every call, and panics.
+When a spot is found for a label, it's inside the window and covers none of the boxes that it was
+told to avoid. Measuring those boxes, and finding a spot whenever there is one, are only tested.
+
+The proofs stop at the pointer and at the drawing code, so what counts as a touch, which log a tap
+picks, that it leads to a pluck, and how a preview looks are only tested. They don't show that
+anything moves, or that nothing panics. A request that makes no sense, such as to saw a jammed log
+or to rest one on a log that has gone, is checked on every call, and panics.
 
 ## What's only tested
 
@@ -71,7 +81,7 @@ that has gone, is checked on every call, and panics.
 - That a jammed log lies in the shallows, against the logs or the rock that it's recorded as resting
   on, that about one in five rests on two others, and that a narrows has one jam at a time.
 - That the lit logs, and the numbers on the signs, are those that a pluck frees. One test tries
-  drawn mixes of commands, pauses and frame lengths.
+  drawn mixes of commands, pauses, Help and frame lengths.
 - Which log, dam or boom a tap works, with drawn slips of a mouse or a finger.
 - How surges, logs and booms move, that logs stay in the water, and that they all reach a mill,
   wherever the booms are left.
@@ -79,12 +89,19 @@ that has gone, is checked on every call, and panics.
   a new spring waits for the last log. Three whole springs at full size each have to take 9 to 13
   minutes, and bring 72% to 78% of the logs to the right mill. A fourth runs on the page, up to the
   notice at its end and that notice's button.
+- That the tidying comes no sooner than it should, closes Help's dialog, puts the map back and folds
+  the table, that it waits while the tab is hidden, and that it makes no difference to a spring that
+  nobody touches. That closing Help gives a fresh twenty seconds, and keeps a pause.
+- That labels hide no sign or ringed log, and that the table's headings stand apart, at 1440x810,
+  1024x768, 844x390, 667x375 and 390x844. In the first four, that every sign is whole, and that the
+  panel hides no dam, jam, boom, mill or sign. Other fonts than the test machine's weren't tried.
 - That a drive outlives the loss of the GPU, even while its tab is hidden.
 - What the page shows, and its keys and gestures. Its tests look in the picture for the water, woods,
-  piles, logs, rocks, jams, previews, dams, booms and mills, and read the signs and the table.
+  piles, logs, rocks, jams, previews and their rings, dams, booms and mills, and read the signs and
+  the table.
 
-The smoke, wakes, rings, geese and drivers were only looked at. It has only been drawn by a software
-GPU.
+The smoke, wakes, geese, drivers and the rings that spread from a pluck were only looked at. It has
+only been drawn by a software GPU.
 
 ## What was decided
 
@@ -94,6 +111,8 @@ GPU.
   doesn't lodge in the same narrows again.
 - A log that's sawn at the wrong mill counts as milled for its own owner, and lowers their "Own
   mill" figure. Heather's mill is at the river's end, so it has no boom, and takes whatever is left.
+- When the tidying ends a pause or closes Help, it drops the visitor's preview, which may have been
+  out of sight. The crew shows a key log afresh before it plucks one.
 - The label of a preview or a pluck stands by its log, or as near as it can without leaving the
   window or hiding a sign, the panel or the ringed log. If the log is out of sight, it goes too.
 - Every log is kept by itself, but a pile is ten deep, and only its top is drawn.
