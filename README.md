@@ -63,8 +63,8 @@ These hold of the running world, for any commands from a visitor or the crew, in
   unless it was in the last frame's preview.
 - Once the frames since the last touch add up to two minutes, the pause is over, Help is closed and
   the crew is in charge. Each touch starts that count again, and nothing else does.
-- Under Help or a pause, no log, pond or boom changes unless the visitor works something. That
-  includes the frame that opens Help, and the one in which the tidying ends either.
+- Under Help or a pause, no log, pond or boom changes while the visitor only points, looks around or
+  does nothing. That includes the frame that opens Help, and the one in which the tidying comes.
 
 When a spot is found for a label, it's inside the window and covers none of the boxes that it was
 told to avoid. Measuring those boxes, and finding a spot whenever there is one, are only tested.

@@ -90,7 +90,7 @@ spec fn is_lit(seen: Preview?, rock: Size, slot: Size) -> Bool {
   seen is some(shown) and shown.target.rock == rock and shown.is_freed.get(slot) == true
 }
 
-spec fn is_idle(command: Command) -> Bool { command is :open_help | :look_around }
+spec fn is_idle(command: Command) -> Bool { command is :open_help | :look_around | :hover(_, _) }
 
 // The commands go first, so that a jam can't grow between a preview and its pluck.
 pub fn Visit.run_frame(edit self, commands: [Command], seconds: F32) {
@@ -176,6 +176,7 @@ fn Visit.obey_all(edit self, commands: [Command]) {
   claim if commands.all(is_idle) {
     identical(self, Visit {
       ..old self,
+      aim: @aim,
       is_help_open: old @is_help_open or commands.has(:open_help),
     })
   }
@@ -185,6 +186,7 @@ fn Visit.obey_all(edit self, commands: [Command]) {
     invariant if commands.all(is_idle) {
       identical(self, Visit {
         ..old self,
+        aim: @aim,
         is_help_open: old @is_help_open or commands[..k].has(:open_help),
       })
     }
