@@ -14,22 +14,45 @@ needs a browser that has WebGPU.
 - **Scroll, pinch or drag** to look closer, or use the arrows, + and - while the map has the focus.
   The signs on the map are buttons, and Help lists the other keys.
 - **On a phone held sideways,** or in any wide window up to 500 pixels high, the table folds away
-  behind a button. Unfolded, it lies over part of the map.
+  behind a button. Unfolded, it lies over part of the map. The mills' signs are left out there.
+
+Each mill's sign counts the owner's own logs that it has sawn this spring, and the strays, which are
+other owners' logs.
 
 Leave it running for twenty seconds and a crew takes over, until someone presses anything. They take
 ten or twelve minutes over a drive, and get about three logs in four to the right mill. Then another
-spring begins. While it's paused or Help is open, the river stands still and the crew waits, and
-afterward the visitor has a fresh twenty seconds.
+spring begins. While it's paused, or Help or a shift's notice is open, the river stands still and
+the crew waits, and afterward the visitor has a fresh twenty seconds.
 
-Two minutes after the last touch, the exhibit tidies itself: a pause ends, Help closes, the map goes
-back to its opening view, a phone's table folds away, and the crew drives on in the same spring. The
-two minutes run during a pause and under Help, but not while the tab is hidden or the browser has
-taken its GPU away. A touch is whatever holds off the crew: a press, a key, moving the mouse over
-the map, or turning its wheel over the map or Help.
+Two minutes after the last touch, the exhibit tidies itself: a pause or a shift ends, Help or a
+shift's notice closes, the map goes back to its opening view, a phone's table folds away, and the
+crew drives on in the same spring. The two minutes run while the river stands still, but not while
+the tab is hidden or the browser has taken its GPU away. A touch is whatever holds off the crew: a
+press, a key, moving the mouse over the map, or turning its wheel over the map, Help or any notice.
 
     stet run      # serves it at http://127.0.0.1:8080
     stet test     # takes some minutes, since the page's tests draw in software
     stet prove
+
+## Shifts
+
+"Take a shift" explains the scoring, and "Start" ends the running spring. Everyone gets the river
+that the page first opens with, unpaused and at the opening view, and the crew keeps out of it.
+
+- **The clock** counts down three minutes of river, rounding up, and stops whenever the river does.
+- **The score** is the own logs on the mills' signs, less their strays, less 200 for each hint. It
+  can go below zero, and none of it is the crew's or an earlier visitor's work.
+- **A hint** is a sign's "Show the key log". Each jam charges once, and its sign gives the price
+  until then. Pointing and plucking are free, and so are hints outside a shift.
+- **"Give up"** ends a shift unscored, and so does the tidying. The same spring runs on.
+- **At 0:00** a notice gives the score and its parts, says whether it's above the crew's mark of
+  16,000, and shows the board. "Another shift" starts one at once, and closing the notice in any
+  other way lets the same spring run on.
+- **The board** has today's five best, with the local times at which they ended. Of equal scores,
+  the earlier stands higher. Only a shift that ran its whole three minutes gets there, once, with
+  its score at 0:00. Outside a shift, the panel shows the best of them.
+- The board outlasts a reload, and is empty again after local midnight. If the browser can't save
+  it, it lasts until a reload, and if what's saved can't be read, it starts empty.
 
 ## Limits
 
