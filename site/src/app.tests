@@ -2,7 +2,7 @@ import shading { Vec2, direction, vec2 }
 import test_tabs { BrowserTab, becomes_true, css, open_tab, role, wait }
 import ./looking {
   click_here, color_at, count_near, figures, is_crew_driving, is_green, is_lit, is_painted,
-  is_water, is_wood, look, next_frame, numbers_in, open_valley, pass_time, point_at,
+  is_water, is_wood, look, mill_signs, next_frame, numbers_in, open_valley, pass_time, point_at,
 }
 import ./river/course { stations }
 import ./river/narrows
@@ -263,6 +263,21 @@ test "the table adds up, and a pluck moves just the previewed logs from jammed t
 
   // Only the first two owners' creeks lead to the Needle.
   expect after[2..] == before[2..]
+}
+
+test "each mill's sign counts its own logs and its strays, which add up to the table's Milled" {
+  set_time_limit(40m)
+  tab = open_valley()
+  expect tab.texts(css(".mill b"))
+    == ["Garnet's mill", "Amber's mill", "Jade's mill", "Heather's mill"]
+
+  // With Jade's boom in, the logs that it hasn't yet turned go on to Heather's mill.
+  tab.press("e")
+  pass_time(tab, 18s)
+  (milled, signs) = (figures(tab).map(row => row[3]), mill_signs(tab))
+  strays = signs[3][1]
+  expect milled.all(count => count > 0) and strays > 400
+  expect signs == [[milled[0], 0], [milled[1], 0], [milled[2] - strays, 0], [milled[3], strays]]
 }
 
 test "a finger previews with one tap, and plucks with a second" {

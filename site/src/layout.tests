@@ -187,14 +187,22 @@ fn Screen.dams(self) -> List<BoundingBox> {
   Owner.all.map(owner => @around(stations[course.dam_of(owner)].at, dam_half_length))
 }
 
-// The dams, the shallows where jams can form, the booms at any swing, and the mills.
-fn Screen.landmarks(self) -> List<BoundingBox> {
+fn Screen.folds(self) -> Bool { self is :sideways_phone | :small_phone }
+
+// The dams, the shallows where jams can form, and the booms at any swing.
+fn Screen.works(self) -> List<BoundingBox> {
   var boxes = @dams()
   for k, station in stations {
     if narrows.at_station[k] is not none { boxes.push(@around(station.at, station.radius)) }
   }
 
   for mooring in booms.moorings { boxes.push(@around(mooring.hinge, booms.length)) }
+  boxes
+}
+
+// Those, and the mills.
+fn Screen.landmarks(self) -> List<BoundingBox> {
+  var boxes = @works()
   for mill in mills.all {
     for at in [mill.pond, mill.house, mill.yard] { boxes.push(@around(at, 55)) }
   }
@@ -211,7 +219,7 @@ fn expect_all_in_sight(tab: BrowserTab, screen: Screen) {
 
   // A key log can lie against any of the rocks.
   rings = narrows.rocks.map(rock => screen.ring_at(rock.at))
-  expect signs.size == 10
+  expect signs.size == if screen.folds() { 10 } else { 14 }
   for sign in signs {
     expect screen.holds(sign) and covered_by(sign, signs + rings) == [sign]
   }
@@ -235,12 +243,24 @@ test "the panel hides no dam, jam, boom, mill or sign, and every sign is whole" 
   }
 }
 
+test "a mill's sign hides no other sign, dam, jam or boom" {
+  set_time_limit(40m)
+  tab = open_paused()
+  for screen in Screen.all.filter(screen => not screen.folds()) {
+    screen.show(tab)
+    others = tab.bounding_boxes(css(".sign, .panel")) + screen.works()
+    signs = tab.bounding_boxes(css(".sign.mill"))
+    expect signs.size == 4
+    for sign in signs { expect covered_by(sign, others) == [sign] }
+  }
+}
+
 test "only a phone that's held sideways folds its table away" {
   set_time_limit(40m)
   tab = open_valley()
   for screen in Screen.all {
     screen.show(tab)
-    folds = screen is :sideways_phone | :small_phone
+    folds = screen.folds()
     expect tab.is_visible(css(".tally")) != folds and tab.is_visible("Show the table") == folds
     expect (tab.bounding_box(css(".panel")).y < 10.0) == (screen is :upright_phone)
   }

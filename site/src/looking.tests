@@ -85,3 +85,8 @@ pub fn figures(tab: BrowserTab) -> List<List<Int>> {
 pub fn is_crew_driving(tab: BrowserTab) -> Bool {
   tab.texts(css(".advice")) == ["The crew is driving. Touch anything to take over."]
 }
+
+// Each mill's own logs and strays, as its sign shows them.
+pub fn mill_signs(tab: BrowserTab) -> List<List<Int>> {
+  Owner.all.map(owner => numbers_in(tab, ".mill.{owner.name} span"))
+}

@@ -15,6 +15,7 @@ const gap = 3
 const kept_clear: List<Text> = Owner.all.flat_map(owner => [
   ".dam.{owner.name}",
   ".boom.{owner.name}",
+  ".mill.{owner.name}",
 ])
   + Narrows.all.map(place => ".jam.{place.name}")
   + [".panel", ".drawer"]

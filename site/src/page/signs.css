@@ -9,7 +9,9 @@
 .sign:hover { border-color: var(--gold); }
 .sign b { font-family: var(--font-heading); }
 .sign small { color: var(--gold); font-size: 0.95em; }
-.sign.dam b, .sign.boom b { color: var(--brand); }
+.sign.dam b, .sign.boom b, .sign.mill b { color: var(--brand); }
+/* It's no button, so the map can be dragged through it. Its width holds the largest figures. */
+.sign.mill { box-sizing: content-box; min-width: 6.4em; pointer-events: none; }
 .sign.swamped { background: #8c2412f0; }
 .sign.swamped b { color: white; }
 
@@ -17,10 +19,11 @@
 .gauge span { border-radius: 1em; background: #6cc6e8; }
 
 /* On a phone that's held sideways the signs are large for the map, so some stand back: from their
-   dams and jams, from each other, and from the window's edge. */
+   dams and jams, from each other, and from the window's edge. The mills' don't fit. */
 @media (max-height: 500px) and (orientation: landscape) {
   .sign.dam { translate: 0 -1em; }
   .sign.dam.amber { translate: 1.2em -1em; }
   .sign.gorge { translate: 1.6em -1em; }
   .sign.hogback { translate: 2.4em 0; }
+  .sign.mill { display: none; }
 }

@@ -5,13 +5,20 @@ import ../river/narrows { Narrows }
 import ../rules/owners { Owner }
 import ../rules/waters { Dam }
 import ../valley/booms { Boom, BoomId }
-import ../visit/report { AimReport, JamReport, Report }
+import ../visit/report { AimReport, JamReport, MillReport, Report }
 import ./stage
 
 table sign_of(place: Narrows) -> Vec2 {
   :needle  => vec2(775, 215)
   :hogback => vec2(960, 565)
   :gorge   => vec2(1040, 135)
+}
+
+table sign_of_mill(owner: Owner) -> Vec2 {
+  :garnet  => vec2(1830, 710)
+  :amber   => vec2(1205, 465)
+  :jade    => vec2(1615, 1020)
+  :heather => vec2(895, 745)
 }
 
 const boom_signs = [vec2(1800, 365), vec2(1660, 720), vec2(1520, 835)]
@@ -24,6 +31,7 @@ pub view Signs(report: Report) {
   for each in report.dams { <DamSign owner={each.owner} dam={each.dam}/> }
   for k, boom in report.booms key k { <BoomSign id={k} boom={boom}/> }
   for jam in report.jams { <JamSign jam={jam} aim={report.aim}/> }
+  for mill in report.mills { <MillSign mill={mill}/> }
 }
 
 view DamSign(owner: Owner, dam: Dam) {
@@ -74,6 +82,18 @@ view JamSign(jam: JamReport, aim: AimReport?) {
         if @is_found { "Pluck it" } else { "Show the key log" }
       </small>
     </button>
+  </Pin>
+}
+
+view MillSign(mill: MillReport) {
+  <Pin at={sign_of_mill(mill.owner)}>
+    <div class="sign mill {mill.owner.name}">
+      <b>"{mill.owner.title}'s mill"</b>
+      <span>"{mill.sawn.own.with_commas()} own"</span>
+      <span>
+        if mill.sawn.strays == 1 { "1 stray" } else { "{mill.sawn.strays.with_commas()} strays" }
+      </span>
+    </div>
   </Pin>
 }
 

@@ -18,10 +18,18 @@ pub data Account {
   home: Int = 0,
 }
 
+// What one mill has sawn. Its strays are other owners' logs.
+pub data Sawn { own: Int, strays: Int }
+
 // A log's id is its position in `logs`.
-pub type Ledger { pub readonly logs: List<Timber>, accounts: [Account; owner_count] }
+pub type Ledger {
+  pub readonly logs: List<Timber>,
+  accounts: [Account; owner_count],
+  strays: [Int; owner_count],
+}
   // The totals are what a count of the logs themselves would give.
   claim every owner: Owner { is_true_count(@accounts[Int(owner)], owner, @logs) }
+  claim every mill: Owner { @strays[Int(mill)] == strays_at(mill, @logs) }
   // No log is ever lost, or in two places.
   claim every owner: Owner { adds_up(@accounts[Int(owner)]) }
 
@@ -34,6 +42,10 @@ spec fn is_true_count(account: Account, owner: Owner, logs: [Timber]) -> Bool {
     and account.home == logs.count(log => log.owner == owner and log.place == :milled(owner))
 }
 
+spec fn strays_at(mill: Owner, logs: [Timber]) -> Int {
+  logs.count(log => log.owner != mill and log.place == :milled(mill))
+}
+
 spec fn adds_up(account: Account) -> Bool {
   account.banked + account.afloat + account.jammed + account.milled == account.cut
 }
@@ -41,13 +53,20 @@ spec fn adds_up(account: Account) -> Bool {
 pub fn Ledger.new() -> Ledger {
   claim result.logs.is_empty()
 
-  Ledger { logs: [], accounts: [Account {}; owner_count] }
+  Ledger { logs: [], accounts: [Account {}; owner_count], strays: [0; owner_count] }
 }
 
 pub fn Ledger.account(self, owner: Owner) -> Account {
   claim is_true_count(result, owner, @logs) and adds_up(result)
 
   @accounts[Int(owner)]
+}
+
+pub fn Ledger.sawn_at(self, mill: Owner) -> Sawn {
+  claim result.own == @logs.count(log => log.owner == mill and log.place == :milled(mill))
+  claim result.strays == strays_at(mill, @logs)
+
+  Sawn { own: @accounts[Int(mill)].home, strays: @strays[Int(mill)] }
 }
 
 // Adds a log to the bank, and returns its id.
@@ -70,6 +89,8 @@ pub fn Ledger.move(edit self, log: Size, place: Place) {
   Timber { owner, place: from } = @logs[log]
   @accounts[Int(owner)].add(owner, from, -1)
   @accounts[Int(owner)].add(owner, place, 1)
+  if from is :milled(mill) and mill != owner { @strays[Int(mill)] -= 1 }
+  if place is :milled(mill) and mill != owner { @strays[Int(mill)] += 1 }
   @logs[log] = Timber { owner, place }
 }
 

@@ -13,3 +13,12 @@ test "each log is counted once, for the owner whose brand it has" {
   expect ledger.account(:jade) == Account { cut: 1, afloat: 1 }
   expect ledger.account(:garnet) == Account {}
 }
+
+test "a stray is counted at the mill that sawed it, and not at its owner's" {
+  var ledger = Ledger()
+  for mill in [Owner.amber, :jade, :jade] { ledger.move(ledger.cut(:amber), :milled(mill)) }
+
+  expect ledger.sawn_at(:amber) == Sawn { own: 1, strays: 0 }
+  expect ledger.sawn_at(:jade) == Sawn { own: 0, strays: 2 }
+  expect ledger.sawn_at(:garnet) == Sawn { own: 0, strays: 0 }
+}

@@ -10,6 +10,8 @@ pub fn expect_sound(valley: Valley) {
   for mill in Owner.all {
     expect valley.outputs[Int(mill)].sawn
       == valley.drive.ledger.logs.count(log => log.place == :milled(mill))
+    sawn = valley.drive.ledger.sawn_at(mill)
+    expect sawn.own + sawn.strays == valley.outputs[Int(mill)].sawn
   }
 
   var jammed = List<Narrows>()

@@ -2,7 +2,7 @@
 // instead.
 import shading { Vec2 }
 import ../river/narrows { Narrows, rocks }
-import ../rules/ledger { Account }
+import ../rules/ledger { Account, Sawn }
 import ../rules/owners { Owner }
 import ../rules/waters { Dam }
 import ../valley/booms { Boom }
@@ -12,11 +12,13 @@ import ./visit { Release, Visit }
 pub data JamReport { key place: Narrows, count: Int }
 pub data AimReport { place: Narrows, at: Vec2, count: Int, is_key: Bool }
 pub data DamReport { key owner: Owner, dam: Dam }
+pub data MillReport { key owner: Owner, sawn: Sawn }
 
 pub data Report {
   dams: List<DamReport>,
   booms: List<Boom>,
   jams: List<JamReport>,
+  mills: List<MillReport>,
   aim: AimReport?,
   release: Release?,
   accounts: List<Account>,
@@ -32,6 +34,7 @@ pub fn Report.of(visit: Visit) -> Report {
     booms: visit.valley.booms,
     jams: Narrows.all.filter_map(place => tangle.jammed_rock(drive, place)
       .map(rock => JamReport { place, count: drive.jams[rock].log_count() })),
+    mills: Owner.all.map(owner => MillReport { owner, sawn: drive.ledger.sawn_at(owner) }),
     aim: visit.preview.map(shown => AimReport {
       place: rocks[shown.target.rock].narrows,
       at: shown.at,
