@@ -30,7 +30,11 @@ view Page() {
       <Labels report={report}/>
       <Panel report={report}/>
       if report.is_done {
-        <DriveIsIn accounts={report.accounts} on.close={stage.send(:next_spring)}/>
+        <DriveIsIn
+          accounts={report.accounts}
+          on.read={stage.send(:look_around)}
+          on.close={stage.send(:next_spring)}
+        />
       }
     }
     <Tooltips/>

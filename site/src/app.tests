@@ -1,7 +1,7 @@
 import shading { Vec2, direction, vec2 }
 import test_tabs { BrowserTab, becomes_true, css, open_tab, role, wait }
 import ./looking {
-  click_here, color_at, count_near, figures, is_crew_driving, is_green, is_lit, is_painted,
+  Reading, click_here, color_at, count_near, figures, is_crew_driving, is_green, is_lit, is_painted,
   is_water, is_wood, look, mill_signs, next_frame, numbers_in, open_valley, pass_time, point_at,
 }
 import ./river/course { stations }
@@ -40,6 +40,13 @@ test "when the crew has brought the drive in, a notice says how it went, and sta
   own_mill =
     tab.texts(css(".tally tbody td:last-child")).filter_map(text => text.replace("%", "").to_int())
   expect (own_mill.sum() - 4 * percent).abs() < 4
+
+  // A touch on the notice holds off the crew, who'd start the next spring if one went unheard.
+  for reading in Reading.all {
+    reading.touch(tab)
+    pass_time(tab, 12s)
+    expect tab.is_visible("Start next spring") and not is_crew_driving(tab)
+  }
 
   tab.click("Start next spring")
   pass_time(tab, 500ms)

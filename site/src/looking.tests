@@ -90,3 +90,14 @@ pub fn is_crew_driving(tab: BrowserTab) -> Bool {
 pub fn mill_signs(tab: BrowserTab) -> List<List<Int>> {
   Owner.all.map(owner => numbers_in(tab, ".mill.{owner.name} span"))
 }
+
+pub type Reading = tap | key | wheel
+
+// Touches the dialog that's open. The key is a dam's shortcut, which mustn't work behind it.
+pub fn Reading.touch(self, tab: BrowserTab) {
+  match self {
+    :tap => tab.tap(css("dialog h2"))
+    :key => tab.press("1")
+    :wheel => tab.scroll_by(css("dialog h2"), 0.0, 50.0)
+  }
+}

@@ -1,6 +1,8 @@
 // What the page does when a visitor stops touching it.
 import test_tabs { BrowserTab, css, role, wait }
-import ./looking { click_here, figures, is_crew_driving, next_frame, open_valley, pass_time }
+import ./looking {
+  Reading, click_here, figures, is_crew_driving, next_frame, open_valley, pass_time,
+}
 
 with test_tabs
 
@@ -182,9 +184,6 @@ test "however Help is closed, nothing has moved under it, and the twenty seconds
   }
 }
 
-type Reading = tap | key | wheel
-
-// The key is a dam's shortcut, which mustn't work behind Help.
 test "Help stays open for a reader who touches it in any way" {
   set_time_limit(40m)
   tab = open_valley()
@@ -192,12 +191,7 @@ test "Help stays open for a reader who touches it in any way" {
   before = readings(tab)
   pass_time(tab, 65s)
   for reading in Reading.all {
-    match reading {
-      :tap => tab.tap(css("dialog h2"))
-      :key => tab.press("1")
-      :wheel => tab.scroll_by(css("dialog h2"), 0.0, 50.0)
-    }
-
+    reading.touch(tab)
     pass_time(tab, 65s)
     expect is_help_open(tab) and readings(tab) == before
   }

@@ -6,14 +6,20 @@ import ./keys
 import ./tally { percent_home }
 
 // The page doesn't hear what's done in a dialog, so `on.read` reports each press, key and scroll.
-pub view Help(on.read, on.close) {
+view Notice(title: Str, children: view(), on.read, on.close) {
   <Dialog
-    aria-label="How to drive logs"
+    aria-label={title}
     on.pointerdown={on.read()}
     on.keydown={on.read()}
     on.wheel={on.read()}
     on.close={on.close()}
   >
+    children()
+  </Dialog>
+}
+
+pub view Help(on.read, on.close) {
+  <Notice title="How to drive logs" on.read={on.read()} on.close={on.close()}>
     <h2 tabindex="-1" autofocus>"How to drive logs"</h2>
     <p>
       "Four companies have piled the winter's cut along their creeks. Bring each log to the mill whose roof matches its paint."
@@ -33,17 +39,17 @@ pub view Help(on.read, on.close) {
     <p>"Scroll or pinch to look closer, and drag to move."</p>
     <details><summary>"Keys"</summary><shortcuts.Sheet commands={keys.all}/></details>
     <footer><button class="primary" on.click={on.close()}>"To the river"</button></footer>
-  </Dialog>
+  </Notice>
 }
 
-pub view DriveIsIn(accounts: List<Account>, on.close) {
+pub view DriveIsIn(accounts: List<Account>, on.read, on.close) {
   live milled = accounts.sum(account => account.milled)
 
-  <Dialog aria-label="The drive is in" on.close={on.close()}>
+  <Notice title="The drive is in" on.read={on.read()} on.close={on.close()}>
     <h2>"The drive is in"</h2>
     <p>
       "All {@milled.with_commas()} logs have been sawn, and {percent_home(accounts)} of them reached their own mill."
     </p>
     <footer><button class="primary" on.click={on.close()}>"Start next spring"</button></footer>
-  </Dialog>
+  </Notice>
 }
