@@ -37,7 +37,7 @@ pub fn send(command: Command) {
 // Help comes and goes at once, and from the next frame the visit says whether it's open.
 pub fn show_help(is_shown: Bool) {
   @shows_help = is_shown
-  send(if is_shown { :open_help } else { :close_help })
+  send(if is_shown { :open_help } else { :close_notice })
 }
 
 pub fn toggle_table() {
@@ -68,7 +68,7 @@ task play {
     after Visit.run_frame(shown) returned _ { Scene.draw(visit: shown) called }
   }
 
-  var visit = Visit(opening.under_way(1))
+  var visit = Visit(opening.under_way(opening.first_seed))
 
   // A scene is good for one spring on one GPU. The losses are counted, since a GPU can go and come
   // back between two frames.
@@ -85,7 +85,7 @@ task play {
 
     visit.run_frame(replace(edit @commands, []), seconds)
     @report = Report.of(visit)
-    @shows_help = visit.is_help_open
+    @shows_help = visit.notice == :help
     if visit.is_deserted() { tidy_up() }
     needed_for = (visit.spring, @gpus_lost)
     if scene is none or made_for != needed_for { (scene, made_for) = (Scene(visit), needed_for) }

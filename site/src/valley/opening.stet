@@ -5,6 +5,9 @@ import ../rules/owners { Owner }
 import ./drift { steps_per_second }
 import ./valley { Valley }
 
+// The page opens with this spring, and so does every shift.
+pub const first_seed = 1
+
 const head_start_seconds = 6
 
 // Logs take a minute to come down the river, so the first ones are put in along the way. The river

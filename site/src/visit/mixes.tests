@@ -91,7 +91,7 @@ fn Trial.command_for(edit self, gesture: Gesture) -> Command {
     :toggle_dam(owner) => :toggle_dam(owner)
     :toggle_pause => :toggle_pause
     :open_help => :open_help
-    :close_help => :close_help
+    :close_help => :close_notice
     :ask_for_next_spring => :next_spring
   }
 }
@@ -156,7 +156,7 @@ fn is_tap_on(shown: Preview, command: Command, valley: Valley) -> Bool {
 fn Trial.expect_clock_matches(self) {
   expect @visit.spring == 1
     and @visit.is_paused == @is_paused
-    and @visit.is_help_open == @is_help_open
+    and @visit.notice == (if @is_help_open { :help } else { none })
   expect (F64(@visit.valley.steps - head_start_steps) / 30.0 + F64(@visit.lag) - @seconds).abs()
     < 0.001
 

@@ -4,6 +4,7 @@ import shading { Vec2 }
 import ../river/narrows { Narrows, rocks }
 import ../rules/ledger { Account, Sawn }
 import ../rules/owners { Owner }
+import ../rules/score { Score }
 import ../rules/waters { Dam }
 import ../valley/booms { Boom }
 import ../valley/tangle
@@ -13,6 +14,7 @@ pub data JamReport { key place: Narrows, count: Int }
 pub data AimReport { place: Narrows, at: Vec2, count: Int, is_key: Bool }
 pub data DamReport { key owner: Owner, dam: Dam }
 pub data MillReport { key owner: Owner, sawn: Sawn }
+pub data ShiftReport { seconds_left: Int, score: Score }
 
 pub data Report {
   dams: List<DamReport>,
@@ -22,6 +24,7 @@ pub data Report {
   aim: AimReport?,
   release: Release?,
   accounts: List<Account>,
+  shift: ShiftReport?,
   is_paused: Bool,
   is_crew_driving: Bool,
   is_done: Bool,
@@ -43,8 +46,17 @@ pub fn Report.of(visit: Visit) -> Report {
     }),
     release: visit.release,
     accounts: Owner.all.map(owner => drive.ledger.account(owner)),
+    shift: ShiftReport.of(visit),
     is_paused: visit.is_paused,
     is_crew_driving: visit.is_crew_driving(),
     is_done: visit.valley.is_done(),
   }
+}
+
+// A shift that has finished stays at 0:00 for as long as its notice is up.
+fn ShiftReport.of(visit: Visit) -> ShiftReport? {
+  if visit.notice is some(:shift_over(score)) { return ShiftReport { seconds_left: 0, score } }
+
+  running = try visit.shift
+  ShiftReport { seconds_left: running.seconds_left(), score: running.score(visit.valley) }
 }

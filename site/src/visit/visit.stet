@@ -4,12 +4,14 @@ import ../river/course { dam_half_length, stations }
 import ../river/narrows { Narrows }
 import ../rules/drive { Drive, is_release }
 import ../rules/owners { Owner }
+import ../rules/score { Score }
 import ../valley/booms { BoomId }
 import ../valley/drift { step_seconds, steps_per_second }
 import ../valley/opening
 import ../valley/valley { Valley, is_drift }
 import ./crew
 import ./preview { Preview, Target }
+import ./shift { Shift }
 
 // `at` is on the map, and `reach` is how far from there the pointer can pick something. Looking
 // around does nothing but keep the crew from taking over.
@@ -23,9 +25,15 @@ pub type Command =
   | drag_boom(BoomId, Vec2)
   | toggle_pause
   | open_help
-  | close_help
+  | offer_shift
+  | close_notice
+  | start_shift
+  | give_up
   | next_spring
   | look_around
+
+// The dialogs that hold the river still.
+pub type Notice = help | offer | shift_over(Score)
 
 // A pluck, and how many seconds ago it was.
 pub data Release { at: Vec2, count: Size, age: F32 = 0 }
@@ -55,7 +63,8 @@ pub type Visit {
   pub readonly lag: F32 = 0,
   pub readonly spring: Int = 1,
   pub readonly is_paused: Bool = false,
-  pub readonly is_help_open: Bool = false,
+  pub readonly notice: Notice? = none,
+  pub readonly shift: Shift? = none,
   aim: Aim = Aim {},
   untouched_seconds: F32 = 0,
   idle_steps: Int = 0,
@@ -67,12 +76,14 @@ pub type Visit {
 
 pub fn Visit.new(take valley: Valley) -> Visit { Visit { valley } }
 
-fn Visit.stands_still(self) -> Bool { @is_paused or @is_help_open }
+fn Visit.stands_still(self) -> Bool { @is_paused or @notice is not none }
 
 // While this is true, the page keeps to its opening view.
 pub fn Visit.is_deserted(self) -> Bool { @untouched_seconds >= tidying_seconds }
 
-pub fn Visit.is_crew_driving(self) -> Bool { @idle_steps >= handover_steps or @is_deserted() }
+pub fn Visit.is_crew_driving(self) -> Bool {
+  @shift is none and (@idle_steps >= handover_steps or @is_deserted())
+}
 
 // Unless another spring has begun, each owner has the same logs, and every jammed log that wasn't
 // lit is where it was.
@@ -90,10 +101,15 @@ spec fn is_lit(seen: Preview?, rock: Size, slot: Size) -> Bool {
   seen is some(shown) and shown.target.rock == rock and shown.is_freed.get(slot) == true
 }
 
-spec fn is_idle(command: Command) -> Bool { command is :open_help | :look_around | :hover(_, _) }
+spec fn opens_notice(command: Command) -> Bool { command is :open_help | :offer_shift }
 
-// The commands go first, so that a jam can't grow between a preview and its pluck.
-pub fn Visit.run_frame(edit self, commands: [Command], seconds: F32) {
+spec fn is_idle(command: Command) -> Bool {
+  opens_notice(command) or command is :look_around | :hover(_, _)
+}
+
+// The commands go first, so that a jam can't grow between a preview and its pluck. If a shift
+// reaches 0:00 in this frame, it returns the score.
+pub fn Visit.run_frame(edit self, commands: [Command], seconds: F32) -> ignorable Score? {
   // Whatever the visitor and the crew do, and however long the frame is, the only log that's
   // plucked is the one that the last frame previewed, and it still holds just what was shown.
   claim before Drive.pluck(drive, rock, slot) {
@@ -110,40 +126,47 @@ pub fn Visit.run_frame(edit self, commands: [Command], seconds: F32) {
     @untouched_seconds,
     (if commands.is_empty() { old @untouched_seconds } else { 0 }) + seconds,
   )
-  claim if @untouched_seconds >= 120 { not @is_paused and not @is_help_open and @is_crew_driving() }
+  claim if @untouched_seconds >= 120 {
+    not @is_paused and @notice is none and @shift is none and @is_crew_driving()
+  }
 
-  // Under Help or a pause, nothing changes unless the visitor changes it. That includes the frame
-  // that opens Help, and the one that tidies up.
+  // Under a notice or a pause, nothing changes unless the visitor changes it. That includes the
+  // frame that opens the notice, and the one that tidies up.
   claim if commands.all(is_idle)
-      and (old @is_paused or old @is_help_open or commands.has(:open_help)) {
+      and (old @is_paused or old @notice is not none or commands.any(opens_notice)) {
     identical(@valley, old @valley)
   }
 
   @obey_all(commands)
   if not commands.is_empty() { (@idle_steps, @untouched_seconds) = (0, 0) }
+  var finished: Score? = none
   if not @stands_still() {
     if @is_crew_driving() and @valley.steps >= @crew_due { @let_crew_act() }
 
     @lag += seconds
-    while @lag >= step_seconds {
+    while @lag >= step_seconds and @notice is none {
       @step()
       @lag -= step_seconds
     }
+
+    if @notice is some(:shift_over(score)) { (finished, @lag) = (score, 0) }
   }
 
   @untouched_seconds += seconds
-  if @is_deserted() and @stands_still() { @tidy_up() }
+  if @is_deserted() and (@stands_still() or @shift is not none) { @tidy_up() }
 
   @preview = if @aim.target is some(target) {
     Preview.of(@valley, target, pointer: @aim.pointer)
   } else {
     none
   }
+
+  finished
 }
 
 // The visitor's preview may have been out of sight, so it's dropped, and the crew shows its own.
 fn Visit.tidy_up(edit self) {
-  (@is_paused, @is_help_open) = (false, false)
+  (@is_paused, @notice, @shift) = (false, none, none)
   (@aim, @crew_due) = (Aim {}, @valley.steps)
 }
 
@@ -160,6 +183,14 @@ fn Visit.step(edit self) {
   @valley.step()
   if edit @release is some(release) { release.age += step_seconds }
   if @release is some(release) and release.age > release_seconds { @release = none }
+  @run_clock()
+}
+
+fn Visit.run_clock(edit self) {
+  if edit @shift is some(running) { running.steps_left -= 1 }
+  if @shift is some(running) and running.steps_left == 0 {
+    (@notice, @shift, @idle_steps) = (:shift_over(running.score(@valley)), none, 0)
+  }
 }
 
 fn Visit.let_crew_act(edit self) {
@@ -174,21 +205,15 @@ fn Visit.obey_all(edit self, commands: [Command]) {
   claim keeps_logs(old self, self)
   claim identical(@untouched_seconds, old @untouched_seconds)
   claim if commands.all(is_idle) {
-    identical(self, Visit {
-      ..old self,
-      aim: @aim,
-      is_help_open: old @is_help_open or commands.has(:open_help),
-    })
+    identical(self, Visit { ..old self, aim: @aim, notice: @notice })
+      and (@notice is not none) == (old @notice is not none or commands.any(opens_notice))
   }
 
   for k, command in commands {
     invariant @preview is none or identical(@preview, old @preview)
     invariant if commands.all(is_idle) {
-      identical(self, Visit {
-        ..old self,
-        aim: @aim,
-        is_help_open: old @is_help_open or commands[..k].has(:open_help),
-      })
+      identical(self, Visit { ..old self, aim: @aim, notice: @notice })
+        and (@notice is not none) == (old @notice is not none or commands[..k].any(opens_notice))
     }
 
     @obey(command)
@@ -207,8 +232,11 @@ fn Visit.obey(edit self, command: Command) {
     :swing_boom(boom, swing) => @valley.swing_boom(boom, swing)
     :drag_boom(boom, to) => @valley.swing_boom(boom, booms.moorings[boom].swing_toward(to))
     :toggle_pause => @is_paused = not @is_paused
-    :open_help => @is_help_open = true
-    :close_help => @is_help_open = false
+    :open_help => @notice = :help
+    :offer_shift => @notice = :offer
+    :close_notice => @notice = none
+    :start_shift => @start_shift()
+    :give_up => @shift = none
     :next_spring => if @valley.is_done() { @start_next_spring() }
     :tap_key_log(place) => @tap_log(Aim { target: preview.key_log(@valley, place) })
     :look_around => {}
@@ -222,6 +250,18 @@ fn Visit.start_next_spring(edit self) {
     spring,
     untouched_seconds: @untouched_seconds,
     idle_steps: @idle_steps,
+  }
+}
+
+// Half a step's lead keeps the frames' rounding errors from holding the clock back at a whole
+// second.
+fn Visit.start_shift(edit self) {
+  self = Visit {
+    valley: opening.under_way(opening.first_seed),
+    shift: Shift {},
+    lag: step_seconds / 2,
+    spring: @spring + 1,
+    untouched_seconds: @untouched_seconds,
   }
 }
 

@@ -1,0 +1,13 @@
+// A visitor's three minutes. They're counted in the river's steps, so the clock stops when it does.
+import ../rules/score { Score }
+import ../valley/drift { steps_per_second }
+import ../valley/valley { Valley }
+
+pub const shift_steps = 180 * steps_per_second
+
+pub data Shift { steps_left: Int = shift_steps }
+
+pub fn Shift.seconds_left(self) -> Int { @steps_left.ceil_div(steps_per_second) }
+
+// A shift begins with nothing milled, so all that the mills have sawn is its own work.
+pub fn Shift.score(self, valley: Valley) -> Score { Score.of(valley.drive.ledger) }
