@@ -8,9 +8,10 @@ import ../rules/score { Score }
 import ../rules/waters { Dam }
 import ../valley/booms { Boom }
 import ../valley/tangle
+import ./shift { JamId }
 import ./visit { Release, Visit }
 
-pub data JamReport { key place: Narrows, count: Int }
+pub data JamReport { key place: Narrows, count: Int, charges_for_hint: Bool }
 pub data AimReport { place: Narrows, at: Vec2, count: Int, is_key: Bool }
 pub data DamReport { key owner: Owner, dam: Dam }
 pub data MillReport { key owner: Owner, sawn: Sawn }
@@ -35,8 +36,12 @@ pub fn Report.of(visit: Visit) -> Report {
   Report {
     dams: Owner.all.map(owner => DamReport { owner, dam: visit.valley.waters.dam(owner) }),
     booms: visit.valley.booms,
-    jams: Narrows.all.filter_map(place => tangle.jammed_rock(drive, place)
-      .map(rock => JamReport { place, count: drive.jams[rock].log_count() })),
+    jams: Narrows.all.filter_map(place => tangle.jammed_rock(drive, place).map(rock => JamReport {
+      place,
+      count: drive.jams[rock].log_count(),
+      charges_for_hint: visit.shift is some(running)
+        and not running.hinted.has(JamId.on(visit.valley, rock)),
+    })),
     mills: Owner.all.map(owner => MillReport { owner, sawn: drive.ledger.sawn_at(owner) }),
     aim: visit.preview.map(shown => AimReport {
       place: rocks[shown.target.rock].narrows,

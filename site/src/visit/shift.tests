@@ -1,7 +1,11 @@
+import shading { vec2 }
+import ../river/narrows { Narrows }
 import ../rules/owners { Owner }
+import ../rules/waters { pond_capacity }
 import ../valley/opening
 import ./report { Report }
 import ./visit { Command, Visit }
+import ./preview
 
 // The first frame, of no length, only obeys the command.
 fn new_shift() -> Visit {
@@ -70,7 +74,7 @@ test "a shift that's only kept awake scores 7,062 at any frame rate, and then no
     expect keep_awake(edit visit, 1, frames_per_second: rate) == [] and clock(visit) == seconds
   }
 
-  score = Score { own: 7062, strays: 0 }
+  score = Score { own: 7062, strays: 0, hints: 0 }
   expect keep_awake(edit visit, 1, frames_per_second: rate) == [score]
   expect mill_signs(visit) == [(2503, 0), (1882, 0), (1471, 0), (1206, 0)]
   expect visit.notice == :shift_over(score) and clock(visit) == 0 and total(visit) == 7062
@@ -177,4 +181,92 @@ test "the offer of a shift holds the river and the crew, until it's turned down 
   expect visit.notice == :offer
   leave(edit visit, 1)
   expect visit.notice is none and visit.is_crew_driving() and visit.spring == 1
+}
+
+fn priced_signs(visit: Visit) -> List<Narrows> {
+  Report.of(visit).jams.filter(jam => jam.charges_for_hint).map(jam => jam.place)
+}
+
+const point_at_woods = Command.hover(vec2(1560, 440), 6)
+
+test "a jam charges for its hint once, pointing and plucking are free, and a new jam charges again" {
+  set_time_limit(5m)
+  var visit = new_shift()
+  expect priced_signs(visit) == [:needle, :hogback, :gorge]
+  visit.run_frame([:toggle_pause, :tap_key_log(:gorge), :tap_key_log(:gorge)], 0.25)
+  expect total(visit) == -200 and priced_signs(visit) == [:needle, :hogback]
+
+  // The last of these finds no jam.
+  for command in [
+    point_at_woods,
+    :tap_key_log(:gorge),
+    :tap_key_log(:gorge),
+    :tap_key_log(:gorge),
+  ] {
+    visit.run_frame([command], 0.25)
+    expect total(visit) == -200
+  }
+
+  // A key log that's been found by pointing can be plucked by a tap, or by its sign.
+  for place in [Narrows.needle, :hogback] {
+    rock = preview.key_log(visit.valley, place)?.rock else panic("no jam")
+    at = visit.valley.tangle.lodged[rock][key_slot].struck.at
+    visit.run_frame([:hover(at, 6)], 0.25)
+    visit.run_frame([if place is :needle { :tap(at, 6) } else { :tap_key_log(place) }], 0.25)
+  }
+
+  expect Report.of(visit).jams == [] and total(visit) == -200
+
+  visit.run_frame([:toggle_pause], 0)
+  while not priced_signs(visit).has(:gorge) { expect keep_awake(edit visit, 1) == [] }
+
+  before = total(visit) else panic("no shift")
+  visit.run_frame([:tap_key_log(:gorge)], 0)
+  expect total(visit) == before - 200
+}
+
+test "a jam that has lost some logs is still paid for, and no hint carries over to another shift" {
+  var visit = Visit(opening.under_way(1))
+  visit.run_frame([:tap_key_log(:gorge)], 0)
+  expect priced_signs(visit) == []
+
+  for _ in 0..2 {
+    visit.run_frame([:start_shift], 0)
+    expect total(visit) == 0
+    visit.run_frame([:tap_key_log(:gorge)], 0)
+    for _ in 0..2 { visit.run_frame([:tap(vec2(1075, 275), 12)], 0) }
+    visit.run_frame([:tap_key_log(:gorge)], 0)
+    expect visit.release is not none and visit.preview?.is_key() == true and total(visit) == -200
+  }
+}
+
+test "a visitor who works the dams and breaks every jam scores over 20,000, as the signs add up" {
+  set_time_limit(10m)
+  var visit = new_shift(), next_dam = 0, hints = 0, score: Score? = none
+  for frame in 0..180 * 4 {
+    seen = Report.of(visit)
+    (own, strays) =
+      (seen.mills.sum(mill => mill.sawn.own), seen.mills.sum(mill => mill.sawn.strays))
+    expect own + strays == seen.accounts.sum(account => account.milled)
+    expect total(visit) == own - strays - 200 * hints
+
+    var commands = List<Command>()
+    if seen.dams.all(each => not each.dam.is_open) {
+      next_dam = (next_dam + 1) % 4
+      if seen.dams[next_dam].dam.stored == pond_capacity {
+        commands.push(:toggle_dam(Owner.all[next_dam]))
+      }
+    }
+
+    if frame % 60 == 59 {
+      for jam in seen.jams {
+        for _ in 0..2 { visit.run_frame([:tap_key_log(jam.place)], 0) }
+        hints += 1
+      }
+    }
+
+    score = visit.run_frame(commands, 0.25)
+  }
+
+  expect (score?.total() else 0) > 20_000 and score?.hints == hints
 }

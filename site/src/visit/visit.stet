@@ -11,7 +11,7 @@ import ../valley/opening
 import ../valley/valley { Valley, is_drift }
 import ./crew
 import ./preview { Preview, Target }
-import ./shift { Shift }
+import ./shift { JamId, Shift }
 
 // `at` is on the map, and `reach` is how far from there the pointer can pick something. Looking
 // around does nothing but keep the crew from taking over.
@@ -238,7 +238,7 @@ fn Visit.obey(edit self, command: Command) {
     :start_shift => @start_shift()
     :give_up => @shift = none
     :next_spring => if @valley.is_done() { @start_next_spring() }
-    :tap_key_log(place) => @tap_log(Aim { target: preview.key_log(@valley, place) })
+    :tap_key_log(place) => @tap_sign(place)
     :look_around => {}
   }
 }
@@ -272,6 +272,16 @@ fn Visit.tap(edit self, at: Vec2, reach: F32) {
     dam = stations[@valley.waters.dam(owner).station]
     if (dam.at - at).length() < dam_half_length + reach { @valley.toggle_dam(owner) }
   }
+}
+
+// A sign plucks the key log if that's being shown, and otherwise shows it, which is a hint.
+fn Visit.tap_sign(edit self, place: Narrows) {
+  target = preview.key_log(@valley, place)
+  if target is some(key) and @preview?.target != key and edit @shift is some(running) {
+    running.hinted.add(JamId.on(@valley, key.rock))
+  }
+
+  @tap_log(Aim { target })
 }
 
 // Only the log that's being previewed can be plucked. A finger can't hover, so it taps twice.
