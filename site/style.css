@@ -26,7 +26,7 @@ canvas.aiming { cursor: pointer; }
   border: 1px solid #ffffff26; border-radius: 0.7em; background: #1d1812f2; color: var(--chalk);
   box-shadow: 0 3px 12px #0007; font-size: var(--map-text); line-height: 1.35;
 }
-.panel header { display: flex; align-items: center; }
+.panel header { display: flex; flex-wrap: wrap; align-items: center; }
 .panel h1 { flex: 1; margin: 0; font-size: 1.9em; }
 .panel .advice { margin: 0 0 0.5em; color: var(--gold); font-size: 1.1em; }
 .panel .fold { display: none; }
@@ -41,6 +41,11 @@ canvas.aiming { cursor: pointer; }
 
 @media (max-width: 600px) {
   .panel { bottom: auto; top: 0.7em; width: 100%; }
+}
+
+/* The title makes room for a shift's clock, score and button. */
+@media (max-width: 600px) and (orientation: portrait) {
+  .panel h1 { flex: 0 1 5.8em; font-size: 1.25em; line-height: 1.1; }
 }
 
 /* On a phone that's held sideways, the panel fits in the woods below Loon Brook. The table unfolds

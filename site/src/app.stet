@@ -2,9 +2,10 @@
 import icons { Icon }
 import widgets/shortcuts
 import widgets/tooltips { Tooltips }
-import ./page/dialogs { DriveIsIn, Help }
+import ./page/dialogs { DriveIsIn, Help, Offer, ShiftIsOver }
 import ./page/keys
 import ./page/labels { Labels }
+import ./page/shift_bar { ShiftBar }
 import ./page/signs { Signs }
 import ./page/stage { Stage }
 import ./page/tally { Tally }
@@ -48,6 +49,7 @@ view Panel(report: Report) {
   <section class="panel">
     <header>
       <h1>"The Spring Log Drive"</h1>
+      <ShiftBar shift={report.shift}/>
       <button
         class="ghost icon fold"
         aria-label={@fold_label}
@@ -68,7 +70,7 @@ view Panel(report: Report) {
       >
         if report.is_paused { <Icon name={icons.play}/> } else { <Icon name={icons.pause}/> }
       </button>
-      <button class="ghost icon" aria-label="Help" data-tip="Help" on.click={stage.show_help(true)}>
+      <button class="ghost icon" aria-label="Help" data-tip="Help" on.click={stage.open_help()}>
         <Icon name={icons.info}/>
       </button>
     </header>
@@ -77,8 +79,20 @@ view Panel(report: Report) {
       <Tally accounts={report.accounts}/>
     </div>
   </section>
-  if stage.shows_help {
-    <Help on.read={stage.send(:look_around)} on.close={stage.show_help(false)}/>
+  match stage.notice {
+    some(:help) => <Help on.read={stage.send(:look_around)} on.close={stage.close_notice()}/>
+    some(:offer) => <Offer
+      on.read={stage.send(:look_around)}
+      on.start={stage.start_shift()}
+      on.close={stage.close_notice()}
+    />
+    some(:shift_over(score)) => <ShiftIsOver
+      score={score}
+      on.read={stage.send(:look_around)}
+      on.start={stage.start_shift()}
+      on.close={stage.close_notice()}
+    />
+    none => {}
   }
 }
 

@@ -1,7 +1,9 @@
 // What lies over the map, and what it mustn't hide, in windows of several sizes.
 import shading { Vec2, direction, vec2 }
 import test_tabs { BoundingBox, BrowserTab, css, role }
-import ./looking { click_here, figures, next_frame, open_valley, pass_time }
+import ./looking {
+  click_here, figures, keep_awake, next_frame, open_valley, pass_time, start_shift,
+}
 import ./page/camera { Camera }
 import ./river/course { dam_half_length, stations }
 import ./river/narrows { Narrows }
@@ -76,6 +78,11 @@ fn expect_clear_label(tab: BrowserTab, screen: Screen, selector: Str, ringed: Ve
 test "a key log's label is whole, and hides neither a sign nor the ringed log" {
   set_time_limit(40m)
   (tab, valley) = (open_paused(), opening.under_way(1))
+  if each(false, true) {
+    start_shift(tab)
+    tab.press("p")
+  }
+
   for screen in Screen.all {
     screen.show(tab)
     for place in Narrows.all {
@@ -228,24 +235,73 @@ fn expect_all_in_sight(tab: BrowserTab, screen: Screen) {
 test "the panel hides no dam, jam, boom, mill or sign, and every sign is whole" {
   set_time_limit(40m)
   tab = open_valley(has_touch_screen: each(true, false))
+  for is_in_shift in [false, true] {
+    if is_in_shift { start_shift(tab) }
 
-  // By now each sign counts its jam in thousands, and is as wide as it gets.
-  pass_time(tab, 10s)
-  for screen in Screen.all.filter(screen => screen.width > screen.height) {
-    screen.show(tab)
+    // By now each sign counts its jam in thousands, and is as wide as it gets.
+    pass_time(tab, 10s)
+    for screen in Screen.all {
+      screen.show(tab)
 
-    // The advice changes, and with it the panel's height.
-    for _ in 0..2 {
-      tab.press("p")
-      next_frame(tab)
-      expect_all_in_sight(tab, screen)
+      // The advice changes, and with it the panel's height.
+      for _ in 0..2 {
+        tab.press("p")
+        next_frame(tab)
+        expect_shift_in_sight(
+          tab,
+          if is_in_shift { ".clock, .score, .shift button" } else { ".shift button" },
+        )
+        if screen.width > screen.height { expect_all_in_sight(tab, screen) }
+      }
     }
   }
 }
 
+// Even on an upright phone, the panel hides no sign.
+fn expect_shift_in_sight(tab: BrowserTab, parts: Str) {
+  (panel, boxes) = (tab.bounding_box(css(".panel")), tab.bounding_boxes(css(parts)))
+  expect boxes.size == parts.split(',').list().size
+  for box in boxes {
+    expect is_inside(box, panel) and covered_by(box, boxes) == [box]
+  }
+
+  expect covered_by(panel, tab.bounding_boxes(css(".sign"))) == []
+}
+
+fn is_inside(box: BoundingBox, outer: BoundingBox) -> Bool {
+  outer.x <= box.x <= outer.x + outer.width - box.width
+    and outer.y <= box.y <= outer.y + outer.height - box.height
+}
+
+fn expect_whole_notice(tab: BrowserTab) {
+  for screen in Screen.all {
+    screen.show(tab)
+    notice = tab.bounding_box(css("dialog"))
+    expect screen.holds(notice) and not tab.overflows_horizontally(css("dialog"))
+    for box in tab.bounding_boxes(css("dialog > *, dialog button")) {
+      expect is_inside(box, notice)
+    }
+  }
+}
+
+test "a shift's notices and their buttons are in sight without scrolling" {
+  set_time_limit(40m)
+  tab = open_valley(has_touch_screen: true)
+  tab.tap("Take a shift")
+  expect_whole_notice(tab)
+
+  tab.tap("Start")
+  keep_awake(tab, 180s)
+  expect tab.is_visible("Another shift")
+  expect_whole_notice(tab)
+}
+
 test "a mill's sign hides no other sign, dam, jam or boom" {
   set_time_limit(40m)
-  tab = open_paused()
+  tab = open_valley()
+
+  // The jams' signs are largest in a shift.
+  start_shift(tab)
   for screen in Screen.all.filter(screen => not screen.folds()) {
     screen.show(tab)
     others = tab.bounding_boxes(css(".sign, .panel")) + screen.works()

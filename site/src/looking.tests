@@ -101,3 +101,27 @@ pub fn Reading.touch(self, tab: BrowserTab) {
     :wheel => tab.scroll_by(css("dialog h2"), 0.0, 50.0)
   }
 }
+
+// Where the dams' signs are, since they're always there, and move with the map.
+pub fn view_of(tab: BrowserTab) -> List<(F64, F64)> {
+  tab.bounding_boxes(css(".sign.dam"))
+    .map(box => ((box.x + box.width / 2.0).round(), (box.y + box.height / 2.0).round()))
+}
+
+// This runs the shift's first quarter of a second.
+pub fn start_shift(tab: BrowserTab) {
+  tab.click("Take a shift")
+  tab.click("Start")
+  next_frame(tab)
+}
+
+// Touches the panel's title every minute, and does nothing else.
+pub fn keep_awake(tab: BrowserTab, time: Duration) {
+  var left = time
+  while left > 0s {
+    tab.tap(css("h1"))
+    pass_time(tab, min(left, 1m))
+    expect not is_crew_driving(tab)
+    left -= 1m
+  }
+}

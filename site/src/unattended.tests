@@ -1,16 +1,10 @@
 // What the page does when a visitor stops touching it.
 import test_tabs { BrowserTab, css, role, wait }
 import ./looking {
-  Reading, click_here, figures, is_crew_driving, next_frame, open_valley, pass_time,
+  Reading, click_here, figures, is_crew_driving, next_frame, open_valley, pass_time, view_of,
 }
 
 with test_tabs
-
-// Where the dams' signs are, since they're always there, and move with the map.
-fn view_of(tab: BrowserTab) -> List<(F64, F64)> {
-  tab.bounding_boxes(css(".sign.dam"))
-    .map(box => ((box.x + box.width / 2.0).round(), (box.y + box.height / 2.0).round()))
-}
 
 fn is_help_open(tab: BrowserTab) -> Bool { tab.is_visible("How to drive logs") }
 

@@ -1,14 +1,16 @@
-// The instructions, and the notice at the end of a drive.
+// The instructions, and the notices about a shift and at the end of a drive.
 import widgets/dialog { Dialog }
 import widgets/shortcuts
 import ../rules/ledger { Account }
+import ../rules/score { Score, crew_mark, hint_price }
 import ./keys
 import ./tally { percent_home }
 
 // The page doesn't hear what's done in a dialog, so `on.read` reports each press, key and scroll.
-view Notice(title: Str, children: view(), on.read, on.close) {
+view Modal(title: Str, is_brief: Bool = false, children: view(), on.read, on.close) {
   <Dialog
     aria-label={title}
+    class.brief={is_brief}
     on.pointerdown={on.read()}
     on.keydown={on.read()}
     on.wheel={on.read()}
@@ -19,7 +21,7 @@ view Notice(title: Str, children: view(), on.read, on.close) {
 }
 
 pub view Help(on.read, on.close) {
-  <Notice title="How to drive logs" on.read={on.read()} on.close={on.close()}>
+  <Modal title="How to drive logs" on.read={on.read()} on.close={on.close()}>
     <h2 tabindex="-1" autofocus>"How to drive logs"</h2>
     <p>
       "Four companies have piled the winter's cut along their creeks. Bring each log to the mill whose roof matches its paint."
@@ -36,20 +38,66 @@ pub view Help(on.read, on.close) {
       <b>"Click or drag a boom"</b>
       " to swing it. It turns logs toward its mill, and its sorters let other brands through. A rush swamps them, so swing it in, or just far enough to skim off its own color."
     </p>
+    <p>
+      <b>"Take a shift"</b>
+      " for three minutes on the same river as everyone else, with no crew. "
+      <Scoring/>
+      " The clock stops whenever the river does. If you give up, or touch nothing for two minutes, the shift ends unscored."
+    </p>
     <p>"Scroll or pinch to look closer, and drag to move."</p>
     <details><summary>"Keys"</summary><shortcuts.Sheet commands={keys.all}/></details>
     <footer><button class="primary" on.click={on.close()}>"To the river"</button></footer>
-  </Notice>
+  </Modal>
+}
+
+view Scoring() {
+  "You gain 1 point for each log sawn at its own mill, and lose 1 for each stray, which is a log sawn at another's. The mills' signs count both. "
+  "A sign's “Show the key log” costs {hint_price} points, once for each jam. Finding the key log by pointing is free, and so is any pluck."
+}
+
+pub view Offer(on.read, on.start, on.close) {
+  <Modal title="A three-minute shift" is_brief={true} on.read={on.read()} on.close={on.close()}>
+    <h2 tabindex="-1" autofocus>"A three-minute shift"</h2>
+    <p>"This spring ends, and you get the same river as everyone else, with no crew to help."</p>
+    <p><Scoring/></p>
+    <p>"Can you beat the crew's mark of {crew_mark.with_commas()}?"</p>
+    <footer>
+      <button on.click={on.close()}>"Not now"</button>
+      <button class="primary" on.click={on.start()}>"Start"</button>
+    </footer>
+  </Modal>
+}
+
+// It opens while the visitor is busy, so the heading takes the focus, and a stray key does nothing.
+pub view ShiftIsOver(score: Score, on.read, on.start, on.close) {
+  live verb = if score.beats_crew() { "is" } else { "isn't" }
+
+  <Modal title="Your shift is over" is_brief={true} on.read={on.read()} on.close={on.close()}>
+    <h2 tabindex="-1" autofocus>"Your shift scored {score.total().with_commas()}"</h2>
+    <p class="verdict">"That {@verb} above the crew's mark of {crew_mark.with_commas()}."</p>
+    <dl class="parts">
+      <dt>"Logs at their own mill"</dt>
+      <dd>{score.own.with_commas()}</dd>
+      <dt>"Strays"</dt>
+      <dd>{(-score.strays).with_commas()}</dd>
+      <dt>"{score.hints.with_noun("hint", "hints")} at {hint_price}"</dt>
+      <dd>{(-hint_price * score.hints).with_commas()}</dd>
+    </dl>
+    <footer>
+      <button on.click={on.close()}>"Back to the river"</button>
+      <button class="primary" on.click={on.start()}>"Another shift"</button>
+    </footer>
+  </Modal>
 }
 
 pub view DriveIsIn(accounts: List<Account>, on.read, on.close) {
   live milled = accounts.sum(account => account.milled)
 
-  <Notice title="The drive is in" on.read={on.read()} on.close={on.close()}>
+  <Modal title="The drive is in" on.read={on.read()} on.close={on.close()}>
     <h2>"The drive is in"</h2>
     <p>
       "All {@milled.with_commas()} logs have been sawn, and {percent_home(accounts)} of them reached their own mill."
     </p>
     <footer><button class="primary" on.click={on.close()}>"Start next spring"</button></footer>
-  </Notice>
+  </Modal>
 }

@@ -12,6 +12,9 @@
 .sign.dam b, .sign.boom b, .sign.mill b { color: var(--brand); }
 /* It's no button, so the map can be dragged through it. Its width holds the largest figures. */
 .sign.mill { box-sizing: content-box; min-width: 6.4em; pointer-events: none; }
+/* A price makes a sign grow upward, away from its jam. */
+.sign.jam:has(.price) { margin-bottom: 1.2em; }
+.sign .price { color: var(--gold); font-size: 0.95em; font-weight: 600; }
 .sign.swamped { background: #8c2412f0; }
 .sign.swamped b { color: white; }
 
@@ -26,4 +29,9 @@
   .sign.gorge { translate: 1.6em -1em; }
   .sign.hogback { translate: 2.4em 0; }
   .sign.mill { display: none; }
+}
+
+/* On an upright phone the panel is just above this one. */
+@media (max-width: 600px) and (orientation: portrait) {
+  .sign.jam.gorge:has(.price) { margin: 1.2em 0 0; }
 }

@@ -3,6 +3,7 @@ import shading { Vec2, vec2 }
 import ../river/course { stations }
 import ../river/narrows { Narrows }
 import ../rules/owners { Owner }
+import ../rules/score { hint_price }
 import ../rules/waters { Dam }
 import ../valley/booms { Boom, BoomId }
 import ../visit/report { AimReport, JamReport, MillReport, Report }
@@ -30,7 +31,9 @@ pub fn logs(count: Int) -> Text {
 pub view Signs(report: Report) {
   for each in report.dams { <DamSign owner={each.owner} dam={each.dam}/> }
   for k, boom in report.booms key k { <BoomSign id={k} boom={boom}/> }
-  for jam in report.jams { <JamSign jam={jam} aim={report.aim}/> }
+  for jam in report.jams {
+    <JamSign jam={jam} aim={report.aim} is_in_shift={report.shift is not none}/>
+  }
   for mill in report.mills { <MillSign mill={mill}/> }
 }
 
@@ -71,7 +74,7 @@ view BoomSign(id: BoomId, boom: Boom) {
   </Pin>
 }
 
-view JamSign(jam: JamReport, aim: AimReport?) {
+view JamSign(jam: JamReport, aim: AimReport?, is_in_shift: Bool) {
   live is_found = aim is some(shown) and shown.is_key and shown.place == jam.place
 
   <Pin at={sign_of(jam.place)}>
@@ -81,6 +84,12 @@ view JamSign(jam: JamReport, aim: AimReport?) {
       <small>
         if @is_found { "Pluck it" } else { "Show the key log" }
       </small>
+      // This line stays, so that the sign doesn't shrink from under a finger's second tap.
+      if is_in_shift {
+        <span class="price">
+          if jam.charges_for_hint and not @is_found { "Costs {hint_price} points" } else { "Free" }
+        </span>
+      }
     </button>
   </Pin>
 }

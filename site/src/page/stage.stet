@@ -9,7 +9,7 @@ import ../draw/scene { Scene }
 import ../valley/booms { BoomId }
 import ../valley/opening
 import ../visit/report { Report }
-import ../visit/visit { Command, Visit }
+import ../visit/visit { Command, Notice, Visit }
 import ./camera { Camera }
 
 // A hidden tab gets no frames, so the time that one frame can cover is limited.
@@ -17,7 +17,7 @@ const longest_frame_ms = 250.0
 
 pub var camera = Camera()
 pub var report: Report? = none
-pub var shows_help = false
+pub var notice: Notice? = none
 
 // This only matters in a window that's so small that the table folds away.
 pub var shows_table = false
@@ -34,10 +34,21 @@ pub fn send(command: Command) {
   if @has_gpu == true { @commands.push(command) }
 }
 
-// Help comes and goes at once, and from the next frame the visit says whether it's open.
-pub fn show_help(is_shown: Bool) {
-  @shows_help = is_shown
-  send(if is_shown { :open_help } else { :close_notice })
+// A notice comes and goes at once, and from the next frame the visit says which is open.
+fn show(shown: Notice?, command: Command) {
+  @notice = shown
+  send(command)
+}
+
+pub fn open_help() { show(:help, :open_help) }
+
+pub fn offer_shift() { show(:offer, :offer_shift) }
+
+pub fn close_notice() { show(none, :close_notice) }
+
+pub fn start_shift() {
+  show(none, :start_shift)
+  tidy_up()
 }
 
 pub fn toggle_table() {
@@ -83,15 +94,18 @@ task play {
       continue
     }
 
-    visit.run_frame(replace(edit @commands, []), seconds)
+    if visit.run_frame(replace(edit @commands, []), seconds) is not none { let_go() }
     @report = Report.of(visit)
-    @shows_help = visit.notice == :help
+    @notice = visit.notice
     if visit.is_deserted() { tidy_up() }
     needed_for = (visit.spring, @gpus_lost)
     if scene is none or made_for != needed_for { (scene, made_for) = (Scene(visit), needed_for) }
     if edit scene is some(ready) { draw(canvas, edit ready, visit) }
   }
 }
+
+// A press that's still down at 0:00 would go on working the map from under the notice.
+fn let_go() { (@pointers, @held_boom) = (gestures.Pointers(), none) }
 
 fn tidy_up() {
   @camera.go_to_opening_view()

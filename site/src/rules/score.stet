@@ -3,6 +3,7 @@ import ./ledger { Ledger }
 import ./owners { Owner }
 
 pub const hint_price = 200
+pub const crew_mark = 16_000
 
 pub data Score { own: Int, strays: Int, hints: Int }
 
@@ -15,3 +16,8 @@ pub fn Score.of(ledger: Ledger, hints: Int) -> Score {
 }
 
 pub fn Score.total(self) -> Int { @own - @strays - hint_price * @hints }
+
+pub fn Score.beats_crew(self) -> Bool { @total() > crew_mark }
+
+expect not Score { own: 16_300, strays: 100, hints: 1 }.beats_crew()
+expect Score { own: 16_301, strays: 100, hints: 1 }.beats_crew()

@@ -1,0 +1,164 @@
+// Taking a shift on the page. A whole one is slow here, so visit/shift.tests has more of the cases.
+import shading { vec2 }
+import test_tabs { BrowserTab, css, role, wait }
+import ./looking {
+  Reading, click_here, figures, is_crew_driving, keep_awake, mill_signs, next_frame, open_valley,
+  pass_time, point_at, start_shift, view_of,
+}
+
+with test_tabs
+
+fn clock_and_score(tab: BrowserTab) -> List<Text> { tab.texts(css(".panel .clock, .panel .score")) }
+
+test "a shift starts afresh at the opening view, and at 0:00 a notice holds the river and gives 7,062" {
+  set_time_limit(40m)
+  tab = open_valley()
+  opening_view = view_of(tab)
+  pass_time(tab, 80s)
+  expect is_crew_driving(tab) and clock_and_score(tab) == []
+  for button in ["Zoom in", "Pause"] { tab.click(button) }
+  start_shift(tab)
+  expect view_of(tab) == opening_view and tab.is_visible(role(:button, "Pause"))
+  expect clock_and_score(tab) == ["3:00", "0"] and mill_signs(tab) == List.filled(4, [0, 0])
+
+  keep_awake(tab, 179s)
+  expect clock_and_score(tab)[0] == "0:01" and tab.count(css("dialog")) == 0
+
+  // A press that would pluck a log is still down at 0:00.
+  point_at(tab, vec2(1075, 275))
+  next_frame(tab)
+  expect tab.is_visible(css(".aim"))
+  tab.pointer_down()
+  pass_time(tab, 500ms)
+  at_the_end = figures(tab)
+  tab.pointer_up()
+  tab.press("enter")
+  for reading in Reading.all {
+    pass_time(tab, 65s)
+    reading.touch(tab)
+  }
+
+  expect figures(tab) == at_the_end and clock_and_score(tab) == ["0:00", "7,062"]
+  expect mill_signs(tab) == [[2503, 0], [1882, 0], [1471, 0], [1206, 0]]
+  expect tab.texts(css("dialog h2, .verdict"))
+    == ["Your shift scored 7,062", "That isn't above the crew's mark of 16,000."]
+  expect tab.texts(css(".parts > *"))
+    == ["Logs at their own mill", "7,062", "Strays", "0", "0 hints at 200", "0"]
+
+  tab.click("Another shift")
+  next_frame(tab)
+  expect clock_and_score(tab) == ["3:00", "0"] and tab.count(css("dialog")) == 0
+
+  // The page knows that the press is over, so the mouse points, and doesn't drag.
+  point_at(tab, vec2(1075, 275))
+  next_frame(tab)
+  expect tab.is_visible(css(".aim"))
+}
+
+test "a sign gives its hint's price beforehand, and charges once, and only in a shift" {
+  set_time_limit(40m)
+  (tab, gorge) = (open_valley(), css(".sign.gorge"))
+  expect tab.texts(css(".price")) == []
+  start_shift(tab)
+  tab.press("p")
+  expect tab.texts(css(".price")) == List.filled(3, "Costs 200 points")
+
+  tab.click(gorge)
+  next_frame(tab)
+  expect tab.texts(css(".gorge small, .gorge .price")) == ["Pluck it", "Free"]
+  point_at(tab, vec2(1560, 440))
+  next_frame(tab)
+  expect tab.texts(css(".gorge small, .gorge .price")) == ["Show the key log", "Free"]
+  for _ in 0..2 {
+    tab.press_in(gorge, "enter")
+    next_frame(tab)
+  }
+
+  expect not tab.is_visible(gorge) and clock_and_score(tab) == ["3:00", "-200"]
+
+  point_at(tab, vec2(832, 326))
+  next_frame(tab)
+  expect tab.texts(css(".needle small, .needle .price")) == ["Pluck it", "Free"]
+  click_here(tab)
+  expect not tab.is_visible(css(".sign.needle")) and clock_and_score(tab) == ["3:00", "-200"]
+
+  tab.click("Give up")
+  next_frame(tab)
+  expect tab.is_visible(css(".sign.hogback")) and tab.texts(css(".price")) == []
+}
+
+test "the clock stops for a pause, Help, a hidden tab and a lost GPU" {
+  set_time_limit(40m)
+  tab = open_valley()
+  start_shift(tab)
+  pass_time(tab, 29750ms)
+  before = clock_and_score(tab)
+  expect before[0] == "2:30"
+
+  tab.click("Pause")
+  pass_time(tab, 40s)
+  tab.click(role(:button, "Resume"))
+  tab.click("Help")
+  expect tab.has_text(css("dialog"), "costs 200 points, once for each jam")
+  pass_time(tab, 40s)
+  expect clock_and_score(tab) == before
+
+  tab.click("To the river")
+  tab.hide()
+  wait(5m)
+  tab.show()
+  next_frame(tab)
+  expect clock_and_score(tab)[0] == "2:30"
+
+  // It's back after six seconds.
+  tab.lose_gpu()
+  pass_time(tab, 8s)
+  expect clock_and_score(tab)[0] == "2:28"
+}
+
+test "a shift that's left or given up ends unscored, and the same spring runs on" {
+  set_time_limit(40m)
+  tab = open_valley()
+  start_shift(tab)
+  pass_time(tab, 114750ms)
+  expect clock_and_score(tab)[0] == "1:05" and not is_crew_driving(tab)
+  before = figures(tab)
+  pass_time(tab, 10s)
+  expect clock_and_score(tab) == [] and is_crew_driving(tab) and tab.count(css("dialog")) == 0
+  for k, row in figures(tab) { expect row[3] >= before[k][3] > 0 }
+
+  // This one is by the keyboard alone, and the focus comes back to the same button.
+  tab.press_in("Take a shift", "enter")
+  for key in ["tab", "tab", "enter"] { tab.press(key) }
+  pass_time(tab, 10s)
+  expect clock_and_score(tab)[0] == "2:50" and tab.is_focused("Give up")
+  tab.press("enter")
+  pass_time(tab, 18s)
+  expect clock_and_score(tab) == [] and not is_crew_driving(tab) and tab.count(css("dialog")) == 0
+  pass_time(tab, 4s)
+  expect is_crew_driving(tab)
+}
+
+test "the offer of a shift holds the river, and closes on Not now or two minutes after a touch" {
+  set_time_limit(40m)
+  tab = open_valley(has_touch_screen: true)
+  pass_time(tab, 21s)
+  expect is_crew_driving(tab)
+  tab.tap("Take a shift")
+  before = figures(tab)
+  expect tab.has_text(css("dialog"), "gain 1 point for each log sawn at its own mill")
+  pass_time(tab, 60s)
+  tab.tap("Not now")
+  expect figures(tab) == before
+  pass_time(tab, 2s)
+  expect clock_and_score(tab) == [] and figures(tab) != before
+  for k, row in figures(tab) { expect row[3] >= before[k][3] > 0 }
+
+  tab.tap("Take a shift")
+  pass_time(tab, 60s)
+  Reading.tap.touch(tab)
+  pass_time(tab, 119s)
+  expect tab.is_visible("Not now")
+  pass_time(tab, 2s)
+  expect not tab.is_visible("Not now") and is_crew_driving(tab)
+}
