@@ -39,6 +39,12 @@ canvas.aiming { cursor: pointer; }
 .tally th:is(:nth-child(4), :nth-child(7)) { width: 17%; }
 .tally .owner { color: var(--brand); }
 
+.board table { width: 100%; min-width: 0; }
+.board :is(th, td) { height: auto; padding: 0.2em 0.6em; font-size: inherit; white-space: nowrap; }
+.board tr:has(.this-shift) td { background: #ffd27a26; color: var(--gold); }
+.board .this-shift { margin-left: 0.4em; }
+.board .missed { margin: 0.3em 0 0; }
+
 @media (max-width: 600px) {
   .panel { bottom: auto; top: 0.7em; width: 100%; }
 }

@@ -2,7 +2,7 @@
 import shading { Vec2, direction, vec2 }
 import test_tabs { BoundingBox, BrowserTab, css, role }
 import ./looking {
-  click_here, figures, keep_awake, next_frame, open_valley, pass_time, start_shift,
+  click_here, figures, full_board, keep_awake, next_frame, open_valley, pass_time, start_shift,
 }
 import ./page/camera { Camera }
 import ./river/course { dam_half_length, stations }
@@ -234,7 +234,7 @@ fn expect_all_in_sight(tab: BrowserTab, screen: Screen) {
 
 test "the panel hides no dam, jam, boom, mill or sign, and every sign is whole" {
   set_time_limit(40m)
-  tab = open_valley(has_touch_screen: each(true, false))
+  tab = open_valley(has_touch_screen: each(true, false), saved_board: full_board)
   for is_in_shift in [false, true] {
     if is_in_shift { start_shift(tab) }
 
@@ -249,7 +249,7 @@ test "the panel hides no dam, jam, boom, mill or sign, and every sign is whole" 
         next_frame(tab)
         expect_shift_in_sight(
           tab,
-          if is_in_shift { ".clock, .score, .shift button" } else { ".shift button" },
+          if is_in_shift { ".clock, .score, .shift button" } else { ".best, .shift button" },
         )
         if screen.width > screen.height { expect_all_in_sight(tab, screen) }
       }
@@ -286,13 +286,15 @@ fn expect_whole_notice(tab: BrowserTab) {
 
 test "a shift's notices and their buttons are in sight without scrolling" {
   set_time_limit(40m)
-  tab = open_valley(has_touch_screen: true)
+  tab = open_valley(has_touch_screen: true, saved_board: full_board)
   tab.tap("Take a shift")
   expect_whole_notice(tab)
 
+  // The notice is tallest when the shift has missed a full board.
   tab.tap("Start")
+  tab.press("q")
   keep_awake(tab, 180s)
-  expect tab.is_visible("Another shift")
+  expect tab.is_visible("This shift missed the board.")
   expect_whole_notice(tab)
 }
 

@@ -9,10 +9,14 @@ pub fn open_valley(
   width: Int = 960,
   height: Int = 540,
   has_touch_screen: Bool = false,
+  zone: Str = "UTC",
+  saved_board: Str? = none,
 ) -> BrowserTab {
   tab = open_blank_tab()
   tab.add_gpu()
   if has_touch_screen { tab.add_touch_screen() }
+  tab.set_time_zone(zone)
+  if saved_board is not none { tab.store(:local, "board", saved_board) }
   tab.resize(width, height)
   tab.set_frame_rate(4)
   tab.visit("/")
@@ -125,3 +129,11 @@ pub fn keep_awake(tab: BrowserTab, time: Duration) {
     left -= 1m
   }
 }
+
+// Five shifts, as the page saves them, from the hour before the tests begin.
+pub const full_board = `{"day":"2027-03-01","entries":[`
+  + `{"score":7062,"ended":"2027-03-01T08:20:00.000Z"},`
+  + `{"score":7062,"ended":"2027-03-01T08:40:00.000Z"},`
+  + `{"score":6862,"ended":"2027-03-01T08:10:00.000Z"},`
+  + `{"score":6662,"ended":"2027-03-01T08:50:00.000Z"},`
+  + `{"score":6462,"ended":"2027-03-01T08:30:00.000Z"}]}`

@@ -4,6 +4,7 @@ import widgets/shortcuts
 import ../rules/ledger { Account }
 import ../rules/score { Score, crew_mark, hint_price }
 import ./keys
+import ./scores { TodaysBoard }
 import ./tally { percent_home }
 
 // The page doesn't hear what's done in a dialog, so `on.read` reports each press, key and scroll.
@@ -42,7 +43,7 @@ pub view Help(on.read, on.close) {
       <b>"Take a shift"</b>
       " for three minutes on the same river as everyone else, with no crew. "
       <Scoring/>
-      " The clock stops whenever the river does. If you give up, or touch nothing for two minutes, the shift ends unscored."
+      " The clock stops whenever the river does. If you give up, or touch nothing for two minutes, the shift ends unscored. Today's five best finished shifts go on the board."
     </p>
     <p>"Scroll or pinch to look closer, and drag to move."</p>
     <details><summary>"Keys"</summary><shortcuts.Sheet commands={keys.all}/></details>
@@ -75,14 +76,17 @@ pub view ShiftIsOver(score: Score, on.read, on.start, on.close) {
   <Modal title="Your shift is over" is_brief={true} on.read={on.read()} on.close={on.close()}>
     <h2 tabindex="-1" autofocus>"Your shift scored {score.total().with_commas()}"</h2>
     <p class="verdict">"That {@verb} above the crew's mark of {crew_mark.with_commas()}."</p>
-    <dl class="parts">
-      <dt>"Logs at their own mill"</dt>
-      <dd>{score.own.with_commas()}</dd>
-      <dt>"Strays"</dt>
-      <dd>{(-score.strays).with_commas()}</dd>
-      <dt>"{score.hints.with_noun("hint", "hints")} at {hint_price}"</dt>
-      <dd>{(-hint_price * score.hints).with_commas()}</dd>
-    </dl>
+    <div class="outcome">
+      <dl class="parts">
+        <dt>"Logs at their own mill"</dt>
+        <dd>{score.own.with_commas()}</dd>
+        <dt>"Strays"</dt>
+        <dd>{(-score.strays).with_commas()}</dd>
+        <dt>"{score.hints.with_noun("hint", "hints")} at {hint_price}"</dt>
+        <dd>{(-hint_price * score.hints).with_commas()}</dd>
+      </dl>
+      <TodaysBoard/>
+    </div>
     <footer>
       <button on.click={on.close()}>"Back to the river"</button>
       <button class="primary" on.click={on.start()}>"Another shift"</button>

@@ -1,5 +1,7 @@
-// The part of the panel that has a shift's clock and score, and the button that starts or ends one.
+// The panel's row for a shift: its clock and score, or today's best, and the button that starts or
+// ends one.
 import ../visit/report { ShiftReport }
+import ./scores
 import ./stage
 
 fn clock_face(seconds: Int) -> Text { "{seconds / 60}:{(seconds % 60).zero_pad(2)}" }
@@ -15,6 +17,8 @@ pub view ShiftBar(shift: ShiftReport?) {
         <small>"Time"</small>" "<b class="clock" role="timer">{clock_face(shown.seconds_left)}</b>
       </p>
       <p><small>"Score"</small>" "<b class="score">{shown.score.total().with_commas()}</b></p>
+    } else if scores.best is some(best) {
+      <p><small>"Today's best"</small>" "<b class="best">{best.with_commas()}</b></p>
     }
     <button
       class.primary={not @is_running}

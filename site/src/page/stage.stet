@@ -11,6 +11,7 @@ import ../valley/opening
 import ../visit/report { Report }
 import ../visit/visit { Command, Notice, Visit }
 import ./camera { Camera }
+import ./scores
 
 // A hidden tab gets no frames, so the time that one frame can cover is limited.
 const longest_frame_ms = 250.0
@@ -94,7 +95,11 @@ task play {
       continue
     }
 
-    if visit.run_frame(replace(edit @commands, []), seconds) is not none { let_go() }
+    if visit.run_frame(replace(edit @commands, []), seconds) is some(score) {
+      scores.record(score)
+      let_go()
+    }
+
     @report = Report.of(visit)
     @notice = visit.notice
     if visit.is_deserted() { tidy_up() }

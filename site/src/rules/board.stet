@@ -13,7 +13,7 @@ pub type Board { day: Date? = none, entries: List<Entry> = [] }
   // allow(slow-guard): a list of more than five is refused before its order is tested.
   claim is_ranked(@entries)
 
-Board is Json
+pub Board is Json
 
 spec fn is_ranked(entries: [Entry]) -> Bool {
   entries.size <= 5 and every later in 0..entries.size {

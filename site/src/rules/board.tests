@@ -37,3 +37,9 @@ test "the board is the top of a stable sort of the day's shifts, and reads back 
     expect board.entries_on(today) == best
   }
 }
+
+test "a saved board that's out of order or too long can't be read" {
+  scores: List<Int> = each([1, 2], [6, 5, 4, 3, 2, 1])
+  entries = json.encode(scores.map(score => entry(score, 0)))
+  expect json.try_decode<Board>("\{\"day\":\"2027-03-01\",\"entries\":{entries}}") is none
+}
