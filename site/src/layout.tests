@@ -273,8 +273,8 @@ fn is_inside(box: BoundingBox, outer: BoundingBox) -> Bool {
     and outer.y <= box.y <= outer.y + outer.height - box.height
 }
 
-fn expect_whole_notice(tab: BrowserTab) {
-  for screen in Screen.all {
+fn expect_whole_notice(tab: BrowserTab, screens: [Screen]) {
+  for screen in screens {
     screen.show(tab)
     notice = tab.bounding_box(css("dialog"))
     expect screen.holds(notice) and not tab.overflows_horizontally(css("dialog"))
@@ -288,14 +288,24 @@ test "a shift's notices and their buttons are in sight without scrolling" {
   set_time_limit(40m)
   tab = open_valley(has_touch_screen: true, saved_board: full_board)
   tab.tap("Take a shift")
-  expect_whole_notice(tab)
+  expect_whole_notice(tab, Screen.all)
 
   // The notice is tallest when the shift has missed a full board.
   tab.tap("Start")
   tab.press("q")
   keep_awake(tab, 180s)
   expect tab.is_visible("This shift missed the board.")
-  expect_whole_notice(tab)
+  expect_whole_notice(tab, Screen.all)
+}
+
+test "Help needs no scrolling on a desktop or a tablet, and doesn't spill sideways on a phone" {
+  set_time_limit(40m)
+  tab = open_valley()
+  tab.click("Help")
+  expect_whole_notice(tab, [:desktop, :tablet])
+  Screen.upright_phone.show(tab)
+  expect Screen.upright_phone.holds(tab.bounding_box(css("dialog")))
+  expect not tab.overflows_horizontally(css("dialog"))
 }
 
 test "a mill's sign hides no other sign, dam, jam or boom" {

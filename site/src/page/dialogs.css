@@ -1,3 +1,5 @@
+dialog.help { width: 44rem; }
+
 .outcome { display: grid; gap: 1em 2em; }
 .parts { display: grid; grid-template-columns: 1fr auto; gap: 0.15em 1.5em; align-content: start; margin: 0; }
 .parts dd { margin: 0; text-align: right; font-variant-numeric: tabular-nums; }

@@ -8,10 +8,10 @@ import ./scores { TodaysBoard }
 import ./tally { percent_home }
 
 // The page doesn't hear what's done in a dialog, so `on.read` reports each press, key and scroll.
-view Modal(title: Str, is_brief: Bool = false, children: view(), on.read, on.close) {
+view Modal(title: Str, shape: Literal = "", children: view(), on.read, on.close) {
   <Dialog
     aria-label={title}
-    class.brief={is_brief}
+    class={shape}
     on.pointerdown={on.read()}
     on.keydown={on.read()}
     on.wheel={on.read()}
@@ -22,7 +22,7 @@ view Modal(title: Str, is_brief: Bool = false, children: view(), on.read, on.clo
 }
 
 pub view Help(on.read, on.close) {
-  <Modal title="How to drive logs" on.read={on.read()} on.close={on.close()}>
+  <Modal title="How to drive logs" shape="help" on.read={on.read()} on.close={on.close()}>
     <h2 tabindex="-1" autofocus>"How to drive logs"</h2>
     <p>
       "Four companies have piled the winter's cut along their creeks. Bring each log to the mill whose roof matches its paint."
@@ -57,7 +57,7 @@ view Scoring() {
 }
 
 pub view Offer(on.read, on.start, on.close) {
-  <Modal title="A three-minute shift" is_brief={true} on.read={on.read()} on.close={on.close()}>
+  <Modal title="A three-minute shift" shape="brief" on.read={on.read()} on.close={on.close()}>
     <h2 tabindex="-1" autofocus>"A three-minute shift"</h2>
     <p>"This spring ends, and you get the same river as everyone else, with no crew to help."</p>
     <p><Scoring/></p>
@@ -73,7 +73,7 @@ pub view Offer(on.read, on.start, on.close) {
 pub view ShiftIsOver(score: Score, on.read, on.start, on.close) {
   live verb = if score.beats_crew() { "is" } else { "isn't" }
 
-  <Modal title="Your shift is over" is_brief={true} on.read={on.read()} on.close={on.close()}>
+  <Modal title="Your shift is over" shape="brief" on.read={on.read()} on.close={on.close()}>
     <h2 tabindex="-1" autofocus>"Your shift scored {score.total().with_commas()}"</h2>
     <p class="verdict">"That {@verb} above the crew's mark of {crew_mark.with_commas()}."</p>
     <div class="outcome">
