@@ -5,16 +5,22 @@ import widgets/tooltips { Tooltips }
 import ./page/dialogs { DriveIsIn, Help, Offer, ShiftIsOver }
 import ./page/keys
 import ./page/labels { Labels }
+import ./page/scores
 import ./page/shift_bar { ShiftBar }
 import ./page/signs { Signs }
 import ./page/stage { Stage }
 import ./page/tally { Tally }
+import ./rules/board { Board }
 import ./rules/drive { Drive }
+import ./visit/crew
 import ./visit/report { Report }
 import ./visit/visit { Visit }
 
 // No handler can go around what's proved of a frame.
 claim never uses Drive.pluck except [Visit.run_frame]
+claim never uses crew.orders except [Visit.let_crew_act]
+claim never uses scores.record except [stage.play]
+claim never uses Board.add except [scores.save]
 
 view Page() {
   var listener = shortcuts.Listener()

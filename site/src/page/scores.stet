@@ -18,6 +18,7 @@ pub live best: Int? = @saved.value.entries_on(@today).first()?.score
 data Standing { entries: List<Entry> = [], place: Size? = none }
 
 var standing = Standing {}
+var finished: Entry? = none
 
 // A browser that doesn't know its own time zone gets the date in UTC.
 fn date_of(moment: Moment) -> Date { locale.local_date(moment) else time.date(moment) }
@@ -31,11 +32,18 @@ task follow_date {
 }
 
 pub fn record(score: Score) {
-  entry = Entry { score: score.total(), ended: Clock.now() }
+  @finished = Entry { score: score.total(), ended: Clock.now() }
+}
+
+// A save can run the page's handlers, so it's kept out of the task that runs the frames.
+task save {
+  run while @finished is some(entry)
+
   day = date_of(entry.ended)
   place = @saved.change(it => it.add(day, entry))
   @today = day
   @standing = Standing { entries: @saved.value.entries_on(day), place }
+  @finished = none
 }
 
 data Row { place: Text, score: Text, ended: Text, is_this_shift: Bool }

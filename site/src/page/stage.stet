@@ -80,6 +80,12 @@ task play {
     after Visit.run_frame(shown) returned _ { Scene.draw(visit: shown) called }
   }
 
+  // Only the score that a frame has just given goes on the board, and only once.
+  claim before scores.record(score) {
+    last Visit.run_frame returned some(score)
+      and after scores.record returned _ { Visit.run_frame called }
+  }
+
   var visit = Visit(opening.under_way(opening.first_seed))
 
   // A scene is good for one spring on one GPU. The losses are counted, since a GPU can go and come

@@ -8,6 +8,9 @@ pub const crew_mark = 16_000
 pub data Score { own: Int, strays: Int, hints: Int }
 
 pub fn Score.of(ledger: Ledger, hints: Int) -> Score {
+  claim result.total()
+    == Owner.all.sum(mill => ledger.sawn_at(mill).own - ledger.sawn_at(mill).strays) - 200 * hints
+
   Score {
     own: Owner.all.sum(mill => ledger.sawn_at(mill).own),
     strays: Owner.all.sum(mill => ledger.sawn_at(mill).strays),

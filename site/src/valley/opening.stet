@@ -8,11 +8,13 @@ import ./valley { Valley }
 // The page opens with this spring, and so does every shift.
 pub const first_seed = 1
 
-const head_start_seconds = 6
+pub const head_start_steps = 6 * steps_per_second
 
 // Logs take a minute to come down the river, so the first ones are put in along the way. The river
 // then runs for long enough that it jams by itself.
 pub fn under_way(seed: Int) -> Valley {
+  claim result.steps == head_start_steps
+
   var valley = Valley(seed)
   (needle, hogback, gorge) =
     (Narrows.needle.throat(), Narrows.hogback.throat(), Narrows.gorge.throat())
@@ -25,7 +27,7 @@ pub fn under_way(seed: Int) -> Valley {
     valley.scatter(owner, 700, gorge + 12 + k * 6, gorge + 52 + k * 17)
   }
 
-  for step in 0..head_start_seconds * steps_per_second {
+  for step in 0..head_start_steps {
     if step == 3 * steps_per_second { valley.toggle_dam(:garnet) }
     valley.step()
   }

@@ -12,6 +12,8 @@ import ./preview { Preview }
 import ./visit { Command }
 
 pub fn orders(valley: Valley, preview: Preview?) -> List<Command> {
+  claim not result.has(:start_shift)
+
   var commands = List<Command>()
   if dam_to_open(valley) is some(owner) { commands.push(:toggle_dam(owner)) }
   if jam_to_break(valley, preview) is some(place) { commands.push(:tap_key_log(place)) }

@@ -32,6 +32,12 @@ pub data Report {
 }
 
 pub fn Report.of(visit: Visit) -> Report {
+  // A running shift's score is the own logs on the mills' signs, less their strays and its hints.
+  claim if visit.shift is some(running) {
+    result.shift?.score.total()
+      == result.mills.sum(mill => mill.sawn.own - mill.sawn.strays) - 200 * running.hinted.size
+  }
+
   drive = visit.valley.drive
   Report {
     dams: Owner.all.map(owner => DamReport { owner, dam: visit.valley.waters.dam(owner) }),
@@ -60,8 +66,13 @@ pub fn Report.of(visit: Visit) -> Report {
 
 // A shift that has finished stays at 0:00 for as long as its notice is up.
 fn ShiftReport.of(visit: Visit) -> ShiftReport? {
-  if visit.notice is some(:shift_over(score)) { return ShiftReport { seconds_left: 0, score } }
+  if visit.shift is some(running) {
+    return ShiftReport { seconds_left: running.seconds_left(), score: running.score(visit.valley) }
+  }
 
-  running = try visit.shift
-  ShiftReport { seconds_left: running.seconds_left(), score: running.score(visit.valley) }
+  if visit.notice is some(:shift_over(score)) {
+    ShiftReport { seconds_left: 0, score }
+  } else {
+    none
+  }
 }

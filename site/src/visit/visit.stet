@@ -73,6 +73,12 @@ pub type Visit {
 }
   // A preview is never out of date.
   claim if @preview is some(shown) { shown.is_true_of(@valley.drive) }
+  // The clock has all of a shift's three minutes that its river hasn't yet run.
+  claim if @shift is some(running) {
+    running.steps_left > 0 and steps_run(@valley) + running.steps_left == 180 * steps_per_second
+  }
+
+spec fn steps_run(valley: Valley) -> Int { valley.steps - opening.head_start_steps }
 
 pub fn Visit.new(take valley: Valley) -> Visit { Visit { valley } }
 
@@ -99,6 +105,12 @@ spec fn keeps_logs(before: Visit, after: Visit) -> Bool {
 
 spec fn is_lit(seen: Preview?, rock: Size, slot: Size) -> Bool {
   seen is some(shown) and shown.target.rock == rock and shown.is_freed.get(slot) == true
+}
+
+spec fn Visit.has_finished_with(self, score: Score) -> Bool {
+  @shift is none
+    and steps_run(@valley) == 180 * steps_per_second
+    and score == Score.of(@valley.drive.ledger, score.hints)
 }
 
 spec fn opens_notice(command: Command) -> Bool { command is :open_help | :offer_shift }
@@ -137,6 +149,12 @@ pub fn Visit.run_frame(edit self, commands: [Command], seconds: F32) -> ignorabl
     identical(@valley, old @valley)
   }
 
+  // Only a shift gives a score, after just three minutes of river. It's what the mills' signs then
+  // show, and the shift is over, so it can't give another.
+  claim if result is some(score) {
+    (old @shift is not none or commands.has(:start_shift)) and @has_finished_with(score)
+  }
+
   @obey_all(commands)
   if not commands.is_empty() { (@idle_steps, @untouched_seconds) = (0, 0) }
   var finished: Score? = none
@@ -144,7 +162,11 @@ pub fn Visit.run_frame(edit self, commands: [Command], seconds: F32) -> ignorabl
     if @is_crew_driving() and @valley.steps >= @crew_due { @let_crew_act() }
 
     @lag += seconds
+    spec is_in_shift = @shift is not none
     while @lag >= step_seconds and @notice is none {
+      invariant is_in_shift or @shift is none
+      invariant if @notice is some(:shift_over(score)) { is_in_shift and @has_finished_with(score) }
+
       @step()
       @lag -= step_seconds
     }
@@ -175,6 +197,18 @@ fn Visit.step(edit self) {
     and is_drift(old @valley.drive.ledger.logs, @valley.drive.ledger.logs)
   claim identical(@untouched_seconds, old @untouched_seconds)
 
+  // A step takes a shift's clock down by one, and at 0:00 its notice has its score.
+  claim match old @shift {
+    none => @shift is none and @notice == old @notice
+    some(before) if before.steps_left > 1 => identical(@shift, some(Shift {
+      ..before,
+      steps_left: before.steps_left - 1,
+    })) and @notice == old @notice
+    some(before) => @notice is some(:shift_over(score))
+      and score.hints == before.hinted.size
+      and @has_finished_with(score)
+  }
+
   @idle_steps += 1
   if @valley.is_done() { @steps_since_done += 1 }
 
@@ -183,10 +217,7 @@ fn Visit.step(edit self) {
   @valley.step()
   if edit @release is some(release) { release.age += step_seconds }
   if @release is some(release) and release.age > release_seconds { @release = none }
-  @run_clock()
-}
 
-fn Visit.run_clock(edit self) {
   if edit @shift is some(running) { running.steps_left -= 1 }
   if @shift is some(running) and running.steps_left == 0 {
     (@notice, @shift, @idle_steps) = (:shift_over(running.score(@valley)), none, 0)
@@ -194,6 +225,10 @@ fn Visit.run_clock(edit self) {
 }
 
 fn Visit.let_crew_act(edit self) {
+  proved require @shift is none
+  claim @shift is none
+  claim if @notice is some(:shift_over(_)) { @notice == old @notice }
+
   @crew_due = @valley.steps + crew_interval
   @obey_all(crew.orders(@valley, @preview))
   if @steps_since_done >= rest_steps { @start_next_spring() }
@@ -204,6 +239,8 @@ fn Visit.obey_all(edit self, commands: [Command]) {
   claim @preview is none or identical(@preview, old @preview)
   claim keeps_logs(old self, self)
   claim identical(@untouched_seconds, old @untouched_seconds)
+  claim if @shift is not none { old @shift is not none or commands.has(:start_shift) }
+  claim if @notice is some(:shift_over(_)) { @notice == old @notice }
   claim if commands.all(is_idle) {
     identical(self, Visit { ..old self, aim: @aim, notice: @notice })
       and (@notice is not none) == (old @notice is not none or commands.any(opens_notice))
@@ -211,6 +248,7 @@ fn Visit.obey_all(edit self, commands: [Command]) {
 
   for k, command in commands {
     invariant @preview is none or identical(@preview, old @preview)
+    invariant if @shift is not none { old @shift is not none or commands[..k].has(:start_shift) }
     invariant if commands.all(is_idle) {
       identical(self, Visit { ..old self, aim: @aim, notice: @notice })
         and (@notice is not none) == (old @notice is not none or commands[..k].any(opens_notice))
@@ -223,6 +261,11 @@ fn Visit.obey_all(edit self, commands: [Command]) {
 fn Visit.obey(edit self, command: Command) {
   claim @preview is none or identical(@preview, old @preview)
   claim keeps_logs(old self, self)
+
+  // No other command charges for a hint, or takes a charge back.
+  claim if command is not :start_shift | :tap_key_log(_) {
+    @shift is none or identical(@shift, old @shift)
+  }
 
   match command {
     :hover(at, reach) => @aim = Aim { target: preview.pick(@valley, at, reach), pointer: at }
@@ -256,6 +299,10 @@ fn Visit.start_next_spring(edit self) {
 // Half a step's lead keeps the frames' rounding errors from holding the clock back at a whole
 // second.
 fn Visit.start_shift(edit self) {
+  // Nothing is left of the crew's work, or of an earlier visitor's.
+  claim identical(@valley, opening.under_way(opening.first_seed))
+  claim @shift?.hinted.size == 0 and not @stands_still() and @preview is none
+
   self = Visit {
     valley: opening.under_way(opening.first_seed),
     shift: Shift {},
@@ -276,6 +323,15 @@ fn Visit.tap(edit self, at: Vec2, reach: F32) {
 
 // A sign plucks the key log if that's being shown, and otherwise shows it, which is a hint.
 fn Visit.tap_sign(edit self, place: Narrows) {
+  // A hint adds its jam to those that are paid for, and a pluck is free.
+  claim if old @shift is some(before) and preview.key_log(old @valley, place) is some(key) {
+    @shift is some(after) and every jam: JamId {
+      after.hinted.has(jam)
+        == (before.hinted.has(jam)
+          or (jam == JamId.on(old @valley, key.rock) and old @preview?.target != key))
+    }
+  }
+
   target = preview.key_log(@valley, place)
   if target is some(key) and @preview?.target != key and edit @shift is some(running) {
     running.hinted.add(JamId.on(@valley, key.rock))
