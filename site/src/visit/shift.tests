@@ -1,5 +1,7 @@
 import shading { vec2 }
+import time
 import ../river/narrows { Narrows }
+import ../rules/board { Board, Entry }
 import ../rules/owners { Owner }
 import ../rules/waters { pond_capacity }
 import ../valley/opening
@@ -269,4 +271,20 @@ test "a visitor who works the dams and breaks every jam scores over 20,000, as t
   }
 
   expect (score?.total() else 0) > 20_000 and score?.hints == hints
+}
+
+test "six shifts in a row that only ask for hints fill the board, and the last misses it" {
+  set_time_limit(10m)
+  today = time.date(Moment.epoch())
+  var visit = Visit(opening.under_way(1)), board = Board(), place: Size? = none
+  for k, hints in [1, 0, 3, 0, 2, 3] {
+    visit.run_frame([:start_shift], 0)
+    for narrows in Narrows.all[..hints] { visit.run_frame([:tap_key_log(narrows)], 0) }
+    [score] = keep_awake(edit visit, 180) else panic("no score")
+    place = board.add(today, Entry { score: score.total(), ended: Moment.from_seconds(k + 1) })
+  }
+
+  expect place is none
+  expect board.entries_on(today).map(entry => (entry.score, entry.ended.seconds()))
+    == [(7062, 2), (7062, 4), (6862, 1), (6662, 5), (6462, 3)]
 }
