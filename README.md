@@ -57,10 +57,11 @@ that the page first opens with, unpaused and at the opening view, and the crew k
 ## Limits
 
 - The keyboard can finish a drive, but it previews and plucks only key logs, and swings a boom only
-  right in or right out.
+  right in or right out. It can't point, so in a shift it pays for each jam that it breaks.
 - The crew gets about three logs in four home.
 - A frame counts for a quarter of a second at most. So below four frames a second the river runs
-  slow, and the twenty seconds and the two minutes take longer.
+  slow, and the twenty seconds, the two minutes and a shift take longer.
+- The board belongs to one browser, and goes by that device's clock.
 
 ## What's proved
 
@@ -74,6 +75,9 @@ These hold of the bookkeeping in site/src/rules, whatever the rest of the progra
 - A pluck sets afloat just the logs in that jam's preview, and moves no other log. The plucked log
   always comes free, and no other does while one of its supports remains.
 - Plucking a jam's key log frees the whole jam.
+- Each mill's own logs and strays are what a count of the logs themselves would give.
+- A day's board has at most five shifts, best first. A new one goes in once, below its equals, and
+  pushes off only the last. It misses only if five did at least as well. Other days have none.
 - The water that the ponds have collected is all stored, in a surge or drained away.
 
 These hold of the running world, for any commands from a visitor or the crew, in frames of any length.
@@ -84,10 +88,19 @@ These hold of the running world, for any commands from a visitor or the crew, in
 - Plucking that log frees those logs, and counts them. Just those are put on the water.
 - Within a spring, no log is added, lost or given another brand, and a jammed log stays in its jam
   unless it was in the last frame's preview.
-- Once the frames since the last touch add up to two minutes, the pause is over, Help is closed and
-  the crew is in charge. Each touch starts that count again, and nothing else does.
-- Under Help or a pause, no log, pond or boom changes while the visitor only points, looks around or
-  does nothing. That includes the frame that opens Help, and the one in which the tidying comes.
+- Once the frames since the last touch add up to two minutes, any pause or shift is over, Help and a
+  shift's notices are closed, and the crew is in charge. Each touch starts that count again, and
+  nothing else does.
+- Under Help, a shift's notice or a pause, no log, pond or boom changes while the visitor only
+  points, looks around or does nothing. That includes the frame in which they open Help or press
+  "Take a shift", and the one in which the tidying comes.
+- A shift starts unpaused on the opening river, with no hints, and the crew gives no order in it.
+- The score that's reported during a shift is the own logs that are reported for the mills' signs,
+  less their strays, less 200 for each jam that has been paid for. A sign's hint adds its jam to
+  those, and no pluck or other command does. That a new jam counts as another is only tested.
+- A frame gives a final score only when a shift's river has run just three minutes. It's worked out
+  from the mills' counts at that moment, and the shift is then over. The page hands the board only
+  such a score, and only once. That it's then added just once, and saved, is only tested.
 
 When a spot is found for a label, it's inside the window and covers none of the boxes that it was
 told to avoid. Measuring those boxes, and finding a spot whenever there is one, are only tested.
@@ -115,9 +128,16 @@ or to rest one on a log that has gone, is checked on every call, and panics.
 - That the tidying comes no sooner than it should, closes Help's dialog, puts the map back and folds
   the table, that it waits while the tab is hidden, and that it makes no difference to a spring that
   nobody touches. That closing Help gives a fresh twenty seconds, and keeps a pause.
+- That the opening river has nothing milled, that a shift which isn't given up or left does reach
+  0:00, and that its clock keeps time at 4 to 144 frames a second. One test checks long drawn runs
+  of shifts, hints, pauses and absences against a plain record of the rules.
+- What a shift's notices and the board show, and the board after a reload, after local midnight,
+  with full storage and with unreadable text.
 - That labels hide no sign or ringed log, and that the table's headings stand apart, at 1440x810,
   1024x768, 844x390, 667x375 and 390x844. In the first four, that every sign is whole, and that the
-  panel hides no dam, jam, boom, mill or sign. Other fonts than the test machine's weren't tried.
+  panel hides no dam, jam, boom, mill or sign. In all five, that a shift's buttons, clock, score and
+  notices are in sight, and that a mill's sign, where there is one, hides no other sign, dam, jam or
+  boom. Other fonts than the test machine's weren't tried.
 - That a drive outlives the loss of the GPU, even while its tab is hidden.
 - What the page shows, and its keys and gestures. Its tests look in the picture for the water, woods,
   piles, logs, rocks, jams, previews and their rings, dams, booms and mills, and read the signs and
@@ -134,8 +154,14 @@ only been drawn by a software GPU.
   doesn't lodge in the same narrows again.
 - A log that's sawn at the wrong mill counts as milled for its own owner, and lowers their "Own
   mill" figure. Heather's mill is at the river's end, so it has no boom, and takes whatever is left.
-- When the tidying ends a pause or closes Help, it drops the visitor's preview, which may have been
-  out of sight. The crew shows a key log afresh before it plucks one.
+- When the tidying ends a pause or a shift, or closes Help or a notice, it drops the visitor's
+  preview, which may have been out of sight. The crew shows a key log afresh before it plucks one.
+- Starting a shift also folds a phone's table, so that every dam is in sight.
+- In a shift, a jam's sign says "Free" once its hint is paid for, or when it would pluck.
+- While a finished shift's notice is up, the panel keeps 0:00 and the score, and the notice keeps the
+  board as that shift left it, even past midnight. A shift counts for the day on which it ended.
+- A press that's still down at 0:00 is dropped, so that it can't pluck a log under the notice.
+- If 0:00 and the tidying come in the same frame, the shift is scored, and its notice isn't shown.
 - The label of a preview or a pluck stands by its log, or as near as it can without leaving the
   window or hiding a sign, the panel or the ringed log. If the log is out of sight, it goes too.
 - Every log is kept by itself, but a pile is ten deep, and only its top is drawn.
@@ -144,12 +170,12 @@ only been drawn by a software GPU.
 
 | In site/src | |
 |-|-|
-| rules | The ledger, the jams and the stored water, in whole numbers |
+| rules | The ledger, the jams, the stored water, the score and the board, in whole numbers |
 | river | The map, and the grid of currents that's worked out from it |
 | valley | The simulation, which runs on the CPU 30 times a second. Start at valley.stet |
-| visit | What a visitor can do, and the crew |
+| visit | What a visitor can do, their shift, and the crew |
 | draw | The shaders. There are no images: each shape is cut from a quad |
-| page | The canvas, the camera, the signs, the labels and the table |
+| page | The canvas, the camera, the signs, the labels, the table, the notices and the saved board |
 
 The page uses Stet's look, data_table, gestures, icons, dialog, tooltips and shortcuts. Of zoomable
 it uses only the buttons, since its frame enlarges markup, and the canvas has to be drawn afresh at
