@@ -262,6 +262,25 @@ fn Visit.obey(edit self, command: Command) {
   claim @preview is none or identical(@preview, old @preview)
   claim keeps_logs(old self, self)
 
+  // A shift starts with nothing left of the crew's work, or of an earlier visitor's.
+  claim if command is :start_shift {
+    identical(@valley, opening.under_way(opening.first_seed))
+      and @shift?.hinted.size == 0
+      and not @stands_still()
+      and @preview is none
+  }
+
+  // A hint adds its jam to those that are paid for, and a pluck is free.
+  claim if command is :tap_key_log(place)
+      and old @shift is some(before)
+      and preview.key_log(old @valley, place) is some(key) {
+    @shift is some(after) and every jam: JamId {
+      after.hinted.has(jam)
+        == (before.hinted.has(jam)
+          or (jam == JamId.on(old @valley, key.rock) and old @preview?.target != key))
+    }
+  }
+
   // No other command charges for a hint, or takes a charge back.
   claim if command is not :start_shift | :tap_key_log(_) {
     @shift is none or identical(@shift, old @shift)
@@ -299,10 +318,6 @@ fn Visit.start_next_spring(edit self) {
 // Half a step's lead keeps the frames' rounding errors from holding the clock back at a whole
 // second.
 fn Visit.start_shift(edit self) {
-  // Nothing is left of the crew's work, or of an earlier visitor's.
-  claim identical(@valley, opening.under_way(opening.first_seed))
-  claim @shift?.hinted.size == 0 and not @stands_still() and @preview is none
-
   self = Visit {
     valley: opening.under_way(opening.first_seed),
     shift: Shift {},
@@ -323,15 +338,6 @@ fn Visit.tap(edit self, at: Vec2, reach: F32) {
 
 // A sign plucks the key log if that's being shown, and otherwise shows it, which is a hint.
 fn Visit.tap_sign(edit self, place: Narrows) {
-  // A hint adds its jam to those that are paid for, and a pluck is free.
-  claim if old @shift is some(before) and preview.key_log(old @valley, place) is some(key) {
-    @shift is some(after) and every jam: JamId {
-      after.hinted.has(jam)
-        == (before.hinted.has(jam)
-          or (jam == JamId.on(old @valley, key.rock) and old @preview?.target != key))
-    }
-  }
-
   target = preview.key_log(@valley, place)
   if target is some(key) and @preview?.target != key and edit @shift is some(running) {
     running.hinted.add(JamId.on(@valley, key.rock))
