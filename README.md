@@ -21,11 +21,11 @@ other owners' logs.
 
 Leave it running for twenty seconds and a crew takes over, until someone presses anything. They take
 ten or twelve minutes over a drive, and get about three logs in four to the right mill. Then another
-spring begins. While it's paused, or Help or a shift's notice is open, the river stands still and
-the crew waits, and afterward the visitor has a fresh twenty seconds.
+spring begins. While it's paused, or Help, the dynamite's notice or a shift's is open, the river
+stands still and the crew waits, and afterward the visitor has a fresh twenty seconds.
 
-Two minutes after the last touch, the exhibit tidies itself: a pause or a shift ends, Help or a
-shift's notice closes, the map goes back to its opening view, a phone's table folds away, and the
+Two minutes after the last touch, the exhibit tidies itself: a pause or a shift ends, Help or one of
+those notices closes, the map goes back to its opening view, a phone's table folds away, and the
 crew drives on in the same spring. The two minutes run while the river stands still, but not while
 the tab is hidden or the browser has taken its GPU away. A touch is whatever holds off the crew: a
 press, a key, moving the mouse over the map, or turning its wheel over the map, Help or any notice.
@@ -37,7 +37,8 @@ press, a key, moving the mouse over the map, or turning its wheel over the map, 
 ## Shifts
 
 "Take a shift" explains the scoring, and "Start" ends the running spring. Everyone gets the river
-that the page first opens with, unpaused and at the opening view, and the crew keeps out of it.
+that the page first opens with, unpaused and at the opening view, with all of its rocks and one
+stick of dynamite. The crew keeps out of it.
 
 - **The clock** counts down three minutes of river, rounding up, and stops whenever the river does.
 - **The score** is the own logs on the mills' signs, less their strays, less 200 for each hint. It
@@ -46,13 +47,28 @@ that the page first opens with, unpaused and at the opening view, and the crew k
   until then. Pointing and plucking are free, and so are hints outside a shift.
 - **"Give up"** ends a shift unscored, and so does the tidying. The same spring runs on.
 - **At 0:00** a notice gives the score and its parts, says whether it's above the crew's mark of
-  16,000, and shows the board. "Another shift" starts one at once, and closing the notice in any
-  other way lets the same spring run on.
+  16,000, and shows the board. "Another shift" starts one at once. "Back to the river", Escape and
+  the tidying close it, and the same spring runs on. A press outside it is only a touch.
 - **The board** has today's five best, with the local times at which they ended. Of equal scores,
   the earlier stands higher. Only a shift that ran its whole three minutes gets there, once, with
   its score at 0:00. Outside a shift, the panel shows the best of them.
 - The board outlasts a reload, and is empty again after local midnight. If the browser can't save
   it, it lasts until a reload, and if what's saved can't be read, it starts empty.
+
+## Dynamite
+
+There's one stick each spring, in or out of a shift, and it costs no points. "Dynamite", which folds
+away with a phone's table, opens a notice with a button for each narrows. Closing that without a
+choice spends nothing.
+
+- **Choosing a narrows** blows up all of its rocks, even during a pause, and leaves open water. No
+  log lodges there for the rest of the spring. The other narrows keep their rocks.
+- **A jam goes with its rock.** The notice says how many logs that would free. No log comes free
+  unseen, so the whole jam first lights up for half a second, while the river and the clock wait.
+  Any press that works something cuts that short. It isn't a hint, and costs nothing.
+- **Once it's spent,** the button reads "No dynamite left", and does nothing. A new spring or shift
+  brings back the rocks and the stick, and the tidying and "Give up" bring back neither.
+- The crew never uses it.
 
 ## Limits
 
