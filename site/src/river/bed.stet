@@ -2,7 +2,7 @@
 // is.
 import shading { Vec2, exp, mix, noise, smoothstep, vec2 }
 import ./course { Station, stations }
-import ./narrows
+import ./narrows { Narrows }
 import ./map
 
 pub const cell_size: F32 = 4
@@ -46,9 +46,9 @@ pub fn each_cell_near(at: Vec2, radius: F32, visit: fn(Size)) {
   }
 }
 
-pub fn Bed.new() -> Bed {
+pub fn Bed.new(blasted: Narrows? = none) -> Bed {
   var bed = Bed { cells: List.filled(columns * rows, Cell {}) }
-  bed.dig()
+  bed.dig(blasted)
   bed.fill()
   bed.fend_off_banks()
   bed.mark_channels()
@@ -59,7 +59,7 @@ pub fn Bed.at(self, at: Vec2) -> Cell { @cells[cell_at(at)] }
 
 pub fn Bed.floats_logs(self, at: Vec2) -> Bool { @cells[cell_at(at)].floats_logs }
 
-fn Bed.dig(edit self) {
+fn Bed.dig(edit self, blasted: Narrows?) {
   for station in stations {
     each_cell_near(station.at, station.radius + far_inland, cell => {
       @cells[cell].shore =
@@ -76,7 +76,7 @@ fn Bed.dig(edit self) {
     }
   }
 
-  for rock in narrows.rocks { @raise(rock.at, rock.radius - 1) }
+  for rock in narrows.standing_rocks(blasted) { @raise(rock.at, rock.radius - 1) }
 }
 
 // Makes a circle of dry land.

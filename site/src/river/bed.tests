@@ -24,6 +24,18 @@ test "the current leads from every pond to the last mill, and down every race" {
   }
 }
 
+test "a blast leaves no log aground, and changes the flow only close to its own rocks" {
+  place = each(Narrows.all)
+  (before, after) = (Bed(), Bed(blasted: place))
+  gone = narrows.rocks.filter(rock => rock.narrows == place)
+  for k, cell in before.cells {
+    expect after.cells[k].floats_logs or not cell.floats_logs
+    if gone.all(rock => (center_of(k) - rock.at).length() > 20) {
+      expect after.cells[k] == Cell { ..cell, shore: after.cells[k].shore }
+    }
+  }
+}
+
 test "water only ever goes to a later station, which is close by" {
   for k, station in stations {
     if course.downstream_of(k) is some(next) {

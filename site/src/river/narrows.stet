@@ -25,6 +25,10 @@ fn rock(narrows: Narrows, stations_above: Int, to_the_right: F32, radius: F32) -
   Rock { narrows, at: stations[narrows.throat() - stations_above].beside(to_the_right), radius }
 }
 
+pub fn standing_rocks(blasted: Narrows?) -> List<Rock> {
+  rocks.filter(each => each.narrows != blasted)
+}
+
 // The narrows whose shallows each station is in.
 pub const at_station: List<Narrows?> = mark_shallows()
 

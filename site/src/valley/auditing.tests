@@ -17,7 +17,7 @@ pub fn expect_sound(valley: Valley) {
   var jammed = List<Narrows>()
   for rock, jam in valley.drive.jams {
     if jam.log_count() == 0 { continue }
-    expect not jammed.has(rocks[rock].narrows)
+    expect not jammed.has(rocks[rock].narrows) and rocks[rock].narrows != valley.blasted
     jammed.push(rocks[rock].narrows)
     expect_logs_touch(valley, rock)
   }

@@ -52,10 +52,12 @@ pub fn jammed_rock(drive: Drive, place: Narrows) -> Size? {
   none
 }
 
-// Makes this the key log of a new jam if it strands on a rock, and returns whether it did.
+// Makes this the key log of a new jam if it strands on one of a narrows' rocks, and returns whether
+// it did.
 pub fn Tangle.strand(
   edit self,
   edit drive: Drive,
+  place: Narrows,
   drifter: Drifter,
   now: Int,
   edit rng: Rng,
@@ -63,7 +65,7 @@ pub fn Tangle.strand(
   proved require mirrors(@lodged, drive.jams)
   claim mirrors(@lodged, drive.jams)
 
-  rock = rocks.find_where(each => (each.at - drifter.at).length() < each.radius + half_length)
+  rock = rocks.find_where(each => each.narrows == place and (each.at - drifter.at).length() < each.radius + half_length)
     else return false
   toward = (rocks[rock].at - drifter.at).normalize_or_zero()
   if toward.dot(drifter.velocity) < 10 or not rng.chance(rock_grip) { return false }

@@ -34,12 +34,17 @@ pub type Valley {
   pub readonly tangle: Tangle = Tangle(),
   pub readonly booms: List<Boom> = booms.moorings.map(mooring => Boom(mooring)),
   pub readonly outputs: List<Output> = List.filled(mills.all.size, Output {}),
+  pub readonly blasted: Narrows? = none,
   clear_until: List<Int> = List.filled(Narrows.all.size, 0),
   crowd: Crowd = Crowd(),
   rng: Rng,
 }
   // The logs that lie in a jam are the ones that the Drive has there.
   claim tangle.mirrors(@tangle.lodged, @drive.jams)
+  // No log is ever jammed on a rock that has been blown up.
+  claim @drive.jams.size == rocks.size and every k, rock in rocks {
+    if rock.narrows == @blasted { @drive.jams[k].slots.is_empty() }
+  }
 
 pub fn Valley.new(seed: Int, cut: Size = logs_per_owner) -> Valley {
   var rng = random.new(seed), drive = Drive(rocks.size), all_piles = List<Pile>()
@@ -99,6 +104,13 @@ pub fn Valley.pluck(edit self, rock: Size, slot: Size) -> Size {
 
   @drifters.extend(freed)
   freed.size
+}
+
+// Leaves open water where a narrows' rocks stood. Any jam has to be off them first.
+pub fn Valley.blast(edit self, place: Narrows) {
+  proved require @blasted is none and tangle.jammed_rock(@drive, place) is none
+
+  (@blasted, @bed) = (place, Bed(blasted: place))
 }
 
 // The part of the cut that has been milled, from 0 to 1.
@@ -186,9 +198,10 @@ fn Valley.take_out(edit self, drifter: Drifter) -> Bool {
 }
 
 fn Valley.lodge(edit self, drifter: Drifter, place: Narrows) -> Bool {
+  if @blasted == place { return false }
   if drifter.freed_from == place or @steps < @clear_until[Int(place)] { return false }
   match tangle.jammed_rock(@drive, place) {
     some(rock) => @tangle.snag(edit @drive, rock, drifter, @steps, edit @rng)
-    none => @tangle.strand(edit @drive, drifter, @steps, edit @rng)
+    none => @tangle.strand(edit @drive, place, drifter, @steps, edit @rng)
   }
 }

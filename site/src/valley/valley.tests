@@ -134,6 +134,34 @@ test "the logs that start to float after a pluck are the ones that were previewe
   expect valley.drifters.all(drifter => drifter.freed_from != Narrows.needle or drifter.at.x > 850)
 }
 
+test "a blast leaves open water that logs float over, and the other narrows go on jamming" {
+  set_time_limit(5m)
+  place = each(Narrows.all)
+  var valley = Valley(3, cut: 3000)
+  expect rocks.all(rock => not valley.bed.floats_logs(rock.at))
+  valley.blast(place)
+  for rock in rocks {
+    expect valley.bed.floats_logs(rock.at) == (rock.narrows == place)
+  }
+
+  for k, other in Narrows.all {
+    valley.scatter(Owner.all[k], 2000, other.throat() - 24, other.throat() - 4)
+  }
+
+  var uncrossed = rocks.filter(rock => rock.narrows == place)
+  for _ in 0..10 * drift.steps_per_second {
+    valley.step()
+    uncrossed.retain(rock => not valley.drifters.any(log => (log.at - rock.at).length() < 1))
+  }
+
+  expect uncrossed == []
+  for other in Narrows.all {
+    expect (tangle.jammed_rock(valley.drive, other) is none) == (other == place)
+  }
+
+  expect_sound(valley)
+}
+
 // Starts this many of each owner's logs in the lake, and lets just those run down to the mills.
 fn sort_from_lake(count: Size, swings: [F32]) -> Valley {
   var valley = Valley(4, cut: 4000)
@@ -195,9 +223,13 @@ test "no log is left behind, however the booms are swung in a rush" {
 }
 
 // With no crowd to jostle it loose, a lone log is the likeliest to be caught in a nook.
-test "a lone log reaches a mill from anywhere that it can float" {
+test "a lone log reaches a mill from anywhere that it can float, whatever has been blasted" {
   set_time_limit(5m)
   var valley = Valley(1, cut: 0)
+  if each(none, some(Narrows.needle), some(:hogback), some(:gorge)) is some(place) {
+    valley.blast(place)
+  }
+
   var trapped = Set<(Int, Int)>()
   for cell in 0..valley.bed.cells.size {
     if drift_alone(edit valley, cell, :amber) is some(at) { _ = trapped.add(at) }
