@@ -64,8 +64,8 @@ choice spends nothing.
 - **Choosing a narrows** blows up all of its rocks, even during a pause, and leaves open water. No
   log lodges there for the rest of the spring. The other narrows keep their rocks.
 - **A jam goes with its rock.** The notice says how many logs that would free. No log comes free
-  unseen, so the whole jam first lights up for half a second, while the river and the clock wait.
-  Any press that works something cuts that short. It isn't a hint, and costs nothing.
+  unseen, so unless the whole jam is already lit, a fuse burns for half a second of river and lights
+  it up. That isn't a hint, and costs nothing. A pause or a notice holds the fuse with the river.
 - **Once it's spent,** the button reads "No dynamite left", and does nothing. A new spring or shift
   brings back the rocks and the stick, and the tidying and "Give up" bring back neither.
 - The crew never uses it.

@@ -98,7 +98,7 @@ view Panel(report: Report) {
       on.start={stage.start_shift()}
       on.close={stage.close_notice()}
     />
-    none => {}
+    some(:dynamite) | none => {}
   }
 }
 

@@ -65,8 +65,9 @@ pub fn Tangle.strand(
   proved require mirrors(@lodged, drive.jams)
   claim mirrors(@lodged, drive.jams)
 
-  rock = rocks.find_where(each => each.narrows == place and (each.at - drifter.at).length() < each.radius + half_length)
-    else return false
+  rock = rocks.find_where(
+    each => each.narrows == place and (each.at - drifter.at).length() < each.radius + half_length
+  ) else return false
   toward = (rocks[rock].at - drifter.at).normalize_or_zero()
   if toward.dot(drifter.velocity) < 10 or not rng.chance(rock_grip) { return false }
   @lodge(edit drive, rock, :rock, Lodged { struck: drifter, axis: toward, since: now })

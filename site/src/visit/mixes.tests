@@ -17,6 +17,7 @@ type Gesture =
   | tap_log(Narrows, u8)
   | tap_again
   | tap_sign(Narrows)
+  | blast(Narrows)
   | point_away
   | toggle_dam(Owner)
   | toggle_pause
@@ -52,6 +53,7 @@ type Trial {
   last_touch: F64 = 0.0,
   time_away: F32 = 0,
   plucks: Int = 0,
+  chosen: Narrows? = none,
 }
 
 const head_start_steps = 90
@@ -87,6 +89,7 @@ fn Trial.command_for(edit self, gesture: Gesture) -> Command {
     :point_at_log(_, _) => :hover(@pointer, reach)
     :tap_log(_, _) | :tap_again => :tap(@pointer, reach)
     :tap_sign(place) => :tap_key_log(place)
+    :blast(place) => :blast(place)
     :point_away => :hover(open_water, reach)
     :toggle_dam(owner) => :toggle_dam(owner)
     :toggle_pause => :toggle_pause
@@ -109,6 +112,7 @@ fn Trial.run_frame(edit self, gestures: [Gesture], pace: Pace) {
     (@last_touch, @time_away) = (@seconds, 0)
     if gesture is :toggle_pause { @is_paused = not @is_paused }
     if gesture is :open_help | :close_help { @is_help_open = gesture is :open_help }
+    if gesture is :blast(place) and @chosen is none { (@chosen, @is_help_open) = (place, false) }
   }
 
   seen = Screen.of(@visit)
@@ -117,6 +121,7 @@ fn Trial.run_frame(edit self, gestures: [Gesture], pace: Pace) {
   crew_may_act = @seconds - @last_touch > 19.9 or @time_away >= 120
   crew_may_pluck = crew_may_act and seen.report.aim?.is_key == true
 
+  was_blasted = @visit.valley.blasted is not none
   @visit.run_frame(commands, pace.seconds)
   if not @is_paused and not @is_help_open { @seconds += F64(pace.seconds) }
   @time_away += pace.seconds
@@ -132,7 +137,14 @@ fn Trial.run_frame(edit self, gestures: [Gesture], pace: Pace) {
   }
 
   freed = seen.freed_since(@visit.valley)
-  if is_tapped or (crew_may_pluck and not freed.is_empty()) {
+  expect @visit.has_dynamite() == (@chosen is none)
+  expect @visit.valley.blasted is none or @visit.valley.blasted == @chosen
+  is_blown_free = not was_blasted
+    and @visit.valley.blasted is some(place)
+    and seen.report.aim is some(aim)
+    and aim.is_key
+    and aim.place == place
+  if is_tapped or is_blown_free or (crew_may_pluck and not freed.is_empty()) {
     expect freed == seen.lit
     expect seen.report.aim?.count == freed.size and Report.of(@visit).release?.count == freed.size
     @plucks += 1
@@ -197,10 +209,10 @@ fn Screen.freed_since(self, valley: Valley) -> List<Int> {
   freed
 }
 
-test "whatever a visitor does, a pluck frees the logs that were lit, and nothing else frees any" (
+test "whatever a visitor does, a pluck or a blast frees the logs that were lit, and nothing else frees any" (
   turns: Turns,
 ) {
-  set_time_limit(5m)
+  set_time_limit(10m)
   var trial = Trial()
   for turn in turns { trial.play(turn) }
 }

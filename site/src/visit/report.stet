@@ -26,6 +26,8 @@ pub data Report {
   release: Release?,
   accounts: List<Account>,
   shift: ShiftReport?,
+  has_dynamite: Bool,
+  is_fuse_lit: Bool,
   is_paused: Bool,
   is_crew_driving: Bool,
   is_done: Bool,
@@ -58,6 +60,8 @@ pub fn Report.of(visit: Visit) -> Report {
     release: visit.release,
     accounts: Owner.all.map(owner => drive.ledger.account(owner)),
     shift: ShiftReport.of(visit),
+    has_dynamite: visit.has_dynamite(),
+    is_fuse_lit: visit.fuse is not none,
     is_paused: visit.is_paused,
     is_crew_driving: visit.is_crew_driving(),
     is_done: visit.valley.is_done(),

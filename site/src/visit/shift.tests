@@ -10,14 +10,14 @@ import ./visit { Command, Visit }
 import ./preview
 
 // The first frame, of no length, only obeys the command.
-fn new_shift() -> Visit {
+pub fn new_shift() -> Visit {
   var visit = Visit(Valley(1, cut: 10))
   visit.run_frame([:start_shift], 0)
   visit
 }
 
 // Returns the score of each shift that finished.
-fn leave(edit visit: Visit, seconds: Int, frames_per_second: Int = 4) -> ignorable List<Score> {
+pub fn leave(edit visit: Visit, seconds: Int, frames_per_second: Int = 4) -> ignorable List<Score> {
   var scores = List<Score>()
   for _ in 0..seconds * frames_per_second {
     if visit.run_frame([], 1 / F32(frames_per_second)) is some(score) { scores.push(score) }
@@ -27,7 +27,7 @@ fn leave(edit visit: Visit, seconds: Int, frames_per_second: Int = 4) -> ignorab
 }
 
 // The same, with a touch each minute.
-fn keep_awake(
+pub fn keep_awake(
   edit visit: Visit,
   seconds: Int,
   frames_per_second: Int = 4,
@@ -42,15 +42,15 @@ fn keep_awake(
   scores
 }
 
-fn clock(visit: Visit) -> Int? { Report.of(visit).shift?.seconds_left }
+pub fn clock(visit: Visit) -> Int? { Report.of(visit).shift?.seconds_left }
 
-fn total(visit: Visit) -> Int? { Report.of(visit).shift?.score.total() }
+pub fn total(visit: Visit) -> Int? { Report.of(visit).shift?.score.total() }
 
 fn mill_signs(visit: Visit) -> List<(Int, Int)> {
   Report.of(visit).mills.map(mill => (mill.sawn.own, mill.sawn.strays))
 }
 
-fn expect_same(valley: Valley, other: Valley) {
+pub fn expect_same(valley: Valley, other: Valley) {
   expect valley.steps == other.steps and valley.drifters == other.drifters
   expect valley.drive.ledger.logs == other.drive.ledger.logs and valley.booms == other.booms
   expect Owner.all.all(owner => valley.waters.dam(owner) == other.waters.dam(owner))

@@ -26,6 +26,8 @@ pub type Command =
   | toggle_pause
   | open_help
   | offer_shift
+  | offer_dynamite
+  | blast(Narrows)
   | close_notice
   | start_shift
   | give_up
@@ -33,12 +35,18 @@ pub type Command =
   | look_around
 
 // The dialogs that hold the river still.
-pub type Notice = help | offer | shift_over(Score)
+pub type Notice = help | offer | dynamite | shift_over(Score)
 
 // A pluck, and how many seconds ago it was.
 pub data Release { at: Vec2, count: Size, age: F32 = 0 }
 
 pub const release_seconds: F32 = 4
+
+// A stick that's been lit under a jam. It goes off once the valley has reached the step `due`.
+pub data Fuse { place: Narrows, due: Int }
+
+// This is long enough to see which logs are about to come free.
+const fuse_steps = steps_per_second / 2
 
 // The crew takes over when the visitor has done nothing for this long, and then acts this often.
 const handover_steps = 20 * steps_per_second
@@ -55,7 +63,7 @@ data Aim { target: Target? = none, pointer: Vec2? = none }
 
 // `preview` follows `aim`, but only at the end of a frame, so it's always what's on the screen.
 // `lag` is the time since the valley's last step, and `spring` counts the drives from 1.
-// `untouched_seconds` goes on while the river stands still, and the counts of steps don't.
+// The counts of seconds go on while the river stands still, and the counts of steps don't.
 pub type Visit {
   pub readonly valley: Valley,
   pub readonly preview: Preview? = none,
@@ -65,6 +73,8 @@ pub type Visit {
   pub readonly is_paused: Bool = false,
   pub readonly notice: Notice? = none,
   pub readonly shift: Shift? = none,
+  pub readonly fuse: Fuse? = none,
+  pub readonly seconds_since_blast: F32 = 0,
   aim: Aim = Aim {},
   untouched_seconds: F32 = 0,
   idle_steps: Int = 0,
@@ -77,12 +87,16 @@ pub type Visit {
   claim if @shift is some(running) {
     running.steps_left > 0 and steps_run(@valley) + running.steps_left == 180 * steps_per_second
   }
+  // There's only one stick.
+  claim @fuse is none or @valley.blasted is none
 
 spec fn steps_run(valley: Valley) -> Int { valley.steps - opening.head_start_steps }
 
 pub fn Visit.new(take valley: Valley) -> Visit { Visit { valley } }
 
 fn Visit.stands_still(self) -> Bool { @is_paused or @notice is not none }
+
+pub fn Visit.has_dynamite(self) -> Bool { @fuse is none and @valley.blasted is none }
 
 // While this is true, the page keeps to its opening view.
 pub fn Visit.is_deserted(self) -> Bool { @untouched_seconds >= tidying_seconds }
@@ -155,10 +169,12 @@ pub fn Visit.run_frame(edit self, commands: [Command], seconds: F32) -> ignorabl
     (old @shift is not none or commands.has(:start_shift)) and @has_finished_with(score)
   }
 
+  if @valley.blasted is not none { @seconds_since_blast += seconds }
   @obey_all(commands)
   if not commands.is_empty() { (@idle_steps, @untouched_seconds) = (0, 0) }
   var finished: Score? = none
   if not @stands_still() {
+    if @fuse is some(fuse) and @valley.steps >= fuse.due { @set_off() }
     if @is_crew_driving() and @valley.steps >= @crew_due { @let_crew_act() }
 
     @lag += seconds
@@ -177,13 +193,23 @@ pub fn Visit.run_frame(edit self, commands: [Command], seconds: F32) -> ignorabl
   @untouched_seconds += seconds
   if @is_deserted() and (@stands_still() or @shift is not none) { @tidy_up() }
 
-  @preview = if @aim.target is some(target) {
-    Preview.of(@valley, target, pointer: @aim.pointer)
+  aim = @aim_to_show()
+  @preview = if aim.target is some(target) {
+    Preview.of(@valley, target, pointer: aim.pointer)
   } else {
     none
   }
 
   finished
+}
+
+// While a fuse burns, its jam stays lit wherever the visitor points.
+fn Visit.aim_to_show(self) -> Aim {
+  if @fuse is some(fuse) and not @stands_still() {
+    Aim { target: preview.key_log(@valley, fuse.place) }
+  } else {
+    @aim
+  }
 }
 
 // The visitor's preview may have been out of sight, so it's dropped, and the crew shows its own.
@@ -296,6 +322,8 @@ fn Visit.obey(edit self, command: Command) {
     :toggle_pause => @is_paused = not @is_paused
     :open_help => @notice = :help
     :offer_shift => @notice = :offer
+    :offer_dynamite => if @has_dynamite() { @notice = :dynamite }
+    :blast(place) => if @has_dynamite() { @light_fuse(place) }
     :close_notice => @notice = none
     :start_shift => @start_shift()
     :give_up => @shift = none
@@ -324,6 +352,23 @@ fn Visit.start_shift(edit self) {
     lag: step_seconds / 2,
     spring: @spring + 1,
     untouched_seconds: @untouched_seconds,
+  }
+}
+
+fn Visit.light_fuse(edit self, place: Narrows) {
+  (@notice, @fuse) = (none, Fuse { place, due: @valley.steps + fuse_steps })
+  @set_off()
+  if @fuse is not none { @aim = Aim { target: preview.key_log(@valley, place) } }
+}
+
+// A jam can't outlast its rock, and no log comes free unseen. So the stick waits until its narrows
+// is clear, or the whole jam is being previewed.
+fn Visit.set_off(edit self) {
+  place = @fuse?.place else return
+  if @preview?.target == preview.key_log(@valley, place) { @pluck_previewed() }
+  if preview.key_log(@valley, place) is none {
+    @fuse = none
+    @valley.blast(place)
   }
 }
 
@@ -362,8 +407,12 @@ fn Visit.tap_log(edit self, tapped: Aim) {
   }
 
   @aim = tapped
-  if @preview is some(shown) and shown.target == tapped.target {
-    @release = Release { at: shown.at, count: @valley.pluck(shown.target.rock, shown.target.slot) }
-    (@aim, @preview) = (Aim {}, none)
-  }
+  if @preview?.target == tapped.target { @pluck_previewed() }
+}
+
+fn Visit.pluck_previewed(edit self) {
+  shown = @preview else return
+  @release = Release { at: shown.at, count: @valley.pluck(shown.target.rock, shown.target.slot) }
+  if @aim.target == shown.target { @aim = Aim {} }
+  @preview = none
 }
