@@ -28,8 +28,19 @@ canvas.aiming { cursor: pointer; }
 }
 .panel header { display: flex; flex-wrap: wrap; align-items: center; }
 .panel h1 { flex: 1; margin: 0; font-size: 1.9em; }
-.panel .advice { margin: 0 0 0.5em; color: var(--gold); font-size: 1.1em; }
+.panel .advice {
+  display: flex; align-items: center; min-height: max(2.7em, 32px); margin: 0 6.8em 0.2em 0;
+  color: var(--gold); font-size: 1.1em;
+}
 .panel .fold { display: none; }
+
+/* The dynamite folds away with the table, and otherwise stands beside the advice, to save a row. */
+.drawer { position: relative; }
+.drawer .stick {
+  position: absolute; right: 0; bottom: calc(100% + 0.1em); width: 6.4em; height: max(2.4em, 32px); min-height: 0;
+  padding: 0; font-size: 1.1em; line-height: 1.1; white-space: normal;
+}
+.drawer .stick[aria-disabled="false"] { background: #a8321c; color: white; }
 
 /* The columns have fixed widths, so that they keep still while the figures change. */
 .tally, .tally :is(table, thead, tr, th, td) { border: 0; background: none; box-shadow: none; font-size: inherit; }
@@ -49,9 +60,10 @@ canvas.aiming { cursor: pointer; }
   .panel { bottom: auto; top: 0.7em; width: 100%; }
 }
 
-/* The title makes room for a shift's clock, score and button. */
+/* The title makes room for a shift's clock, score and button, and the table for the dynamite. */
 @media (max-width: 600px) and (orientation: portrait) {
   .panel h1 { flex: 0 1 5.8em; font-size: 1.25em; line-height: 1.1; }
+  .tally :is(th, td) { padding: 0; }
 }
 
 /* On a phone that's held sideways, the panel fits in the woods below Loon Brook. The table unfolds
@@ -65,5 +77,6 @@ canvas.aiming { cursor: pointer; }
     position: absolute; bottom: calc(100% + 0.5em); left: -1px; width: 33.5em; padding: 0.6em 0.9em;
     border: inherit; border-radius: inherit; background: inherit; box-shadow: inherit;
   }
+  .drawer .stick { position: static; width: 100%; margin-top: 0.3em; }
   .drawer.folded { display: none; }
 }

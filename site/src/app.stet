@@ -2,7 +2,7 @@
 import icons { Icon }
 import widgets/shortcuts
 import widgets/tooltips { Tooltips }
-import ./page/dialogs { DriveIsIn, Help, Offer, ShiftIsOver }
+import ./page/dialogs { DriveIsIn, Dynamite, Help, Offer, ShiftIsOver }
 import ./page/keys
 import ./page/labels { Labels }
 import ./page/scores
@@ -83,6 +83,14 @@ view Panel(report: Report) {
     <p class="advice">{advice(report)}</p>
     <div class="drawer" class.folded={not stage.shows_table}>
       <Tally accounts={report.accounts}/>
+      // A disabled button would lose the focus, and with it the keyboard's shortcuts.
+      <button
+        class="stick"
+        aria-disabled={not report.has_dynamite}
+        on.click={if report.has_dynamite { stage.offer_dynamite() }}
+      >
+        if report.has_dynamite { "Dynamite" } else { "No dynamite left" }
+      </button>
     </div>
   </section>
   match stage.notice {
@@ -92,17 +100,31 @@ view Panel(report: Report) {
       on.start={stage.start_shift()}
       on.close={stage.close_notice()}
     />
+    some(:dynamite) => <Dynamite
+      jams={report.jams}
+      on.read={stage.send(:look_around)}
+      on.choose={stage.blast(value)}
+      on.close={stage.close_notice()}
+    />
     some(:shift_over(score)) => <ShiftIsOver
       score={score}
       on.read={stage.send(:look_around)}
       on.start={stage.start_shift()}
       on.close={stage.close_notice()}
     />
-    some(:dynamite) | none => {}
+    none => {}
   }
 }
 
 fn advice(report: Report) -> Text {
+  if report.is_fuse_lit {
+    return if report.is_paused {
+      "The fuse is lit. Press Resume (▷) to set it off."
+    } else {
+      "The fuse is lit. Stand back!"
+    }
+  }
+
   if report.is_paused { return "The river is paused. Press Resume (▷) to go on." }
   if report.is_crew_driving { return "The crew is driving. Touch anything to take over." }
   if report.aim is some(aim) {

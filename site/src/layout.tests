@@ -298,6 +298,37 @@ test "a shift's notices and their buttons are in sight without scrolling" {
   expect_whole_notice(tab, Screen.all)
 }
 
+fn expect_stick_in_sight(tab: BrowserTab, screen: Screen) {
+  screen.show(tab)
+  if screen.folds() {
+    expect not tab.is_visible(css(".stick"))
+    tab.tap("Show the table")
+  }
+
+  (stick, holder) =
+    (tab.bounding_box(css(".stick")), if screen.folds() { ".drawer" } else { ".panel" })
+  expect screen.holds(stick) and is_inside(stick, tab.bounding_box(css(holder)))
+  expect stick.height >= 32.0 and not tab.overflows_horizontally(css(".stick"))
+  expect covered_by(stick, tab.bounding_boxes(css(".panel header > *, .advice, .tally"))) == []
+  if screen.folds() { tab.tap("Hide the table") }
+  expect covered_by(tab.bounding_box(css(".panel")), tab.bounding_boxes(css(".sign"))) == []
+}
+
+test "the dynamite's notice needs no scrolling, and its button is whole and hides nothing, spent or not" {
+  set_time_limit(40m)
+  tab = open_valley(has_touch_screen: true)
+  start_shift(tab)
+  tab.press("p")
+  for screen in Screen.all { expect_stick_in_sight(tab, screen) }
+  tab.tap("Dynamite")
+  expect_whole_notice(tab, Screen.all)
+
+  // The pause holds the fuse, so the advice is now at its longest.
+  tab.tap("Devil's Gorge")
+  for screen in Screen.all { expect_stick_in_sight(tab, screen) }
+  expect tab.texts(css(".stick")) == ["No dynamite left"]
+}
+
 test "Help needs no scrolling on a desktop or a tablet, and doesn't spill sideways on a phone" {
   set_time_limit(40m)
   tab = open_valley()

@@ -5,8 +5,9 @@ import graphics { Frame, RenderPass, Texture }
 import shading { Camera2d, black, noise, rgba, transparent }
 import ../river/bed { Bed }
 import ../river/map
-import ../river/narrows
+import ../river/narrows { Narrows }
 import ../valley/drift { Drifter }
+import ../valley/valley { Valley }
 import ../visit/preview { Target }
 import ../visit/visit { Visit }
 import ./forest
@@ -22,11 +23,21 @@ import ./works
 
 // All that stays on the GPU from frame to frame.
 pub type Scene {
-  bed: Texture,
+  ground: Ground,
   banked: gpu.Buffer<logs.Banked>,
-  rocks: gpu.Buffer<narrows.Rock>,
   forest: gpu.Buffer<forest.Prop>,
   river: RiverLogs,
+}
+
+// This only changes when a narrows is blasted.
+type Ground { bed: Texture, rocks: gpu.Buffer<narrows.Rock>, blasted: Narrows? }
+
+fn Ground.of(valley: Valley) -> Ground {
+  Ground {
+    bed: picture_of(valley.bed),
+    rocks: gpu.Buffer.of(narrows.standing_rocks(valley.blasted)),
+    blasted: valley.blasted,
+  }
 }
 
 // Sending the river's logs to the GPU is the costliest part of a frame, so it's only done when
@@ -55,9 +66,8 @@ fn RiverLogs.of(visit: Visit) -> RiverLogs {
 pub fn Scene.new(visit: Visit) -> Scene {
   valley = visit.valley
   Scene {
-    bed: picture_of(valley.bed),
+    ground: Ground.of(valley),
     banked: logs.tops_of(valley.piles),
-    rocks: gpu.Buffer.of(narrows.rocks),
     forest: forest.plant(valley),
     river: RiverLogs.of(visit),
   }
@@ -74,6 +84,7 @@ fn picture_of(river: Bed) -> Texture {
 }
 
 pub fn Scene.draw(edit self, canvas: HTMLCanvasElement, camera: Camera2d, visit: Visit) {
+  if @ground.blasted != visit.valley.blasted { @ground = Ground.of(visit.valley) }
   if @river.stamp != Stamp.of(visit) { @river = RiverLogs.of(visit) }
 
   valley = visit.valley
@@ -96,7 +107,7 @@ pub fn Scene.draw(edit self, canvas: HTMLCanvasElement, camera: Camera2d, visit:
     works.draw_dams(edit pass, valley.waters, view)
     works.draw_booms(edit pass, valley.booms, view)
     jams.draw_logs(edit pass, @river.jammed, view)
-    jams.draw_rocks(edit pass, @rocks, view)
+    jams.draw_rocks(edit pass, @ground.rocks, view)
     sawmills.draw(edit pass, valley.outputs, view)
     sky.draw(edit pass, view)
     if visit.release is some(release) { marks.draw_release(edit pass, release, view) }
@@ -107,7 +118,7 @@ pub fn Scene.draw(edit self, canvas: HTMLCanvasElement, camera: Camera2d, visit:
 fn Scene.draw_ground(self, edit pass: RenderPass, swells: Texture, view: View) {
   pass.fill(pixel => {
     at = pixel.position_2d()
-    cell = @bed.sample(land.onto_map(at) / map.size)
+    cell = @ground.bed.sample(land.onto_map(at) / map.size)
     swell = swells.sample(at / map.size).r
     shore = cell.r + noise(at / 9) * 2 - 2.5 - swell * 4
     wetness = view.cover(shore)

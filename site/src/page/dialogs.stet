@@ -1,10 +1,13 @@
-// The instructions, and the notices about a shift and at the end of a drive.
+// The instructions, and the notices about a shift, about the dynamite and at the end of a drive.
 import widgets/dialog { Dialog }
 import widgets/shortcuts
+import ../river/narrows { Narrows }
 import ../rules/ledger { Account }
 import ../rules/score { Score, crew_mark, hint_price }
+import ../visit/report { JamReport }
 import ./keys
 import ./scores { TodaysBoard }
+import ./signs { logs }
 import ./tally { percent_home }
 
 // The page doesn't hear what's done in a dialog, so `on.read` reports each press, key and scroll.
@@ -38,6 +41,10 @@ pub view Help(on.read, on.close) {
     <p>
       <b>"Click or drag a boom"</b>
       " to swing it. It turns logs toward its mill, and its sorters let other brands through. A rush swamps them, so swing it in, or just far enough to skim off its own color."
+    </p>
+    <p>
+      <b>"Dynamite"</b>
+      " blows up the rocks of one narrows, so that it can't jam again. There's one stick each spring."
     </p>
     <p>
       <b>"Take a shift"</b>
@@ -91,6 +98,30 @@ pub view ShiftIsOver(score: Score, on.read, on.start, on.close) {
       <button on.click={on.close()}>"Back to the river"</button>
       <button class="primary" on.click={on.start()}>"Another shift"</button>
     </footer>
+  </Modal>
+}
+
+// The heading takes the focus, so that a second press of Enter doesn't spend the stick.
+pub view Dynamite(jams: List<JamReport>, on.read, on.choose: Narrows, on.close) {
+  <Modal title="One stick of dynamite" shape="brief" on.read={on.read()} on.close={on.close()}>
+    <h2 tabindex="-1" autofocus>"One stick of dynamite"</h2>
+    <p>
+      "It blows up all the rocks of one narrows, and frees any jam on them. No log will lodge there for the rest of this spring. It costs no points, but there's only one, so choose well."
+    </p>
+    <div class="choices">
+      for place in Narrows.all {
+        <div>
+          <button class="primary" on.click={on.choose(place)}>{place.title}</button>
+          <small>
+            match jams.first_where(jam => jam.place == place) {
+              some(jam) => "Frees {logs(jam.count)}"
+              none => "No jam just now"
+            }
+          </small>
+        </div>
+      }
+    </div>
+    <footer><button on.click={on.close()}>"Not now"</button></footer>
   </Modal>
 }
 

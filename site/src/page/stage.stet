@@ -6,6 +6,7 @@ import shading { Vec2, vec2 }
 import extra/gestures { Motion }
 import extra/zoomable/buttons { Buttons }
 import ../draw/scene { Scene }
+import ../river/narrows { Narrows }
 import ../valley/booms { BoomId }
 import ../valley/opening
 import ../visit/report { Report }
@@ -44,6 +45,10 @@ fn show(shown: Notice?, command: Command) {
 pub fn open_help() { show(:help, :open_help) }
 
 pub fn offer_shift() { show(:offer, :offer_shift) }
+
+pub fn offer_dynamite() { show(:dynamite, :offer_dynamite) }
+
+pub fn blast(place: Narrows) { show(none, :blast(place)) }
 
 pub fn close_notice() { show(none, :close_notice) }
 

@@ -1,0 +1,184 @@
+// The dynamite on the page. Whole shifts and springs are slow here, so visit/dynamite.tests has
+// more.
+import test_tabs { BrowserTab, TestColor, css, role }
+import ./looking {
+  Reading, color_at, figures, is_crew_driving, keep_awake, look, next_frame, numbers_in,
+  open_valley, pass_time, start_shift,
+}
+import ./river/narrows { Narrows, rocks }
+import ./valley/opening
+import ./visit/visit { Visit }
+
+with test_tabs
+
+fn stick(tab: BrowserTab) -> Text { tab.texts(css(".stick"))[0] }
+
+fn has_notice(tab: BrowserTab) -> Bool { tab.count(css("dialog")) > 0 }
+
+fn is_jammed(tab: BrowserTab, place: Narrows) -> Bool { tab.is_visible(css(".sign.{place.name}")) }
+
+// This leaves the river paused.
+fn clear(tab: BrowserTab, place: Narrows) {
+  tab.click("Pause")
+  for _ in 0..2 {
+    tab.click(css(".sign.{place.name}"))
+    next_frame(tab)
+  }
+}
+
+fn blast(tab: BrowserTab, place: Narrows) {
+  tab.click("Dynamite")
+  tab.click(role(:button, place.title))
+  next_frame(tab)
+}
+
+fn is_stone(c: TestColor) -> Bool { (c.r - c.b).abs() < 25 and (c.r - c.g).abs() < 15 }
+
+// Which narrows each rock in the picture belongs to, at the opening view.
+fn rocks_in_picture(tab: BrowserTab) -> List<Narrows> {
+  look(tab)
+  rocks.filter(rock => is_stone(color_at(tab, rock.at))).map(rock => rock.narrows)
+}
+
+test "a shift that blasts the gorge scores more, and the next has all its rocks and a stick" {
+  set_time_limit(40m)
+  tab = open_valley()
+  start_shift(tab)
+  clear(tab, :gorge)
+  expect numbers_in(tab, ".score") == [-200] and stick(tab) == "Dynamite"
+  tab.click("Dynamite")
+  expect tab.texts(css(".choices button")) == ["The Needle", "Hogback Ledge", "Devil's Gorge"]
+  jammed = numbers_in(tab, ".sign .count").map(count => "Frees {count.with_commas()} logs")
+  expect tab.texts(css(".choices small")) == jammed + ["No jam just now"]
+  tab.click(role(:button, "Devil's Gorge"))
+  next_frame(tab)
+  expect numbers_in(tab, ".score") == [-200] and stick(tab) == "No dynamite left"
+  expect not has_notice(tab)
+
+  tab.click(role(:button, "Resume"))
+  for _ in 0..18 {
+    keep_awake(tab, 10s)
+    expect Narrows.all.filter(place => is_jammed(tab, place)) == [:needle, :hogback]
+  }
+
+  expect 9500 <= numbers_in(tab, "dialog h2")[0] <= 12_000
+  expect rocks_in_picture(tab) == [:needle, :needle, :hogback, :hogback]
+
+  tab.click("Another shift")
+  expect rocks_in_picture(tab).size == 7 and is_jammed(tab, :gorge) and stick(tab) == "Dynamite"
+}
+
+type WayOut = button | escape | press_outside
+
+test "the notice holds the river and the clock, and closing it in any way spends nothing" {
+  set_time_limit(40m)
+  tab = open_valley()
+  start_shift(tab)
+  pass_time(tab, 29750ms)
+  before = figures(tab)
+  for way_out in WayOut.all {
+    tab.press_in("Dynamite", "enter")
+    tab.press("enter")
+    pass_time(tab, 40s)
+    expect tab.is_visible("One stick of dynamite")
+    match way_out {
+      :button => tab.click("Not now")
+      :escape => tab.press("escape")
+      :press_outside => {
+        tab.point_at(css("dialog"), -50.0, 50.0)
+        tab.pointer_down()
+        tab.pointer_up()
+      }
+    }
+
+    expect not has_notice(tab) and tab.texts(css(".clock")) == ["2:30"] and figures(tab) == before
+  }
+
+  pass_time(tab, 2s)
+  expect stick(tab) == "Dynamite" and tab.texts(css(".clock")) == ["2:28"]
+}
+
+test "the tidying closes the notice and spends nothing, and after a blast it brings nothing back" {
+  set_time_limit(40m)
+  tab = open_valley()
+  tab.click("Dynamite")
+  for reading in Reading.all {
+    pass_time(tab, 65s)
+    reading.touch(tab)
+  }
+
+  pass_time(tab, 119s)
+  expect has_notice(tab)
+  pass_time(tab, 1500ms)
+  expect not has_notice(tab) and is_crew_driving(tab) and stick(tab) == "Dynamite"
+  expect rocks_in_picture(tab).size == 7
+
+  clear(tab, :needle)
+  blast(tab, :needle)
+  pass_time(tab, 60s)
+  tab.lose_gpu()
+  pass_time(tab, 75s)
+  expect is_crew_driving(tab) and stick(tab) == "No dynamite left" and not is_jammed(tab, :needle)
+  expect rocks_in_picture(tab) == [:hogback, :hogback, :gorge, :gorge, :gorge]
+}
+
+test "a jammed narrows lights up, and goes off for no points once the river is running" {
+  set_time_limit(40m)
+  tab = open_valley()
+  start_shift(tab)
+  tab.click("Pause")
+  blast(tab, :gorge)
+  jammed = numbers_in(tab, ".gorge .count")[0]
+  expect tab.texts(css(".advice")) == ["The fuse is lit. Press Resume (▷) to set it off."]
+  expect numbers_in(tab, ".aim") == [jammed] and stick(tab) == "No dynamite left"
+
+  tab.click(role(:button, "Resume"))
+  next_frame(tab)
+  expect tab.texts(css(".advice")) == ["The fuse is lit. Stand back!"]
+  expect numbers_in(tab, ".aim") == numbers_in(tab, ".gorge .count")
+
+  // The jam grows until the fuse has burned down, so this follows the page's river that far.
+  var visit = Visit(opening.under_way(1))
+  visit.run_frame([:start_shift, :tap_key_log(:gorge)], 0.25)
+  for _ in 0..2 { visit.run_frame([], 0.25) }
+  next_frame(tab)
+  expect numbers_in(tab, ".release")[0] == visit.preview?.count() and not is_jammed(tab, :gorge)
+  expect numbers_in(tab, ".score") == [figures(tab).sum(row => row[3])]
+}
+
+// The keyboard gets there by Tab alone.
+type Hand = keyboard | finger
+
+fn Hand.press(self, tab: BrowserTab, target: Str) {
+  if self is :finger {
+    tab.tap(target)
+  } else {
+    for _ in 0..40 {
+      if not tab.is_focused(target) { tab.press("tab") }
+    }
+
+    expect tab.is_focused(target)
+    tab.press("enter")
+  }
+
+  next_frame(tab)
+}
+
+test "the keyboard alone can blast, as can a finger on a phone, and giving up brings nothing back" {
+  set_time_limit(40m)
+  (hand, sign) = (each(Hand.all), css(".sign.hogback"))
+  tab = if hand is :finger { open_valley(667, 375, has_touch_screen: true) } else { open_valley() }
+  for target in ["Take a shift", "Start", role(:button, "Pause"), sign, sign] {
+    hand.press(tab, target)
+  }
+
+  if hand is :finger { hand.press(tab, "Show the table") }
+  for target in ["Dynamite", role(:button, "Hogback Ledge")] { hand.press(tab, target) }
+  if hand is :keyboard { expect tab.is_focused("No dynamite left") }
+
+  for target in ["Give up", role(:button, "Resume"), "No dynamite left"] { hand.press(tab, target) }
+  expect not has_notice(tab) and tab.is_visible("Take a shift")
+  tab.resize(960, 540)
+  pass_time(tab, 5s)
+  expect rocks_in_picture(tab) == [:needle, :needle, :gorge, :gorge, :gorge]
+}
