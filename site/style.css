@@ -79,4 +79,6 @@ canvas.aiming { cursor: pointer; }
   }
   .drawer .stick { position: static; width: 100%; margin-top: 0.3em; }
   .drawer.folded { display: none; }
+  /* It lies over two of the narrows, and would hide their blasts. */
+  .drawer.faded { opacity: 0.15; }
 }

@@ -51,6 +51,7 @@ view Page() {
 view Panel(report: Report) {
   live pause_label = if report.is_paused { "Resume" } else { "Pause" }
   live fold_label = if stage.shows_table { "Hide the table" } else { "Show the table" }
+  live is_blasting = report.is_bursting or (report.is_fuse_lit and not report.is_paused)
 
   <section class="panel">
     <header>
@@ -81,7 +82,7 @@ view Panel(report: Report) {
       </button>
     </header>
     <p class="advice">{advice(report)}</p>
-    <div class="drawer" class.folded={not stage.shows_table}>
+    <div class="drawer" class.folded={not stage.shows_table} class.faded={@is_blasting}>
       <Tally accounts={report.accounts}/>
       // A disabled button would lose the focus, and with it the keyboard's shortcuts.
       <button

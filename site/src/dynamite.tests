@@ -1,8 +1,9 @@
 // The dynamite on the page. Whole shifts and springs are slow here, so visit/dynamite.tests has
 // more.
-import test_tabs { BrowserTab, TestColor, css, role }
+import shading { vec2 }
+import test_tabs { BrowserTab, TestColor, css, role, wait }
 import ./looking {
-  Reading, color_at, figures, is_crew_driving, keep_awake, look, next_frame, numbers_in,
+  Reading, color_at, count_near, figures, is_crew_driving, keep_awake, look, next_frame, numbers_in,
   open_valley, pass_time, start_shift,
 }
 import ./river/narrows { Narrows, rocks }
@@ -66,6 +67,26 @@ test "a shift that blasts the gorge scores more, and the next has all its rocks 
 
   tab.click("Another shift")
   expect rocks_in_picture(tab).size == 7 and is_jammed(tab, :gorge) and stick(tab) == "Dynamite"
+}
+
+fn is_flame(c: TestColor) -> Bool { c.r > 220 and c.r > c.g + 40 and c.b < 110 }
+
+test "a blast bursts over its own narrows and lights the whole map, and clears even in a pause" {
+  set_time_limit(40m)
+  (tab, far_woods) = (open_valley(), vec2(1560, 440))
+  (needle, gorge) = (rocks[0].at, rocks[4].at)
+  clear(tab, :gorge)
+  blast(tab, :gorge)
+  tab.set_gpu_drawing(true)
+  wait(250ms)
+  expect count_near(tab, gorge, is_flame, apart: 20) > 6
+  expect count_near(tab, needle, is_flame, apart: 40) == 0
+  in_the_flash = color_at(tab, far_woods)
+
+  pass_time(tab, 3s)
+  look(tab)
+  expect count_near(tab, gorge, is_flame, apart: 20) == 0
+  expect in_the_flash.b > color_at(tab, far_woods).b + 25
 }
 
 type WayOut = button | escape | press_outside
@@ -175,6 +196,10 @@ test "the keyboard alone can blast, as can a finger on a phone, and giving up br
   if hand is :finger { hand.press(tab, "Show the table") }
   for target in ["Dynamite", role(:button, "Hogback Ledge")] { hand.press(tab, target) }
   if hand is :keyboard { expect tab.is_focused("No dynamite left") }
+  for is_bursting in [true, false] {
+    expect tab.count(css(".drawer.faded")) == Int(is_bursting)
+    pass_time(tab, 3s)
+  }
 
   for target in ["Give up", role(:button, "Resume"), "No dynamite left"] { hand.press(tab, target) }
   expect not has_notice(tab) and tab.is_visible("Take a shift")

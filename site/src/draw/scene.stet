@@ -10,6 +10,7 @@ import ../valley/drift { Drifter }
 import ../valley/valley { Valley }
 import ../visit/preview { Target }
 import ../visit/visit { Visit }
+import ./burst
 import ./forest
 import ./jams
 import ./land
@@ -111,6 +112,10 @@ pub fn Scene.draw(edit self, canvas: HTMLCanvasElement, camera: Camera2d, visit:
     sawmills.draw(edit pass, valley.outputs, view)
     sky.draw(edit pass, view)
     if visit.release is some(release) { marks.draw_release(edit pass, release, view) }
+    if visit.bursting() is some(place) {
+      burst.draw(edit pass, place, visit.seconds_since_blast, view)
+    }
+
     if visit.preview is some(shown) { marks.draw_preview(edit pass, shown, view) }
   })
 }

@@ -28,6 +28,7 @@ pub data Report {
   shift: ShiftReport?,
   has_dynamite: Bool,
   is_fuse_lit: Bool,
+  is_bursting: Bool,
   is_paused: Bool,
   is_crew_driving: Bool,
   is_done: Bool,
@@ -62,6 +63,7 @@ pub fn Report.of(visit: Visit) -> Report {
     shift: ShiftReport.of(visit),
     has_dynamite: visit.has_dynamite(),
     is_fuse_lit: visit.fuse is not none,
+    is_bursting: visit.bursting() is not none,
     is_paused: visit.is_paused,
     is_crew_driving: visit.is_crew_driving(),
     is_done: visit.valley.is_done(),

@@ -48,6 +48,8 @@ pub data Fuse { place: Narrows, due: Int }
 // This is long enough to see which logs are about to come free.
 const fuse_steps = steps_per_second / 2
 
+pub const burst_seconds: F32 = 3
+
 // The crew takes over when the visitor has done nothing for this long, and then acts this often.
 const handover_steps = 20 * steps_per_second
 const crew_interval = 5 * steps_per_second / 2
@@ -97,6 +99,11 @@ pub fn Visit.new(take valley: Valley) -> Visit { Visit { valley } }
 fn Visit.stands_still(self) -> Bool { @is_paused or @notice is not none }
 
 pub fn Visit.has_dynamite(self) -> Bool { @fuse is none and @valley.blasted is none }
+
+// A burst plays out even during a pause, so that it never hangs over the map.
+pub fn Visit.bursting(self) -> Narrows? {
+  if @seconds_since_blast < burst_seconds { @valley.blasted } else { none }
+}
 
 // While this is true, the page keeps to its opening view.
 pub fn Visit.is_deserted(self) -> Bool { @untouched_seconds >= tidying_seconds }
