@@ -63,7 +63,7 @@ choice spends nothing.
 
 - **Choosing a narrows** blows up all of its rocks, even during a pause, and leaves open water. No
   log lodges there for the rest of the spring. The other narrows keep their rocks.
-- **A jam goes with its rock.** The notice says how many logs that would free. No log comes free
+- **A jam goes with its rock.** The notice says how many logs each narrows holds. None comes free
   unseen, so unless the whole jam is already lit, a fuse burns for half a second of river and lights
   it up. That isn't a hint, and costs nothing. A pause or a notice holds the fuse with the river.
 - **Once it's spent,** the button reads "No dynamite left", and does nothing. A new spring or shift

@@ -60,10 +60,14 @@ canvas.aiming { cursor: pointer; }
   .panel { bottom: auto; top: 0.7em; width: 100%; }
 }
 
-/* The title makes room for a shift's clock, score and button, and the table for the dynamite. */
+/* In a small window, the table's rows close up to make room for the dynamite. */
+@media (max-width: 600px), (max-height: 600px) {
+  .tally :is(th, td) { padding: 0; }
+}
+
+/* The title makes room for a shift's clock, score and button. */
 @media (max-width: 600px) and (orientation: portrait) {
   .panel h1 { flex: 0 1 5.8em; font-size: 1.25em; line-height: 1.1; }
-  .tally :is(th, td) { padding: 0; }
 }
 
 /* On a phone that's held sideways, the panel fits in the woods below Loon Brook. The table unfolds

@@ -49,8 +49,7 @@ test "a shift that blasts the gorge scores more, and the next has all its rocks 
   expect numbers_in(tab, ".score") == [-200] and stick(tab) == "Dynamite"
   tab.click("Dynamite")
   expect tab.texts(css(".choices button")) == ["The Needle", "Hogback Ledge", "Devil's Gorge"]
-  jammed = numbers_in(tab, ".sign .count").map(count => "Frees {count.with_commas()} logs")
-  expect tab.texts(css(".choices small")) == jammed + ["No jam just now"]
+  expect tab.texts(css(".choices small")) == tab.texts(css(".sign .count")) + ["No jam just now"]
   tab.click(role(:button, "Devil's Gorge"))
   next_frame(tab)
   expect numbers_in(tab, ".score") == [-200] and stick(tab) == "No dynamite left"

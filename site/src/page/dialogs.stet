@@ -114,7 +114,7 @@ pub view Dynamite(jams: List<JamReport>, on.read, on.choose: Narrows, on.close) 
           <button class="primary" on.click={on.choose(place)}>{place.title}</button>
           <small>
             match jams.first_where(jam => jam.place == place) {
-              some(jam) => "Frees {logs(jam.count)}"
+              some(jam) => "{logs(jam.count)} jammed"
               none => "No jam just now"
             }
           </small>
