@@ -2,8 +2,8 @@
 import shading { vec2 }
 import test_tabs { BrowserTab, css, role, wait }
 import ./looking {
-  Reading, click_here, figures, is_crew_driving, keep_awake, mill_signs, next_frame, open_valley,
-  pass_time, point_at, start_shift, view_of,
+  Reading, click_here, figures, is_crew_driving, keep_awake, mill_signs, next_frame, numbers_in,
+  open_valley, pass_time, point_at, start_shift, view_of,
 }
 
 with test_tabs
@@ -53,6 +53,36 @@ test "a shift starts afresh at the opening view, and at 0:00 a notice holds the 
   point_at(tab, vec2(1075, 275))
   next_frame(tab)
   expect tab.is_visible(css(".aim"))
+}
+
+test "a visitor who's still clicking at 0:00 doesn't close the score's notice, and each press is a touch" {
+  set_time_limit(40m)
+  (tab, woods) = (open_valley(), vec2(1800, 100))
+  start_shift(tab)
+  keep_awake(tab, 177750ms)
+  point_at(tab, woods)
+  expect clock_and_score(tab)[0] == "0:02"
+
+  var at_the_end: (List<List<Int>>, List<Text>, List<(F64, F64)>)? = none
+  for _ in 0..10 {
+    click_here(tab)
+    next_frame(tab)
+    if clock_and_score(tab)[0] != "0:00" { continue }
+    on_the_map = (figures(tab), tab.texts(css(".sign")), view_of(tab))
+    if at_the_end is none { at_the_end = on_the_map }
+    expect tab.is_visible("Your shift scored 7,062") and on_the_map == at_the_end
+  }
+
+  pass_time(tab, 100s)
+  click_here(tab)
+  pass_time(tab, 100s)
+  expect tab.is_visible("Your shift scored 7,062") and figures(tab) == at_the_end?.0
+  expect numbers_in(tab, ".board td:nth-child(2)") == [7062]
+
+  tab.press("escape")
+  next_frame(tab)
+  expect tab.count(css("dialog")) == 0 and numbers_in(tab, ".best") == [7062]
+  expect tab.stored(:local, "board")?.split_text("7062").list().size == 2
 }
 
 test "a sign gives its hint's price beforehand, and charges once, and only in a shift" {

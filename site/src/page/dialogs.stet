@@ -1,5 +1,5 @@
 // The instructions, and the notices about a shift, about the dynamite and at the end of a drive.
-import widgets/dialog { Dialog }
+import widgets/dialog { AlertDialog, Dialog }
 import widgets/shortcuts
 import ../river/narrows { Narrows }
 import ../rules/ledger { Account }
@@ -76,11 +76,18 @@ pub view Offer(on.read, on.start, on.close) {
   </Modal>
 }
 
-// It opens while the visitor is busy, so the heading takes the focus, and a stray key does nothing.
+// It opens while the visitor is busy, so a stray key or a press outside it is only a touch.
 pub view ShiftIsOver(score: Score, on.read, on.start, on.close) {
   live verb = if score.beats_crew() { "is" } else { "isn't" }
 
-  <Modal title="Your shift is over" shape="brief" on.read={on.read()} on.close={on.close()}>
+  <AlertDialog
+    aria-label="Your shift is over"
+    class="brief"
+    on.pointerdown={on.read()}
+    on.keydown={on.read()}
+    on.wheel={on.read()}
+    on.close={on.close()}
+  >
     <h2 tabindex="-1" autofocus>"Your shift scored {score.total().with_commas()}"</h2>
     <p class="verdict">"That {@verb} above the crew's mark of {crew_mark.with_commas()}."</p>
     <div class="outcome">
@@ -98,7 +105,7 @@ pub view ShiftIsOver(score: Score, on.read, on.start, on.close) {
       <button on.click={on.close()}>"Back to the river"</button>
       <button class="primary" on.click={on.start()}>"Another shift"</button>
     </footer>
-  </Modal>
+  </AlertDialog>
 }
 
 // The heading takes the focus, so that a second press of Enter doesn't spend the stick.
