@@ -12,12 +12,14 @@ import ./page/stage { Stage }
 import ./page/tally { Tally }
 import ./rules/board { Board }
 import ./rules/drive { Drive }
+import ./valley/valley { Valley }
 import ./visit/crew
 import ./visit/report { Report }
 import ./visit/visit { Visit }
 
 // No handler can go around what's proved of a frame.
 claim never uses Drive.pluck except [Visit.run_frame]
+claim never uses Valley.blast except [Visit.run_frame]
 claim never uses crew.orders except [Visit.let_crew_act]
 claim never uses scores.record except [stage.play]
 claim never uses Board.add except [scores.save]

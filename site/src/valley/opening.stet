@@ -14,6 +14,7 @@ pub const head_start_steps = 6 * steps_per_second
 // then runs for long enough that it jams by itself.
 pub fn under_way(seed: Int) -> Valley {
   claim result.steps == head_start_steps
+  claim result.blasted is none
 
   var valley = Valley(seed)
   (needle, hogback, gorge) =

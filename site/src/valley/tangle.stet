@@ -43,8 +43,15 @@ pub fn Tangle.new() -> Tangle {
 
 pub fn Tangle.covers(self, cell: Size) -> Bool { @heaps[cell] is not none }
 
+// No log is jammed on any of a narrows' rocks.
+pub spec fn is_clear(jams: [Jam], place: Narrows) -> Bool {
+  every k, jam in jams { rocks.get(k)?.narrows != place or jam.slots.is_empty() }
+}
+
 // The rock that a narrows is jammed on. Once it has a jam, logs glance off its other rocks.
 pub fn jammed_rock(drive: Drive, place: Narrows) -> Size? {
+  claim (result is none) == is_clear(drive.jams, place)
+
   for k, rock in rocks {
     if rock.narrows == place and not drive.jams[k].slots.is_empty() { return k }
   }

@@ -42,9 +42,7 @@ pub type Valley {
   // The logs that lie in a jam are the ones that the Drive has there.
   claim tangle.mirrors(@tangle.lodged, @drive.jams)
   // No log is ever jammed on a rock that has been blown up.
-  claim @drive.jams.size == rocks.size and every k, rock in rocks {
-    if rock.narrows == @blasted { @drive.jams[k].slots.is_empty() }
-  }
+  claim if @blasted is some(place) { tangle.is_clear(@drive.jams, place) }
 
 pub fn Valley.new(seed: Int, cut: Size = logs_per_owner) -> Valley {
   var rng = random.new(seed), drive = Drive(rocks.size), all_piles = List<Pile>()
@@ -108,7 +106,8 @@ pub fn Valley.pluck(edit self, rock: Size, slot: Size) -> Size {
 
 // Leaves open water where a narrows' rocks stood. Any jam has to be off them first.
 pub fn Valley.blast(edit self, place: Narrows) {
-  proved require @blasted is none and tangle.jammed_rock(@drive, place) is none
+  proved require @blasted is none and tangle.is_clear(@drive.jams, place)
+  claim identical(self, Valley { ..old self, blasted: place, bed: @bed })
 
   (@blasted, @bed) = (place, Bed(blasted: place))
 }
@@ -133,6 +132,7 @@ pub spec fn is_drift(before: [Timber], after: [Timber]) -> Bool {
 }
 
 pub fn Valley.step(edit self) {
+  claim @blasted == old @blasted
   claim is_drift(old @drive.ledger.logs, @drive.ledger.logs)
 
   @steps += 1

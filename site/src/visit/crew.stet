@@ -13,6 +13,7 @@ import ./visit { Command }
 
 pub fn orders(valley: Valley, preview: Preview?) -> List<Command> {
   claim not result.has(:start_shift)
+  claim every command in result { command is not :blast(_) }
 
   var commands = List<Command>()
   if dam_to_open(valley) is some(owner) { commands.push(:toggle_dam(owner)) }

@@ -8,6 +8,7 @@ import ../rules/score { Score }
 import ../valley/booms { BoomId }
 import ../valley/drift { step_seconds, steps_per_second }
 import ../valley/opening
+import ../valley/tangle
 import ../valley/valley { Valley, is_drift }
 import ./crew
 import ./preview { Preview, Target }
@@ -128,6 +129,27 @@ spec fn is_lit(seen: Preview?, rock: Size, slot: Size) -> Bool {
   seen is some(shown) and shown.target.rock == rock and shown.is_freed.get(slot) == true
 }
 
+// The narrows that this spring's stick was spent on, whether or not it has gone off yet.
+spec fn Visit.chosen(self) -> Narrows? {
+  if @fuse is some(fuse) { fuse.place } else { @valley.blasted }
+}
+
+// Within a spring, neither the stick nor any rock comes back, and the choice can't be changed.
+spec fn keeps_blast(before: Visit, after: Visit) -> Bool {
+  after.spring != before.spring
+    or ((before.chosen() is none or after.chosen() == before.chosen())
+      and (before.valley.blasted is none or after.valley.blasted == before.valley.blasted))
+}
+
+// A stick that's spent was spent earlier in the same spring, or else by one of these commands.
+spec fn is_spent_by(commands: [Command], before: Visit, after: Visit) -> Bool {
+  if after.chosen() is some(place) {
+    (after.spring == before.spring and before.chosen() == place) or commands.has(:blast(place))
+  } else {
+    true
+  }
+}
+
 spec fn Visit.has_finished_with(self, score: Score) -> Bool {
   @shift is none
     and steps_run(@valley) == 180 * steps_per_second
@@ -137,7 +159,14 @@ spec fn Visit.has_finished_with(self, score: Score) -> Bool {
 spec fn opens_notice(command: Command) -> Bool { command is :open_help | :offer_shift }
 
 spec fn is_idle(command: Command) -> Bool {
-  opens_notice(command) or command is :look_around | :hover(_, _)
+  opens_notice(command) or command is :offer_dynamite | :look_around | :hover(_, _)
+}
+
+// A notice is open once these commands have been obeyed, if they're all idle.
+spec fn Visit.is_held_by(self, commands: [Command]) -> Bool {
+  @notice is not none
+    or commands.any(opens_notice)
+    or (@has_dynamite() and commands.has(:offer_dynamite))
 }
 
 // The commands go first, so that a jam can't grow between a preview and its pluck. If a shift
@@ -153,6 +182,10 @@ pub fn Visit.run_frame(edit self, commands: [Command], seconds: F32) -> ignorabl
 
   claim keeps_logs(old self, self)
 
+  // At most one narrows is blasted in a spring, and only the one that a visitor chose.
+  claim keeps_blast(old self, self)
+  claim is_spent_by(commands, old self, self)
+
   // Each touch starts the two minutes again, and nothing else does, not even a new spring. When
   // they're up, the river is running and the crew is driving.
   claim identical(
@@ -165,8 +198,7 @@ pub fn Visit.run_frame(edit self, commands: [Command], seconds: F32) -> ignorabl
 
   // Under a notice or a pause, nothing changes unless the visitor changes it. That includes the
   // frame that opens the notice, and the one that tidies up.
-  claim if commands.all(is_idle)
-      and (old @is_paused or old @notice is not none or commands.any(opens_notice)) {
+  claim if commands.all(is_idle) and (old @is_paused or (old self).is_held_by(commands)) {
     identical(@valley, old @valley)
   }
 
@@ -229,6 +261,7 @@ fn Visit.step(edit self) {
   claim @spring == old @spring
     and is_drift(old @valley.drive.ledger.logs, @valley.drive.ledger.logs)
   claim identical(@untouched_seconds, old @untouched_seconds)
+  claim @fuse == old @fuse and @valley.blasted == old @valley.blasted
 
   // A step takes a shift's clock down by one, and at 0:00 its notice has its score.
   claim match old @shift {
@@ -260,6 +293,7 @@ fn Visit.step(edit self) {
 fn Visit.let_crew_act(edit self) {
   proved require @shift is none
   claim @shift is none
+  claim keeps_blast(old self, self) and is_spent_by([], old self, self)
   claim if @notice is some(:shift_over(_)) { @notice == old @notice }
 
   @crew_due = @valley.steps + crew_interval
@@ -271,20 +305,22 @@ fn Visit.obey_all(edit self, commands: [Command]) {
   // A command can use up the preview, but can't make one that nobody has seen.
   claim @preview is none or identical(@preview, old @preview)
   claim keeps_logs(old self, self)
+  claim keeps_blast(old self, self) and is_spent_by(commands, old self, self)
   claim identical(@untouched_seconds, old @untouched_seconds)
   claim if @shift is not none { old @shift is not none or commands.has(:start_shift) }
   claim if @notice is some(:shift_over(_)) { @notice == old @notice }
   claim if commands.all(is_idle) {
     identical(self, Visit { ..old self, aim: @aim, notice: @notice })
-      and (@notice is not none) == (old @notice is not none or commands.any(opens_notice))
+      and (@notice is not none) == (old self).is_held_by(commands)
   }
 
   for k, command in commands {
     invariant @preview is none or identical(@preview, old @preview)
+    invariant keeps_blast(old self, self) and is_spent_by(commands[..k], old self, self)
     invariant if @shift is not none { old @shift is not none or commands[..k].has(:start_shift) }
     invariant if commands.all(is_idle) {
       identical(self, Visit { ..old self, aim: @aim, notice: @notice })
-        and (@notice is not none) == (old @notice is not none or commands[..k].any(opens_notice))
+        and (@notice is not none) == (old self).is_held_by(commands[..k])
     }
 
     @obey(command)
@@ -294,10 +330,26 @@ fn Visit.obey_all(edit self, commands: [Command]) {
 fn Visit.obey(edit self, command: Command) {
   claim @preview is none or identical(@preview, old @preview)
   claim keeps_logs(old self, self)
+  claim keeps_blast(old self, self) and is_spent_by([command], old self, self)
+  claim identical(@untouched_seconds, old @untouched_seconds)
+
+  // A choice spends the stick and closes the notice, and a narrows that has no jam goes at once.
+  claim if command is :blast(place) and old @has_dynamite() {
+    @chosen() == place
+      and @notice is none
+      and (not tangle.is_clear(old @valley.drive.jams, place) or @valley.blasted == place)
+  }
+
+  // The dynamite's notice opens only while there's a stick.
+  claim if command is :offer_dynamite {
+    @notice == if old @has_dynamite() { :dynamite } else { old @notice }
+  }
 
   // A shift starts with nothing left of the crew's work, or of an earlier visitor's.
   claim if command is :start_shift {
     identical(@valley, opening.under_way(opening.first_seed))
+      and @valley.blasted is none
+      and @fuse is none
       and @shift?.hinted.size == 0
       and not @stands_still()
       and @preview is none
@@ -363,6 +415,8 @@ fn Visit.start_shift(edit self) {
 }
 
 fn Visit.light_fuse(edit self, place: Narrows) {
+  proved require @has_dynamite()
+
   (@notice, @fuse) = (none, Fuse { place, due: @valley.steps + fuse_steps })
   @set_off()
   if @fuse is not none { @aim = Aim { target: preview.key_log(@valley, place) } }
@@ -371,6 +425,9 @@ fn Visit.light_fuse(edit self, place: Narrows) {
 // A jam can't outlast its rock, and no log comes free unseen. So the stick waits until its narrows
 // is clear, or the whole jam is being previewed.
 fn Visit.set_off(edit self) {
+  // It costs no hint, and no time.
+  claim identical(@shift, old @shift)
+
   place = @fuse?.place else return
   if @preview?.target == preview.key_log(@valley, place) { @pluck_previewed() }
   if preview.key_log(@valley, place) is none {
