@@ -63,9 +63,9 @@ choice spends nothing.
 
 - **Choosing a narrows** blows up all of its rocks, even during a pause, and leaves open water. No
   log lodges there for the rest of the spring. The other narrows keep their rocks.
-- **A jam goes with its rock.** The notice says how many logs each narrows holds. None comes free
-  unseen, so unless the whole jam is already lit, a fuse burns for half a second of river and lights
-  it up. That isn't a hint, and costs nothing. A pause or a notice holds the fuse with the river.
+- **A jam goes with its rock.** No log comes free unseen, so unless the whole jam is already lit, a
+  fuse burns for half a second of river and lights it up. That isn't a hint, and costs nothing. A
+  pause or a notice holds the fuse with the river, and the panel says that it's lit.
 - **Once it's spent,** the button reads "No dynamite left", and does nothing. A new spring or shift
   brings back the rocks and the stick, and the tidying and "Give up" bring back neither.
 - The crew never uses it.
@@ -73,7 +73,7 @@ choice spends nothing.
 ## Limits
 
 - The keyboard can finish a drive, but it previews and plucks only key logs, and swings a boom only
-  right in or right out. It can't point, so in a shift it pays for each jam that it breaks.
+  right in or right out. It can't point, so in a shift it pays for each jam that it plucks.
 - The crew gets about three logs in four home.
 - A frame counts for a quarter of a second at most. So below four frames a second the river runs
   slow, and the twenty seconds, the two minutes and a shift take longer.
@@ -103,17 +103,23 @@ These hold of the running world, for any commands from a visitor or the crew, in
   next, and has no other way to pluck.
 - Plucking that log frees those logs, and counts them. Just those are put on the water.
 - Within a spring, no log is added, lost or given another brand, and a jammed log stays in its jam
-  unless it was in the last frame's preview.
-- Once the frames since the last touch add up to two minutes, any pause or shift is over, Help and a
-  shift's notices are closed, and the crew is in charge. Each touch starts that count again, and
-  nothing else does.
-- Under Help, a shift's notice or a pause, no log, pond or boom changes while the visitor only
-  points, looks around or does nothing. That includes the frame in which they open Help or press
-  "Take a shift", and the one in which the tidying comes.
-- A shift starts unpaused on the opening river, with no hints, and the crew gives no order in it.
+  unless it was in the last frame's preview. A blast is no exception to any of this.
+- At most one narrows is blasted in a spring, and only one that a visitor's command chose in that
+  spring. Neither the stick nor the blast is undone until another spring or a shift, and no log is
+  ever jammed on a blasted rock.
+- A choice spends the stick and closes the notice, and a narrows that has no jam is blasted at once.
+  That a fuse burns down, and that the rocks leave the river bed and the picture, are only tested.
+- Once the frames since the last touch add up to two minutes, any pause or shift is over, Help and the
+  notices of a shift and of the dynamite are closed, and the crew is in charge. Each touch starts
+  that count again, and nothing else does.
+- Under Help, one of those notices or a pause, no log, rock, pond or boom changes while the visitor
+  only points, looks around or does nothing. That includes the frame in which they open Help or
+  press "Take a shift" or "Dynamite", and the one in which the tidying comes.
+- A shift starts unpaused on the opening river, with no hints, nothing blasted and one stick, and
+  the crew gives no order in it.
 - The score that's reported during a shift is the own logs that are reported for the mills' signs,
   less their strays, less 200 for each jam that has been paid for. A sign's hint adds its jam to
-  those, and no pluck or other command does. That a new jam counts as another is only tested.
+  those, and no pluck, blast or other command does. That a new jam counts as another is only tested.
 - A frame gives a final score only when a shift's river has run just three minutes. It's worked out
   from the mills' counts at that moment, and the shift is then over. The page hands the board only
   such a score, and only once. That it's then added just once, and saved, is only tested.
@@ -147,20 +153,25 @@ or to rest one on a log that has gone, is checked on every call, and panics.
 - That the opening river has nothing milled, that a shift which isn't given up or left does reach
   0:00, and that its clock keeps time at 4 to 144 frames a second. One test checks long drawn runs
   of shifts, hints, pauses and absences against a plain record of the rules.
+- That logs float over where blasted rocks stood, that the other narrows go on jamming, that the
+  crew brings a whole spring in past each blasted narrows, and that the next has its rocks and a
+  stick. The dynamite's button, notice and burst, by mouse, finger and keyboard.
+- That a press outside the score's notice leaves it up, and counts as a touch.
 - What a shift's notices and the board show, and the board after a reload, after local midnight,
   with full storage and with unreadable text.
 - That labels hide no sign or ringed log, and that the table's headings stand apart, at 1440x810,
   1024x768, 844x390, 667x375 and 390x844. In the first four, that every sign is whole, and that the
   panel hides no dam, jam, boom, mill or sign. In all five, that a shift's buttons, clock, score and
-  notices are in sight, and that a mill's sign, where there is one, hides no other sign, dam, jam or
-  boom. Other fonts than the test machine's weren't tried.
+  notices are in sight, as are the dynamite's notice and, unless it's folded away, its button, and
+  that a mill's sign, where there is one, hides no other sign, dam, jam or boom. Other fonts than
+  the test machine's weren't tried.
 - That a drive outlives the loss of the GPU, even while its tab is hidden.
 - What the page shows, and its keys and gestures. Its tests look in the picture for the water, woods,
   piles, logs, rocks, jams, previews and their rings, dams, booms and mills, and read the signs and
   the table.
 
-The smoke, wakes, geese, drivers and the rings that spread from a pluck were only looked at. It has
-only been drawn by a software GPU.
+The smoke, wakes, geese, drivers, a blast's spray and stones, and the rings that spread from a pluck
+or a blast were only looked at. It has only been drawn by a software GPU.
 
 ## What was decided
 
@@ -178,6 +189,10 @@ only been drawn by a software GPU.
   board as that shift left it, even past midnight. A shift counts for the day on which it ended.
 - A press that's still down at 0:00 is dropped, so that it can't pluck a log under the notice.
 - If 0:00 and the tidying come in the same frame, the shift is scored, and its notice isn't shown.
+- A jammed narrows can be blasted, by way of the fuse. Refusing would have left a visitor with no
+  choice at the start of a shift, when all three are jammed. Lighting the fuse spends the stick.
+- A burst lasts three seconds, even in a pause, and its flash covers the window, wherever the map is
+  zoomed. A phone's unfolded table fades meanwhile. The boulders on the banks are scenery, and stay.
 - The label of a preview or a pluck stands by its log, or as near as it can without leaving the
   window or hiding a sign, the panel or the ringed log. If the log is out of sight, it goes too.
 - Every log is kept by itself, but a pile is ten deep, and only its top is drawn.
@@ -189,7 +204,7 @@ only been drawn by a software GPU.
 | rules | The ledger, the jams, the stored water, the score and the board, in whole numbers |
 | river | The map, and the grid of currents that's worked out from it |
 | valley | The simulation, which runs on the CPU 30 times a second. Start at valley.stet |
-| visit | What a visitor can do, their shift, and the crew |
+| visit | What a visitor can do, their shift and their dynamite, and the crew |
 | draw | The shaders. There are no images: each shape is cut from a quad |
 | page | The canvas, the camera, the signs, the labels, the table, the notices and the saved board |
 
