@@ -219,6 +219,7 @@ pub fn Visit.run_frame(edit self, commands: [Command], seconds: F32) -> ignorabl
     @lag += seconds
     spec is_in_shift = @shift is not none
     while @lag >= step_seconds and @notice is none {
+      invariant keeps_blast(old self, self) and is_spent_by(commands, old self, self)
       invariant is_in_shift or @shift is none
       invariant if @notice is some(:shift_over(score)) { is_in_shift and @has_finished_with(score) }
 
@@ -293,6 +294,7 @@ fn Visit.step(edit self) {
 fn Visit.let_crew_act(edit self) {
   proved require @shift is none
   claim @shift is none
+  claim keeps_logs(old self, self)
   claim keeps_blast(old self, self) and is_spent_by([], old self, self)
   claim if @notice is some(:shift_over(_)) { @notice == old @notice }
 
@@ -425,6 +427,10 @@ fn Visit.light_fuse(edit self, place: Narrows) {
 // A jam can't outlast its rock, and no log comes free unseen. So the stick waits until its narrows
 // is clear, or the whole jam is being previewed.
 fn Visit.set_off(edit self) {
+  claim keeps_logs(old self, self) and keeps_blast(old self, self)
+  claim @spring == old @spring and @chosen() == old @chosen()
+  claim @preview is none or identical(@preview, old @preview)
+
   // It costs no hint, and no time.
   claim identical(@shift, old @shift)
 
