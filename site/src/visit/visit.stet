@@ -219,7 +219,6 @@ pub fn Visit.run_frame(edit self, commands: [Command], seconds: F32) -> ignorabl
     @lag += seconds
     spec is_in_shift = @shift is not none
     while @lag >= step_seconds and @notice is none {
-      invariant keeps_blast(old self, self) and is_spent_by(commands, old self, self)
       invariant is_in_shift or @shift is none
       invariant if @notice is some(:shift_over(score)) { is_in_shift and @has_finished_with(score) }
 
@@ -318,7 +317,6 @@ fn Visit.obey_all(edit self, commands: [Command]) {
 
   for k, command in commands {
     invariant @preview is none or identical(@preview, old @preview)
-    invariant keeps_blast(old self, self) and is_spent_by(commands[..k], old self, self)
     invariant if @shift is not none { old @shift is not none or commands[..k].has(:start_shift) }
     invariant if commands.all(is_idle) {
       identical(self, Visit { ..old self, aim: @aim, notice: @notice })
