@@ -96,41 +96,49 @@ These hold of the bookkeeping in site/src/rules, whatever the rest of the progra
   pushes off only the last. It misses only if five did at least as well. Other days have none.
 - The water that the ponds have collected is all stored, in a surge or drained away.
 
-These hold of the running world, for any commands from a visitor or the crew, in frames of any length.
+These hold of the running world, whatever a visitor or the crew does, and however long a frame is.
 
-- The only log that a frame can pluck is the one that the last frame previewed, and it still holds
-  just the logs in that preview. The page passes each frame to the drawing code before it runs the
-  next, and has no other way to pluck.
-- Plucking that log frees those logs, and counts them. Just those are put on the water.
-- Within a spring, no log is added, lost or given another brand, and a jammed log stays in its jam
-  unless it was in the last frame's preview. A blast is no exception to any of this.
-- At most one narrows is blasted in a spring, and only one that a visitor's command chose in that
-  spring. Neither the stick nor the blast is undone until another spring or a shift, and no log is
-  ever jammed on a blasted rock.
-- A choice spends the stick and closes the notice, and a narrows that has no jam is blasted at once.
-  That a fuse burns down, and that the rocks leave the river bed and the picture, are only tested.
-- Once the frames since the last touch add up to two minutes, any pause or shift is over, Help and the
-  notices of a shift and of the dynamite are closed, and the crew is in charge. Each touch starts
-  that count again, and nothing else does.
+- Only the log that the last frame previewed can be plucked. Just the logs in that preview come
+  free and go on the water, and they're counted. The page sends each frame to be drawn before it
+  runs the next.
+- Within a spring, no log is added, lost or given another brand. Even in a blast, a log leaves its
+  jam only if it was in the last frame's preview.
+- At most one narrows is blasted in a spring, and only by a visitor's choice. For the rest of that
+  spring, the stick stays spent, and no log is jammed on the blasted rocks.
+- Choosing a narrows spends the stick and closes the notice, and one that has no jam is blasted at
+  once. That a fuse burns down, and that the rocks leave the river bed and the picture, are only
+  tested.
+- Two minutes after the last touch, any pause or shift is over, Help and the notices of a shift and
+  of the dynamite are closed, and the crew is in charge. Each touch starts the two minutes again,
+  and nothing else does. That the opening view comes back isn't proved.
 - Under Help, one of those notices or a pause, no log, rock, pond or boom changes while the visitor
-  only points, looks around or does nothing. That includes the frame in which they open Help or
-  press "Take a shift" or "Dynamite", and the one in which the tidying comes.
-- A shift starts unpaused on the opening river, with no hints, nothing blasted and one stick, and
-  the crew gives no order in it.
-- The score that's reported during a shift is the own logs that are reported for the mills' signs,
-  less their strays, less 200 for each jam that has been paid for. A sign's hint adds its jam to
-  those, and no pluck, blast or other command does. That a new jam counts as another is only tested.
-- A frame gives a final score only when a shift's river has run just three minutes. It's worked out
-  from the mills' counts at that moment, and the shift is then over. The page hands the board only
-  such a score, and only once. That it's then added just once, and saved, is only tested.
+  only points, looks around or does nothing. That includes the moment when a notice opens, and the
+  moment when the tidying closes it or ends the pause.
+- A shift starts unpaused on the opening river, with no hints, nothing blasted and one stick. The
+  crew gives no order in it.
+- During a shift, the score is the mills' own logs, less their strays, less 200 for each jam whose
+  hint was asked for. Each jam charges once, and a pluck or a blast is free. That a new jam in the
+  same narrows charges afresh is only tested.
+- A shift gets a final score only after exactly three minutes of river, from the mills' counts at
+  that moment, and it's then over. No other score is sent to the board, and none twice. That the
+  final score still counts the hints, and is entered once and saved, is only tested.
 
 When a spot is found for a label, it's inside the window and covers none of the boxes that it was
 told to avoid. Measuring those boxes, and finding a spot whenever there is one, are only tested.
 
-The proofs stop at the pointer and at the drawing code, so what counts as a touch, which log a tap
-picks, that it leads to a pluck, and how a preview looks are only tested. They don't show that
-anything moves, or that nothing panics. A request that makes no sense, such as to saw a jammed log
-or to rest one on a log that has gone, is checked on every call, and panics.
+Those rules share these gaps:
+
+- **When a spring ends.** A new one brings back the logs, the rocks and the stick. It's only tested
+  that one begins just with a shift or after a drive's last log, and never with "Give up" or the
+  tidying.
+- **From the hand to the world.** What counts as a touch, which log a tap picks, and that a press
+  leads to its pluck, hint, blast or shift are only tested.
+- **From the world to the screen.** How a preview looks, and that the signs, the table and the
+  notices show the world's figures, are only tested.
+- **Time.** The proofs count frames and the river's steps. That those keep real time is only tested.
+- **Moving and panicking.** The proofs don't show that anything moves, or that nothing panics. A
+  request that makes no sense, such as to saw a jammed log or to rest one on a log that has gone, is
+  checked on every call, and panics.
 
 ## What's only tested
 
