@@ -1,5 +1,62 @@
 # Reviews
 
+## 2027-01-08, at 7007eaa, a second look
+
+One small bug was found. The program wasn't changed, so the pinch in the review below is still open.
+
+### Bug: with the banks bare, the advice says to open a dam, and not to break the last jam
+
+**Input.** Open the page at 1440x810, and leave it to the crew for 9 minutes 45 seconds. Take over
+by clicking the panel's title, and click it again every ten seconds. After two and a half minutes,
+the table has no logs on the banks, none afloat, and 15 jammed in Devil's Gorge. Open all four dams.
+
+**The right answer.** The advice sends the visitor to the jam, since only freeing it can finish the
+drive. At the least, it doesn't tell them to float logs off banks that have none.
+
+**What it did.** From the takeover on, when the banks were already bare, it read "Open a dam to
+float more logs off the banks." Opening all four, three times over, moved no log. Five minutes after
+the takeover, it read the same, and the 15 logs were still jammed. A visitor who follows it never
+finishes. The jam's sign was there, and plucking its key log did end the drive.
+
+### For the owner to decide
+
+Each of these was seen, and could be what's wanted.
+
+- **Should a press outside "The drive is in" close it?** One click on the woods does, and begins
+  the next spring, so a visitor who's still clicking loses the drive's result unread. The score's
+  notice was changed for just that reason.
+- **Should "Start" leave the focus on "Give up"?** It does, even for a mouse. A minute into a shift,
+  one press of Space ended it unscored. This adds to the question about "Give up" below.
+- **Should the signs' words be selectable?** Drag the mouse from the panel's title onto the map, and
+  the signs are highlighted, which hides the owners' colors. That outlasts the tidying, and clicks
+  on the map or a sign, so the next visitor gets it. A click on the table clears it.
+- **Will the screen ever stand upright?** At 768x1024 and 1080x1920, three of the four dams and the
+  booms' signs are out of sight or cut off at the opening view, even in a shift. At 768x1024, "Show
+  all" is disabled there, so the visitor has to drag to find them.
+- **Should a resting finger block the others?** While one lies on the map, a second finger's tap on
+  a boom or on its sign does nothing. Two visitors at one screen would meet this.
+
+### What else was tried, and held
+
+All of it ran on the site from `stet build`, in Chromium, with a software GPU. A script supplied the
+frames' times, and turned drawing off between pictures. Touches were emulated.
+
+- **A long day.** Ten untouched springs in a row, or 109 minutes. Each brought 74% to 76% home, the
+  GPU's buffers stayed at 2 MB, and the page's heap went from 25 to 26 MB. After three minutes, the
+  crew's own score was 16,229, against its mark of 16,000.
+- **Whole springs with no crew.** Two, with the booms left a tenth and half way out, all four dams
+  opened together, and up to 29,000 logs afloat. Every log came in, and the table and the mills'
+  signs added up throughout. All 140 plucks by mouse, at three zooms, freed the number previewed.
+- **The board.** Two tabs taking turns. Storage that's denied, or full for two shifts and then
+  freed. A saved board that's cut short, and then a shift and a reload. Four time zones, from UTC-11
+  to UTC+14.
+- **Input.** Fingers up to 40 pixels wide, on dams and jams and just beside a sign. Long and
+  cancelled presses, two mouse buttons at once, and a release over the panel. A finger held through
+  the end of a drive, and through the loss of the GPU. Enter held on "Start", and Tab out of the
+  score's notice. The GPU lost under that notice.
+- **Layout on a touch screen,** at README.md's five sizes, with a full board and five-figure scores.
+  No sign overlapped another or the panel, and no shift's or dynamite's notice had to scroll.
+
 ## 2027-01-08, at e892cf7
 
 One bug was found. The program wasn't changed.
