@@ -12,7 +12,8 @@ needs a browser that has WebGPU.
 - **Click or drag a boom** to swing it. It turns logs toward its mill, and its sorters let other
   brands through, until a rush swamps them. Swung part way, it skims off one side of the river.
 - **Scroll, pinch or drag** to look closer, or use the arrows, + and - while the map has the focus.
-  The signs on the map are buttons, and Help lists the other keys.
+  The signs on the map are buttons, and Help lists the other keys. Only the map zooms: no pinch
+  magnifies the page, on a screen or a trackpad, though a finger still scrolls a long notice.
 - **On a phone held sideways,** or in any wide window up to 500 pixels high, the table folds away
   behind a button. Unfolded, it lies over part of the map. The mills' signs are left out there.
 
@@ -203,6 +204,8 @@ or a blast were only looked at. It has only been drawn by a software GPU.
   zoomed. A phone's unfolded table fades meanwhile. The boulders on the banks are scenery, and stay.
 - The label of a preview or a pluck stands by its log, or as near as it can without leaving the
   window or hiding a sign, the panel or the ringed log. If the log is out of sight, it goes too.
+- A browser reports a trackpad's pinch as the wheel turned with Ctrl, so that doesn't magnify the
+  page either. The browser's own zoom still works by its keys and its menu.
 - Every log is kept by itself, but a pile is ten deep, and only its top is drawn.
 
 ## The code

@@ -30,6 +30,7 @@ view Page() {
   // Any press takes over from the crew, even one that does nothing else.
   <main
     class="dark"
+    on.mount={stage.refuse_to_magnify()}
     on.pointerdown={stage.send(:look_around)}
     on.keydown={stage.send(@listener.press(event, keys.all) else :look_around)}
   >

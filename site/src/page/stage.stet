@@ -62,6 +62,16 @@ pub fn toggle_table() {
   send(:look_around)
 }
 
+// A trackpad's pinch comes as a turn of the wheel with Ctrl, which no style keeps from magnifying
+// the page. This listens to the whole document, so as to hear one on a notice too.
+pub fn refuse_to_magnify() {
+  document.on_wheel(
+    event => if event.ctrl_key { event.prevent_default() },
+    capture: true,
+    passive: false,
+  )
+}
+
 // A browser may take its GPU away, as after a long sleep, and then have none for a while.
 task find_gpu {
   loop {
