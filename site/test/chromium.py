@@ -73,6 +73,16 @@ class Tab:
             for kind in ["mousePressed", "mouseReleased"]:
                 self.mouse(kind, point, button="left", clickCount=count)
 
+    def drag(self, start, end):
+        self.mouse("mousePressed", start, button="left", clickCount=1)
+        for part in [0.1, 0.5, 1]:
+            self.mouse("mouseMoved", [a + (b - a) * part for a, b in zip(start, end)], button="left", buttons=1)
+        self.mouse("mouseReleased", end, button="left", clickCount=1)
+
+    def press(self, key, code, modifiers=0):
+        for kind in ["rawKeyDown", "keyUp"]:
+            self.send("Input.dispatchKeyEvent", type=kind, key=key, windowsVirtualKeyCode=code, modifiers=modifiers)
+
 
 class QuietFiles(http.server.SimpleHTTPRequestHandler):
     def log_message(self, *_):
