@@ -23,6 +23,36 @@ def test_panel(tab):
     expect_no_selection(tab, "Ctrl+A")
 
 
+def test_everything_over_the_map(tab):
+    # A pluck and a preview bring up both kinds of label.
+    for sign, label in [(".needle", ".aim"), (".needle", ".release"), (".gorge", ".aim")]:
+        tab.click(*tab.points(sign))
+        tab.wait_for(label)
+    select_all(tab)
+    expect_no_selection(tab, "Ctrl+A")
+
+    [corner] = tab.points("tbody tr:last-child td:last-child", across=0.9)
+    for point in tab.points(".callout, .sign, .panel :is(h1, p, tr)", across=0.1):
+        for end in [MIDDLE, corner]:
+            tab.drag(point, end)
+            expect_no_selection(tab, f"a drag from {point} to {end}")
+        for times in [2, 3]:
+            tab.click(point, times)
+            expect_no_selection(tab, f"{times} clicks at {point}")
+
+
+def test_notices(tab):
+    for select in [select_all, lambda tab: tab.drag(*tab.points("dialog h2", across=0.1), *tab.points("h1"))]:
+        for button in ["[aria-label=Help]", ".stick", ".shift button"]:
+            tab.click(*tab.points(button))
+            tab.wait_for("dialog")
+            expect_no_selection(tab, f"opening {button}")
+            select(tab)
+            tab.press("Escape", 27)
+            tab.wait_for("main:not(:has(dialog))")
+            expect_no_selection(tab, f"selecting in {button} and closing it")
+
+
 def test_signs_and_map_still_work(tab):
     tab.click(*tab.points(".sign.dam.amber"))
     tab.wait_for(".sign.dam.amber[aria-label^=Shut]")
@@ -34,6 +64,6 @@ def test_signs_and_map_still_work(tab):
     assert round(after - before) == 60, f"a drag of 60 pixels moved the map {after - before}"
 
 
-for test in [test_panel, test_signs_and_map_still_work]:
+for test in [test_panel, test_everything_over_the_map, test_notices, test_signs_and_map_still_work]:
     with open_paused_valley() as tab:
         test(tab)
