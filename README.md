@@ -206,6 +206,8 @@ or a blast were only looked at. It has only been drawn by a software GPU.
   window or hiding a sign, the panel or the ringed log. If the log is out of sight, it goes too.
 - A browser reports a trackpad's pinch as the wheel turned with Ctrl, so that doesn't magnify the
   page either. The browser's own zoom still works by its keys and its menu.
+- No words can be selected, on the signs, the labels or the panel. Nor can a notice's, since Ctrl+A
+  in one would leave the next one highlighted.
 - Every log is kept by itself, but a pile is ten deep, and only its top is drawn.
 
 ## The code

@@ -13,6 +13,9 @@
 /* A finger may scroll, but never magnify the page, since the tidying couldn't undo that. */
 *, ::backdrop { touch-action: pan-x pan-y; }
 
+/* A highlight would stay for the next visitor. One that's made in a notice comes back in the next. */
+* { -webkit-user-select: none; user-select: none; }
+
 html, body { height: 100%; margin: 0; overflow: hidden; background: #16261f; }
 main { position: fixed; inset: 0; overflow: clip; }
 canvas { position: absolute; inset: 0; width: 100%; height: 100%; touch-action: none; cursor: grab; }
