@@ -169,6 +169,25 @@ test "a shift that's left or given up ends unscored, and the same spring runs on
   expect is_crew_driving(tab)
 }
 
+test "a stray Space or Enter doesn't throw a shift away, nor the one after it" {
+  set_time_limit(40m)
+  tab = open_valley()
+  start_shift(tab)
+  pass_time(tab, 59750ms)
+  expect clock_and_score(tab) == ["2:00", "3,949"]
+  for key in ["space", "enter"] { tab.press(key) }
+  pass_time(tab, 1s)
+  expect tab.texts(css(".clock, .stick, dialog")) == ["1:59", "Dynamite"]
+
+  keep_awake(tab, 119s)
+  expect tab.is_visible("Your shift scored 7,062")
+  tab.click("Another shift")
+  next_frame(tab)
+  for key in ["space", "enter"] { tab.press(key) }
+  pass_time(tab, 1s)
+  expect tab.texts(css(".clock, .stick, dialog")) == ["2:59", "Dynamite"]
+}
+
 test "the offer of a shift holds the river, and closes on Not now or two minutes after a touch" {
   set_time_limit(40m)
   tab = open_valley(has_touch_screen: true)
