@@ -3,8 +3,8 @@
 import shading { vec2 }
 import test_tabs { BrowserTab, TestColor, css, role, wait }
 import ./looking {
-  Reading, color_at, count_near, figures, is_crew_driving, keep_awake, look, next_frame, numbers_in,
-  open_valley, pass_time, start_shift,
+  Hand, Reading, color_at, count_near, figures, is_crew_driving, keep_awake, look, next_frame,
+  numbers_in, open_valley, pass_time, start_shift,
 }
 import ./river/narrows { Narrows, rocks }
 import ./valley/opening
@@ -166,27 +166,9 @@ test "a jammed narrows lights up, and goes off for no points once the river is r
   expect numbers_in(tab, ".score") == [figures(tab).sum(row => row[3])]
 }
 
-// The keyboard gets there by Tab alone.
-type Hand = keyboard | finger
-
-fn Hand.press(self, tab: BrowserTab, target: Str) {
-  if self is :finger {
-    tab.tap(target)
-  } else {
-    for _ in 0..40 {
-      if not tab.is_focused(target) { tab.press("tab") }
-    }
-
-    expect tab.is_focused(target)
-    tab.press("enter")
-  }
-
-  next_frame(tab)
-}
-
 test "the keyboard alone can blast, as can a finger on a phone, and giving up brings nothing back" {
   set_time_limit(40m)
-  (hand, sign) = (each(Hand.all), css(".sign.hogback"))
+  (hand, sign) = (each(Hand.keyboard, Hand.finger), css(".sign.hogback"))
   tab = if hand is :finger { open_valley(667, 375, has_touch_screen: true) } else { open_valley() }
   for target in ["Take a shift", "Start", role(:button, "Pause"), sign, sign] {
     hand.press(tab, target)

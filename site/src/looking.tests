@@ -106,6 +106,30 @@ pub fn Reading.touch(self, tab: BrowserTab) {
   }
 }
 
+// The keyboard gets there by Tab alone, and then presses Enter, or else the space bar.
+pub type Hand = mouse | finger | keyboard | space_bar
+
+pub fn Hand.press(self, tab: BrowserTab, target: Str) {
+  match self {
+    :mouse => tab.click(target)
+    :finger => tab.tap(target)
+    :keyboard | :space_bar => {
+      tab_to(tab, target)
+      tab.press(if self is :space_bar { "space" } else { "enter" })
+    }
+  }
+
+  next_frame(tab)
+}
+
+pub fn tab_to(tab: BrowserTab, target: Str) {
+  for _ in 0..40 {
+    if not tab.is_focused(target) { tab.press("tab") }
+  }
+
+  expect tab.is_focused(target)
+}
+
 // Where the dams' signs are, since they're always there, and move with the map.
 pub fn view_of(tab: BrowserTab) -> List<(F64, F64)> {
   tab.bounding_boxes(css(".sign.dam"))

@@ -2,8 +2,8 @@
 import shading { vec2 }
 import test_tabs { BrowserTab, css, role, wait }
 import ./looking {
-  Reading, click_here, figures, is_crew_driving, keep_awake, mill_signs, next_frame, numbers_in,
-  open_valley, pass_time, point_at, start_shift, view_of,
+  Hand, Reading, click_here, figures, is_crew_driving, keep_awake, mill_signs, next_frame,
+  numbers_in, open_valley, pass_time, point_at, start_shift, tab_to, view_of,
 }
 
 with test_tabs
@@ -186,6 +186,51 @@ test "a stray Space or Enter doesn't throw a shift away, nor the one after it" {
   for key in ["space", "enter"] { tab.press(key) }
   pass_time(tab, 1s)
   expect tab.texts(css(".clock, .stick, dialog")) == ["2:59", "Dynamite"]
+}
+
+// The shortcut's pause holds the page still, so that any button's work would show.
+fn expect_only_shortcuts_work(tab: BrowserTab) {
+  tab.press("p")
+  next_frame(tab)
+  expect clock_and_score(tab) == ["3:00", "0"] and tab.is_visible(role(:button, "Resume"))
+  before = (tab.screen(), view_of(tab))
+  for key in ["space", "enter"] {
+    tab.press(key)
+    next_frame(tab)
+    expect (tab.screen(), view_of(tab)) == before
+  }
+
+  tab.press("p")
+}
+
+test "however a shift was started, Space and Enter do nothing until the visitor moves to a button" {
+  set_time_limit(40m)
+  hand = each(Hand.all)
+  tab = open_valley(has_touch_screen: hand is :finger)
+  for button in ["Take a shift", "Start"] { hand.press(tab, button) }
+  expect_only_shortcuts_work(tab)
+
+  // A notice that closes gives the focus back to where it was.
+  keep_awake(tab, 179s)
+  tab_to(tab, "Give up")
+  pass_time(tab, 1s)
+  hand.press(tab, "Another shift")
+  expect_only_shortcuts_work(tab)
+
+  board = tab.stored(:local, "board")
+  hand.press(tab, "Give up")
+  expect clock_and_score(tab) == [] and tab.count(css("dialog")) == 0
+  expect tab.stored(:local, "board") == board
+}
+
+test "a second Enter on Start does nothing, even before the shift's first frame" {
+  set_time_limit(40m)
+  tab = open_valley()
+  Hand.keyboard.press(tab, "Take a shift")
+  tab_to(tab, "Start")
+  for _ in 0..2 { tab.press("enter") }
+  pass_time(tab, 1s)
+  expect tab.texts(css(".clock, dialog h2")) == ["2:59"]
 }
 
 test "the offer of a shift holds the river, and closes on Not now or two minutes after a touch" {
