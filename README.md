@@ -46,7 +46,9 @@ stick of dynamite. The crew keeps out of it.
   can go below zero, and none of it is the crew's or an earlier visitor's work.
 - **A hint** is a sign's "Show the key log". Each jam charges once, and its sign gives the price
   until then. Pointing and plucking are free, and so are hints outside a shift.
-- **"Give up"** ends a shift unscored, and so does the tidying. The same spring runs on.
+- **The map has the focus** when a shift starts, however it was started. So the shortcuts work at
+  once, and Space and Enter do nothing until the visitor has moved to a button.
+- **"Give up"** ends a shift unscored, at one press, and so does the tidying. The same spring runs on.
 - **At 0:00** a notice gives the score and its parts, says whether it's above the crew's mark of
   16,000, and shows the board. "Another shift" starts one at once. "Back to the river", Escape and
   the tidying close it, and the same spring runs on. A press outside it is only a touch.

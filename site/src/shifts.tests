@@ -157,11 +157,12 @@ test "a shift that's left or given up ends unscored, and the same spring runs on
   expect clock_and_score(tab) == [] and is_crew_driving(tab) and tab.count(css("dialog")) == 0
   for k, row in figures(tab) { expect row[3] >= before[k][3] > 0 }
 
-  // This one is by the keyboard alone, and the focus comes back to the same button.
+  // This one is by the keyboard alone, and the focus goes to the map.
   tab.press_in("Take a shift", "enter")
   for key in ["tab", "tab", "enter"] { tab.press(key) }
   pass_time(tab, 10s)
-  expect clock_and_score(tab)[0] == "2:50" and tab.is_focused("Give up")
+  expect clock_and_score(tab)[0] == "2:50" and tab.is_focused(css("canvas"))
+  tab_to(tab, "Give up")
   tab.press("enter")
   pass_time(tab, 18s)
   expect clock_and_score(tab) == [] and not is_crew_driving(tab) and tab.count(css("dialog")) == 0

@@ -55,6 +55,9 @@ pub fn close_notice() { show(none, :close_notice) }
 pub fn start_shift() {
   show(none, :start_shift)
   tidy_up()
+
+  // The notice would give the focus back to a button, such as "Give up", for a stray key to press.
+  Window.focus("map")
 }
 
 pub fn toggle_table() {
@@ -197,6 +200,7 @@ fn steer_by_key(event: KeyEvent) {
 
 pub view Stage() {
   <canvas
+    id="map"
     role="img"
     aria-label="A branching river in spring, full of logs"
     tabindex="0"
