@@ -13,6 +13,7 @@ import ./page/tally { Tally }
 import ./rules/board { Board }
 import ./rules/drive { Drive }
 import ./valley/valley { Valley }
+import ./visit/advice { Advice }
 import ./visit/crew
 import ./visit/report { Report }
 import ./visit/visit { Visit }
@@ -84,7 +85,7 @@ view Panel(report: Report) {
         <Icon name={icons.info}/>
       </button>
     </header>
-    <p class="advice">{advice(report)}</p>
+    <p class="advice">{Advice.given(report).line}</p>
     <div class="drawer" class.folded={not stage.shows_table} class.faded={@is_blasting}>
       <Tally accounts={report.accounts}/>
       // A disabled button would lose the focus, and with it the keyboard's shortcuts.
@@ -118,34 +119,4 @@ view Panel(report: Report) {
     />
     none => {}
   }
-}
-
-fn advice(report: Report) -> Text {
-  if report.is_fuse_lit {
-    return if report.is_paused {
-      "The fuse is lit. Press Resume (▷) to set it off."
-    } else {
-      "The fuse is lit. Stand back!"
-    }
-  }
-
-  if report.is_paused { return "The river is paused. Press Resume (▷) to go on." }
-  if report.is_crew_driving { return "The crew is driving. Touch anything to take over." }
-  if report.aim is some(aim) {
-    return if aim.is_key {
-      "This log holds the whole jam. Pluck it!"
-    } else {
-      "Follow the blue thread to the key log."
-    }
-  }
-
-  if report.booms.any(boom => boom.is_swamped()) {
-    return "A swamped boom sends logs to the wrong mill."
-  }
-
-  if report.jams.any(jam => jam.count > 500) {
-    return "Point at a jam, and find the log that holds it together."
-  }
-
-  "Open a dam to float more logs off the banks."
 }

@@ -1,0 +1,42 @@
+// What the panel tells a visitor to do next.
+import ./report { Report }
+import ./visit { Visit }
+
+pub table Advice | line: Str {
+  resume_fuse    | "The fuse is lit. Press Resume (▷) to set it off."
+  stand_back     | "The fuse is lit. Stand back!"
+  resume         | "The river is paused. Press Resume (▷) to go on."
+  take_over      | "The crew is driving. Touch anything to take over."
+  pluck          | "This log holds the whole jam. Pluck it!"
+  follow_thread  | "Follow the blue thread to the key log."
+  mind_boom      | "A swamped boom sends logs to the wrong mill."
+  point_at_jam   | "Point at a jam, and find the log that holds it together."
+  open_dam       | "Open a dam to float more logs off the banks."
+}
+
+pub fn Advice.given(report: Report) -> Advice {
+  if report.is_fuse_lit {
+    return if report.is_paused { :resume_fuse } else { :stand_back }
+  }
+
+  if report.is_paused { return :resume }
+  if report.is_crew_driving { return :take_over }
+  if report.aim is some(aim) {
+    return if aim.is_key { :pluck } else { :follow_thread }
+  }
+
+  if report.booms.any(boom => boom.is_swamped()) { return :mind_boom }
+  if report.jams.any(jam => jam.count > 500) { return :point_at_jam }
+
+  :open_dam
+}
+
+// The advice never sends a visitor to bare banks, or to a jam when there's none.
+pub proof fn sends_only_where_logs_are(visit: Visit) {
+  spec advice = Advice.given(Report.of(visit))
+  spec logs = visit.valley.drive.ledger.logs
+  claim if advice is :open_dam { logs.any(log => log.place is :banked) }
+  claim if advice is :point_at_jam | :follow_thread | :pluck {
+    logs.any(log => log.place is :jammed(_, _))
+  }
+}
