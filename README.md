@@ -20,6 +20,11 @@ needs a browser that has WebGPU.
 Each mill's sign counts the owner's own logs that it has sawn this spring, and the strays, which are
 other owners' logs.
 
+The panel's advice is first about a fuse, a pause, the crew, a preview or a swamped boom. After
+those, while any log is on a bank, it says to point at a jam if one has over 500 logs, and else to
+open a dam. Once all four owners' banks are bare, it says to point at any jam, however small. With
+none, it reads "The last logs are on their way to the mills.", and at last "The drive is in."
+
 Leave it running for twenty seconds and a crew takes over, until someone presses anything. They take
 ten or twelve minutes over a drive, and get about three logs in four to the right mill. Then another
 spring begins. While it's paused, or Help, the dynamite's notice or a shift's is open, the river
@@ -125,6 +130,10 @@ These hold of the running world, whatever a visitor or the crew does, and howeve
 - A shift gets a final score only after exactly three minutes of river, from the mills' counts at
   that moment, and it's then over. No other score is sent to the board, and none twice. That the
   final score still counts the hints, and is entered once and saved, is only tested.
+- The advice never says to open a dam when the banks are bare, and never sends a visitor to a jam
+  when no log is jammed. With the banks bare and nothing more pressing, it's about the jam if any
+  log is jammed, else the last logs if any is afloat, and else the drive's end. Its wording, what
+  counts as more pressing, and the choice between a dam and a large jam are only tested.
 
 When a spot is found for a label, it's inside the window and covers none of the boxes that it was
 told to avoid. Measuring those boxes, and finding a spot whenever there is one, are only tested.

@@ -1,4 +1,4 @@
-// A visitor who finishes a drive. That takes a whole spring, and so about five minutes.
+// A visitor who finishes a drive. Each of these takes a whole spring.
 import test_tabs { BrowserTab, css }
 import ./looking { figures, next_frame, open_valley, pass_time }
 

@@ -62,6 +62,33 @@ pub fn Ledger.account(self, owner: Owner) -> Account {
   @accounts[Int(owner)]
 }
 
+// The accounts have a log on the banks, afloat or jammed just when there is one.
+pub spec fn finds_logs(accounts: [Account], logs: [Timber]) -> Bool {
+  accounts.any(each => each.banked > 0) == logs.any(log => log.place is :banked)
+    and accounts.any(each => each.afloat > 0) == logs.any(log => log.place is :afloat)
+    and accounts.any(each => each.jammed > 0) == logs.any(log => log.place is :jammed(_, _))
+}
+
+pub fn Ledger.all_accounts(self) -> List<Account> {
+  claim finds_logs(result, @logs)
+
+  accounts = Owner.all.map(owner => @account(owner))
+  prove every owner: Owner { accounts[Int(owner)] == @account(owner) }
+  prove every log in @logs {
+    if log.place is :banked { accounts[Int(log.owner)].banked > 0 }
+  }
+
+  prove every log in @logs {
+    if log.place is :afloat { accounts[Int(log.owner)].afloat > 0 }
+  }
+
+  prove every log in @logs {
+    if log.place is :jammed(_, _) { accounts[Int(log.owner)].jammed > 0 }
+  }
+
+  accounts
+}
+
 pub fn Ledger.sawn_at(self, mill: Owner) -> Sawn {
   claim result.own == @logs.count(log => log.owner == mill and log.place == :milled(mill))
   claim result.strays == strays_at(mill, @logs)

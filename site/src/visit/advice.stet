@@ -1,6 +1,6 @@
 // What the panel tells a visitor to do next.
+import ../rules/ledger { Timber }
 import ./report { Report }
-import ./visit { Visit }
 
 pub table Advice | line: Str {
   resume_fuse    | "The fuse is lit. Press Resume (▷) to set it off."
@@ -12,6 +12,8 @@ pub table Advice | line: Str {
   mind_boom      | "A swamped boom sends logs to the wrong mill."
   point_at_jam   | "Point at a jam, and find the log that holds it together."
   open_dam       | "Open a dam to float more logs off the banks."
+  wait           | "The last logs are on their way to the mills."
+  done           | "The drive is in."
 }
 
 pub fn Advice.given(report: Report) -> Advice {
@@ -27,16 +29,43 @@ pub fn Advice.given(report: Report) -> Advice {
 
   if report.booms.any(boom => boom.is_swamped()) { return :mind_boom }
   if report.jams.any(jam => jam.count > 500) { return :point_at_jam }
+  if report.accounts.any(account => account.banked > 0) { return :open_dam }
+  if report.accounts.any(account => account.jammed > 0) { return :point_at_jam }
+  if report.accounts.any(account => account.afloat > 0) { return :wait }
 
-  :open_dam
+  :done
 }
 
 // The advice never sends a visitor to bare banks, or to a jam when there's none.
-pub proof fn sends_only_where_logs_are(visit: Visit) {
-  spec advice = Advice.given(Report.of(visit))
-  spec logs = visit.valley.drive.ledger.logs
+pub proof fn sends_only_where_logs_are(report: Report, logs: [Timber]) {
+  require report.agrees_with(logs)
+
+  spec advice = Advice.given(report)
   claim if advice is :open_dam { logs.any(log => log.place is :banked) }
   claim if advice is :point_at_jam | :follow_thread | :pluck {
     logs.any(log => log.place is :jammed(_, _))
+  }
+}
+
+// Unless something more pressing comes first, the advice goes by the logs that are left.
+pub proof fn leads_to_the_end(report: Report, logs: [Timber]) {
+  require report.agrees_with(logs)
+
+  spec advice = Advice.given(report)
+  spec is_pressing = report.is_fuse_lit
+    or report.is_paused
+    or report.is_crew_driving
+    or report.aim is not none
+    or report.booms.any(boom => boom.is_swamped())
+  claim if is_pressing {
+    advice is not :open_dam | :point_at_jam | :wait | :done
+  } else if logs.any(log => log.place is :banked) {
+    advice is :open_dam | :point_at_jam
+  } else if logs.any(log => log.place is :jammed(_, _)) {
+    advice is :point_at_jam
+  } else if logs.any(log => log.place is :afloat) {
+    advice is :wait
+  } else {
+    advice is :done
   }
 }

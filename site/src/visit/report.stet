@@ -2,7 +2,7 @@
 // instead.
 import shading { Vec2 }
 import ../river/narrows { Narrows, rocks }
-import ../rules/ledger { Account, Sawn }
+import ../rules/ledger { Account, Sawn, Timber, finds_logs }
 import ../rules/owners { Owner }
 import ../rules/score { Score }
 import ../rules/waters { Dam }
@@ -34,6 +34,12 @@ pub data Report {
   is_done: Bool,
 }
 
+// It has logs just where there are some, and no jam or preview unless a log is jammed.
+pub spec fn Report.agrees_with(self, logs: [Timber]) -> Bool {
+  shows_jam = @aim is not none or @jams.any(jam => jam.count > 0)
+  finds_logs(@accounts, logs) and (not shows_jam or logs.any(log => log.place is :jammed(_, _)))
+}
+
 pub fn Report.of(visit: Visit) -> Report {
   // A running shift's score is the own logs on the mills' signs, less their strays and its hints.
   claim if visit.shift is some(running) {
@@ -41,7 +47,13 @@ pub fn Report.of(visit: Visit) -> Report {
       == result.mills.sum(mill => mill.sawn.own - mill.sawn.strays) - 200 * running.hinted.size
   }
 
+  claim result.agrees_with(visit.valley.drive.ledger.logs)
+
   drive = visit.valley.drive
+  prove every jam in drive.jams {
+    if jam.log_count() > 0 { drive.ledger.logs.any(log => log.place is :jammed(_, _)) }
+  }
+
   Report {
     dams: Owner.all.map(owner => DamReport { owner, dam: visit.valley.waters.dam(owner) }),
     booms: visit.valley.booms,
@@ -59,7 +71,7 @@ pub fn Report.of(visit: Visit) -> Report {
       is_key: shown.is_key(),
     }),
     release: visit.release,
-    accounts: Owner.all.map(owner => drive.ledger.account(owner)),
+    accounts: drive.ledger.all_accounts(),
     shift: ShiftReport.of(visit),
     has_dynamite: visit.has_dynamite(),
     is_fuse_lit: visit.fuse is not none,
