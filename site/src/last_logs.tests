@@ -1,6 +1,6 @@
 // A visitor who finishes a drive. Each of these takes a whole spring.
 import test_tabs { BrowserTab, css }
-import ./looking { figures, next_frame, open_valley, pass_time }
+import ./looking { click_here, figures, next_frame, open_valley, pass_time }
 
 with test_tabs
 
@@ -41,4 +41,34 @@ test "once the banks are bare, the advice leads to the last jam, and on to the d
   }
 
   expect totals(tab) == [0, 0, 0, 100_000] and advice(tab) == "The drive is in."
+}
+
+fn shows_result(tab: BrowserTab) -> Bool {
+  tab.texts(css("dialog h2")) == ["The drive is in"] and totals(tab) == [0, 0, 0, 100_000]
+}
+
+fn has_new_spring(tab: BrowserTab) -> Bool { tab.count(css("dialog")) == 0 and totals(tab)[3] == 0 }
+
+// The page has already run for half a second of the crew's 687.
+fn wait_for_result(tab: BrowserTab) {
+  pass_time(tab, 686s)
+  expect not shows_result(tab)
+  pass_time(tab, 1s)
+  expect shows_result(tab) and tab.has_text(css("dialog"), "and 76% of them")
+}
+
+test "a click on the woods, Space and Enter leave the drive's result up, and Escape starts a spring" {
+  set_time_limit(1h)
+  tab = open_valley()
+  wait_for_result(tab)
+  tab.point_at(css("dialog"), -50.0, -50.0)
+  click_here(tab)
+  for key in ["space", "enter", "escape"] {
+    pass_time(tab, 12s)
+    expect shows_result(tab)
+    tab.press(key)
+  }
+
+  next_frame(tab)
+  expect has_new_spring(tab)
 }
