@@ -1,6 +1,8 @@
 // A visitor who finishes a drive. Each of these takes a whole spring.
 import test_tabs { BrowserTab, css }
-import ./looking { click_here, figures, next_frame, open_valley, pass_time }
+import ./looking {
+  Hand, click_here, figures, is_crew_driving, next_frame, open_valley, pass_time, strays,
+}
 
 with test_tabs
 
@@ -70,5 +72,31 @@ test "a click on the woods, Space and Enter leave the drive's result up, and Esc
   }
 
   next_frame(tab)
+  expect has_new_spring(tab)
+}
+
+// app.tests presses the button with a mouse.
+test "every stray act is only a touch, and the result stays for its button or for the crew" {
+  set_time_limit(1h)
+  hand: Hand? = each(some(Hand.finger), some(Hand.keyboard), none)
+  tab = open_valley()
+  wait_for_result(tab)
+
+  // The crew would start the next spring if one of these went unheard.
+  for stray in strays {
+    stray.happen(tab)
+    pass_time(tab, 12s)
+    expect shows_result(tab) and not is_crew_driving(tab)
+  }
+
+  if hand is some(used) {
+    used.press(tab, "Start next spring")
+  } else {
+    // They take over twenty seconds after the last touch.
+    pass_time(tab, 7750ms)
+    expect shows_result(tab)
+    pass_time(tab, 750ms)
+  }
+
   expect has_new_spring(tab)
 }

@@ -3,7 +3,7 @@ import shading { vec2 }
 import test_tabs { BrowserTab, css, role, wait }
 import ./looking {
   Hand, Reading, click_here, figures, is_crew_driving, keep_awake, mill_signs, next_frame,
-  numbers_in, open_valley, pass_time, point_at, start_shift, tab_to, view_of,
+  numbers_in, open_valley, pass_time, point_at, start_shift, strays, tab_to, view_of,
 }
 
 with test_tabs
@@ -73,6 +73,13 @@ test "a visitor who's still clicking at 0:00 doesn't close the score's notice, a
     expect tab.is_visible("Your shift scored 7,062") and on_the_map == at_the_end
   }
 
+  for stray in strays {
+    stray.happen(tab)
+    next_frame(tab)
+    expect tab.is_visible("Your shift scored 7,062")
+  }
+
+  tab.point_at(css("dialog"), -50.0, 50.0)
   pass_time(tab, 100s)
   click_here(tab)
   pass_time(tab, 100s)
