@@ -30,6 +30,10 @@ ten or twelve minutes over a drive, and get about three logs in four to the righ
 spring begins. While it's paused, or Help, the dynamite's notice or a shift's is open, the river
 stands still and the crew waits, and afterward the visitor has a fresh twenty seconds.
 
+When the last log is sawn, "The drive is in" gives the result. A press outside it, or a stray Space
+or Enter, is only a touch. Its button and Escape start the next spring, and so does the crew, once
+the notice has been up, and untouched, for twenty seconds.
+
 Two minutes after the last touch, the exhibit tidies itself: a pause or a shift ends, Help or one of
 those notices closes, the map goes back to its opening view, a phone's table folds away, and the
 crew drives on in the same spring. The two minutes run while the river stands still, but not while

@@ -24,6 +24,21 @@ view Modal(title: Str, shape: Literal = "", children: view(), on.read, on.close)
   </Dialog>
 }
 
+// A result opens while the visitor is busy, so a stray key or a press outside it is only a touch.
+view Outcome(title: Str, heading: Str, shape: Literal = "", children: view(), on.read, on.close) {
+  <AlertDialog
+    aria-label={title}
+    class={shape}
+    on.pointerdown={on.read()}
+    on.keydown={on.read()}
+    on.wheel={on.read()}
+    on.close={on.close()}
+  >
+    <h2 tabindex="-1" autofocus>{heading}</h2>
+    children()
+  </AlertDialog>
+}
+
 pub view Help(on.read, on.close) {
   <Modal title="How to drive logs" shape="help" on.read={on.read()} on.close={on.close()}>
     <h2 tabindex="-1" autofocus>"How to drive logs"</h2>
@@ -76,19 +91,16 @@ pub view Offer(on.read, on.start, on.close) {
   </Modal>
 }
 
-// It opens while the visitor is busy, so a stray key or a press outside it is only a touch.
 pub view ShiftIsOver(score: Score, on.read, on.start, on.close) {
   live verb = if score.beats_crew() { "is" } else { "isn't" }
 
-  <AlertDialog
-    aria-label="Your shift is over"
-    class="brief"
-    on.pointerdown={on.read()}
-    on.keydown={on.read()}
-    on.wheel={on.read()}
+  <Outcome
+    title="Your shift is over"
+    heading="Your shift scored {score.total().with_commas()}"
+    shape="brief"
+    on.read={on.read()}
     on.close={on.close()}
   >
-    <h2 tabindex="-1" autofocus>"Your shift scored {score.total().with_commas()}"</h2>
     <p class="verdict">"That {@verb} above the crew's mark of {crew_mark.with_commas()}."</p>
     <div class="outcome">
       <dl class="parts">
@@ -105,7 +117,7 @@ pub view ShiftIsOver(score: Score, on.read, on.start, on.close) {
       <button on.click={on.close()}>"Back to the river"</button>
       <button class="primary" on.click={on.start()}>"Another shift"</button>
     </footer>
-  </AlertDialog>
+  </Outcome>
 }
 
 // The heading takes the focus, so that a second press of Enter doesn't spend the stick.
@@ -135,11 +147,15 @@ pub view Dynamite(jams: List<JamReport>, on.read, on.choose: Narrows, on.close) 
 pub view DriveIsIn(accounts: List<Account>, on.read, on.close) {
   live milled = accounts.sum(account => account.milled)
 
-  <Modal title="The drive is in" on.read={on.read()} on.close={on.close()}>
-    <h2>"The drive is in"</h2>
+  <Outcome
+    title="The drive is in"
+    heading="The drive is in"
+    on.read={on.read()}
+    on.close={on.close()}
+  >
     <p>
       "All {@milled.with_commas()} logs have been sawn, and {percent_home(accounts)} of them reached their own mill."
     </p>
     <footer><button class="primary" on.click={on.close()}>"Start next spring"</button></footer>
-  </Modal>
+  </Outcome>
 }
