@@ -44,6 +44,9 @@ press, a key, moving the mouse over the map, or turning its wheel over the map, 
     stet test     # takes some minutes, since the page's tests draw in software
     stet prove
 
+`stet test --scripts` also runs site/test, which needs Python. It drives Chromium itself, since a
+page test has no trackpad, and can't see what's selected.
+
 ## Shifts
 
 "Take a shift" explains the scoring, and "Start" ends the running spring. Everyone gets the river
@@ -57,7 +60,7 @@ stick of dynamite. The crew keeps out of it.
   until then. Pointing and plucking are free, and so are hints outside a shift.
 - **The map has the focus** when a shift starts, however it was started. So the shortcuts work at
   once, and Space and Enter do nothing until the visitor has moved to a button.
-- **"Give up"** ends a shift unscored, at one press, and so does the tidying. The same spring runs on.
+- **"Give up"** ends a shift unscored, at one press. So does the tidying. The same spring runs on.
 - **At 0:00** a notice gives the score and its parts, says whether it's above the crew's mark of
   16,000, and shows the board. "Another shift" starts one at once. "Back to the river", Escape and
   the tidying close it, and the same spring runs on. A press outside it is only a touch.
@@ -89,7 +92,14 @@ choice spends nothing.
 - The crew gets about three logs in four home.
 - A frame counts for a quarter of a second at most. So below four frames a second the river runs
   slow, and the twenty seconds, the two minutes and a shift take longer.
-- The board belongs to one browser, and goes by that device's clock.
+- The board belongs to one browser, and goes by that device's clock. A shift that's finished under a
+  wrong date empties it.
+- An upright screen shows only part of the map.
+- Other sizes than 1440x810, 1024x768, 844x390, 667x375 and 390x844 may have overlaps.
+- A finger resting on the map blocks other taps.
+- The wheel does nothing over a sign's button.
+- A held key repeats.
+- The browser's own zoom setting is left alone, so the tidying doesn't undo it.
 
 ## What's proved
 
@@ -169,8 +179,8 @@ Those rules share these gaps:
   wherever the booms are left.
 - When the crew takes over, that they cope with the booms and dams as a visitor left them, and that
   a new spring waits for the last log. Three whole springs at full size each have to take 9 to 13
-  minutes, and bring 72% to 78% of the logs to the right mill. A fourth runs on the page, up to the
-  notice at its end and that notice's button.
+  minutes, and bring 72% to 78% of the logs to the right mill. Others run on the page, through the
+  advice for the last logs, the notice at the end, and each way to close it.
 - That the tidying comes no sooner than it should, closes Help's dialog, puts the map back and folds
   the table, that it waits while the tab is hidden, and that it makes no difference to a spring that
   nobody touches. That closing Help gives a fresh twenty seconds, and keeps a pause.
@@ -180,7 +190,10 @@ Those rules share these gaps:
 - That logs float over where blasted rocks stood, that the other narrows go on jamming, that the
   crew brings a whole spring in past each blasted narrows, and that the next has its rocks and a
   stick. The dynamite's button, notice and burst, by mouse, finger and keyboard.
-- That a press outside the score's notice leaves it up, and counts as a touch.
+- That a press outside a shift's or a drive's result, or a stray Space or Enter, leaves it up, and
+  counts as a touch. That neither key does anything when a shift starts, however it was started.
+- That no pinch magnifies the page, and that no drag, click or Ctrl+A selects words. Both were tried
+  only in Chromium, with emulated fingers and an emulated trackpad.
 - What a shift's notices and the board show, and the board after a reload, after local midnight,
   with full storage and with unreadable text.
 - That labels hide no sign or ringed log, and that the table's headings stand apart, at 1440x810,
@@ -232,7 +245,7 @@ or a blast were only looked at. It has only been drawn by a software GPU.
 | rules | The ledger, the jams, the stored water, the score and the board, in whole numbers |
 | river | The map, and the grid of currents that's worked out from it |
 | valley | The simulation, which runs on the CPU 30 times a second. Start at valley.stet |
-| visit | What a visitor can do, their shift and their dynamite, and the crew |
+| visit | What a visitor can do, their shift, their dynamite and their advice, and the crew |
 | draw | The shaders. There are no images: each shape is cut from a quad |
 | page | The canvas, the camera, the signs, the labels, the table, the notices and the saved board |
 
