@@ -99,6 +99,7 @@ choice spends nothing.
 - A finger resting on the map blocks other taps.
 - The wheel does nothing over a sign's button.
 - A held key repeats.
+- A click that lands on a result's button just as it appears still presses it.
 - The browser's own zoom setting is left alone, so the tidying doesn't undo it.
 
 ## What's proved
