@@ -1,7 +1,7 @@
 import ../river/narrows { Narrows }
 import ../rules/jam { key_slot }
 import ../valley/opening
-import ../valley/tangle
+import ../valley/places { rock_of_jam }
 import ../visit/preview { Target }
 
 test "with no preview, each jammed log is drawn once, in its own paint, and neither lit nor dimmed" {
@@ -21,8 +21,7 @@ test "with no preview, each jammed log is drawn once, in its own paint, and neit
 
 test "the lit logs are the ones that a pluck sets afloat, and the rest of their jam is dimmed" {
   opened = opening.under_way(1)
-  rock =
-    tangle.jammed_rock(opened.drive, each(Narrows.needle, :hogback, :gorge)) else panic("no jam")
+  rock = rock_of_jam(opened, each(Narrows.needle, :hogback, :gorge))
   for slot in [key_slot, 1, 2, 5, 20, 100, opened.drive.jams[rock].slots.size - 1] {
     poses = poses_of(opened, Preview.of(opened, Target { rock, slot }))
     var valley = copy opened

@@ -1,18 +1,17 @@
-import shading { vec2 }
 import ../valley/opening
+import ../valley/places { heart_of_the_gorge_jam, minor_gorge_log }
 import ../visit/visit { Command }
 
 test "the logs on the GPU are only kept from frame to frame while they're still right" {
-  (here, there) = (vec2(1110, 265), vec2(1075, 275))
   frames: List<List<Command>> = [
     [],
     [],
-    [:hover(here, 2)],
+    [:hover(heart_of_the_gorge_jam, 2)],
     [],
     [:toggle_pause],
     [],
-    [:hover(there, 2)],
-    [:tap(there, 2)],
+    [:hover(minor_gorge_log, 2)],
+    [:tap(minor_gorge_log, 2)],
     [],
     [:tap_key_log(:needle)],
     [:tap_key_log(:gorge)],

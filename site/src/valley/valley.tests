@@ -1,4 +1,5 @@
 import ./auditing { expect_sound }
+import ./places { rock_of_jam }
 
 fn Valley.run(edit self, seconds: Int) {
   for _ in 0..seconds * drift.steps_per_second { @step() }
@@ -38,7 +39,7 @@ fn jammed_valley() -> (Valley, Size) {
   valley.toggle_dam(:garnet)
   valley.toggle_dam(:amber)
   valley.run(18)
-  rock = tangle.jammed_rock(valley.drive, :needle) else panic("nothing jammed")
+  rock = rock_of_jam(valley, :needle)
   (valley, rock)
 }
 
@@ -56,7 +57,7 @@ test "once the shallows are full, logs seep under the jam" {
     valley.run(40)
   }
 
-  rock = tangle.jammed_rock(valley.drive, :needle) else panic("nothing jammed")
+  rock = rock_of_jam(valley, :needle)
   var heights = Map<u32, Int>()
   for log in valley.tangle.lodged[rock] { heights.get_or_insert(log.struck.cell, 0) += 1 }
   expect heights.values().max() == 3

@@ -1,11 +1,11 @@
 // The stick of dynamite, on the world without the page.
-import shading { vec2 }
 import ../river/narrows { Narrows }
 import ../rules/owners { Owner }
 import ../valley/auditing { expect_sound }
 import ../valley/opening
+import ../valley/places { minor_gorge_log, needle_key_log }
+import ./helpers { clock, expect_same, keep_awake, leave_alone, new_shift, total }
 import ./report { Report }
-import ./shift { clock, expect_same, keep_awake, leave, new_shift, total }
 import ./visit { Command, Visit }
 
 // This leaves the river paused.
@@ -59,10 +59,10 @@ test "blasting the gorge is free and lifts a shift's score, and the next shift h
 test "the dynamite's notice holds the river and the clock, and closing it spends nothing" {
   set_time_limit(5m)
   var visit = new_shift()
-  leave(edit visit, 30)
+  leave_alone(edit visit, 30)
   before = Report.of(visit)
   visit.run_frame([:offer_dynamite], 0.25)
-  leave(edit visit, 40)
+  leave_alone(edit visit, 40)
   expect visit.notice == :dynamite
   visit.run_frame([:close_notice], 0)
   expect clock(visit) == 150 and Report.of(visit).accounts == before.accounts
@@ -74,12 +74,12 @@ test "the tidying closes the dynamite's notice, and the crew leaves the stick al
   set_time_limit(5m)
   var visit = Visit(opening.under_way(1))
   visit.run_frame([:offer_dynamite], 0)
-  leave(edit visit, 119)
+  leave_alone(edit visit, 119)
   expect visit.notice == :dynamite and not visit.is_crew_driving()
-  leave(edit visit, 1)
+  leave_alone(edit visit, 1)
   expect visit.notice is none and visit.is_crew_driving()
   expect_same(visit.valley, opening.under_way(1))
-  leave(edit visit, 60)
+  leave_alone(edit visit, 60)
   expect_unspent(visit)
 }
 
@@ -89,11 +89,11 @@ test "the crew brings every log in past a blasted narrows, which has its rocks a
   var visit = Visit(opening.under_way(1))
   clear(edit visit, place)
   blast(edit visit, place)
-  leave(edit visit, 120)
+  leave_alone(edit visit, 120)
   expect visit.is_crew_driving()
   while not visit.valley.is_done() and visit.valley.steps < 13 * 60 * 30 {
     expect visit.valley.blasted == place and not visit.has_dynamite()
-    leave(edit visit, 1)
+    leave_alone(edit visit, 1)
     expect not jammed(visit).has(place)
     if visit.valley.steps % 300 < 30 { expect_sound(visit.valley) }
   }
@@ -102,7 +102,7 @@ test "the crew brings every log in past a blasted narrows, which has its rocks a
     expect visit.valley.drive.ledger.account(owner).milled == 25_000
   }
 
-  leave(edit visit, 25)
+  leave_alone(edit visit, 25)
   expect visit.spring == 2
   expect_unspent(visit)
 }
@@ -118,12 +118,10 @@ test "there's no second stick, in the same frame, while a fuse burns, or after g
   ] {
     visit.run_frame(commands, 0)
     expect visit.notice is none and not visit.has_dynamite()
-    leave(edit visit, 1)
+    leave_alone(edit visit, 1)
     expect visit.valley.blasted == :hogback and jammed(visit) == [:needle, :gorge]
   }
 }
-
-const point_at_the_needle = Command.hover(vec2(832, 326), 12)
 
 test "a jam that's blasted lights up for half a second, and then just those logs come free, at no cost" {
   rate = each(1, 4, 60)
@@ -133,7 +131,7 @@ test "a jam that's blasted lights up for half a second, and then just those logs
     seen = Report.of(visit)
     lit = seen.aim?.count
     expect seen.aim?.place == :gorge and lit == seen.jams[2].count and not seen.has_dynamite
-    visit.run_frame([point_at_the_needle], 1 / F32(rate))
+    visit.run_frame([:hover(needle_key_log, 12)], 1 / F32(rate))
     frames += 1
   }
 
@@ -147,7 +145,7 @@ test "a jam that's already lit goes at once, even during a pause, but not one th
   is_all_lit = each(true, false)
   var visit = Visit(opening.under_way(1))
   visit.run_frame(
-    [:toggle_pause, if is_all_lit { :tap_key_log(:gorge) } else { :hover(vec2(1075, 275), 6) }],
+    [:toggle_pause, if is_all_lit { :tap_key_log(:gorge) } else { :hover(minor_gorge_log, 6) }],
     0.25,
   )
   lit = visit.preview?.count() else panic("no preview")
@@ -164,12 +162,12 @@ test "a pause or a notice holds a fuse, which burns on when the visitor or the t
   (hold, go_on) = each((Command.toggle_pause, Command.toggle_pause), (:open_help, :close_notice))
   var visit = Visit(opening.under_way(1))
   visit.run_frame([:blast(:gorge), hold], 0)
-  leave(edit visit, 119)
+  leave_alone(edit visit, 119)
   expect_same(visit.valley, opening.under_way(1))
   expect Report.of(visit).aim?.place == :gorge and not visit.has_dynamite()
 
   if each(true, false) { visit.run_frame([go_on], 0) }
-  leave(edit visit, 2)
+  leave_alone(edit visit, 2)
   expect visit.valley.blasted == :gorge and not jammed(visit).has(:gorge)
   expect_sound(visit.valley)
 }
@@ -180,10 +178,10 @@ test "a fuse that's lit just before 0:00 waits under the score, and doesn't reac
   keep_awake(edit visit, 179)
   visit.run_frame([], 0.75)
   blast(edit visit, :gorge)
-  expect leave(edit visit, 5).map(score => score.total()) == [7062]
+  expect leave_alone(edit visit, 5).map(score => score.total()) == [7062]
   expect jammed(visit) == Narrows.all and not visit.has_dynamite()
 
   visit.run_frame([:start_shift], 0)
-  leave(edit visit, 2)
+  leave_alone(edit visit, 2)
   expect_unspent(visit)
 }

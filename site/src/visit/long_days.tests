@@ -1,11 +1,11 @@
 // Long runs of visitors who come, take shifts and leave, checked at each frame against a plain
 // record of the rules.
 import random { Rng }
-import shading { vec2 }
 import ../river/narrows { Narrows }
 import ../rules/owners { Owner }
 import ../valley/booms { BoomId }
 import ../valley/opening
+import ../valley/places { minor_gorge_log, needle_key_log, woods }
 import ./report { Report }
 import ./visit { Command, Visit }
 
@@ -87,8 +87,10 @@ fn Record.next_command(self, edit rng: Rng) -> Command {
     31..=110 => :tap_key_log(Narrows.all[rng.below(3)])
     111..=114 => :offer_dynamite
     else => [
-      Command.hover(vec2(832, 326), 6), :tap(vec2(832, 326), 6), :tap(vec2(1075, 275), 6),
-      :hover(vec2(1560, 440), 6),
+      Command.hover(needle_key_log, 6),
+      :tap(needle_key_log, 6),
+      :tap(minor_gorge_log, 6),
+      :hover(woods, 6),
     ][rng.below(4)]
   }
 }

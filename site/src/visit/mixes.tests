@@ -1,11 +1,12 @@
 // Drawn mixes of commands, pauses and frame lengths. Each frame is checked against what the last
 // one left on the screen.
-import shading { Vec2, vec2 }
+import shading { Vec2 }
 import ../draw/jams { poses_of }
 import ../river/narrows { Narrows, rocks }
 import ../rules/ledger { Timber }
 import ../rules/owners { Owner }
 import ../valley/auditing { expect_sound }
+import ../valley/places { open_water }
 import ../valley/valley { Valley }
 import ./preview { Preview }
 import ./report { Report }
@@ -40,7 +41,6 @@ type Turn = one(Gesture, Pace) | twice(Gesture, Pace) | several(Gestures, Pace) 
 type Turns = List<Turn> where it.size <= 24
 
 const reach: F32 = 2
-const open_water = vec2(1350, 200)
 
 // A visit, and a plain record of what its visitor has done. `seconds` and `last_touch` leave out
 // pauses and Help, and `time_away` doesn't.

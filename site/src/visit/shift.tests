@@ -1,65 +1,22 @@
-import shading { vec2 }
 import time
 import ../river/narrows { Narrows }
 import ../rules/board { Board, Entry }
 import ../rules/owners { Owner }
 import ../rules/waters { pond_capacity }
 import ../valley/opening
+import ../valley/places { logs_of_jam, minor_gorge_log, woods }
+import ./helpers { clock, expect_same, keep_awake, leave_alone, new_shift, total }
 import ./report { Report }
 import ./visit { Command, Visit }
-import ./preview
-
-// The first frame, of no length, only obeys the command.
-pub fn new_shift() -> Visit {
-  var visit = Visit(Valley(1, cut: 10))
-  visit.run_frame([:start_shift], 0)
-  visit
-}
-
-// Returns the score of each shift that finished.
-pub fn leave(edit visit: Visit, seconds: Int, frames_per_second: Int = 4) -> ignorable List<Score> {
-  var scores = List<Score>()
-  for _ in 0..seconds * frames_per_second {
-    if visit.run_frame([], 1 / F32(frames_per_second)) is some(score) { scores.push(score) }
-  }
-
-  scores
-}
-
-// The same, with a touch each minute.
-pub fn keep_awake(
-  edit visit: Visit,
-  seconds: Int,
-  frames_per_second: Int = 4,
-) -> ignorable List<Score> {
-  var scores = List<Score>()
-  for second in 0..seconds {
-    if second % 60 == 0 { visit.run_frame([:look_around], 0) }
-    scores.append(leave(edit visit, 1, frames_per_second: frames_per_second))
-    expect not visit.is_crew_driving()
-  }
-
-  scores
-}
-
-pub fn clock(visit: Visit) -> Int? { Report.of(visit).shift?.seconds_left }
-
-pub fn total(visit: Visit) -> Int? { Report.of(visit).shift?.score.total() }
 
 fn mill_signs(visit: Visit) -> List<(Int, Int)> {
   Report.of(visit).mills.map(mill => (mill.sawn.own, mill.sawn.strays))
 }
 
-pub fn expect_same(valley: Valley, other: Valley) {
-  expect valley.steps == other.steps and valley.drifters == other.drifters
-  expect valley.drive.ledger.logs == other.drive.ledger.logs and valley.booms == other.booms
-  expect Owner.all.all(owner => valley.waters.dam(owner) == other.waters.dam(owner))
-}
-
 test "a shift starts on the opening river, whatever the crew and the last visitor did" {
   set_time_limit(5m)
   var visit = Visit(opening.under_way(2))
-  leave(edit visit, 60)
+  leave_alone(edit visit, 60)
   visit.run_frame([:toggle_boom(1), :tap_key_log(:gorge), :toggle_pause, :offer_shift], 0.25)
   visit.run_frame([:start_shift], 0)
 
@@ -87,7 +44,7 @@ test "a shift that's only kept awake scores 7,062 at any frame rate, and then no
   // The same spring runs on, and the visitor has twenty seconds.
   visit.run_frame([:close_notice], 0)
   expect keep_awake(edit visit, 19) == [] and clock(visit) is none and mill_signs(visit)[0].0 > 2503
-  leave(edit visit, 2)
+  leave_alone(edit visit, 2)
   expect visit.is_crew_driving()
 }
 
@@ -117,10 +74,10 @@ test "with every boom swung in, Heather's mill saws strays, and the score is bel
 test "the clock stops under a pause and under Help, which change no score" {
   set_time_limit(5m)
   var visit = new_shift()
-  leave(edit visit, 30)
+  leave_alone(edit visit, 30)
   for commands in [[Command.toggle_pause, :look_around], [:toggle_pause, :open_help]] {
     visit.run_frame(commands, 0.25)
-    leave(edit visit, 40)
+    leave_alone(edit visit, 40)
     expect clock(visit) == 150
   }
 
@@ -131,12 +88,12 @@ test "the clock stops under a pause and under Help, which change no score" {
 test "the tidying ends a shift unscored, and the crew drives on in the same spring" {
   set_time_limit(5m)
   var visit = new_shift(), untouched = opening.under_way(1)
-  expect leave(edit visit, 115) == [] and clock(visit) == 65 and not visit.is_crew_driving()
+  expect leave_alone(edit visit, 115) == [] and clock(visit) == 65 and not visit.is_crew_driving()
   for _ in 0..115 * 30 { untouched.step() }
   expect_same(visit.valley, untouched)
 
-  expect leave(edit visit, 10) == [] and clock(visit) is none and visit.is_crew_driving()
-  expect leave(edit visit, 60) == [] and visit.notice is none
+  expect leave_alone(edit visit, 10) == [] and clock(visit) is none and visit.is_crew_driving()
+  expect leave_alone(edit visit, 60) == [] and visit.notice is none
   expect visit.valley.steps == untouched.steps + 70 * 30
 }
 
@@ -146,8 +103,8 @@ test "a shift that's given up at 0:01 is unscored, and the visitor has twenty se
   keep_awake(edit visit, 179)
   steps = visit.valley.steps
   expect clock(visit) == 1 and visit.run_frame([:give_up], 0) is none
-  expect leave(edit visit, 18) == [] and clock(visit) is none and not visit.is_crew_driving()
-  expect leave(edit visit, 4) == [] and visit.is_crew_driving()
+  expect leave_alone(edit visit, 18) == [] and clock(visit) is none and not visit.is_crew_driving()
+  expect leave_alone(edit visit, 4) == [] and visit.is_crew_driving()
   expect visit.valley.steps == steps + 22 * 30
 }
 
@@ -158,10 +115,10 @@ test "a shift whose visitor walked away before 0:00 is scored once, and its noti
   var visit = new_shift()
   keep_awake(edit visit, 180 - seconds_left)
   visit.run_frame([:look_around], 0)
-  var scores = leave(edit visit, 119)
+  var scores = leave_alone(edit visit, 119)
   expect (visit.notice is not none) == (seconds_left == 30) and not visit.is_crew_driving()
 
-  scores.append(leave(edit visit, 2))
+  scores.append(leave_alone(edit visit, 2))
   expect visit.notice is none and visit.is_crew_driving()
   expect scores.map(score => score.total()) == [7062]
 }
@@ -169,27 +126,25 @@ test "a shift whose visitor walked away before 0:00 is scored once, and its noti
 test "the offer of a shift holds the river and the crew, until it's turned down or tidied away" {
   set_time_limit(5m)
   var visit = Visit(opening.under_way(1))
-  leave(edit visit, 25)
+  leave_alone(edit visit, 25)
   before = copy visit.valley
   visit.run_frame([:offer_shift], 0.25)
-  leave(edit visit, 60)
+  leave_alone(edit visit, 60)
   visit.run_frame([:close_notice], 0)
   expect_same(visit.valley, before)
   keep_awake(edit visit, 19)
   expect visit.valley.steps > before.steps
 
   visit.run_frame([:offer_shift], 0)
-  leave(edit visit, 119)
+  leave_alone(edit visit, 119)
   expect visit.notice == :offer
-  leave(edit visit, 1)
+  leave_alone(edit visit, 1)
   expect visit.notice is none and visit.is_crew_driving() and visit.spring == 1
 }
 
 fn priced_signs(visit: Visit) -> List<Narrows> {
   Report.of(visit).jams.filter(jam => jam.charges_for_hint).map(jam => jam.place)
 }
-
-const point_at_woods = Command.hover(vec2(1560, 440), 6)
 
 test "a jam charges for its hint once, pointing and plucking are free, and a new jam charges again" {
   set_time_limit(5m)
@@ -200,7 +155,7 @@ test "a jam charges for its hint once, pointing and plucking are free, and a new
 
   // The last of these finds no jam.
   for command in [
-    point_at_woods,
+    Command.hover(woods, 6),
     :tap_key_log(:gorge),
     :tap_key_log(:gorge),
     :tap_key_log(:gorge),
@@ -211,8 +166,7 @@ test "a jam charges for its hint once, pointing and plucking are free, and a new
 
   // A key log that's been found by pointing can be plucked by a tap, or by its sign.
   for place in [Narrows.needle, :hogback] {
-    rock = preview.key_log(visit.valley, place)?.rock else panic("no jam")
-    at = visit.valley.tangle.lodged[rock][key_slot].struck.at
+    at = logs_of_jam(visit.valley, place)[key_slot]
     visit.run_frame([:hover(at, 6)], 0.25)
     visit.run_frame([if place is :needle { :tap(at, 6) } else { :tap_key_log(place) }], 0.25)
   }
@@ -236,7 +190,7 @@ test "a jam that has lost some logs is still paid for, and no hint carries over 
     visit.run_frame([:start_shift], 0)
     expect total(visit) == 0
     visit.run_frame([:tap_key_log(:gorge)], 0)
-    for _ in 0..2 { visit.run_frame([:tap(vec2(1075, 275), 12)], 0) }
+    for _ in 0..2 { visit.run_frame([:tap(minor_gorge_log, 12)], 0) }
     visit.run_frame([:tap_key_log(:gorge)], 0)
     expect visit.release is not none and visit.preview?.is_key() == true and total(visit) == -200
   }

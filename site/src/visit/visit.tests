@@ -1,5 +1,7 @@
 import shading { vec2 }
 import ../valley/auditing { expect_sound }
+import ../valley/places { jades_dam, logs_of_jam, open_water }
+import ./helpers { leave_alone }
 import ./report { Report }
 
 const in_the_needle = vec2(795, 322)
@@ -11,10 +13,6 @@ fn growing_jam() -> Visit {
   var visit = Visit(valley)
   visit.run_frame([], 15)
   visit
-}
-
-fn Visit.idle(edit self, seconds: Int) {
-  for _ in 0..seconds * 4 { @run_frame([], 0.25) }
 }
 
 test "the key log frees as many as were shown, though the jam grows at every step" {
@@ -45,9 +43,10 @@ const finger_reach: F32 = 28
 
 test "a second tap plucks, though it lands two pixels from the first" {
   var visit = Visit(opening.under_way(1))
-  visit.run_frame([:tap(vec2(1060, 270), finger_reach)], 0.1)
+  in_the_gorge = vec2(1060, 270)
+  visit.run_frame([:tap(in_the_gorge, finger_reach)], 0.1)
   shown = visit.preview?.count() else panic("no preview")
-  visit.run_frame([:tap(vec2(1064, 270), finger_reach)], 0.1)
+  visit.run_frame([:tap(in_the_gorge + vec2(4, 0), finger_reach)], 0.1)
   expect visit.release?.count == shown
 }
 
@@ -72,9 +71,8 @@ test "a tap that's close to the last one, or to the ringed log, plucks it, and a
 ) {
   set_time_limit(5m)
   var visit = growing_jam()
-  rock = preview.key_log(visit.valley, :needle)?.rock else panic("no jam")
-  logs = visit.valley.tangle.lodged[rock]
-  (first, reach) = (logs[choice % logs.size].struck.at, pointer.reach)
+  logs = logs_of_jam(visit.valley, :needle)
+  (first, reach) = (logs[choice % logs.size], pointer.reach)
   visit.run_frame([if begins_with_hover { :hover(first, reach) } else { :tap(first, reach) }], 0.2)
   shown = copy visit.preview else panic("no preview")
 
@@ -94,17 +92,14 @@ test "a tap that's close to the last one, or to the ringed log, plucks it, and a
 test "pointing at open water, or at a narrows that has no jam, previews nothing" {
   var visit = growing_jam()
   visit.run_frame([:tap_key_log(:needle)], 0.1)
-  visit.run_frame([each(Command.hover(vec2(1350, 200), 5), Command.tap_key_log(:gorge))], 0.1)
+  visit.run_frame([each(Command.hover(open_water, 5), Command.tap_key_log(:gorge))], 0.1)
   expect visit.preview is none and visit.release is none
 }
 
 test "a tap works the dam or the boom that it's on, and no other" {
   var visit = Visit(Valley(1, cut: 10))
   boom = booms.moorings[1]
-  visit.run_frame(
-    [:tap(vec2(200, 645), 5), :tap(boom.hinge + shading.direction(boom.out) * 90, 5)],
-    2,
-  )
+  visit.run_frame([:tap(jades_dam, 5), :tap(boom.hinge + shading.direction(boom.out) * 90, 5)], 2)
   expect Owner.all.filter(owner => visit.valley.waters.dam(owner).is_open) == [Owner.jade]
   expect visit.valley.booms.map(each => each.swing) == [1, 0, 1]
 }
@@ -148,10 +143,10 @@ test "each dam and boom answers along its whole length, at any zoom, and not far
 
 test "a dragged boom comes to point at the pointer" {
   var visit = Visit(Valley(1, cut: 10))
-  pointer = vec2(1645, 360)
-  visit.run_frame([:drag_boom(0, pointer)], 2)
+  midstream = vec2(1645, 360)
+  visit.run_frame([:drag_boom(0, midstream)], 2)
   boom = visit.valley.booms[0]
-  expect boom.arm.dot((pointer - boom.mooring.hinge).normalize_or_zero()) > 0.9999
+  expect boom.arm.dot((midstream - boom.mooring.hinge).normalize_or_zero()) > 0.9999
 }
 
 test "the crew touches nothing while a visitor is driving, and takes over when they stop" {
@@ -160,10 +155,10 @@ test "the crew touches nothing while a visitor is driving, and takes over when t
   expect preview.key_log(visit.valley, :needle) is not none
   expect visit.valley.waters.levels.sum() == 0 and not visit.is_crew_driving()
 
-  visit.idle(6)
+  leave_alone(edit visit, 6)
   shown = visit.preview else panic("no preview")
   expect shown.is_key() and visit.valley.waters.levels.sum() > 0
-  visit.idle(2)
+  leave_alone(edit visit, 2)
   expect visit.release?.at == shown.at
 }
 
@@ -177,7 +172,7 @@ fn drag_to(boom: BoomId, tenths: Int) -> Command {
 test "the crew swings a boom all the way out, if a visitor left it part way" {
   var visit = Visit(Valley(1, cut: 100))
   visit.run_frame([drag_to(2, 3)], 0.25)
-  visit.idle(25)
+  leave_alone(edit visit, 25)
   expect visit.valley.booms.map(boom => boom.swing) == [1, 1, 1]
 }
 
@@ -198,7 +193,10 @@ test "however a visitor leaves the booms and dams, the crew brings a small drive
   })
 
   visit.run_frame(commands, 0.25)
-  while not visit.valley.is_done() and visit.valley.steps < 300 * steps_per_second { visit.idle(1) }
+  while not visit.valley.is_done() and visit.valley.steps < 300 * steps_per_second {
+    leave_alone(edit visit, 1)
+  }
+
   for owner in Owner.all { expect visit.valley.drive.ledger.account(owner).home == 20 }
 }
 
@@ -228,7 +226,7 @@ test "the tidying moves no log, and the crew shows a key log afresh before it pl
   visit.run_frame([:look_around], 19)
   visit.run_frame([:toggle_pause, :tap_key_log(:needle)], 0.25)
   before = copy visit.valley
-  visit.idle(119)
+  leave_alone(edit visit, 119)
   expect visit.preview is not none
   while visit.is_paused { visit.run_frame([], 0.25) }
   expect visit.valley.drifters == before.drifters and visit.valley.steps == before.steps
@@ -239,7 +237,7 @@ test "the tidying moves no log, and the crew shows a key log afresh before it pl
   visit.run_frame([], 0.25)
   shown = visit.preview else panic("no preview")
   expect shown.is_key() and visit.release is none
-  visit.idle(3)
+  leave_alone(edit visit, 3)
   expect visit.release?.at == shown.at
 }
 
@@ -295,8 +293,8 @@ test "left alone, the crew mills all hundred thousand logs, three in four at hom
   for account in accounts { expect account.milled == 25_000 and account.home > 16_000 }
   expect 72_000 <= accounts.sum(account => account.home) <= 78_000
 
-  visit.idle(18)
+  leave_alone(edit visit, 18)
   expect visit.spring == 1
-  visit.idle(5)
+  leave_alone(edit visit, 5)
   expect visit.spring == 2 and visit.valley.progress() < 0.01
 }
