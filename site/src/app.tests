@@ -1,21 +1,23 @@
 import shading { Vec2, direction, vec2 }
 import test_tabs { BrowserTab, becomes_true, css, open_tab, role, wait }
-import ./looking {
-  Reading, click_here, color_at, count_near, figures, is_crew_driving, is_green, is_lit, is_painted,
-  is_water, is_wood, look, mill_signs, next_frame, numbers_in, open_valley, pass_time, point_at,
+import ./helpers/acting { Reading, click_here, point_at }
+import ./helpers/looking {
+  color_at, count_near, is_green, is_lit, is_painted, is_stone, is_water, is_wood, look,
 }
+import ./helpers/reading { advice, figures, is_crew_driving, mill_signs, numbers_in }
+import ./helpers/running { next_frame, open_valley, pass_time }
 import ./river/course { stations }
 import ./river/narrows
 import ./valley/booms
 import ./valley/mills
 import ./valley/opening
+import ./valley/places {
+  below_the_gorge, dark_woods, heart_of_the_gorge_jam, heart_of_the_needle_jam, jades_pond,
+  logs_of_jam, minor_gorge_log, rock_of_jam, snow, woods,
+}
 import ./visit/preview { Preview }
 
 with test_tabs
-
-const in_the_gorge = vec2(1110, 265)
-const in_the_needle = vec2(765, 320)
-const in_the_lake = vec2(1310, 215)
 
 // The notice only comes after a whole spring, so this takes about four minutes.
 test "when the crew has brought the drive in, a notice says how it went, and starts the next spring" {
@@ -60,16 +62,12 @@ test "the first screen has water, woods, snow, piles, dams, rocks, a jam and the
   set_time_limit(40m)
   tab = open_valley()
   look(tab)
-  expect count_near(tab, vec2(130, 660), is_water) == 9
-  expect count_near(tab, vec2(1560, 440), is_green) == 9
-  expect count_near(tab, vec2(1120, 520), c => is_green(c) and c.r < 35, apart: 10) > 1
-  expect count_near(tab, vec2(660, 460), c => min(c.r, c.b) > 160) > 5
-  expect count_near(tab, in_the_gorge, is_water) == 0
-  for rock in narrows.rocks {
-    stone = color_at(tab, rock.at)
-    expect (stone.r - stone.b).abs() < 25 and (stone.r - stone.g).abs() < 15
-  }
-
+  expect count_near(tab, jades_pond, is_water) == 9
+  expect count_near(tab, woods, is_green) == 9
+  expect count_near(tab, dark_woods, c => is_green(c) and c.r < 35, apart: 10) > 1
+  expect count_near(tab, snow, c => min(c.r, c.b) > 160) > 5
+  expect count_near(tab, heart_of_the_gorge_jam, is_water) == 0
+  for rock in narrows.rocks { expect is_stone(color_at(tab, rock.at)) }
   for mill in mills.all {
     (owner, dam) = (mill.owner, course.dam_of(mill.owner))
     expect is_painted(color_at(tab, mill.house + vec2(6, -5)), owner)
@@ -123,29 +121,29 @@ test "the key log lights its whole jam, and plucking it fans that many out over 
   look(tab)
   jammed = numbers_in(tab, ".gorge .count")[0].with_commas()
   expect tab.texts(css(".aim")) == ["The key log! Frees {jammed} logs"]
-  expect tab.texts(css(".advice")) == ["This log holds the whole jam. Pluck it!"]
-  expect count_near(tab, in_the_gorge, is_lit) > 6
-  expect count_near(tab, in_the_lake, is_water) > 6
+  expect advice(tab) == "This log holds the whole jam. Pluck it!"
+  expect count_near(tab, heart_of_the_gorge_jam, is_lit) > 6
+  expect count_near(tab, below_the_gorge, is_water) > 6
 
   tab.click(css(".sign.gorge"))
   pass_time(tab, 3s)
   expect tab.texts(css(".release")) == ["{jammed} logs came free"]
   expect not tab.is_visible(css(".sign.gorge"))
   look(tab)
-  expect count_near(tab, in_the_lake, is_water) < 4
+  expect count_near(tab, below_the_gorge, is_water) < 4
 }
 
 test "pointing at another log dims the rest of the jam, and a click frees only what it held" {
   set_time_limit(40m)
   tab = open_valley()
-  point_at(tab, vec2(1075, 275))
+  point_at(tab, minor_gorge_log)
   look(tab)
   (jammed, held) = (numbers_in(tab, ".gorge .count")[0], numbers_in(tab, ".aim")[0])
   expect 0 < held < jammed / 2
-  expect tab.texts(css(".advice")) == ["Follow the blue thread to the key log."]
+  expect advice(tab) == "Follow the blue thread to the key log."
 
   // The thread to the rock has to cross this line.
-  line = List.filled_by(50, k => color_at(tab, vec2(1110, 215 + F32(k * 2))))
+  line = List.filled_by(50, k => color_at(tab, heart_of_the_gorge_jam + vec2(0, F32(k * 2 - 50))))
   expect line.any(c => c.g > 180 and c.b > 200)
   expect line.count(c => max(c.r, c.g) < 180) > 40
 
@@ -164,14 +162,13 @@ test "a log that holds half of a jam lights just that half" {
 
   // The page began with this same valley, and what a log holds only grows.
   valley = opening.under_way(1)
-  rock = preview.key_log(valley, :gorge)?.rock else panic("no jam")
-  places = valley.tangle.lodged[rock].map(log => log.struck.at)
-  (at, shown) = places[..300]
+  logs = logs_of_jam(valley, :gorge)
+  (at, shown) = logs[..300]
       .filter_map(at => (at, try Preview.of(valley, try preview.pick(valley, at, 12))))
-      .min_by(((_, each)) => (each.count() - places.size / 2).abs())
+      .min_by(((_, each)) => (each.count() - logs.size / 2).abs())
     else panic("no log")
   var held = List<Vec2>(), others = List<Vec2>()
-  for slot, place in places {
+  for slot, place in logs {
     if shown.is_freed[slot] { held.push(place) } else { others.push(place) }
   }
 
@@ -197,14 +194,14 @@ test "the previewed log has a white ring, which goes when the pointer leaves" {
   set_time_limit(40m)
   tab = open_valley()
   tab.press("p")
-  (valley, at) = (opening.under_way(1), vec2(1075, 275))
+  (valley, at) = (opening.under_way(1), minor_gorge_log)
   shown = Preview.of(valley, preview.pick(valley, at, 12) else panic("no log")) else panic("no log")
   expect (shown.at - narrows.rocks[shown.target.rock].at).length() > 40
 
   point_at(tab, at)
   look(tab)
   expect white_around(tab, shown.at) == 12
-  point_at(tab, vec2(1560, 440))
+  point_at(tab, woods)
   look(tab)
   expect white_around(tab, shown.at) == 0
 }
@@ -243,11 +240,11 @@ test "the table adds up, and a pluck moves just the previewed logs from jammed t
   next_frame(tab)
   tab.click(css(".sign.needle"))
   look(tab)
-  expect count_near(tab, in_the_needle, is_lit) > 5
+  expect count_near(tab, heart_of_the_needle_jam, is_lit) > 5
   expect tab.texts(css(".tally thead th"))
     == ["Brand", "Banks", "Afloat", "Jammed", "Milled", "= Cut", "Own mill"]
   expect tab.texts(css(".tally .owner")) == ["Garnet", "Amber", "Jade", "Heather"]
-  expect tab.texts(css(".advice")) == ["The river is paused. Press Resume (▷) to go on."]
+  expect advice(tab) == "The river is paused. Press Resume (▷) to go on."
 
   expect tab.texts(css(".tally tbody td:last-child")) == ["100%", "100%", "100%", "100%"]
 
@@ -266,7 +263,7 @@ test "the table adds up, and a pluck moves just the previewed logs from jammed t
 
   // The picture follows too, though no step has been taken.
   look(tab)
-  expect count_near(tab, in_the_needle, is_lit) < 2
+  expect count_near(tab, heart_of_the_needle_jam, is_lit) < 2
 
   // Only the first two owners' creeks lead to the Needle.
   expect after[2..] == before[2..]
@@ -315,7 +312,7 @@ test "a finger's second tap plucks what the first previewed, though it slips by 
   var valley = opening.under_way(1)
   scale: F32 = 0.75
   for k in 0..12 {
-    rock = preview.key_log(valley, narrows.Narrows.all[k % 3])?.rock else panic("no jam")
+    rock = rock_of_jam(valley, narrows.Narrows.all[k % 3])
     slots = List
       .filled_by(valley.tangle.lodged[rock].size, slot => slot)
       .filter(slot => valley.drive.jams[rock].holds(slot))
@@ -344,7 +341,7 @@ test "the drive is still there after the GPU has been lost" {
   expect becomes_true(5s, () => tab.is_visible("Resume"))
   look(tab)
   expect figures(tab) == before
-  expect is_water(color_at(tab, vec2(130, 660))) and is_green(color_at(tab, vec2(1560, 440)))
+  expect is_water(color_at(tab, jades_pond)) and is_green(color_at(tab, woods))
 }
 
 test "the drive goes on after the GPU has gone and come back while the tab was hidden" {
@@ -357,7 +354,7 @@ test "the drive goes on after the GPU has gone and come back while the tab was h
   before = figures(tab)
   look(tab)
   expect figures(tab) != before
-  expect is_water(color_at(tab, vec2(130, 660))) and is_green(color_at(tab, vec2(1560, 440)))
+  expect is_water(color_at(tab, jades_pond)) and is_green(color_at(tab, woods))
 }
 
 test "whenever the GPU is lost, and whichever frames the tab misses, the drive is kept and drawn" {
@@ -384,7 +381,7 @@ test "whenever the GPU is lost, and whichever frames the tab misses, the drive i
   tab.click(role(:button, "Resume"))
   look(tab)
   expect figures(tab) != before
-  expect is_water(color_at(tab, vec2(130, 660))) and is_green(color_at(tab, vec2(1560, 440)))
+  expect is_water(color_at(tab, jades_pond)) and is_green(color_at(tab, woods))
 }
 
 test "zooming moves the picture, the signs and what the pointer picks together" {
@@ -400,7 +397,7 @@ test "zooming moves the picture, the signs and what the pointer picks together" 
 
   tab.point_at(css("canvas"), 800.0 - 480.0, 535.0 - 270.0)
   next_frame(tab)
-  expect tab.texts(css(".advice")) == ["Follow the blue thread to the key log."]
+  expect advice(tab) == "Follow the blue thread to the key log."
 }
 
 // Where the middle of a narrows' sign is in the window, to the nearest pixel.
@@ -467,7 +464,7 @@ test "the help opens and closes, and the crew takes over from an idle visitor" {
   expect not tab.is_visible("How to drive logs")
 
   pass_time(tab, 21s)
-  expect tab.texts(css(".advice")) == ["The crew is driving. Touch anything to take over."]
+  expect is_crew_driving(tab)
   expect tab.texts(css(".dam small")).count(text => text == "Shut the dam") == 1
 }
 

@@ -1,9 +1,8 @@
 // The board on the page: what a shift's notice shows of it, and how long it lasts.
 import test_tabs { BrowserTab, css, wait }
-import ./looking {
-  figures, full_board, is_crew_driving, keep_awake, mill_signs, next_frame, numbers_in, open_valley,
-  pass_time, start_shift,
-}
+import ./helpers/acting { keep_awake, start_shift }
+import ./helpers/reading { figures, is_crew_driving, mill_signs, numbers_in }
+import ./helpers/running { full_board, next_frame, open_valley, pass_time }
 import ./river/narrows { Narrows }
 
 with test_tabs

@@ -1,20 +1,18 @@
 // The dynamite on the page. Whole shifts and springs are slow here, so visit/dynamite.tests has
 // more.
-import shading { vec2 }
 import test_tabs { BrowserTab, TestColor, css, role, wait }
-import ./looking {
-  Hand, Reading, color_at, count_near, figures, is_crew_driving, keep_awake, look, next_frame,
-  numbers_in, open_valley, pass_time, start_shift,
-}
+import ./helpers/acting { Hand, Reading, keep_awake, start_shift }
+import ./helpers/looking { color_at, count_near, is_stone, look }
+import ./helpers/reading { advice, figures, has_notice, is_crew_driving, numbers_in }
+import ./helpers/running { next_frame, open_valley, pass_time }
 import ./river/narrows { Narrows, rocks }
 import ./valley/opening
+import ./valley/places { woods }
 import ./visit/visit { Visit }
 
 with test_tabs
 
 fn stick(tab: BrowserTab) -> Text { tab.texts(css(".stick"))[0] }
-
-fn has_notice(tab: BrowserTab) -> Bool { tab.count(css("dialog")) > 0 }
 
 fn is_jammed(tab: BrowserTab, place: Narrows) -> Bool { tab.is_visible(css(".sign.{place.name}")) }
 
@@ -32,8 +30,6 @@ fn blast(tab: BrowserTab, place: Narrows) {
   tab.click(role(:button, place.title))
   next_frame(tab)
 }
-
-fn is_stone(c: TestColor) -> Bool { (c.r - c.b).abs() < 25 and (c.r - c.g).abs() < 15 }
 
 // Which narrows each rock in the picture belongs to, at the opening view.
 fn rocks_in_picture(tab: BrowserTab) -> List<Narrows> {
@@ -72,7 +68,7 @@ fn is_flame(c: TestColor) -> Bool { c.r > 220 and c.r > c.g + 40 and c.b < 110 }
 
 test "a blast bursts over its own narrows and lights the whole map, and clears even in a pause" {
   set_time_limit(40m)
-  (tab, far_woods) = (open_valley(), vec2(1560, 440))
+  tab = open_valley()
   (needle, gorge) = (rocks[0].at, rocks[4].at)
   clear(tab, :gorge)
   blast(tab, :gorge)
@@ -80,12 +76,12 @@ test "a blast bursts over its own narrows and lights the whole map, and clears e
   wait(250ms)
   expect count_near(tab, gorge, is_flame, apart: 20) > 6
   expect count_near(tab, needle, is_flame, apart: 40) == 0
-  in_the_flash = color_at(tab, far_woods)
+  in_the_flash = color_at(tab, woods)
 
   pass_time(tab, 3s)
   look(tab)
   expect count_near(tab, gorge, is_flame, apart: 20) == 0
-  expect in_the_flash.b > color_at(tab, far_woods).b + 25
+  expect in_the_flash.b > color_at(tab, woods).b + 25
 }
 
 type WayOut = button | escape | press_outside
@@ -149,12 +145,12 @@ test "a jammed narrows lights up, and goes off for no points once the river is r
   tab.click("Pause")
   blast(tab, :gorge)
   jammed = numbers_in(tab, ".gorge .count")[0]
-  expect tab.texts(css(".advice")) == ["The fuse is lit. Press Resume (▷) to set it off."]
+  expect advice(tab) == "The fuse is lit. Press Resume (▷) to set it off."
   expect numbers_in(tab, ".aim") == [jammed] and stick(tab) == "No dynamite left"
 
   tab.click(role(:button, "Resume"))
   next_frame(tab)
-  expect tab.texts(css(".advice")) == ["The fuse is lit. Stand back!"]
+  expect advice(tab) == "The fuse is lit. Stand back!"
   expect numbers_in(tab, ".aim") == numbers_in(tab, ".gorge .count")
 
   // The jam grows until the fuse has burned down, so this follows the page's river that far.

@@ -1,12 +1,10 @@
 // A visitor who finishes a drive. Each of these takes a whole spring.
 import test_tabs { BrowserTab, css }
-import ./looking {
-  Hand, click_here, figures, is_crew_driving, next_frame, open_valley, pass_time, strays,
-}
+import ./helpers/acting { Hand, click_here, strays }
+import ./helpers/reading { advice, figures, has_notice, is_crew_driving }
+import ./helpers/running { next_frame, open_valley, pass_time }
 
 with test_tabs
-
-fn advice(tab: BrowserTab) -> Text { tab.texts(css(".advice"))[0] }
 
 // How many logs the table has on the banks, afloat, jammed and milled.
 fn totals(tab: BrowserTab) -> List<Int> {
@@ -49,7 +47,7 @@ fn shows_result(tab: BrowserTab) -> Bool {
   tab.texts(css("dialog h2")) == ["The drive is in"] and totals(tab) == [0, 0, 0, 100_000]
 }
 
-fn has_new_spring(tab: BrowserTab) -> Bool { tab.count(css("dialog")) == 0 and totals(tab)[3] == 0 }
+fn has_new_spring(tab: BrowserTab) -> Bool { not has_notice(tab) and totals(tab)[3] == 0 }
 
 // The page has already run for half a second of the crew's 687.
 fn wait_for_result(tab: BrowserTab) {

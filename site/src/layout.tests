@@ -1,9 +1,9 @@
 // What lies over the map, and what it mustn't hide, in windows of several sizes.
 import shading { Vec2, direction, vec2 }
 import test_tabs { BoundingBox, BrowserTab, css, role }
-import ./looking {
-  click_here, figures, full_board, keep_awake, next_frame, open_valley, pass_time, start_shift,
-}
+import ./helpers/acting { click_here, keep_awake, start_shift }
+import ./helpers/reading { figures }
+import ./helpers/running { full_board, next_frame, open_valley, pass_time }
 import ./page/camera { Camera }
 import ./river/course { dam_half_length, stations }
 import ./river/narrows { Narrows }
@@ -12,7 +12,7 @@ import ./rules/owners { Owner }
 import ./valley/booms
 import ./valley/mills
 import ./valley/opening
-import ./valley/valley { Valley }
+import ./valley/places { logs_of_jam }
 import ./visit/preview
 
 with test_tabs
@@ -89,15 +89,9 @@ test "a key log's label is whole, and hides neither a sign nor the ringed log" {
       tab.click(css(".sign.{place.name}"))
       next_frame(tab)
       expect tab.texts(css(".sign.{place.name} small")) == ["Pluck it"]
-      expect_clear_label(tab, screen, ".aim", logs_in(valley, place)[key_slot])
+      expect_clear_label(tab, screen, ".aim", logs_of_jam(valley, place)[key_slot])
     }
   }
-}
-
-// Where a narrows' jammed logs lie, from the oldest to the newest.
-fn logs_in(valley: Valley, place: Narrows) -> List<Vec2> {
-  rock = preview.key_log(valley, place)?.rock else panic("no jam")
-  valley.tangle.lodged[rock].map(log => log.struck.at)
 }
 
 // The logs that are farthest out in eight directions, and eight from inside the jam.
@@ -113,7 +107,7 @@ test "whichever log is previewed or plucked, its label is whole, and hides no si
   screen.show(tab)
   for place in Narrows.all {
     signs = tab.bounding_boxes(css(".sign, .panel"))
-    in_sight = spread_through(logs_in(valley, place))
+    in_sight = spread_through(logs_of_jam(valley, place))
       .filter(at => covered_by(screen.around(at, 0, pixels: 1), signs).is_empty())
     expect in_sight.size >= 10
 

@@ -1,13 +1,15 @@
 // A pinch zooms the map, and never the page.
 import test_tabs { BoundingBox, BrowserTab, css, role }
-import ./looking { is_crew_driving, keep_awake, next_frame, open_valley, pass_time, view_of }
+import ./helpers/acting { keep_awake }
+import ./helpers/reading { has_notice, is_crew_driving, view_of }
+import ./helpers/running { next_frame, open_valley, pass_time }
 
 with test_tabs
 
 // Puts one finger on a point of the window, and spreads another to 240 pixels from it. A test's tab
 // undoes any magnifying when they lift, so this returns where the panel was just before that.
 fn pinch(tab: BrowserTab, x: F64, y: F64, apart: F64 = 80.0) -> BoundingBox {
-  top = if tab.count(css("dialog")) > 0 { css("dialog") } else { css("main") }
+  top = if has_notice(tab) { css("dialog") } else { css("main") }
   origin = tab.bounding_box(top)
   (across, down) = (x - origin.x, y - origin.y)
   inward = if across < origin.width / 2.0 { 1.0 } else { -1.0 }
@@ -29,7 +31,7 @@ test "a pinch on Help leaves the page its size, and two minutes later the crew h
   expect pinch(tab, 400.0, 250.0) == panel
 
   pass_time(tab, 121s)
-  expect is_crew_driving(tab) and tab.count(css("dialog")) == 0
+  expect is_crew_driving(tab) and not has_notice(tab)
   expect view_of(tab) == opening_view and tab.bounding_box(css(".panel")) == panel
 }
 

@@ -1,10 +1,11 @@
 // Taking a shift on the page. A whole one is slow here, so visit/shift.tests has more of the cases.
-import shading { vec2 }
 import test_tabs { BrowserTab, css, role, wait }
-import ./looking {
-  Hand, Reading, click_here, figures, is_crew_driving, keep_awake, mill_signs, next_frame,
-  numbers_in, open_valley, pass_time, point_at, start_shift, strays, tab_to, view_of,
+import ./helpers/acting {
+  Hand, Reading, click_here, keep_awake, point_at, start_shift, strays, tab_to,
 }
+import ./helpers/reading { figures, has_notice, is_crew_driving, mill_signs, numbers_in, view_of }
+import ./helpers/running { next_frame, open_valley, pass_time }
+import ./valley/places { minor_gorge_log, needle_key_log, woods, woods_in_the_corner }
 
 with test_tabs
 
@@ -22,10 +23,10 @@ test "a shift starts afresh at the opening view, and at 0:00 a notice holds the 
   expect clock_and_score(tab) == ["3:00", "0"] and mill_signs(tab) == List.filled(4, [0, 0])
 
   keep_awake(tab, 179s)
-  expect clock_and_score(tab)[0] == "0:01" and tab.count(css("dialog")) == 0
+  expect clock_and_score(tab)[0] == "0:01" and not has_notice(tab)
 
   // A press that would pluck a log is still down at 0:00.
-  point_at(tab, vec2(1075, 275))
+  point_at(tab, minor_gorge_log)
   next_frame(tab)
   expect tab.is_visible(css(".aim"))
   tab.pointer_down()
@@ -47,20 +48,20 @@ test "a shift starts afresh at the opening view, and at 0:00 a notice holds the 
 
   tab.click("Another shift")
   next_frame(tab)
-  expect clock_and_score(tab) == ["3:00", "0"] and tab.count(css("dialog")) == 0
+  expect clock_and_score(tab) == ["3:00", "0"] and not has_notice(tab)
 
   // The page knows that the press is over, so the mouse points, and doesn't drag.
-  point_at(tab, vec2(1075, 275))
+  point_at(tab, minor_gorge_log)
   next_frame(tab)
   expect tab.is_visible(css(".aim"))
 }
 
 test "a visitor who's still clicking at 0:00 doesn't close the score's notice, and each press is a touch" {
   set_time_limit(40m)
-  (tab, woods) = (open_valley(), vec2(1800, 100))
+  tab = open_valley()
   start_shift(tab)
   keep_awake(tab, 177750ms)
-  point_at(tab, woods)
+  point_at(tab, woods_in_the_corner)
   expect clock_and_score(tab)[0] == "0:02"
 
   var at_the_end: (List<List<Int>>, List<Text>, List<(F64, F64)>)? = none
@@ -88,7 +89,7 @@ test "a visitor who's still clicking at 0:00 doesn't close the score's notice, a
 
   tab.press("escape")
   next_frame(tab)
-  expect tab.count(css("dialog")) == 0 and numbers_in(tab, ".best") == [7062]
+  expect not has_notice(tab) and numbers_in(tab, ".best") == [7062]
   expect tab.stored(:local, "board")?.split_text("7062").list().size == 2
 }
 
@@ -103,7 +104,7 @@ test "a sign gives its hint's price beforehand, and charges once, and only in a 
   tab.click(gorge)
   next_frame(tab)
   expect tab.texts(css(".gorge small, .gorge .price")) == ["Pluck it", "Free"]
-  point_at(tab, vec2(1560, 440))
+  point_at(tab, woods)
   next_frame(tab)
   expect tab.texts(css(".gorge small, .gorge .price")) == ["Show the key log", "Free"]
   for _ in 0..2 {
@@ -113,7 +114,7 @@ test "a sign gives its hint's price beforehand, and charges once, and only in a 
 
   expect not tab.is_visible(gorge) and clock_and_score(tab) == ["3:00", "-200"]
 
-  point_at(tab, vec2(832, 326))
+  point_at(tab, needle_key_log)
   next_frame(tab)
   expect tab.texts(css(".needle small, .needle .price")) == ["Pluck it", "Free"]
   click_here(tab)
@@ -161,7 +162,7 @@ test "a shift that's left or given up ends unscored, and the same spring runs on
   expect clock_and_score(tab)[0] == "1:05" and not is_crew_driving(tab)
   before = figures(tab)
   pass_time(tab, 10s)
-  expect clock_and_score(tab) == [] and is_crew_driving(tab) and tab.count(css("dialog")) == 0
+  expect clock_and_score(tab) == [] and is_crew_driving(tab) and not has_notice(tab)
   for k, row in figures(tab) { expect row[3] >= before[k][3] > 0 }
 
   // This one is by the keyboard alone, and the focus goes to the map.
@@ -172,7 +173,7 @@ test "a shift that's left or given up ends unscored, and the same spring runs on
   tab_to(tab, "Give up")
   tab.press("enter")
   pass_time(tab, 18s)
-  expect clock_and_score(tab) == [] and not is_crew_driving(tab) and tab.count(css("dialog")) == 0
+  expect clock_and_score(tab) == [] and not is_crew_driving(tab) and not has_notice(tab)
   pass_time(tab, 4s)
   expect is_crew_driving(tab)
 }
@@ -227,7 +228,7 @@ test "however a shift was started, Space and Enter do nothing until the visitor 
 
   board = tab.stored(:local, "board")
   hand.press(tab, "Give up")
-  expect clock_and_score(tab) == [] and tab.count(css("dialog")) == 0
+  expect clock_and_score(tab) == [] and not has_notice(tab)
   expect tab.stored(:local, "board") == board
 }
 

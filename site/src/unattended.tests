@@ -1,8 +1,8 @@
 // What the page does when a visitor stops touching it.
 import test_tabs { BrowserTab, css, role, wait }
-import ./looking {
-  Reading, click_here, figures, is_crew_driving, next_frame, open_valley, pass_time, view_of,
-}
+import ./helpers/acting { Reading, click_here }
+import ./helpers/reading { advice, figures, is_crew_driving, view_of }
+import ./helpers/running { next_frame, open_valley, pass_time }
 
 with test_tabs
 
@@ -35,7 +35,7 @@ test "the advice says that the river is paused, and a touch starts the two minut
   tab.click("Pause")
   next_frame(tab)
   before = figures(tab)
-  expect tab.texts(css(".advice")) == ["The river is paused. Press Resume (▷) to go on."]
+  expect advice(tab) == "The river is paused. Press Resume (▷) to go on."
 
   pass_time(tab, 100s)
   tab.tap(css(".tally"))
@@ -47,9 +47,9 @@ test "the advice says that the river is paused, and a touch starts the two minut
 
 type Parting = scrolled | mid_pinch | dragged_on_a_phone | key_log_under_help
 
-fn leave(tab: BrowserTab, parting: Parting) {
+fn Parting.play(self, tab: BrowserTab) {
   canvas = css("canvas")
-  match parting {
+  match self {
     :scrolled => tab.scroll_by(canvas, 0.0, -500.0)
     :mid_pinch => {
       tab.press("p")
@@ -76,7 +76,7 @@ test "however the map was left, it stays for two minutes, and then the crew driv
   parting = each(Parting.all)
   tab = if parting is :dragged_on_a_phone { open_valley(390, 844) } else { open_valley() }
   opening_view = view_of(tab)
-  leave(tab, parting)
+  parting.play(tab)
   pass_time(tab, 119s)
   expect view_of(tab) != opening_view
   pass_time(tab, 1500ms)

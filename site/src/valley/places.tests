@@ -17,6 +17,9 @@ pub const open_water = vec2(1350, 200)
 pub const jades_pond = vec2(130, 660)
 pub const jades_dam = vec2(200, 645)
 pub const woods = vec2(1560, 440)
+pub const woods_in_the_corner = vec2(1800, 100)
+pub const dark_woods = vec2(1120, 520)
+pub const snow = vec2(660, 460)
 
 // The rock that a narrows is jammed on. The test fails if it has no jam.
 pub fn rock_of_jam(valley: Valley, place: Narrows) -> Size {

@@ -1,0 +1,92 @@
+// What a visitor does to the page.
+import shading { Vec2 }
+import test_tabs { BrowserTab, css }
+import ./reading { is_crew_driving }
+import ./running { next_frame, pass_time }
+
+pub fn point_at(tab: BrowserTab, at: Vec2) {
+  tab.point_at(css("canvas"), F64(at.x / 2), F64(at.y / 2))
+}
+
+pub fn click_here(tab: BrowserTab) {
+  tab.pointer_down()
+  tab.pointer_up()
+  next_frame(tab)
+}
+
+pub type Reading = tap | key | wheel
+
+// Touches the dialog that's open. The key is a dam's shortcut, which mustn't work behind it.
+pub fn Reading.touch(self, tab: BrowserTab) {
+  match self {
+    :tap => tab.tap(css("dialog h2"))
+    :key => tab.press("1")
+    :wheel => tab.scroll_by(css("dialog h2"), 0.0, 50.0)
+  }
+}
+
+// What a visitor may do who hasn't yet seen that a result has come up.
+pub type Stray = space | enter | click_outside | tap_outside | drag_outside | click_on_words
+
+pub fn Stray.happen(self, tab: BrowserTab) {
+  notice = css("dialog")
+  match self {
+    :space | :enter => tab.press(@name)
+    :click_outside | :drag_outside => {
+      tab.point_at(notice, -50.0, 50.0)
+      tab.pointer_down()
+      if self is :drag_outside { tab.point_at(notice, -120.0, 90.0) }
+      tab.pointer_up()
+    }
+    :tap_outside => {
+      tab.finger_down(notice, -50.0, 50.0)
+      tab.finger_up()
+    }
+    :click_on_words => tab.click(css("dialog > p"))
+  }
+}
+
+// A press may move the focus, so the keys follow each one.
+pub const strays: List<Stray> = Stray.all.flat_map(stray => [stray, :space, :enter])
+
+// The keyboard gets there by Tab alone, and then presses Enter, or else the space bar.
+pub type Hand = mouse | finger | keyboard | space_bar
+
+pub fn Hand.press(self, tab: BrowserTab, target: Str) {
+  match self {
+    :mouse => tab.click(target)
+    :finger => tab.tap(target)
+    :keyboard | :space_bar => {
+      tab_to(tab, target)
+      tab.press(if self is :space_bar { "space" } else { "enter" })
+    }
+  }
+
+  next_frame(tab)
+}
+
+pub fn tab_to(tab: BrowserTab, target: Str) {
+  for _ in 0..40 {
+    if not tab.is_focused(target) { tab.press("tab") }
+  }
+
+  expect tab.is_focused(target)
+}
+
+// This runs the shift's first quarter of a second.
+pub fn start_shift(tab: BrowserTab) {
+  tab.click("Take a shift")
+  tab.click("Start")
+  next_frame(tab)
+}
+
+// Touches the panel's title every minute, and does nothing else.
+pub fn keep_awake(tab: BrowserTab, time: Duration) {
+  var left = time
+  while left > 0s {
+    tab.tap(css("h1"))
+    pass_time(tab, min(left, 1m))
+    expect not is_crew_driving(tab)
+    left -= 1m
+  }
+}
