@@ -1,11 +1,12 @@
 import shading { Vec2, direction, vec2 }
 import test_tabs { BrowserTab, becomes_true, css, open_tab, role, wait }
-import ./helpers/acting { Reading, click_here, point_at }
+import ./helpers/acting { click_here, point_at }
 import ./helpers/looking {
   color_at, count_near, is_green, is_lit, is_painted, is_stone, is_water, is_wood, look,
 }
 import ./helpers/reading { advice, figures, is_crew_driving, mill_signs, numbers_in }
 import ./helpers/running { next_frame, open_valley, pass_time }
+import ./helpers/touching { touches_while_reading }
 import ./river/course { stations }
 import ./river/narrows
 import ./valley/booms
@@ -44,8 +45,8 @@ test "when the crew has brought the drive in, a notice says how it went, and sta
   expect (own_mill.sum() - 4 * percent).abs() < 4
 
   // A touch on the notice holds off the crew, who'd start the next spring if one went unheard.
-  for reading in Reading.all {
-    reading.touch(tab)
+  for touch in touches_while_reading {
+    touch.make(tab)
     pass_time(tab, 12s)
     expect tab.is_visible("Start next spring") and not is_crew_driving(tab)
   }

@@ -1,10 +1,11 @@
 // The dynamite on the page. Whole shifts and springs are slow here, so visit/dynamite.tests has
 // more.
 import test_tabs { BrowserTab, TestColor, css, role, wait }
-import ./helpers/acting { Hand, Reading, keep_awake, start_shift }
+import ./helpers/acting { Hand, keep_awake, start_shift }
 import ./helpers/looking { color_at, count_near, is_stone, look }
 import ./helpers/reading { advice, figures, has_notice, is_crew_driving, numbers_in }
 import ./helpers/running { next_frame, open_valley, pass_time }
+import ./helpers/touching { touches_while_reading, ways_out }
 import ./river/narrows { Narrows, rocks }
 import ./valley/opening
 import ./valley/places { woods }
@@ -84,29 +85,18 @@ test "a blast bursts over its own narrows and lights the whole map, and clears e
   expect in_the_flash.b > color_at(tab, woods).b + 25
 }
 
-type WayOut = button | escape | press_outside
-
 test "the notice holds the river and the clock, and closing it in any way spends nothing" {
   set_time_limit(40m)
   tab = open_valley()
   start_shift(tab)
   pass_time(tab, 29750ms)
   before = figures(tab)
-  for way_out in WayOut.all {
+  for way_out in ways_out("Not now") {
     tab.press_in("Dynamite", "enter")
     tab.press("enter")
     pass_time(tab, 40s)
     expect tab.is_visible("One stick of dynamite")
-    match way_out {
-      :button => tab.click("Not now")
-      :escape => tab.press("escape")
-      :press_outside => {
-        tab.point_at(css("dialog"), -50.0, 50.0)
-        tab.pointer_down()
-        tab.pointer_up()
-      }
-    }
-
+    way_out.make(tab)
     expect not has_notice(tab) and tab.texts(css(".clock")) == ["2:30"] and figures(tab) == before
   }
 
@@ -118,9 +108,9 @@ test "the tidying closes the notice and spends nothing, and after a blast it bri
   set_time_limit(40m)
   tab = open_valley()
   tab.click("Dynamite")
-  for reading in Reading.all {
+  for touch in touches_while_reading {
     pass_time(tab, 65s)
-    reading.touch(tab)
+    touch.make(tab)
   }
 
   pass_time(tab, 119s)

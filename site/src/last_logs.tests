@@ -1,8 +1,9 @@
 // A visitor who finishes a drive. Each of these takes a whole spring.
 import test_tabs { BrowserTab, css }
-import ./helpers/acting { Hand, click_here, strays }
+import ./helpers/acting { Hand }
 import ./helpers/reading { advice, figures, has_notice, is_crew_driving }
 import ./helpers/running { next_frame, open_valley, pass_time }
+import ./helpers/touching { Touch, accidents }
 
 with test_tabs
 
@@ -57,12 +58,12 @@ fn wait_for_result(tab: BrowserTab) {
   expect shows_result(tab) and tab.has_text(css("dialog"), "and 76% of them")
 }
 
-test "a click on the woods, Space and Enter leave the drive's result up, and Escape starts a spring" {
+test "a click outside, Space and Enter leave the drive's result up, and Escape starts a spring" {
   set_time_limit(1h)
   tab = open_valley()
   wait_for_result(tab)
-  tab.point_at(css("dialog"), -50.0, -50.0)
-  click_here(tab)
+  Touch.click_outside.make(tab)
+  next_frame(tab)
   for key in ["space", "enter", "escape"] {
     pass_time(tab, 12s)
     expect shows_result(tab)
@@ -74,15 +75,15 @@ test "a click on the woods, Space and Enter leave the drive's result up, and Esc
 }
 
 // app.tests presses the button with a mouse.
-test "every stray act is only a touch, and the result stays for its button or for the crew" {
+test "every accident is only a touch, and the result stays for its button or for the crew" {
   set_time_limit(1h)
   hand: Hand? = each(some(Hand.finger), some(Hand.keyboard), none)
   tab = open_valley()
   wait_for_result(tab)
 
   // The crew would start the next spring if one of these went unheard.
-  for stray in strays {
-    stray.happen(tab)
+  for touch in accidents {
+    touch.make(tab)
     pass_time(tab, 12s)
     expect shows_result(tab) and not is_crew_driving(tab)
   }

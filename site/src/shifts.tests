@@ -1,10 +1,9 @@
 // Taking a shift on the page. A whole one is slow here, so visit/shift.tests has more of the cases.
 import test_tabs { BrowserTab, css, role, wait }
-import ./helpers/acting {
-  Hand, Reading, click_here, keep_awake, point_at, start_shift, strays, tab_to,
-}
+import ./helpers/acting { Hand, click_here, keep_awake, point_at, start_shift, tab_to }
 import ./helpers/reading { figures, has_notice, is_crew_driving, mill_signs, numbers_in, view_of }
 import ./helpers/running { next_frame, open_valley, pass_time }
+import ./helpers/touching { Touch, accidents, point_outside, touches_while_reading }
 import ./valley/places { minor_gorge_log, needle_key_log, woods, woods_in_the_corner }
 
 with test_tabs
@@ -34,9 +33,9 @@ test "a shift starts afresh at the opening view, and at 0:00 a notice holds the 
   at_the_end = figures(tab)
   tab.pointer_up()
   tab.press("enter")
-  for reading in Reading.all {
+  for touch in touches_while_reading {
     pass_time(tab, 65s)
-    reading.touch(tab)
+    touch.make(tab)
   }
 
   expect figures(tab) == at_the_end and clock_and_score(tab) == ["0:00", "7,062"]
@@ -74,13 +73,13 @@ test "a visitor who's still clicking at 0:00 doesn't close the score's notice, a
     expect tab.is_visible("Your shift scored 7,062") and on_the_map == at_the_end
   }
 
-  for stray in strays {
-    stray.happen(tab)
+  for touch in accidents {
+    touch.make(tab)
     next_frame(tab)
     expect tab.is_visible("Your shift scored 7,062")
   }
 
-  tab.point_at(css("dialog"), -50.0, 50.0)
+  point_outside(tab)
   pass_time(tab, 100s)
   click_here(tab)
   pass_time(tab, 100s)
@@ -178,7 +177,7 @@ test "a shift that's left or given up ends unscored, and the same spring runs on
   expect is_crew_driving(tab)
 }
 
-test "a stray Space or Enter doesn't throw a shift away, nor the one after it" {
+test "an accidental Space or Enter doesn't throw a shift away, nor the one after it" {
   set_time_limit(40m)
   tab = open_valley()
   start_shift(tab)
@@ -259,7 +258,7 @@ test "the offer of a shift holds the river, and closes on Not now or two minutes
 
   tab.tap("Take a shift")
   pass_time(tab, 60s)
-  Reading.tap.touch(tab)
+  Touch.tap_on_heading.make(tab)
   pass_time(tab, 119s)
   expect tab.is_visible("Not now")
   pass_time(tab, 2s)

@@ -1,8 +1,8 @@
 // What the page does when a visitor stops touching it.
 import test_tabs { BrowserTab, css, role, wait }
-import ./helpers/acting { Reading, click_here }
 import ./helpers/reading { advice, figures, is_crew_driving, view_of }
 import ./helpers/running { next_frame, open_valley, pass_time }
+import ./helpers/touching { Touch, touches_while_reading, ways_out }
 
 with test_tabs
 
@@ -150,27 +150,19 @@ test "a river that was paused before Help is still paused after it" {
   expect tab.is_visible(role(:button, "Resume")) and readings(tab) == before
 }
 
-type WayOut = button | escape | press_outside | after_losing_the_gpu
-
 test "however Help is closed, nothing has moved under it, and the twenty seconds start afresh" {
   set_time_limit(40m)
   tab = open_valley()
-  for way_out in WayOut.all {
+  cases = ways_out("To the river").map(way_out => (way_out, false))
+    + [(Touch.click_on_button("To the river"), true)]
+  for (way_out, loses_gpu) in cases {
     tab.click(role(:button, "Help"))
     before = readings(tab)
-    if way_out is :after_losing_the_gpu { tab.lose_gpu() }
+    if loses_gpu { tab.lose_gpu() }
     pass_time(tab, 25s)
     expect readings(tab) == before and not is_crew_driving(tab)
 
-    match way_out {
-      :button | :after_losing_the_gpu => tab.click("To the river")
-      :escape => tab.press("escape")
-      :press_outside => {
-        tab.point_at(css("dialog"), -50.0, 50.0)
-        click_here(tab)
-      }
-    }
-
+    way_out.make(tab)
     pass_time(tab, 19s)
     expect not is_help_open(tab) and readings(tab) != before and not is_crew_driving(tab)
     pass_time(tab, 2s)
@@ -184,8 +176,8 @@ test "Help stays open for a reader who touches it in any way" {
   tab.click("Help")
   before = readings(tab)
   pass_time(tab, 65s)
-  for reading in Reading.all {
-    reading.touch(tab)
+  for touch in touches_while_reading {
+    touch.make(tab)
     pass_time(tab, 65s)
     expect is_help_open(tab) and readings(tab) == before
   }

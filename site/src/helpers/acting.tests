@@ -1,4 +1,4 @@
-// What a visitor does to the page.
+// What a visitor does to the map and the buttons.
 import shading { Vec2 }
 import test_tabs { BrowserTab, css }
 import ./reading { is_crew_driving }
@@ -14,42 +14,8 @@ pub fn click_here(tab: BrowserTab) {
   next_frame(tab)
 }
 
-pub type Reading = tap | key | wheel
-
-// Touches the dialog that's open. The key is a dam's shortcut, which mustn't work behind it.
-pub fn Reading.touch(self, tab: BrowserTab) {
-  match self {
-    :tap => tab.tap(css("dialog h2"))
-    :key => tab.press("1")
-    :wheel => tab.scroll_by(css("dialog h2"), 0.0, 50.0)
-  }
-}
-
-// What a visitor may do who hasn't yet seen that a result has come up.
-pub type Stray = space | enter | click_outside | tap_outside | drag_outside | click_on_words
-
-pub fn Stray.happen(self, tab: BrowserTab) {
-  notice = css("dialog")
-  match self {
-    :space | :enter => tab.press(@name)
-    :click_outside | :drag_outside => {
-      tab.point_at(notice, -50.0, 50.0)
-      tab.pointer_down()
-      if self is :drag_outside { tab.point_at(notice, -120.0, 90.0) }
-      tab.pointer_up()
-    }
-    :tap_outside => {
-      tab.finger_down(notice, -50.0, 50.0)
-      tab.finger_up()
-    }
-    :click_on_words => tab.click(css("dialog > p"))
-  }
-}
-
-// A press may move the focus, so the keys follow each one.
-pub const strays: List<Stray> = Stray.all.flat_map(stray => [stray, :space, :enter])
-
-// The keyboard gets there by Tab alone, and then presses Enter, or else the space bar.
+// What a button is pressed with. The keyboard gets there by Tab alone, and then presses Enter, or
+// else the space bar.
 pub type Hand = mouse | finger | keyboard | space_bar
 
 pub fn Hand.press(self, tab: BrowserTab, target: Str) {
