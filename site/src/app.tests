@@ -4,11 +4,15 @@ import ./helpers/acting { click_here, point_at }
 import ./helpers/looking {
   color_at, count_near, is_green, is_lit, is_painted, is_stone, is_water, is_wood, look,
 }
-import ./helpers/reading { advice, figures, is_crew_driving, mill_signs, numbers_in }
+import ./helpers/reading {
+  Figures, advice, figures, is_crew_driving, mill_signs, numbers_in, totals,
+}
 import ./helpers/running { next_frame, open_valley, pass_time }
 import ./helpers/touching { touches_while_reading }
 import ./river/course { stations }
 import ./river/narrows
+import ./rules/ledger { Sawn }
+import ./rules/owners { Owner }
 import ./valley/booms
 import ./valley/mills
 import ./valley/opening
@@ -31,7 +35,8 @@ test "when the crew has brought the drive in, a notice says how it went, and sta
     pass_time(tab, 5s)
   }
 
-  expect figures(tab) == List.filled(4, [0, 0, 0, 25_000, 25_000])
+  expect figures(tab)
+    == List.filled(4, Figures { banked: 0, afloat: 0, jammed: 0, milled: 25_000, cut: 25_000 })
   notice = tab.texts(css("dialog p"))[0]
   percent = notice.strip_prefix("All 100,000 logs have been sawn, and ")
       ?.strip_suffix("% of them reached their own mill.")
@@ -55,7 +60,7 @@ test "when the crew has brought the drive in, a notice says how it went, and sta
   pass_time(tab, 500ms)
   expect not tab.is_visible("Start next spring") and tab.count(css(".sign.jam")) == 3
   for row in figures(tab) {
-    expect row[0] > 22_000 and row[3] == 0 and row[..4].sum() == 25_000
+    expect row.adds_up() and row.banked > 22_000 and row.milled == 0
   }
 }
 
@@ -251,16 +256,16 @@ test "the table adds up, and a pluck moves just the previewed logs from jammed t
 
   (before, previewed) = (figures(tab), numbers_in(tab, ".aim")[0])
   for row in before {
-    expect row[..4].sum() == 25_000 and row[4] == 25_000 and row[0] > 20_000 and row[3] > 0
+    expect row.adds_up() and row.banked > 20_000 and row.milled > 0
   }
 
-  expect before.sum(row => row[2]) == numbers_in(tab, ".sign .count").sum()
+  expect before.sum(row => row.jammed) == numbers_in(tab, ".sign .count").sum()
 
   tab.click(css(".sign.needle"))
   pass_time(tab, 1s)
   after = figures(tab)
-  expect after.sum(row => row[1]) == before.sum(row => row[1]) + previewed
-  expect after.sum(row => row[2]) == before.sum(row => row[2]) - previewed
+  expect after.sum(row => row.afloat) == before.sum(row => row.afloat) + previewed
+  expect after.sum(row => row.jammed) == before.sum(row => row.jammed) - previewed
 
   // The picture follows too, though no step has been taken.
   look(tab)
@@ -279,10 +284,16 @@ test "each mill's sign counts its own logs and its strays, which add up to the t
   // With Jade's boom in, the logs that it hasn't yet turned go on to Heather's mill.
   tab.press("e")
   pass_time(tab, 18s)
-  (milled, signs) = (figures(tab).map(row => row[3]), mill_signs(tab))
-  strays = signs[3][1]
+  (milled, signs) = (figures(tab).map(row => row.milled), mill_signs(tab))
+  [garnet, amber, jade, heather] = milled else panic("four rows")
+  strays = signs[Int(Owner.heather)].strays
   expect milled.all(count => count > 0) and strays > 400
-  expect signs == [[milled[0], 0], [milled[1], 0], [milled[2] - strays, 0], [milled[3], strays]]
+  expect signs == [
+    Sawn { own: garnet, strays: 0 },
+    Sawn { own: amber, strays: 0 },
+    Sawn { own: jade - strays, strays: 0 },
+    Sawn { own: heather, strays },
+  ]
 }
 
 test "a finger previews with one tap, and plucks with a second" {
@@ -319,11 +330,11 @@ test "a finger's second tap plucks what the first previewed, though it slips by 
       .filter(slot => valley.drive.jams[rock].holds(slot))
     at = valley.tangle.lodged[rock][slots[slots.size * (23 - k) / 24]].struck.at
     tap_pixel(tab, at * scale)
-    (previewed, jammed) = (numbers_in(tab, ".aim")[0], figures(tab).sum(row => row[2]))
+    (previewed, jammed) = (numbers_in(tab, ".aim")[0], totals(tab).jammed)
 
     tap_pixel(tab, at * scale + direction(F32(k) * 0.5236) * 6)
     expect not tab.is_visible(css(".aim")) and numbers_in(tab, ".release") == [previewed]
-    expect figures(tab).sum(row => row[2]) == jammed - previewed
+    expect totals(tab).jammed == jammed - previewed
 
     target = preview.pick(valley, at, 14 / scale) else panic("no log")
     _ = valley.pluck(target.rock, target.slot)

@@ -1,7 +1,7 @@
 // The board on the page: what a shift's notice shows of it, and how long it lasts.
 import test_tabs { BrowserTab, css, wait }
 import ./helpers/acting { keep_awake, start_shift }
-import ./helpers/reading { figures, is_crew_driving, mill_signs, numbers_in }
+import ./helpers/reading { is_crew_driving, mill_signs, numbers_in, totals }
 import ./helpers/running { full_board, next_frame, open_valley, pass_time }
 import ./river/narrows { Narrows }
 
@@ -43,7 +43,7 @@ test "a shift that only ties the fifth misses the board, which lasts until local
 
   tab.press("escape")
   pass_time(tab, 2s)
-  expect best(tab) == ["7,062"] and not is_crew_driving(tab) and mill_signs(tab)[0][0] > 2503
+  expect best(tab) == ["7,062"] and not is_crew_driving(tab) and mill_signs(tab)[0].own > 2503
 
   tab.hide()
   wait(56m)
@@ -66,8 +66,8 @@ test "a busy visitor beats the crew's mark, and is today's best after a reload" 
   var next_dam = 0, hints = 0, second = 0
   while not tab.is_visible("Another shift") {
     signs = mill_signs(tab)
-    (own, strays) = (signs.sum(sign => sign[0]), signs.sum(sign => sign[1]))
-    expect own + strays == figures(tab).sum(row => row[3])
+    (own, strays) = (signs.sum(sign => sign.own), signs.sum(sign => sign.strays))
+    expect own + strays == totals(tab).milled
     expect numbers_in(tab, ".score") == [own - strays - 200 * hints]
 
     if not tab.texts(css(".dam small")).has("Shut the dam") {

@@ -3,7 +3,7 @@
 import test_tabs { BrowserTab, TestColor, css, role, wait }
 import ./helpers/acting { Hand, keep_awake, start_shift }
 import ./helpers/looking { color_at, count_near, is_stone, look }
-import ./helpers/reading { advice, figures, has_notice, is_crew_driving, numbers_in }
+import ./helpers/reading { advice, figures, has_notice, is_crew_driving, numbers_in, totals }
 import ./helpers/running { next_frame, open_valley, pass_time }
 import ./helpers/touching { touches_while_reading, ways_out }
 import ./river/narrows { Narrows, rocks }
@@ -149,7 +149,7 @@ test "a jammed narrows lights up, and goes off for no points once the river is r
   for _ in 0..2 { visit.run_frame([], 0.25) }
   next_frame(tab)
   expect numbers_in(tab, ".release")[0] == visit.preview?.count() and not is_jammed(tab, :gorge)
-  expect numbers_in(tab, ".score") == [figures(tab).sum(row => row[3])]
+  expect numbers_in(tab, ".score") == [totals(tab).milled]
 }
 
 test "the keyboard alone can blast, as can a finger on a phone, and giving up brings nothing back" {

@@ -1,17 +1,11 @@
 // A visitor who finishes a drive. Each of these takes a whole spring.
 import test_tabs { BrowserTab, css }
 import ./helpers/acting { Hand }
-import ./helpers/reading { advice, figures, has_notice, is_crew_driving }
+import ./helpers/reading { Totals, advice, has_notice, is_crew_driving, totals }
 import ./helpers/running { next_frame, open_valley, pass_time }
 import ./helpers/touching { Touch, accidents }
 
 with test_tabs
-
-// How many logs the table has on the banks, afloat, jammed and milled.
-fn totals(tab: BrowserTab) -> List<Int> {
-  rows = figures(tab)
-  List.filled_by(4, column => rows.sum(row => row[column]))
-}
 
 fn hold_off_crew(tab: BrowserTab) {
   tab.click(css("h1"))
@@ -24,31 +18,31 @@ test "once the banks are bare, the advice leads to the last jam, and on to the d
   pass_time(tab, 585s)
   for _ in 0..15 {
     hold_off_crew(tab)
-    expect totals(tab)[0] == 0 and tab.is_visible(css(".sign.gorge"))
+    expect totals(tab).banked == 0 and tab.is_visible(css(".sign.gorge"))
     expect advice(tab) == "Point at a jam, and find the log that holds it together."
   }
 
-  expect totals(tab) == [0, 0, 15, 99_985]
+  expect totals(tab) == Totals { jammed: 15, milled: 99_985 }
   for _ in 0..2 {
     tab.click(css(".sign.gorge"))
     next_frame(tab)
   }
 
-  expect totals(tab) == [0, 15, 0, 99_985]
+  expect totals(tab) == Totals { afloat: 15, milled: 99_985 }
   for _ in 0..18 {
-    if totals(tab)[1] == 0 { break }
+    if totals(tab).afloat == 0 { break }
     expect advice(tab) == "The last logs are on their way to the mills."
     hold_off_crew(tab)
   }
 
-  expect totals(tab) == [0, 0, 0, 100_000] and advice(tab) == "The drive is in."
+  expect totals(tab) == Totals { milled: 100_000 } and advice(tab) == "The drive is in."
 }
 
 fn shows_result(tab: BrowserTab) -> Bool {
-  tab.texts(css("dialog h2")) == ["The drive is in"] and totals(tab) == [0, 0, 0, 100_000]
+  tab.texts(css("dialog h2")) == ["The drive is in"] and totals(tab) == Totals { milled: 100_000 }
 }
 
-fn has_new_spring(tab: BrowserTab) -> Bool { not has_notice(tab) and totals(tab)[3] == 0 }
+fn has_new_spring(tab: BrowserTab) -> Bool { not has_notice(tab) and totals(tab).milled == 0 }
 
 // The page has already run for half a second of the crew's 687.
 fn wait_for_result(tab: BrowserTab) {

@@ -165,7 +165,7 @@ test "on a phone held sideways, a tap on each dam works it, and the table is one
 
   tab.tap("Show the table")
   expect screen.holds(tab.bounding_box(css(".tally")))
-  for row in figures(tab) { expect row[..4].sum() == 25_000 and row[4] == 25_000 }
+  for row in figures(tab) { expect row.adds_up() }
   tab.tap("Hide the table")
   expect not tab.is_visible(css(".tally"))
 }

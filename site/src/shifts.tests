@@ -1,9 +1,12 @@
 // Taking a shift on the page. A whole one is slow here, so visit/shift.tests has more of the cases.
 import test_tabs { BrowserTab, css, role, wait }
 import ./helpers/acting { Hand, click_here, keep_awake, point_at, start_shift, tab_to }
-import ./helpers/reading { figures, has_notice, is_crew_driving, mill_signs, numbers_in, view_of }
+import ./helpers/reading {
+  Figures, figures, has_notice, is_crew_driving, mill_signs, numbers_in, view_of,
+}
 import ./helpers/running { next_frame, open_valley, pass_time }
 import ./helpers/touching { Touch, accidents, point_outside, touches_while_reading }
+import ./rules/ledger { Sawn }
 import ./valley/places { minor_gorge_log, needle_key_log, woods, woods_in_the_corner }
 
 with test_tabs
@@ -19,7 +22,8 @@ test "a shift starts afresh at the opening view, and at 0:00 a notice holds the 
   for button in ["Zoom in", "Pause"] { tab.click(button) }
   start_shift(tab)
   expect view_of(tab) == opening_view and tab.is_visible(role(:button, "Pause"))
-  expect clock_and_score(tab) == ["3:00", "0"] and mill_signs(tab) == List.filled(4, [0, 0])
+  expect clock_and_score(tab) == ["3:00", "0"]
+    and mill_signs(tab) == List.filled(4, Sawn { own: 0, strays: 0 })
 
   keep_awake(tab, 179s)
   expect clock_and_score(tab)[0] == "0:01" and not has_notice(tab)
@@ -39,7 +43,7 @@ test "a shift starts afresh at the opening view, and at 0:00 a notice holds the 
   }
 
   expect figures(tab) == at_the_end and clock_and_score(tab) == ["0:00", "7,062"]
-  expect mill_signs(tab) == [[2503, 0], [1882, 0], [1471, 0], [1206, 0]]
+  expect mill_signs(tab) == [2503, 1882, 1471, 1206].map(own => Sawn { own, strays: 0 })
   expect tab.texts(css("dialog h2, .verdict"))
     == ["Your shift scored 7,062", "That isn't above the crew's mark of 16,000."]
   expect tab.texts(css(".parts > *"))
@@ -63,7 +67,7 @@ test "a visitor who's still clicking at 0:00 doesn't close the score's notice, a
   point_at(tab, woods_in_the_corner)
   expect clock_and_score(tab)[0] == "0:02"
 
-  var at_the_end: (List<List<Int>>, List<Text>, List<(F64, F64)>)? = none
+  var at_the_end: (List<Figures>, List<Text>, List<(F64, F64)>)? = none
   for _ in 0..10 {
     click_here(tab)
     next_frame(tab)
@@ -162,7 +166,7 @@ test "a shift that's left or given up ends unscored, and the same spring runs on
   before = figures(tab)
   pass_time(tab, 10s)
   expect clock_and_score(tab) == [] and is_crew_driving(tab) and not has_notice(tab)
-  for k, row in figures(tab) { expect row[3] >= before[k][3] > 0 }
+  for k, row in figures(tab) { expect row.milled >= before[k].milled > 0 }
 
   // This one is by the keyboard alone, and the focus goes to the map.
   tab.press_in("Take a shift", "enter")
@@ -254,7 +258,7 @@ test "the offer of a shift holds the river, and closes on Not now or two minutes
   expect figures(tab) == before
   pass_time(tab, 2s)
   expect clock_and_score(tab) == [] and figures(tab) != before
-  for k, row in figures(tab) { expect row[3] >= before[k][3] > 0 }
+  for k, row in figures(tab) { expect row.milled >= before[k].milled > 0 }
 
   tab.tap("Take a shift")
   pass_time(tab, 60s)

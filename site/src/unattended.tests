@@ -1,6 +1,6 @@
 // What the page does when a visitor stops touching it.
 import test_tabs { BrowserTab, css, role, wait }
-import ./helpers/reading { advice, figures, is_crew_driving, view_of }
+import ./helpers/reading { Figures, advice, figures, is_crew_driving, view_of }
 import ./helpers/running { next_frame, open_valley, pass_time }
 import ./helpers/touching { Touch, touches_while_reading, ways_out }
 
@@ -26,7 +26,9 @@ test "two minutes after a visitor leaves it zoomed, paused and under Help, the e
 
   // It's the same spring, since a new one would have more on the banks and fewer milled.
   expect figures(tab) != before
-  for k, row in figures(tab) { expect row[0] <= before[k][0] and row[3] >= before[k][3] }
+  for k, row in figures(tab) {
+    expect row.banked <= before[k].banked and row.milled >= before[k].milled
+  }
 }
 
 test "the advice says that the river is paused, and a touch starts the two minutes again" {
@@ -114,7 +116,7 @@ test "the two minutes don't run while the tab is hidden" {
 }
 
 // The table, the ponds' gauges, and all that the signs say of the dams, booms and jams.
-fn readings(tab: BrowserTab) -> (List<List<Int>>, List<Text?>, List<Text>) {
+fn readings(tab: BrowserTab) -> (List<Figures>, List<Text?>, List<Text>) {
   ponds = ["garnet", "amber", "jade", "heather"].map(
     owner => tab.attribute(css(".{owner} .gauge span"), "style")
   )

@@ -1,6 +1,7 @@
 import time
 import ../river/narrows { Narrows }
 import ../rules/board { Board, Entry }
+import ../rules/ledger { Sawn }
 import ../rules/owners { Owner }
 import ../rules/waters { pond_capacity }
 import ../valley/opening
@@ -9,9 +10,7 @@ import ./helpers { clock, expect_same, keep_awake, leave_alone, new_shift, total
 import ./report { Report }
 import ./visit { Command, Visit }
 
-fn mill_signs(visit: Visit) -> List<(Int, Int)> {
-  Report.of(visit).mills.map(mill => (mill.sawn.own, mill.sawn.strays))
-}
+fn mill_signs(visit: Visit) -> List<Sawn> { Report.of(visit).mills.map(mill => mill.sawn) }
 
 test "a shift starts on the opening river, whatever the crew and the last visitor did" {
   set_time_limit(5m)
@@ -22,7 +21,9 @@ test "a shift starts on the opening river, whatever the crew and the last visito
 
   expect_same(visit.valley, opening.under_way(1))
   expect not visit.is_paused and visit.notice is none and visit.preview is none
-  expect clock(visit) == 180 and total(visit) == 0 and mill_signs(visit) == List.filled(4, (0, 0))
+  expect clock(visit) == 180
+    and total(visit) == 0
+    and mill_signs(visit) == List.filled(4, Sawn { own: 0, strays: 0 })
 }
 
 test "a shift that's only kept awake scores 7,062 at any frame rate, and then nothing moves" {
@@ -35,7 +36,7 @@ test "a shift that's only kept awake scores 7,062 at any frame rate, and then no
 
   score = Score { own: 7062, strays: 0, hints: 0 }
   expect keep_awake(edit visit, 1, frames_per_second: rate) == [score]
-  expect mill_signs(visit) == [(2503, 0), (1882, 0), (1471, 0), (1206, 0)]
+  expect mill_signs(visit) == [2503, 1882, 1471, 1206].map(own => Sawn { own, strays: 0 })
   expect visit.notice == :shift_over(score) and clock(visit) == 0 and total(visit) == 7062
 
   at_the_end = Report.of(visit)
@@ -43,7 +44,9 @@ test "a shift that's only kept awake scores 7,062 at any frame rate, and then no
 
   // The same spring runs on, and the visitor has twenty seconds.
   visit.run_frame([:close_notice], 0)
-  expect keep_awake(edit visit, 19) == [] and clock(visit) is none and mill_signs(visit)[0].0 > 2503
+  expect keep_awake(edit visit, 19) == []
+    and clock(visit) is none
+    and mill_signs(visit)[0].own > 2503
   leave_alone(edit visit, 2)
   expect visit.is_crew_driving()
 }
@@ -67,8 +70,9 @@ test "with every boom swung in, Heather's mill saws strays, and the score is bel
   [score] = keep_awake(edit visit, 180) else panic("no score")
 
   signs = mill_signs(visit)
-  expect signs[..3].all(sign => sign.1 == 0) and 4900 < signs[3].1 < 5300
-  expect -3600 < score.total() < -3200 and score.total() == signs.sum(sign => sign.0) - signs[3].1
+  expect signs[..3].all(sign => sign.strays == 0) and 4900 < signs[3].strays < 5300
+  expect -3600 < score.total() < -3200
+    and score.total() == signs.sum(sign => sign.own) - signs[3].strays
 }
 
 test "the clock stops under a pause and under Help, which change no score" {
