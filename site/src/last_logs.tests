@@ -1,9 +1,9 @@
-// A visitor who finishes a drive. Each of these takes a whole spring.
+// The end of a drive. Each of these runs a whole spring, and takes several minutes.
 import test_tabs { BrowserTab, css }
 import ./helpers/acting { Hand }
-import ./helpers/reading { Totals, advice, has_notice, is_crew_driving, totals }
+import ./helpers/reading { Figures, Totals, advice, figures, has_notice, is_crew_driving, totals }
 import ./helpers/running { next_frame, open_valley, pass_time }
-import ./helpers/touching { Touch, accidents }
+import ./helpers/touching { Touch, accidents, touches_while_reading }
 
 with test_tabs
 
@@ -68,7 +68,35 @@ test "a click outside, Space and Enter leave the drive's result up, and Escape s
   expect has_new_spring(tab)
 }
 
-// app.tests presses the button with a mouse.
+test "the result says how the drive went, waits for a reader, and a click starts the next spring" {
+  set_time_limit(1h)
+  tab = open_valley()
+  wait_for_result(tab)
+  expect figures(tab)
+    == List.filled(4, Figures { banked: 0, afloat: 0, jammed: 0, milled: 25_000, cut: 25_000 })
+  expect tab.texts(css("dialog p"))
+    == ["All 100,000 logs have been sawn, and 76% of them reached their own mill."]
+
+  // Each of these is rounded down.
+  own_mill =
+    tab.texts(css(".tally tbody td:last-child")).filter_map(text => text.replace("%", "").to_int())
+  expect (own_mill.sum() - 4 * 76).abs() < 4
+
+  // A touch on the notice holds off the crew, who'd start the next spring if one went unheard.
+  for touch in touches_while_reading {
+    touch.make(tab)
+    pass_time(tab, 12s)
+    expect shows_result(tab) and not is_crew_driving(tab)
+  }
+
+  tab.click("Start next spring")
+  pass_time(tab, 500ms)
+  expect has_new_spring(tab) and tab.count(css(".sign.jam")) == 3
+  for row in figures(tab) {
+    expect row.adds_up() and row.banked > 22_000 and row.milled == 0
+  }
+}
+
 test "every accident is only a touch, and the result stays for its button or for the crew" {
   set_time_limit(1h)
   hand: Hand? = each(some(Hand.finger), some(Hand.keyboard), none)

@@ -1,7 +1,7 @@
 // What lies over the map, and what it mustn't hide, in windows of several sizes.
 import shading { Vec2, direction, vec2 }
 import test_tabs { BoundingBox, BrowserTab, css, role }
-import ./helpers/acting { click_here, keep_awake, start_shift }
+import ./helpers/acting { click_here, keep_awake, start_shift, tap_pixel }
 import ./helpers/reading { figures }
 import ./helpers/running { full_board, next_frame, open_valley, pass_time }
 import ./page/camera { Camera }
@@ -154,10 +154,7 @@ test "on a phone held sideways, a tap on each dam works it, and the table is one
   tab = open_valley(screen.width, screen.height, has_touch_screen: true)
   for owner in Owner.all {
     before = tab.texts(css(".dam small"))
-    pixel = screen.opening_view().to_window(stations[course.dam_of(owner)].at)
-    tab.finger_down(css("canvas"), F64(pixel.x), F64(pixel.y))
-    tab.finger_up()
-    next_frame(tab)
+    tap_pixel(tab, screen.opening_view().to_window(stations[course.dam_of(owner)].at))
     for k, words in tab.texts(css(".dam small")) {
       expect (words != before[k]) == (k == Int(owner))
     }

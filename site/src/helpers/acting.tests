@@ -8,6 +8,12 @@ pub fn point_at(tab: BrowserTab, at: Vec2) {
   tab.point_at(css("canvas"), F64(at.x / 2), F64(at.y / 2))
 }
 
+pub fn tap_pixel(tab: BrowserTab, pixel: Vec2) {
+  tab.finger_down(css("canvas"), F64(pixel.x), F64(pixel.y))
+  tab.finger_up()
+  next_frame(tab)
+}
+
 pub fn click_here(tab: BrowserTab) {
   tab.pointer_down()
   tab.pointer_up()
