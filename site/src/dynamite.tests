@@ -1,7 +1,7 @@
 // The dynamite on the page. Whole shifts and springs are slow here, so visit/dynamite.tests has
 // more.
 import test_tabs { BrowserTab, TestColor, css, role, wait }
-import ./helpers/acting { Hand, keep_awake, start_shift }
+import ./helpers/acting { Hand, keep_awake, pluck_in_a_pause, start_shift }
 import ./helpers/looking { color_at, count_near, is_stone, look }
 import ./helpers/reading { advice, figures, has_notice, is_crew_driving, numbers_in, totals }
 import ./helpers/running { next_frame, open_valley, pass_time }
@@ -16,15 +16,6 @@ with test_tabs
 fn stick(tab: BrowserTab) -> Text { tab.texts(css(".stick"))[0] }
 
 fn is_jammed(tab: BrowserTab, place: Narrows) -> Bool { tab.is_visible(css(".sign.{place.name}")) }
-
-// This leaves the river paused.
-fn clear(tab: BrowserTab, place: Narrows) {
-  tab.click("Pause")
-  for _ in 0..2 {
-    tab.click(css(".sign.{place.name}"))
-    next_frame(tab)
-  }
-}
 
 fn blast(tab: BrowserTab, place: Narrows) {
   tab.click("Dynamite")
@@ -42,7 +33,7 @@ test "a shift that blasts the gorge scores more, and the next has all its rocks 
   set_time_limit(40m)
   tab = open_valley()
   start_shift(tab)
-  clear(tab, :gorge)
+  pluck_in_a_pause(tab, :gorge)
   expect numbers_in(tab, ".score") == [-200] and stick(tab) == "Dynamite"
   tab.click("Dynamite")
   expect tab.texts(css(".choices button")) == ["The Needle", "Hogback Ledge", "Devil's Gorge"]
@@ -71,7 +62,7 @@ test "a blast bursts over its own narrows and lights the whole map, and clears e
   set_time_limit(40m)
   tab = open_valley()
   (needle, gorge) = (rocks[0].at, rocks[4].at)
-  clear(tab, :gorge)
+  pluck_in_a_pause(tab, :gorge)
   blast(tab, :gorge)
   tab.set_gpu_drawing(true)
   wait(250ms)
@@ -119,7 +110,7 @@ test "the tidying closes the notice and spends nothing, and after a blast it bri
   expect not has_notice(tab) and is_crew_driving(tab) and stick(tab) == "Dynamite"
   expect rocks_in_picture(tab).size == 7
 
-  clear(tab, :needle)
+  pluck_in_a_pause(tab, :needle)
   blast(tab, :needle)
   pass_time(tab, 60s)
   tab.lose_gpu()

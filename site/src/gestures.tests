@@ -1,9 +1,9 @@
 // Working the map by finger, mouse and keyboard.
 import shading { direction, vec2 }
 import test_tabs { BrowserTab, css }
-import ./helpers/acting { tap_pixel }
+import ./helpers/acting { start_shift, tap_pixel }
 import ./helpers/looking { is_painted, look }
-import ./helpers/reading { advice, numbers_in, totals }
+import ./helpers/reading { advice, numbers_in, totals, view_of }
 import ./helpers/running { next_frame, open_valley }
 import ./river/narrows
 import ./valley/opening
@@ -122,4 +122,43 @@ test "each key works its own dam or boom" {
     next_frame(tab)
     expect tab.is_visible(sign)
   }
+}
+
+fn view_after(tab: BrowserTab, key: Str) -> List<(F64, F64)> {
+  tab.press(key)
+  next_frame(tab)
+  view_of(tab)
+}
+
+test "+ and - zoom the map, and the arrows move it by a tenth of the window, as far as its edge" {
+  set_time_limit(40m)
+  tab = open_valley(1440, 810)
+  start_shift(tab)
+  opening_view = view_after(tab, "p")
+  expect view_after(tab, "right") == opening_view
+
+  // Each sign is rounded to a pixel, before the zoom and after it.
+  zoomed = view_after(tab, "+")
+  for k, (x, y) in opening_view {
+    expect (zoomed[k].0 - zoomed[0].0 - 2.0 * (x - opening_view[0].0)).abs() <= 2.0
+    expect (zoomed[k].1 - zoomed[0].1 - 2.0 * (y - opening_view[0].1)).abs() <= 2.0
+  }
+
+  expect view_after(tab, "right") == zoomed.map(((x, y)) => (x - 144.0, y))
+  expect view_after(tab, "down") == zoomed.map(((x, y)) => (x - 144.0, y - 81.0))
+  expect view_after(tab, "-") == opening_view and numbers_in(tab, ".score") == [0]
+}
+
+test "Help lists the keys of the dams, the booms and the pause" {
+  set_time_limit(40m)
+  tab = open_valley(1440, 810)
+  tab.click("Help")
+  expect not tab.is_visible("Garnet's dam")
+  tab.click(css("summary", text: "Keys"))
+  expect tab.is_visible("Garnet's dam")
+  expect tab.texts(css("details dt")) == [
+    "Garnet's dam", "Amber's dam", "Jade's dam", "Heather's dam", "Garnet's boom", "Amber's boom",
+    "Jade's boom", "Pause",
+  ]
+  expect tab.texts(css("details dd")) == ["1", "2", "3", "4", "Q", "W", "E", "P"]
 }

@@ -2,6 +2,7 @@
 import test_tabs { css }
 import ./helpers/reading { is_crew_driving }
 import ./helpers/running { next_frame, open_valley, pass_time }
+import ./valley/places { open_water }
 
 with test_tabs
 
@@ -63,4 +64,21 @@ test "turning the wheel over the map holds off the crew" {
 
   pass_time(tab, 11s)
   expect is_crew_driving(tab)
+}
+
+test "moving the mouse holds off the crew over the map, but not over the panel" {
+  set_time_limit(40m)
+  (tab, is_over_the_lake) = (open_valley(1440, 810), each(false, true))
+  for move in 0..5 {
+    nudge = F64(move * 3)
+    if is_over_the_lake {
+      tab.point_at(css("canvas"), F64(open_water.x * 0.75) + nudge, F64(open_water.y * 0.75))
+    } else {
+      tab.point_at(css(".advice"), 20.0 + nudge, 10.0)
+    }
+
+    pass_time(tab, 5s)
+  }
+
+  expect is_crew_driving(tab) != is_over_the_lake
 }

@@ -68,9 +68,9 @@ test "a click outside, Space and Enter leave the drive's result up, and Escape s
   expect has_new_spring(tab)
 }
 
-test "the result says how the drive went, waits for a reader, and a click starts the next spring" {
+test "the result says how the drive went, lets no shortcut by, and waits for a reader's click" {
   set_time_limit(1h)
-  tab = open_valley()
+  tab = open_valley(1440, 810)
   wait_for_result(tab)
   expect figures(tab)
     == List.filled(4, Figures { banked: 0, afloat: 0, jammed: 0, milled: 25_000, cut: 25_000 })
@@ -82,11 +82,23 @@ test "the result says how the drive went, waits for a reader, and a click starts
     tab.texts(css(".tally tbody td:last-child")).filter_map(text => text.replace("%", "").to_int())
   expect (own_mill.sum() - 4 * 76).abs() < 4
 
+  for key in ["p", "1", "q"] { tab.press(key) }
+  next_frame(tab)
+  expect tab.count(css("[aria-label=Pause]")) == 1
+  expect tab.texts(css(".dam.garnet small, .boom.garnet small")) == ["Open the dam", "Swing it in"]
+
   // A touch on the notice holds off the crew, who'd start the next spring if one went unheard.
   for touch in touches_while_reading {
     touch.make(tab)
     pass_time(tab, 12s)
     expect shows_result(tab) and not is_crew_driving(tab)
+  }
+
+  // That goes on for longer than the tidying would wait.
+  for _ in 0..10 {
+    tab.click(css("dialog h2"))
+    pass_time(tab, 15s)
+    expect shows_result(tab)
   }
 
   tab.click("Start next spring")

@@ -96,6 +96,23 @@ test "a visitor who's still clicking at 0:00 doesn't close the score's notice, a
   expect tab.stored(:local, "board")?.split_text("7062").list().size == 2
 }
 
+test "the score's notice counts a hint, and no shortcut works behind it" {
+  set_time_limit(40m)
+  tab = open_valley(1440, 810)
+  start_shift(tab)
+  tab.click(css(".sign.gorge"))
+  keep_awake(tab, 180s)
+  expect tab.texts(css("dialog h2")) == ["Your shift scored 6,862"]
+  expect tab.texts(css(".parts > *"))
+    == ["Logs at their own mill", "7,062", "Strays", "0", "1 hint at 200", "-200"]
+
+  for key in ["p", "2", "q"] { tab.press(key) }
+  tab.click("Back to the river")
+  next_frame(tab)
+  expect not has_notice(tab) and tab.is_visible(role(:button, "Pause"))
+  expect tab.is_visible("Open Amber's dam") and tab.is_visible("Swing Garnet's boom in")
+}
+
 test "a sign gives its hint's price beforehand, and charges once, and only in a shift" {
   set_time_limit(40m)
   (tab, gorge) = (open_valley(), css(".sign.gorge"))

@@ -49,6 +49,9 @@ class Tab:
     def has(self, selector):
         return self.ask(f"document.querySelector({selector!r}) != null")
 
+    def text(self, selector):
+        return self.ask(f"document.querySelector({selector!r})?.textContent")
+
     def wait_for(self, selector):
         deadline = time.monotonic() + 120
         while not self.has(selector):
@@ -68,10 +71,10 @@ class Tab:
     def mouse(self, kind, point, **more):
         self.send("Input.dispatchMouseEvent", type=kind, x=point[0], y=point[1], **more)
 
-    def click(self, point, times=1):
+    def click(self, point, times=1, button="left"):
         for count in range(1, times + 1):
             for kind in ["mousePressed", "mouseReleased"]:
-                self.mouse(kind, point, button="left", clickCount=count)
+                self.mouse(kind, point, button=button, clickCount=count)
 
     def drag(self, start, end):
         self.mouse("mousePressed", start, button="left", clickCount=1)
@@ -122,11 +125,11 @@ def start_chromium():
 
 
 @contextlib.contextmanager
-def open_paused_valley():
+def open_paused_valley(width=1024, height=768):
     files = functools.partial(QuietFiles, directory=os.environ["SITE"])
     with http.server.ThreadingHTTPServer(("127.0.0.1", 0), files) as server, start_chromium() as tab:
         threading.Thread(target=server.serve_forever, daemon=True).start()
-        tab.send("Emulation.setDeviceMetricsOverride", width=1024, height=768, deviceScaleFactor=1, mobile=False)
+        tab.send("Emulation.setDeviceMetricsOverride", width=width, height=height, deviceScaleFactor=1, mobile=False)
         tab.send("Page.enable")
         tab.send("Page.addScriptToEvaluateOnNewDocument", source=NO_DRAWING)
         tab.send("Page.navigate", url=f"http://127.0.0.1:{server.server_port}/")

@@ -1,6 +1,7 @@
 // What a visitor does to the map and the buttons.
 import shading { Vec2 }
 import test_tabs { BrowserTab, css }
+import ../river/narrows { Narrows }
 import ./reading { is_crew_driving }
 import ./running { next_frame, pass_time }
 
@@ -50,6 +51,15 @@ pub fn start_shift(tab: BrowserTab) {
   tab.click("Take a shift")
   tab.click("Start")
   next_frame(tab)
+}
+
+// Frees a whole jam by its sign, and leaves the river paused.
+pub fn pluck_in_a_pause(tab: BrowserTab, place: Narrows) {
+  tab.click("Pause")
+  for _ in 0..2 {
+    tab.click(css(".sign.{place.name}"))
+    next_frame(tab)
+  }
 }
 
 // Touches the panel's title every minute, and does nothing else.
