@@ -32,8 +32,8 @@ view Page() {
   <main
     class="dark"
     on.mount={stage.refuse_to_magnify()}
-    on.pointerdown={stage.send(:look_around)}
-    on.keydown={stage.send(@listener.press(event, keys.all) else :look_around)}
+    on.pointerdown={stage.send(:touch)}
+    on.keydown={stage.send(@listener.press(event, keys.all) else :touch)}
   >
     <Stage/>
     if stage.report is some(report) {
@@ -43,7 +43,7 @@ view Page() {
       if report.is_done {
         <DriveIsIn
           accounts={report.accounts}
-          on.read={stage.send(:look_around)}
+          on.read={stage.send(:touch)}
           on.close={stage.send(:next_spring)}
         />
       }
@@ -99,21 +99,21 @@ view Panel(report: Report) {
     </div>
   </section>
   match stage.notice {
-    some(:help) => <Help on.read={stage.send(:look_around)} on.close={stage.close_notice()}/>
+    some(:help) => <Help on.read={stage.send(:touch)} on.close={stage.close_notice()}/>
     some(:offer) => <Offer
-      on.read={stage.send(:look_around)}
+      on.read={stage.send(:touch)}
       on.start={stage.start_shift()}
       on.close={stage.close_notice()}
     />
     some(:dynamite) => <Dynamite
       jams={report.jams}
-      on.read={stage.send(:look_around)}
+      on.read={stage.send(:touch)}
       on.choose={stage.blast(value)}
       on.close={stage.close_notice()}
     />
     some(:shift_over(score)) => <ShiftIsOver
       score={score}
-      on.read={stage.send(:look_around)}
+      on.read={stage.send(:touch)}
       on.start={stage.start_shift()}
       on.close={stage.close_notice()}
     />

@@ -62,7 +62,7 @@ pub fn start_shift() {
 
 pub fn toggle_table() {
   @shows_table = not @shows_table
-  send(:look_around)
+  send(:touch)
 }
 
 // A trackpad's pinch comes as a turn of the wheel with Ctrl, which no style keeps from magnifying
@@ -150,7 +150,7 @@ fn draw(canvas: HTMLCanvasElement, edit scene: Scene, visit: Visit) {
 
 fn move_camera(motion: Motion) {
   @camera.follow(motion)
-  send(:look_around)
+  send(:touch)
 }
 
 fn place_of(event: PointerEvent) -> Vec2 { @camera.to_map(vec2(F32(event.x), F32(event.y))) }

@@ -39,7 +39,7 @@ test "blasting the gorge is free and lifts a shift's score, and the next shift h
 
   visit.run_frame([:toggle_pause], 0)
   while visit.notice is none {
-    visit.run_frame([:look_around], 0.25)
+    visit.run_frame([:touch], 0.25)
     expect not (uses_stick and jammed(visit).has(:gorge))
   }
 

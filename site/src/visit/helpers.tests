@@ -34,7 +34,7 @@ pub fn keep_awake(
 ) -> ignorable List<Score> {
   var scores = List<Score>()
   for second in 0..seconds {
-    if second % 60 == 0 { visit.run_frame([:look_around], 0) }
+    if second % 60 == 0 { visit.run_frame([:touch], 0) }
     scores.append(leave_alone(edit visit, 1, frames_per_second: frames_per_second))
     expect not visit.is_crew_driving()
   }

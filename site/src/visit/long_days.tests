@@ -23,7 +23,7 @@ type Record {
   ticks_since_choice: Int = 0,
   is_paused: Bool = false,
   has_notice: Bool = false,
-  last_command: Command = :look_around,
+  last_command: Command = :touch,
 }
 
 fn Record.note(edit self, command: Command, seen: Report) {

@@ -79,7 +79,7 @@ test "the clock stops under a pause and under Help, which change no score" {
   set_time_limit(5m)
   var visit = new_shift()
   leave_alone(edit visit, 30)
-  for commands in [[Command.toggle_pause, :look_around], [:toggle_pause, :open_help]] {
+  for commands in [[Command.toggle_pause, :touch], [:toggle_pause, :open_help]] {
     visit.run_frame(commands, 0.25)
     leave_alone(edit visit, 40)
     expect clock(visit) == 150
@@ -118,7 +118,7 @@ test "a shift whose visitor walked away before 0:00 is scored once, and its noti
   seconds_left = each(30, 120)
   var visit = new_shift()
   keep_awake(edit visit, 180 - seconds_left)
-  visit.run_frame([:look_around], 0)
+  visit.run_frame([:touch], 0)
   var scores = leave_alone(edit visit, 119)
   expect (visit.notice is not none) == (seconds_left == 30) and not visit.is_crew_driving()
 

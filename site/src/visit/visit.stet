@@ -14,8 +14,8 @@ import ./crew
 import ./preview { Preview, Target }
 import ./shift { JamId, Shift }
 
-// `at` is on the map, and `reach` is how far from there the pointer can pick something. Looking
-// around does nothing but keep the crew from taking over.
+// `at` is on the map, and `reach` is how far from there the pointer can pick something. Every
+// command counts as a touch, which holds off the crew and the tidying, and `touch` is only that.
 pub type Command =
   | hover(at: Vec2, reach: F32)
   | tap(at: Vec2, reach: F32)
@@ -33,7 +33,7 @@ pub type Command =
   | start_shift
   | give_up
   | next_spring
-  | look_around
+  | touch
 
 // The dialogs that hold the river still.
 pub type Notice = help | offer | dynamite | shift_over(Score)
@@ -66,7 +66,8 @@ data Aim { target: Target? = none, pointer: Vec2? = none }
 
 // `preview` follows `aim`, but only at the end of a frame, so it's always what's on the screen.
 // `lag` is the time since the valley's last step, and `spring` counts the drives from 1.
-// The counts of seconds go on while the river stands still, and the counts of steps don't.
+// Steps stop while the river stands still, and seconds don't. So a pause holds off the crew, who go
+// by `river_steps_since_touch`, but not the tidying, which goes by `real_seconds_since_touch`.
 pub type Visit {
   pub readonly valley: Valley,
   pub readonly preview: Preview? = none,
@@ -79,8 +80,8 @@ pub type Visit {
   pub readonly fuse: Fuse? = none,
   pub readonly seconds_since_blast: F32 = 0,
   aim: Aim = Aim {},
-  untouched_seconds: F32 = 0,
-  idle_steps: Int = 0,
+  real_seconds_since_touch: F32 = 0,
+  river_steps_since_touch: Int = 0,
   crew_due: Int = 0,
   steps_since_done: Int = 0,
 }
@@ -107,10 +108,10 @@ pub fn Visit.bursting(self) -> Narrows? {
 }
 
 // While this is true, the page keeps to its opening view.
-pub fn Visit.is_deserted(self) -> Bool { @untouched_seconds >= tidying_seconds }
+pub fn Visit.is_deserted(self) -> Bool { @real_seconds_since_touch >= tidying_seconds }
 
 pub fn Visit.is_crew_driving(self) -> Bool {
-  @shift is none and (@idle_steps >= handover_steps or @is_deserted())
+  @shift is none and (@river_steps_since_touch >= handover_steps or @is_deserted())
 }
 
 // Unless another spring has begun, each owner has the same logs, and every jammed log that wasn't
@@ -156,17 +157,18 @@ spec fn Visit.has_finished_with(self, score: Score) -> Bool {
     and score == Score.of(@valley.drive.ledger, score.hints)
 }
 
-spec fn opens_notice(command: Command) -> Bool { command is :open_help | :offer_shift }
+spec fn opens_notice(command: Command, has_stick: Bool) -> Bool {
+  command is :open_help | :offer_shift or (has_stick and command is :offer_dynamite)
+}
 
+// It only points, touches or asks for a notice.
 spec fn is_idle(command: Command) -> Bool {
-  opens_notice(command) or command is :offer_dynamite | :look_around | :hover(_, _)
+  command is :hover(_, _) | :touch or opens_notice(command, true)
 }
 
 // A notice is open once these commands have been obeyed, if they're all idle.
 spec fn Visit.is_held_by(self, commands: [Command]) -> Bool {
-  @notice is not none
-    or commands.any(opens_notice)
-    or (@has_dynamite() and commands.has(:offer_dynamite))
+  @notice is not none or commands.any(command => opens_notice(command, @has_dynamite()))
 }
 
 // The commands go first, so that a jam can't grow between a preview and its pluck. If a shift
@@ -189,10 +191,10 @@ pub fn Visit.run_frame(edit self, commands: [Command], seconds: F32) -> ignorabl
   // Each touch starts the two minutes again, and nothing else does, not even a new spring. When
   // they're up, the river is running and the crew is driving.
   claim identical(
-    @untouched_seconds,
-    (if commands.is_empty() { old @untouched_seconds } else { 0 }) + seconds,
+    @real_seconds_since_touch,
+    (if commands.is_empty() { old @real_seconds_since_touch } else { 0 }) + seconds,
   )
-  claim if @untouched_seconds >= 120 {
+  claim if @real_seconds_since_touch >= 120 {
     not @is_paused and @notice is none and @shift is none and @is_crew_driving()
   }
 
@@ -210,7 +212,10 @@ pub fn Visit.run_frame(edit self, commands: [Command], seconds: F32) -> ignorabl
 
   if @valley.blasted is not none { @seconds_since_blast += seconds }
   @obey_all(commands)
-  if not commands.is_empty() { (@idle_steps, @untouched_seconds) = (0, 0) }
+  if not commands.is_empty() {
+    (@river_steps_since_touch, @real_seconds_since_touch) = (0, 0)
+  }
+
   var finished: Score? = none
   if not @stands_still() {
     if @fuse is some(fuse) and @valley.steps >= fuse.due { @set_off() }
@@ -218,18 +223,19 @@ pub fn Visit.run_frame(edit self, commands: [Command], seconds: F32) -> ignorabl
 
     @lag += seconds
     spec is_in_shift = @shift is not none
-    while @lag >= step_seconds and @notice is none {
+    while @lag >= step_seconds and finished is none {
       invariant is_in_shift or @shift is none
-      invariant if @notice is some(:shift_over(score)) { is_in_shift and @has_finished_with(score) }
+      invariant if finished is some(score) { is_in_shift and @has_finished_with(score) }
 
-      @step()
+      finished = @step()
       @lag -= step_seconds
     }
 
-    if @notice is some(:shift_over(score)) { (finished, @lag) = (score, 0) }
+    // The rest of the frame passes under the score's notice.
+    if finished is not none { @lag = 0 }
   }
 
-  @untouched_seconds += seconds
+  @real_seconds_since_touch += seconds
   if @is_deserted() and (@stands_still() or @shift is not none) { @tidy_up() }
 
   aim = @aim_to_show()
@@ -257,25 +263,29 @@ fn Visit.tidy_up(edit self) {
   (@aim, @crew_due) = (Aim {}, @valley.steps)
 }
 
-fn Visit.step(edit self) {
+// If this step brings a shift to 0:00, it returns the score.
+fn Visit.step(edit self) -> Score? {
   claim @spring == old @spring
     and is_drift(old @valley.drive.ledger.logs, @valley.drive.ledger.logs)
-  claim identical(@untouched_seconds, old @untouched_seconds)
+  claim identical(@real_seconds_since_touch, old @real_seconds_since_touch)
   claim @fuse == old @fuse and @valley.blasted == old @valley.blasted
 
-  // A step takes a shift's clock down by one, and at 0:00 its notice has its score.
+  // A step takes a shift's clock down by one, and at 0:00 its notice has the score that's returned.
   claim match old @shift {
-    none => @shift is none and @notice == old @notice
+    none => @shift is none and @notice == old @notice and result is none
     some(before) if before.steps_left > 1 => identical(@shift, some(Shift {
       ..before,
       steps_left: before.steps_left - 1,
-    })) and @notice == old @notice
-    some(before) => @notice is some(:shift_over(score))
+    }))
+      and @notice == old @notice
+      and result is none
+    some(before) => result is some(score)
+      and @notice == :shift_over(score)
       and score.hints == before.hinted.size
       and @has_finished_with(score)
   }
 
-  @idle_steps += 1
+  @river_steps_since_touch += 1
   if @valley.is_done() { @steps_since_done += 1 }
 
   // A jam may grow in this step, so the frame makes a new preview when it ends.
@@ -286,8 +296,15 @@ fn Visit.step(edit self) {
 
   if edit @shift is some(running) { running.steps_left -= 1 }
   if @shift is some(running) and running.steps_left == 0 {
-    (@notice, @shift, @idle_steps) = (:shift_over(running.score(@valley)), none, 0)
+    score = running.score(@valley)
+    (@notice, @shift) = (:shift_over(score), none)
+
+    // However long they've only watched, the visitor gets a fresh twenty seconds after the notice.
+    @river_steps_since_touch = 0
+    return score
   }
+
+  none
 }
 
 fn Visit.let_crew_act(edit self) {
@@ -307,7 +324,7 @@ fn Visit.obey_all(edit self, commands: [Command]) {
   claim @preview is none or identical(@preview, old @preview)
   claim keeps_logs(old self, self)
   claim keeps_blast(old self, self) and is_spent_by(commands, old self, self)
-  claim identical(@untouched_seconds, old @untouched_seconds)
+  claim identical(@real_seconds_since_touch, old @real_seconds_since_touch)
   claim if @shift is not none { old @shift is not none or commands.has(:start_shift) }
   claim if @notice is some(:shift_over(_)) { @notice == old @notice }
   claim if commands.all(is_idle) {
@@ -331,7 +348,7 @@ fn Visit.obey(edit self, command: Command) {
   claim @preview is none or identical(@preview, old @preview)
   claim keeps_logs(old self, self)
   claim keeps_blast(old self, self) and is_spent_by([command], old self, self)
-  claim identical(@untouched_seconds, old @untouched_seconds)
+  claim identical(@real_seconds_since_touch, old @real_seconds_since_touch)
 
   // A choice spends the stick and closes the notice, and a narrows that has no jam goes at once.
   claim if command is :blast(place) and old @has_dynamite() {
@@ -388,30 +405,28 @@ fn Visit.obey(edit self, command: Command) {
     :give_up => @shift = none
     :next_spring => if @valley.is_done() { @start_next_spring() }
     :tap_key_log(place) => @tap_sign(place)
-    :look_around => {}
+    :touch => {}
   }
 }
 
-fn Visit.start_next_spring(edit self) {
-  spring = @spring + 1
+// Everything starts afresh but the time since the last touch, since a new spring isn't one.
+fn Visit.start_spring(edit self, seed: Int) {
   self = Visit {
-    valley: opening.under_way(spring),
-    spring,
-    untouched_seconds: @untouched_seconds,
-    idle_steps: @idle_steps,
+    valley: opening.under_way(seed),
+    spring: @spring + 1,
+    river_steps_since_touch: @river_steps_since_touch,
+    real_seconds_since_touch: @real_seconds_since_touch,
   }
 }
+
+// Outside a shift, a spring's number is its seed.
+fn Visit.start_next_spring(edit self) { @start_spring(@spring + 1) }
 
 // Half a step's lead keeps the frames' rounding errors from holding the clock back at a whole
 // second.
 fn Visit.start_shift(edit self) {
-  self = Visit {
-    valley: opening.under_way(opening.first_seed),
-    shift: Shift {},
-    lag: step_seconds / 2,
-    spring: @spring + 1,
-    untouched_seconds: @untouched_seconds,
-  }
+  @start_spring(opening.first_seed)
+  (@shift, @lag) = (Shift {}, step_seconds / 2)
 }
 
 fn Visit.light_fuse(edit self, place: Narrows) {

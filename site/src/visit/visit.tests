@@ -151,7 +151,7 @@ test "a dragged boom comes to point at the pointer" {
 
 test "the crew touches nothing while a visitor is driving, and takes over when they stop" {
   var visit = growing_jam()
-  for _ in 0..4 { visit.run_frame([:look_around], 15) }
+  for _ in 0..4 { visit.run_frame([:touch], 15) }
   expect preview.key_log(visit.valley, :needle) is not none
   expect visit.valley.waters.levels.sum() == 0 and not visit.is_crew_driving()
 
@@ -223,7 +223,7 @@ test "nothing moves during a pause" {
 
 test "the tidying moves no log, and the crew shows a key log afresh before it plucks one" {
   var visit = Visit(opening.under_way(1))
-  visit.run_frame([:look_around], 19)
+  visit.run_frame([:touch], 19)
   visit.run_frame([:toggle_pause, :tap_key_log(:needle)], 0.25)
   before = copy visit.valley
   leave_alone(edit visit, 119)
@@ -247,7 +247,7 @@ test "a spring that nobody touches goes just as it would with no tidying" {
   for _ in 0..160 * 4 {
     visit.run_frame([], 0.25)
     untidied.run_frame([], 0.25)
-    untidied.untouched_seconds = 0
+    untidied.real_seconds_since_touch = 0
     expect Report.of(visit) == Report.of(untidied)
   }
 
@@ -264,7 +264,7 @@ test "a visitor can start the next spring once the last log is in, and no sooner
   }
 
   // The notice waits for as long as the visitor stays.
-  for _ in 0..4 { visit.run_frame([:look_around], 15) }
+  for _ in 0..4 { visit.run_frame([:touch], 15) }
   expect visit.spring == 1 and visit.valley.is_done()
 
   visit.run_frame([:toggle_pause, :next_spring, :next_spring], 0.25)
