@@ -1,6 +1,6 @@
 import ../valley/opening
 import ../valley/places { heart_of_the_gorge_jam, minor_gorge_log }
-import ../visit/visit { Command }
+import ../visit/command { Command }
 
 test "the logs on the GPU are only kept from frame to frame while they're still right" {
   frames: List<List<Command>> = [

@@ -1,6 +1,6 @@
 // The keyboard's shortcuts.
 import widgets/shortcuts { Keys }
-import ../visit/visit { Command }
+import ../visit/command { Command }
 
 pub const all: List<shortcuts.Command<Command>> = [
   shortcut("1", "Garnet's dam", :toggle_dam(:garnet)),

@@ -9,8 +9,10 @@ import ../draw/scene { Scene }
 import ../river/narrows { Narrows }
 import ../valley/booms { BoomId }
 import ../valley/opening
+import ../visit/command { Command }
+import ../visit/notice { Notice }
 import ../visit/report { Report }
-import ../visit/visit { Command, Notice, Visit }
+import ../visit/visit { Visit }
 import ./camera { Camera }
 import ./scores
 

@@ -8,8 +8,8 @@ import ../valley/booms { Boom }
 import ../valley/drift { steps_per_second }
 import ../valley/tangle
 import ../valley/valley { Valley }
+import ./command { Command }
 import ./preview { Preview }
-import ./visit { Command }
 
 pub fn orders(valley: Valley, preview: Preview?) -> List<Command> {
   claim not result.has(:start_shift)

@@ -4,9 +4,10 @@ import ../rules/owners { Owner }
 import ../valley/auditing { expect_sound }
 import ../valley/opening
 import ../valley/places { minor_gorge_log, needle_key_log }
+import ./command { Command }
 import ./helpers { clock, expect_same, keep_awake, leave_alone, new_shift, total }
 import ./report { Report }
-import ./visit { Command, Visit }
+import ./visit { Visit }
 
 // This leaves the river paused.
 fn clear(edit visit: Visit, place: Narrows) {

@@ -6,8 +6,9 @@ import ../rules/owners { Owner }
 import ../valley/booms { BoomId }
 import ../valley/opening
 import ../valley/places { minor_gorge_log, needle_key_log, woods }
+import ./command { Command }
 import ./report { Report }
-import ./visit { Command, Visit }
+import ./visit { Visit }
 
 // Times are in sixteenths of a second, which a float holds exactly.
 const ticks_per_second = 16

@@ -8,9 +8,10 @@ import ../rules/owners { Owner }
 import ../valley/auditing { expect_sound }
 import ../valley/places { open_water }
 import ../valley/valley { Valley }
+import ./command { Command }
 import ./preview { Preview }
 import ./report { Report }
-import ./visit { Command, Visit }
+import ./visit { Visit }
 
 // A number chooses one of a narrows' jammed logs, counting from the oldest.
 type Gesture =

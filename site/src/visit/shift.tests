@@ -6,9 +6,10 @@ import ../rules/owners { Owner }
 import ../rules/waters { pond_capacity }
 import ../valley/opening
 import ../valley/places { logs_of_jam, minor_gorge_log, woods }
+import ./command { Command }
 import ./helpers { clock, expect_same, keep_awake, leave_alone, new_shift, total }
 import ./report { Report }
-import ./visit { Command, Visit }
+import ./visit { Visit }
 
 fn mill_signs(visit: Visit) -> List<Sawn> { Report.of(visit).mills.map(mill => mill.sawn) }
 

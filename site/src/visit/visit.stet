@@ -5,38 +5,16 @@ import ../river/narrows { Narrows }
 import ../rules/drive { Drive, is_release }
 import ../rules/owners { Owner }
 import ../rules/score { Score }
-import ../valley/booms { BoomId }
+import ../valley/booms
 import ../valley/drift { step_seconds, steps_per_second }
 import ../valley/opening
 import ../valley/tangle
 import ../valley/valley { Valley, is_drift }
+import ./command { Command }
 import ./crew
+import ./notice { Notice }
 import ./preview { Preview, Target }
 import ./shift { JamId, Shift }
-
-// `at` is on the map, and `reach` is how far from there the pointer can pick something. Every
-// command counts as a touch, which holds off the crew and the tidying, and `touch` is only that.
-pub type Command =
-  | hover(at: Vec2, reach: F32)
-  | tap(at: Vec2, reach: F32)
-  | tap_key_log(Narrows)
-  | toggle_dam(Owner)
-  | toggle_boom(BoomId)
-  | swing_boom(BoomId, swing: F32)
-  | drag_boom(BoomId, Vec2)
-  | toggle_pause
-  | open_help
-  | offer_shift
-  | offer_dynamite
-  | blast(Narrows)
-  | close_notice
-  | start_shift
-  | give_up
-  | next_spring
-  | touch
-
-// The dialogs that hold the river still.
-pub type Notice = help | offer | dynamite | shift_over(Score)
 
 // A pluck, and how many seconds ago it was.
 pub data Release { at: Vec2, count: Size, age: F32 = 0 }
@@ -388,6 +366,7 @@ fn Visit.obey(edit self, command: Command) {
     @shift is none or identical(@shift, old @shift)
   }
 
+  @notice = notice.after(command, @notice, @has_dynamite())
   match command {
     :hover(at, reach) => @aim = Aim { target: preview.pick(@valley, at, reach), pointer: at }
     :tap(at, reach) => @tap(at, reach)
@@ -396,16 +375,12 @@ fn Visit.obey(edit self, command: Command) {
     :swing_boom(boom, swing) => @valley.swing_boom(boom, swing)
     :drag_boom(boom, to) => @valley.swing_boom(boom, booms.moorings[boom].swing_toward(to))
     :toggle_pause => @is_paused = not @is_paused
-    :open_help => @notice = :help
-    :offer_shift => @notice = :offer
-    :offer_dynamite => if @has_dynamite() { @notice = :dynamite }
     :blast(place) => if @has_dynamite() { @light_fuse(place) }
-    :close_notice => @notice = none
     :start_shift => @start_shift()
     :give_up => @shift = none
     :next_spring => if @valley.is_done() { @start_next_spring() }
     :tap_key_log(place) => @tap_sign(place)
-    :touch => {}
+    :open_help | :offer_shift | :offer_dynamite | :close_notice | :touch => {}
   }
 }
 
@@ -432,7 +407,7 @@ fn Visit.start_shift(edit self) {
 fn Visit.light_fuse(edit self, place: Narrows) {
   proved require @has_dynamite()
 
-  (@notice, @fuse) = (none, Fuse { place, due: @valley.steps + fuse_steps })
+  @fuse = Fuse { place, due: @valley.steps + fuse_steps }
   @set_off()
   if @fuse is not none { @aim = Aim { target: preview.key_log(@valley, place) } }
 }

@@ -1,5 +1,6 @@
 import shading { vec2 }
 import ../valley/auditing { expect_sound }
+import ../valley/booms { BoomId }
 import ../valley/places { jades_dam, logs_of_jam, open_water }
 import ./helpers { leave_alone }
 import ./report { Report }
