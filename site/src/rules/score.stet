@@ -2,7 +2,9 @@
 import ./ledger { Ledger }
 import ./owners { Owner }
 
+// The claims that check this have their own 200, so that a slip here can't be proved right.
 pub const hint_price = 200
+
 pub const crew_mark = 16_000
 
 pub data Score { own: Int, strays: Int, hints: Int }

@@ -42,6 +42,7 @@ pub spec fn Report.agrees_with(self, logs: [Timber]) -> Bool {
 
 pub fn Report.of(visit: Visit) -> Report {
   // A running shift's score is the own logs on the mills' signs, less their strays and its hints.
+  // The 200 checks `hint_price`, so keep the two apart.
   claim if visit.shift is some(running) {
     result.shift?.score.total()
       == result.mills.sum(mill => mill.sawn.own - mill.sawn.strays) - 200 * running.hinted.size

@@ -4,6 +4,7 @@ import ../rules/score { Score }
 import ../valley/drift { steps_per_second }
 import ../valley/valley { Valley }
 
+// The claims that check this have their own 180, on purpose.
 pub const shift_steps = 180 * steps_per_second
 
 // A rock can have many jams in turn, so each is known by the step at which its key log lodged.
