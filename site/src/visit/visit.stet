@@ -158,6 +158,7 @@ fn Visit.step(edit self) -> Score? {
   // A jam may grow in this step, so the frame makes a new preview when it ends.
   @preview = none
   @valley.step()
+  prove @valley.steps == old @valley.steps + 1
   if edit @release is some(release) { release.age += step_seconds }
   if @release is some(release) and release.age > release_seconds { @release = none }
 
