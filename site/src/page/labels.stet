@@ -5,6 +5,7 @@ import ../draw/marks
 import ../river/narrows { Narrows }
 import ../rules/owners { Owner }
 import ../visit/report { Report }
+import ./panel
 import ./room { Area }
 import ./signs { Pin, logs }
 import ./stage
@@ -30,7 +31,7 @@ pub view Labels(report: Report) {
   // The sizes of the words depend on the device's fonts, so they're measured.
   task make_room {
     run while report.aim is not none or report.release is not none
-    restart on report, stage.camera, stage.shows_table
+    restart on report, stage.camera, panel.shows_table
 
     await next_draw()
     var taken = kept_clear.filter_map(selector => measure(selector))

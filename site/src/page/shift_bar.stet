@@ -1,8 +1,8 @@
 // The panel's row for a shift: its clock and score, or today's best, and the button that starts or
 // ends one.
 import ../visit/report { ShiftReport }
+import ./exhibit
 import ./scores
-import ./stage
 
 fn clock_face(seconds: Int) -> Text { "{seconds / 60}:{(seconds % 60).zero_pad(2)}" }
 
@@ -22,7 +22,7 @@ pub view ShiftBar(shift: ShiftReport?) {
     }
     <button
       class.primary={not @is_running}
-      on.click={if @is_running { stage.send(:give_up) } else { stage.offer_shift() }}
+      on.click={exhibit.send(if @is_running { :give_up } else { :offer_shift })}
     >
       if @is_running { "Give up" } else { "Take a shift" }
     </button>

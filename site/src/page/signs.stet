@@ -7,6 +7,7 @@ import ../rules/score { hint_price }
 import ../rules/waters { Dam }
 import ../valley/booms { Boom, BoomId }
 import ../visit/report { AimReport, JamReport, MillReport, Report }
+import ./exhibit
 import ./stage
 
 table sign_of(place: Narrows) -> Vec2 {
@@ -44,7 +45,7 @@ view DamSign(owner: Owner, dam: Dam) {
     <button
       class="sign dam {owner.name}"
       aria-label="{@verb} {owner.title}'s dam"
-      on.click={stage.send(:toggle_dam(owner))}
+      on.click={exhibit.send(:toggle_dam(owner))}
     >
       <b>{owner.creek}</b>
       <small>"{@verb} the dam"</small>
@@ -64,7 +65,7 @@ view BoomSign(id: BoomId, boom: Boom) {
       class="sign boom {@owner.name}"
       class.swamped={boom.is_swamped()}
       aria-label="Swing {@owner.title}'s boom {@way}"
-      on.click={stage.send(:toggle_boom(id))}
+      on.click={exhibit.send(:toggle_boom(id))}
     >
       <b>
         if boom.is_swamped() { "Swamped!" } else { "{@owner.title}'s boom" }
@@ -78,7 +79,7 @@ view JamSign(jam: JamReport, aim: AimReport?, is_in_shift: Bool) {
   live is_found = aim is some(shown) and shown.is_key and shown.place == jam.place
 
   <Pin at={sign_of(jam.place)}>
-    <button class="sign jam {jam.place.name}" on.click={stage.send(:tap_key_log(jam.place))}>
+    <button class="sign jam {jam.place.name}" on.click={exhibit.send(:tap_key_log(jam.place))}>
       <b>{jam.place.title}</b>
       <span class="count">"{logs(jam.count)} jammed"</span>
       <small>
