@@ -1,12 +1,12 @@
 // The page: the valley fills the window, and everything else lies over it.
 import widgets/shortcuts
 import widgets/tooltips { Tooltips }
-import ./page/dialogs { DriveIsIn, Dynamite, Help, Offer, ShiftIsOver }
 import ./page/exhibit
 import ./page/frames
 import ./page/keys
 import ./page/labels { Labels }
 import ./page/magnifying
+import ./page/notices { Notices }
 import ./page/panel { Panel }
 import ./page/scores
 import ./page/signs { Signs }
@@ -15,7 +15,6 @@ import ./rules/board { Board }
 import ./rules/drive { Drive }
 import ./valley/valley { Valley }
 import ./visit/crew
-import ./visit/report { Report }
 import ./visit/visit { Visit }
 
 // No handler can go around what's proved of a frame.
@@ -41,47 +40,7 @@ view Page() {
       <Labels report={report}/>
       <Panel report={report}/>
       <Notices report={report}/>
-      if report.is_done {
-        <DriveIsIn
-          accounts={report.accounts}
-          on.read={exhibit.send(:touch)}
-          on.close={exhibit.send(:next_spring)}
-        />
-      }
     }
     <Tooltips/>
   </main>
-}
-
-fn start_shift() {
-  exhibit.send(:start_shift)
-  stage.go_to_opening_view()
-  panel.fold_table()
-
-  // The notice would give the focus back to a button, such as "Give up", for a stray key to press.
-  stage.take_focus()
-}
-
-view Notices(report: Report) {
-  match exhibit.open_notice {
-    some(:help) => <Help on.read={exhibit.send(:touch)} on.close={exhibit.send(:close_notice)}/>
-    some(:offer) => <Offer
-      on.read={exhibit.send(:touch)}
-      on.start={start_shift()}
-      on.close={exhibit.send(:close_notice)}
-    />
-    some(:dynamite) => <Dynamite
-      jams={report.jams}
-      on.read={exhibit.send(:touch)}
-      on.choose={exhibit.send(:blast(value))}
-      on.close={exhibit.send(:close_notice)}
-    />
-    some(:shift_over(score)) => <ShiftIsOver
-      score={score}
-      on.read={exhibit.send(:touch)}
-      on.start={start_shift()}
-      on.close={exhibit.send(:close_notice)}
-    />
-    none => {}
-  }
 }

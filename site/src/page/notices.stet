@@ -1,47 +1,86 @@
-// The instructions, and the notices about a shift, about the dynamite and at the end of a drive.
+// The five notices: Help, the offer of a shift, its score, the dynamite, and the end of a drive.
 import widgets/dialog { AlertDialog, Dialog }
 import widgets/shortcuts
 import ../river/narrows { Narrows }
 import ../rules/ledger { Account }
 import ../rules/score { Score, crew_mark, hint_price }
-import ../visit/report { JamReport }
+import ../visit/command { Command }
+import ../visit/report { JamReport, Report }
+import ./exhibit
 import ./keys
+import ./panel
 import ./scores { TodaysBoard }
 import ./signs { logs }
+import ./stage
 import ./tally { percent_home }
 
-// The page doesn't hear what's done in a dialog, so `on.read` reports each press, key and scroll.
-view Modal(title: Str, shape: Literal = "", children: view(), on.read, on.close) {
-  <Dialog
-    aria-label={title}
-    class={shape}
-    on.pointerdown={on.read()}
-    on.keydown={on.read()}
-    on.wheel={on.read()}
-    on.close={on.close()}
-  >
-    children()
-  </Dialog>
+pub view Notices(report: Report) {
+  match exhibit.open_notice {
+    some(:help) => <Help/>
+    some(:offer) => <Offer/>
+    some(:dynamite) => <Dynamite jams={report.jams}/>
+    some(:shift_over(score)) => <ShiftIsOver score={score}/>
+    none => {}
+  }
+
+  // No command opens this one, and the river runs on under it. visit/notice.stet says why.
+  if report.is_done { <DriveIsIn accounts={report.accounts}/> }
 }
 
-// A result opens while the visitor is busy, so a stray key or a press outside it is only a touch.
-view Outcome(title: Str, heading: Str, shape: Literal = "", children: view(), on.read, on.close) {
-  <AlertDialog
-    aria-label={title}
-    class={shape}
-    on.pointerdown={on.read()}
-    on.keydown={on.read()}
-    on.wheel={on.read()}
-    on.close={on.close()}
-  >
-    <h2 tabindex="-1" autofocus>{heading}</h2>
-    children()
-  </AlertDialog>
+// Every notice is drawn in this. The page doesn't hear what's done in a dialog, so each press, key
+// and scroll is sent from here. A result comes up while the visitor is busy, so it's an alert,
+// which a press outside doesn't close.
+view NoticeBox(
+  title: Str,
+  heading: Str? = none,
+  shape: Literal = "",
+  is_result: Bool = false,
+  closed_by: Command = :close_notice,
+  children: view(),
+) {
+  fn touch() { exhibit.send(:touch) }
+
+  if is_result {
+    <AlertDialog
+      aria-label={title}
+      class={shape}
+      on.pointerdown={touch()}
+      on.keydown={touch()}
+      on.wheel={touch()}
+      on.close={exhibit.send(closed_by)}
+    >
+      <Heading words={heading else title}/>
+      children()
+    </AlertDialog>
+  } else {
+    <Dialog
+      aria-label={title}
+      class={shape}
+      on.pointerdown={touch()}
+      on.keydown={touch()}
+      on.wheel={touch()}
+      on.close={exhibit.send(closed_by)}
+    >
+      <Heading words={heading else title}/>
+      children()
+    </Dialog>
+  }
 }
 
-pub view Help(on.read, on.close) {
-  <Modal title="How to drive logs" shape="help" on.read={on.read()} on.close={on.close()}>
-    <h2 tabindex="-1" autofocus>"How to drive logs"</h2>
+// It takes the focus, so that a second Enter or an accidental Space presses no button.
+view Heading(words: Str) { <h2 tabindex="-1" autofocus>{words}</h2> }
+
+fn start_shift() {
+  exhibit.send(:start_shift)
+  stage.go_to_opening_view()
+  panel.fold_table()
+
+  // The notice would give the focus back to a button, such as "Give up", for Space to press.
+  stage.take_focus()
+}
+
+view Help() {
+  <NoticeBox title="How to drive logs" shape="help">
     <p>
       "Four companies have piled the winter's cut along their creeks. Bring each log to the mill whose roof matches its paint."
     </p>
@@ -69,8 +108,10 @@ pub view Help(on.read, on.close) {
     </p>
     <p>"Scroll or pinch to look closer, and drag to move."</p>
     <details><summary>"Keys"</summary><shortcuts.Sheet commands={keys.all}/></details>
-    <footer><button class="primary" on.click={on.close()}>"To the river"</button></footer>
-  </Modal>
+    <footer>
+      <button class="primary" on.click={exhibit.send(:close_notice)}>"To the river"</button>
+    </footer>
+  </NoticeBox>
 }
 
 view Scoring() {
@@ -78,31 +119,29 @@ view Scoring() {
   "A sign's “Show the key log” costs {hint_price} points, once for each jam. Finding the key log by pointing is free, and so is any pluck."
 }
 
-pub view Offer(on.read, on.start, on.close) {
-  <Modal title="A three-minute shift" shape="brief" on.read={on.read()} on.close={on.close()}>
-    <h2 tabindex="-1" autofocus>"A three-minute shift"</h2>
+view Offer() {
+  <NoticeBox title="A three-minute shift" shape="brief">
     <p>"This spring ends, and you get the same river as everyone else, with no crew to help."</p>
     <p><Scoring/></p>
     <p>"Can you beat the crew's mark of {crew_mark.with_commas()}?"</p>
     <footer>
-      <button on.click={on.close()}>"Not now"</button>
-      <button class="primary" on.click={on.start()}>"Start"</button>
+      <button on.click={exhibit.send(:close_notice)}>"Not now"</button>
+      <button class="primary" on.click={start_shift()}>"Start"</button>
     </footer>
-  </Modal>
+  </NoticeBox>
 }
 
-pub view ShiftIsOver(score: Score, on.read, on.start, on.close) {
+view ShiftIsOver(score: Score) {
   live verb = if score.beats_crew() { "is" } else { "isn't" }
 
-  <Outcome
+  <NoticeBox
     title="Your shift is over"
     heading="Your shift scored {score.total().with_commas()}"
     shape="brief"
-    on.read={on.read()}
-    on.close={on.close()}
+    is_result={true}
   >
     <p class="verdict">"That {@verb} above the crew's mark of {crew_mark.with_commas()}."</p>
-    <div class="outcome">
+    <div class="score-and-board">
       <dl class="parts">
         <dt>"Logs at their own mill"</dt>
         <dd>{score.own.with_commas()}</dd>
@@ -114,23 +153,21 @@ pub view ShiftIsOver(score: Score, on.read, on.start, on.close) {
       <TodaysBoard/>
     </div>
     <footer>
-      <button on.click={on.close()}>"Back to the river"</button>
-      <button class="primary" on.click={on.start()}>"Another shift"</button>
+      <button on.click={exhibit.send(:close_notice)}>"Back to the river"</button>
+      <button class="primary" on.click={start_shift()}>"Another shift"</button>
     </footer>
-  </Outcome>
+  </NoticeBox>
 }
 
-// The heading takes the focus, so that a second press of Enter doesn't spend the stick.
-pub view Dynamite(jams: List<JamReport>, on.read, on.choose: Narrows, on.close) {
-  <Modal title="One stick of dynamite" shape="brief" on.read={on.read()} on.close={on.close()}>
-    <h2 tabindex="-1" autofocus>"One stick of dynamite"</h2>
+view Dynamite(jams: List<JamReport>) {
+  <NoticeBox title="One stick of dynamite" shape="brief">
     <p>
       "It blows up all the rocks of one narrows, and frees any jam on them. No log will lodge there for the rest of this spring. It costs no points, but there's only one, so choose well."
     </p>
     <div class="choices">
       for place in Narrows.all {
         <div>
-          <button class="primary" on.click={on.choose(place)}>{place.title}</button>
+          <button class="primary" on.click={exhibit.send(:blast(place))}>{place.title}</button>
           <small>
             match jams.first_where(jam => jam.place == place) {
               some(jam) => "{logs(jam.count)} jammed"
@@ -140,22 +177,19 @@ pub view Dynamite(jams: List<JamReport>, on.read, on.choose: Narrows, on.close) 
         </div>
       }
     </div>
-    <footer><button on.click={on.close()}>"Not now"</button></footer>
-  </Modal>
+    <footer><button on.click={exhibit.send(:close_notice)}>"Not now"</button></footer>
+  </NoticeBox>
 }
 
-pub view DriveIsIn(accounts: List<Account>, on.read, on.close) {
+view DriveIsIn(accounts: List<Account>) {
   live milled = accounts.sum(account => account.milled)
 
-  <Outcome
-    title="The drive is in"
-    heading="The drive is in"
-    on.read={on.read()}
-    on.close={on.close()}
-  >
+  <NoticeBox title="The drive is in" is_result={true} closed_by={:next_spring}>
     <p>
       "All {@milled.with_commas()} logs have been sawn, and {percent_home(accounts)} of them reached their own mill."
     </p>
-    <footer><button class="primary" on.click={on.close()}>"Start next spring"</button></footer>
-  </Outcome>
+    <footer>
+      <button class="primary" on.click={exhibit.send(:next_spring)}>"Start next spring"</button>
+    </footer>
+  </NoticeBox>
 }

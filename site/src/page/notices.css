@@ -1,6 +1,6 @@
 dialog.help { width: 44rem; }
 
-.outcome { display: grid; gap: 1em 2em; }
+.score-and-board { display: grid; gap: 1em 2em; }
 .parts { display: grid; grid-template-columns: 1fr auto; gap: 0.15em 1.5em; align-content: start; margin: 0; }
 .parts dd { margin: 0; text-align: right; font-variant-numeric: tabular-nums; }
 
@@ -11,5 +11,5 @@ dialog.help { width: 44rem; }
 @media (max-height: 500px) and (orientation: landscape) {
   dialog.brief { width: 40rem; padding: 0.8rem 1.2rem; font-size: 0.85rem; }
   dialog.brief > * { margin-block: 0 0.4rem; }
-  .outcome { grid-template-columns: 1fr 1.3fr; }
+  .score-and-board { grid-template-columns: 1fr 1.3fr; }
 }
