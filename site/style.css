@@ -20,7 +20,7 @@ html, body { height: 100%; margin: 0; overflow: hidden; background: #16261f; }
 main { position: fixed; inset: 0; overflow: clip; }
 canvas { position: absolute; inset: 0; width: 100%; height: 100%; touch-action: none; cursor: grab; }
 .no-gpu { position: absolute; inset: 40% 0 auto; text-align: center; }
-canvas.aiming { cursor: pointer; }
+canvas.previewing { cursor: pointer; }
 
 .garnet { --brand: #ff8470; }
 .amber { --brand: #f7b82e; }

@@ -127,12 +127,12 @@ test "a jammed narrows lights up, and goes off for no points once the river is r
   blast(tab, :gorge)
   jammed = numbers_in(tab, ".gorge .count")[0]
   expect advice(tab) == "The fuse is lit. Press Resume (▷) to set it off."
-  expect numbers_in(tab, ".aim") == [jammed] and stick(tab) == "No dynamite left"
+  expect numbers_in(tab, ".preview") == [jammed] and stick(tab) == "No dynamite left"
 
   tab.click(role(:button, "Resume"))
   next_frame(tab)
   expect advice(tab) == "The fuse is lit. Stand back!"
-  expect numbers_in(tab, ".aim") == numbers_in(tab, ".gorge .count")
+  expect numbers_in(tab, ".preview") == numbers_in(tab, ".gorge .count")
 
   // The jam grows until the fuse has burned down, so this follows the page's river that far.
   var visit = Visit(opening.under_way(1))

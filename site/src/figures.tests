@@ -25,7 +25,7 @@ test "the table adds up, and a pluck moves just the previewed logs from jammed t
 
   expect tab.texts(css(".tally tbody td:last-child")) == ["100%", "100%", "100%", "100%"]
 
-  (before, previewed) = (figures(tab), numbers_in(tab, ".aim")[0])
+  (before, previewed) = (figures(tab), numbers_in(tab, ".preview")[0])
   for row in before {
     expect row.adds_up() and row.banked > 20_000 and row.milled > 0
   }

@@ -20,7 +20,7 @@ test "a finger previews with one tap, and plucks with a second" {
   tab = open_valley()
   for taps in 1..=2 {
     tap_pixel(tab, on_the_jam)
-    expect tab.is_visible(css(".aim")) == (taps == 1)
+    expect tab.is_visible(css(".preview")) == (taps == 1)
       and tab.is_visible(css(".release")) == (taps == 2)
   }
 }
@@ -41,10 +41,10 @@ test "a finger's second tap plucks what the first previewed, though it slips by 
       .filter(slot => valley.drive.jams[rock].holds(slot))
     at = valley.tangle.lodged[rock][slots[slots.size * (23 - k) / 24]].struck.at
     tap_pixel(tab, at * scale)
-    (previewed, jammed) = (numbers_in(tab, ".aim")[0], totals(tab).jammed)
+    (previewed, jammed) = (numbers_in(tab, ".preview")[0], totals(tab).jammed)
 
     tap_pixel(tab, at * scale + direction(F32(k) * 0.5236) * 6)
-    expect not tab.is_visible(css(".aim")) and numbers_in(tab, ".release") == [previewed]
+    expect not tab.is_visible(css(".preview")) and numbers_in(tab, ".release") == [previewed]
     expect totals(tab).jammed == jammed - previewed
 
     target = preview.pick(valley, at, 14 / scale) else panic("no log")
@@ -91,7 +91,7 @@ test "pinching, dragging and scrolling move the map, and pluck nothing" {
 
   tab.point_at(canvas, x, y)
   next_frame(tab)
-  expect tab.is_visible(css(".aim"))
+  expect tab.is_visible(css(".preview"))
   tab.pointer_down()
   tab.point_at(canvas, x + 60.0, y + 80.0)
   tab.pointer_up()

@@ -89,7 +89,7 @@ test "a key log's label is whole, and hides neither a sign nor the ringed log" {
       tab.click(css(".sign.{place.name}"))
       next_frame(tab)
       expect tab.texts(css(".sign.{place.name} small")) == ["Pluck it"]
-      expect_clear_label(tab, screen, ".aim", logs_of_jam(valley, place)[key_slot])
+      expect_clear_label(tab, screen, ".preview", logs_of_jam(valley, place)[key_slot])
     }
   }
 }
@@ -118,11 +118,11 @@ test "whichever log is previewed or plucked, its label is whole, and hides no si
       next_frame(tab)
       target = preview.pick(valley, at, 6 / camera.scale()) else panic("no log")
       ringed = valley.tangle.lodged[target.rock][target.slot].struck.at
-      expect_clear_label(tab, screen, ".aim", ringed)
+      expect_clear_label(tab, screen, ".preview", ringed)
 
       // The last pluck's label stays for as long as the pause does.
       if tab.is_visible(css(".release")) {
-        expect not tab.bounding_box(css(".release")).overlaps(tab.bounding_box(css(".aim")))
+        expect not tab.bounding_box(css(".release")).overlaps(tab.bounding_box(css(".preview")))
         expect not tab.bounding_box(css(".release")).overlaps(screen.ring_at(ringed))
       }
     }
@@ -138,14 +138,14 @@ test "a label follows its log as the map moves, and goes out of sight with it" {
   screen.show(tab)
   tab.click(css(".sign.gorge"))
   next_frame(tab)
-  at_first = tab.bounding_box(css(".aim"))
+  at_first = tab.bounding_box(css(".preview"))
 
   for _ in 0..3 { tab.click("Zoom in") }
   next_frame(tab)
-  expect tab.bounding_box(css(".aim")).y < 0.0
+  expect tab.bounding_box(css(".preview")).y < 0.0
   tab.click("Show all")
   next_frame(tab)
-  expect tab.bounding_box(css(".aim")) == at_first
+  expect tab.bounding_box(css(".preview")) == at_first
 }
 
 test "on a phone held sideways, a tap on each dam works it, and the table is one press away" {

@@ -59,7 +59,7 @@ test "the key log lights its whole jam, and plucking it fans that many out over 
   pass_time(tab, 6s)
   look(tab)
   jammed = numbers_in(tab, ".gorge .count")[0].with_commas()
-  expect tab.texts(css(".aim")) == ["The key log! Frees {jammed} logs"]
+  expect tab.texts(css(".preview")) == ["The key log! Frees {jammed} logs"]
   expect advice(tab) == "This log holds the whole jam. Pluck it!"
   expect count_near(tab, heart_of_the_gorge_jam, is_lit) > 6
   expect count_near(tab, below_the_gorge, is_water) > 6
@@ -77,7 +77,7 @@ test "pointing at another log dims the rest of the jam, and a click frees only w
   tab = open_valley()
   point_at(tab, minor_gorge_log)
   look(tab)
-  (jammed, held) = (numbers_in(tab, ".gorge .count")[0], numbers_in(tab, ".aim")[0])
+  (jammed, held) = (numbers_in(tab, ".gorge .count")[0], numbers_in(tab, ".preview")[0])
   expect 0 < held < jammed / 2
   expect advice(tab) == "Follow the blue thread to the key log."
 
@@ -113,7 +113,7 @@ test "a log that holds half of a jam lights just that half" {
 
   point_at(tab, at)
   look(tab)
-  expect tab.texts(css(".aim"))[0].starts_with("Frees ")
+  expect tab.texts(css(".preview"))[0].starts_with("Frees ")
 
   // Logs are thinner than a pixel, and the two kinds overlap where they meet.
   expect sample(held).count(place => is_lit(color_at(tab, place))) >= 7

@@ -31,7 +31,7 @@ test "a shift starts afresh at the opening view, and at 0:00 a notice holds the 
   // A press that would pluck a log is still down at 0:00.
   point_at(tab, minor_gorge_log)
   next_frame(tab)
-  expect tab.is_visible(css(".aim"))
+  expect tab.is_visible(css(".preview"))
   tab.pointer_down()
   pass_time(tab, 500ms)
   at_the_end = figures(tab)
@@ -56,7 +56,7 @@ test "a shift starts afresh at the opening view, and at 0:00 a notice holds the 
   // The page knows that the press is over, so the mouse points, and doesn't drag.
   point_at(tab, minor_gorge_log)
   next_frame(tab)
-  expect tab.is_visible(css(".aim"))
+  expect tab.is_visible(css(".preview"))
 }
 
 test "a visitor who's still clicking at 0:00 doesn't close the score's notice, and each press is a touch" {

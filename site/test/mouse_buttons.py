@@ -13,15 +13,15 @@ def number_in(tab, selector):
 
 with open_paused_valley(1440, 810) as tab:
     tab.mouse("mouseMoved", IN_THE_GORGE)
-    tab.wait_for(".aim")
-    previewed, jammed = number_in(tab, ".aim"), number_in(tab, ".gorge .count")
+    tab.wait_for(".preview")
+    previewed, jammed = number_in(tab, ".preview"), number_in(tab, ".gorge .count")
     assert 0 < previewed < jammed, f"the label gives {previewed} of {jammed} logs"
 
     for button in ["right", "middle"]:
         tab.click(IN_THE_GORGE, button=button)
         tab.next_frame()
         assert not tab.has(".release") and number_in(tab, ".gorge .count") == jammed, f"the {button} button plucked"
-        assert tab.has(".aim") and number_in(tab, ".aim") == previewed, f"the {button} button changed the label"
+        assert tab.has(".preview") and number_in(tab, ".preview") == previewed, f"the {button} button changed the label"
 
     tab.click(IN_THE_GORGE)
     tab.wait_for(".release")

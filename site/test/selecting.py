@@ -25,7 +25,7 @@ def test_panel(tab):
 
 def test_everything_over_the_map(tab):
     # A pluck and a preview bring up both kinds of label.
-    for sign, label in [(".needle", ".aim"), (".needle", ".release"), (".gorge", ".aim")]:
+    for sign, label in [(".needle", ".preview"), (".needle", ".release"), (".gorge", ".preview")]:
         tab.click(*tab.points(sign))
         tab.wait_for(label)
     select_all(tab)

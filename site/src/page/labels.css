@@ -1,5 +1,5 @@
 /* A label's usual spot, measured from its log. */
-.aim-spot { translate: calc(var(--map-text) * -2.2) calc(var(--map-text) * -4); }
+.preview-spot { translate: calc(var(--map-text) * -2.2) calc(var(--map-text) * -4); }
 .release-spot { translate: calc(50% - var(--map-text) * 1.1) calc(var(--map-text) * 4.4); }
 
 .callout {

@@ -6,9 +6,10 @@ import ../river/narrows { Narrows }
 import ../rules/owners { Owner }
 import ../visit/report { Report }
 import ./panel
+import ./pin { Pin }
 import ./room { Area }
-import ./signs { Pin, logs }
 import ./stage
+import ./wording { count_of_logs }
 
 // A label stays this many pixels from everything else.
 const gap = 3
@@ -22,39 +23,39 @@ const kept_clear: List<Text> = Owner.all.flat_map(owner => [
   + [".panel", ".drawer"]
 
 // How many pixels a label has been moved from its usual spot.
-data Shift { x: Int = 0, y: Int = 0 }
+data Offset { x: Int = 0, y: Int = 0 }
 
 pub view Labels(report: Report) {
-  var aim_shift = Shift {}
-  var release_shift = Shift {}
+  var preview_offset = Offset {}
+  var release_offset = Offset {}
 
   // The sizes of the words depend on the device's fonts, so they're measured.
   task make_room {
-    run while report.aim is not none or report.release is not none
+    run while report.preview is not none or report.release is not none
     restart on report, stage.camera, panel.shows_table
 
     await next_draw()
     var taken = kept_clear.filter_map(selector => measure(selector))
-    if report.aim is some(aim) {
-      taken.push(ring_at(aim.at))
-      @aim_shift = claim_room(".aim-spot", aim.at, edit taken)
+    if report.preview is some(preview) {
+      taken.push(ring_at(preview.at))
+      @preview_offset = place_label(".preview-spot", preview.at, edit taken)
     }
 
     if report.release is some(release) {
-      @release_shift = claim_room(".release-spot", release.at, edit taken)
+      @release_offset = place_label(".release-spot", release.at, edit taken)
     }
   }
 
-  if report.aim is some(aim) {
-    <Pin at={aim.at}>
-      <div class="aim-spot">
+  if report.preview is some(preview) {
+    <Pin at={preview.at}>
+      <div class="preview-spot">
         <p
-          class="callout aim"
-          class.key={aim.is_key}
-          style.translate="{@aim_shift.x}px {@aim_shift.y}px"
+          class="callout preview"
+          class.key={preview.is_key}
+          style.translate="{@preview_offset.x}px {@preview_offset.y}px"
         >
-          if aim.is_key { "The key log! " }
-          "Frees {logs(aim.count)}"
+          if preview.is_key { "The key log! " }
+          "Frees {count_of_logs(preview.count)}"
         </p>
       </div>
     </Pin>
@@ -64,8 +65,8 @@ pub view Labels(report: Report) {
     if report.release is some(release) {
       <Pin at={release.at}>
         <div class="release-spot">
-          <p class="callout release" style.translate="{@release_shift.x}px {@release_shift.y}px">
-            "{logs(release.count)} came free"
+          <p class="callout release" style.translate="{@release_offset.x}px {@release_offset.y}px">
+            "{count_of_logs(release.count)} came free"
           </p>
         </div>
       </Pin>
@@ -75,14 +76,14 @@ pub view Labels(report: Report) {
 
 // Adds the label's place to what's taken. If its log is out of the window, or there's no room
 // anywhere, it stays at its usual spot.
-fn claim_room(spot: Str, log: Vec2, edit taken: List<Area>) -> Shift {
-  if not stage.camera.shows(log) { return Shift {} }
+fn place_label(spot: Str, log: Vec2, edit taken: List<Area>) -> Offset {
+  if not stage.camera.shows(log) { return Offset {} }
 
   (width, height) = Window.size()
-  wanted = measure(spot, margin: gap) else return Shift {}
+  wanted = measure(spot, margin: gap) else return Offset {}
   found = room.find(wanted, Area { x: 0, y: 0, width, height }, taken) else wanted
   taken.push(found)
-  Shift { x: found.x - wanted.x, y: found.y - wanted.y }
+  Offset { x: found.x - wanted.x, y: found.y - wanted.y }
 }
 
 fn measure(selector: Str, margin: Int = 0) -> Area? {

@@ -10,9 +10,8 @@ import ./exhibit
 import ./keys
 import ./panel
 import ./scores { TodaysBoard }
-import ./signs { logs }
 import ./stage
-import ./tally { percent_home }
+import ./wording { count_of_logs, percent_home }
 
 pub view Notices(report: Report) {
   match exhibit.open_notice {
@@ -170,7 +169,7 @@ view Dynamite(jams: List<JamReport>) {
           <button class="primary" on.click={exhibit.send(:blast(place))}>{place.title}</button>
           <small>
             match jams.first_where(jam => jam.place == place) {
-              some(jam) => "{logs(jam.count)} jammed"
+              some(jam) => "{count_of_logs(jam.count)} jammed"
               none => "No jam just now"
             }
           </small>

@@ -1,5 +1,3 @@
-.pin { position: absolute; translate: -50% -50%; white-space: nowrap; pointer-events: none; }
-
 .sign {
   display: grid; gap: 0; justify-items: center; height: auto; min-height: 0; padding: 0.3em 0.7em;
   border: 1px solid #ffffff26; border-radius: 0.5em; background: var(--board); color: var(--chalk);

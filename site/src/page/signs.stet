@@ -1,4 +1,4 @@
-// The labels and buttons that stand on the map.
+// The signs of the dams, booms, jams and mills, which stand on the map.
 import shading { Vec2, vec2 }
 import ../river/course { stations }
 import ../river/narrows { Narrows }
@@ -6,9 +6,10 @@ import ../rules/owners { Owner }
 import ../rules/score { hint_price }
 import ../rules/waters { Dam }
 import ../valley/booms { Boom, BoomId }
-import ../visit/report { AimReport, JamReport, MillReport, Report }
+import ../visit/report { PreviewReport, JamReport, MillReport, Report }
 import ./exhibit
-import ./stage
+import ./pin { Pin }
+import ./wording { count_of_logs }
 
 table sign_of(place: Narrows) -> Vec2 {
   :needle  => vec2(775, 215)
@@ -25,15 +26,11 @@ table sign_of_mill(owner: Owner) -> Vec2 {
 
 const boom_signs = [vec2(1800, 365), vec2(1660, 720), vec2(1520, 835)]
 
-pub fn logs(count: Int) -> Text {
-  if count == 1 { "1 log" } else { "{count.with_commas()} logs" }
-}
-
 pub view Signs(report: Report) {
   for each in report.dams { <DamSign owner={each.owner} dam={each.dam}/> }
   for k, boom in report.booms key k { <BoomSign id={k} boom={boom}/> }
   for jam in report.jams {
-    <JamSign jam={jam} aim={report.aim} is_in_shift={report.shift is not none}/>
+    <JamSign jam={jam} preview={report.preview} is_in_shift={report.shift is not none}/>
   }
   for mill in report.mills { <MillSign mill={mill}/> }
 }
@@ -75,13 +72,13 @@ view BoomSign(id: BoomId, boom: Boom) {
   </Pin>
 }
 
-view JamSign(jam: JamReport, aim: AimReport?, is_in_shift: Bool) {
-  live is_found = aim is some(shown) and shown.is_key and shown.place == jam.place
+view JamSign(jam: JamReport, preview: PreviewReport?, is_in_shift: Bool) {
+  live is_found = preview is some(shown) and shown.is_key and shown.place == jam.place
 
   <Pin at={sign_of(jam.place)}>
     <button class="sign jam {jam.place.name}" on.click={exhibit.send(:tap_key_log(jam.place))}>
       <b>{jam.place.title}</b>
-      <span class="count">"{logs(jam.count)} jammed"</span>
+      <span class="count">"{count_of_logs(jam.count)} jammed"</span>
       <small>
         if @is_found { "Pluck it" } else { "Show the key log" }
       </small>
@@ -105,13 +102,4 @@ view MillSign(mill: MillReport) {
       </span>
     </div>
   </Pin>
-}
-
-// Centers something on a point of the map.
-pub view Pin(at: Vec2, children: view()) {
-  live pixel = stage.camera.to_window(at)
-
-  <div class="pin" style.left="{F64(@pixel.x).round()}px" style.top="{F64(@pixel.y).round()}px">
-    children()
-  </div>
 }

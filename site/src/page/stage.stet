@@ -87,7 +87,7 @@ pub view Stage() {
     role="img"
     aria-label="A branching river in spring, full of logs"
     tabindex="0"
-    class.aiming={exhibit.report?.aim is not none}
+    class.previewing={exhibit.report?.preview is not none}
     on.mount={@canvas = element}
     on.pointerdown={press_pointer(event)}
     on.pointermove={move_pointer(event)}

@@ -3,6 +3,7 @@ import fields
 import extra/data_table
 import ../rules/ledger { Account }
 import ../rules/owners { Owner }
+import ./wording { percent_home }
 
 data Row {
   owner: Owner,
@@ -27,17 +28,6 @@ fn row_of(owner: Owner, account: Account) -> Row {
     home: percent_home([account]),
   }
 }
-
-// It's rounded down, so that 100% means every log.
-pub fn percent_home(accounts: [Account]) -> Text {
-  (home, milled) = (accounts.sum(each => each.home), accounts.sum(each => each.milled))
-  if milled == 0 { "–" } else { "{home * 100 / milled}%" }
-}
-
-expect percent_home([Account {}]) == "–"
-
-expect percent_home([Account { milled: 900, home: 900 }, Account { milled: 100, home: 99 }])
-  == "99%"
 
 fn figures(field: Str, label: Str) -> data_table.Column {
   data_table.column(field, label, sortable: false, numeric: true)

@@ -23,8 +23,8 @@ pub fn Advice.given(report: Report) -> Advice {
 
   if report.is_paused { return :resume }
   if report.is_crew_driving { return :take_over }
-  if report.aim is some(aim) {
-    return if aim.is_key { :pluck } else { :follow_thread }
+  if report.preview is some(shown) {
+    return if shown.is_key { :pluck } else { :follow_thread }
   }
 
   if report.booms.any(boom => boom.is_swamped()) { return :mind_boom }
@@ -55,7 +55,7 @@ pub proof fn leads_to_the_end(report: Report, logs: [Timber]) {
   spec is_pressing = report.is_fuse_lit
     or report.is_paused
     or report.is_crew_driving
-    or report.aim is not none
+    or report.preview is not none
     or report.booms.any(boom => boom.is_swamped())
   claim if is_pressing {
     advice is not :open_dam | :point_at_jam | :wait | :done

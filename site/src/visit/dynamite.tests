@@ -130,15 +130,15 @@ test "a jam that's blasted lights up for half a second, and then just those logs
   blast(edit visit, :gorge)
   while visit.valley.blasted is none {
     seen = Report.of(visit)
-    lit = seen.aim?.count
-    expect seen.aim?.place == :gorge and lit == seen.jams[2].count and not seen.has_dynamite
+    lit = seen.preview?.count
+    expect seen.preview?.place == :gorge and lit == seen.jams[2].count and not seen.has_dynamite
     visit.run_frame([:hover(needle_key_log, 12)], 1 / F32(rate))
     frames += 1
   }
 
   expect rate / 2 <= frames <= rate / 2 + 2
   expect visit.release?.count == lit and jammed(visit) == [:needle, :hogback]
-  expect visit.shift?.hinted.size == 0 and Report.of(visit).aim?.place == :needle
+  expect visit.shift?.hinted.size == 0 and Report.of(visit).preview?.place == :needle
   expect_sound(visit.valley)
 }
 
@@ -165,7 +165,7 @@ test "a pause or a notice holds a fuse, which burns on when the visitor or the t
   visit.run_frame([:blast(:gorge), hold], 0)
   leave_alone(edit visit, 119)
   expect_same(visit.valley, opening.under_way(1))
-  expect Report.of(visit).aim?.place == :gorge and not visit.has_dynamite()
+  expect Report.of(visit).preview?.place == :gorge and not visit.has_dynamite()
 
   if each(true, false) { visit.run_frame([go_on], 0) }
   leave_alone(edit visit, 2)

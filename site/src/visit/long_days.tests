@@ -38,7 +38,7 @@ fn Record.note(edit self, command: Command, seen: Report) {
     :blast(place) => (@chosen, @has_notice) = (place, false)
     :close_notice => @has_notice = false
     :tap_key_log(place) => {
-      is_shown = seen.aim is some(aim) and aim.is_key and aim.place == place
+      is_shown = seen.preview is some(lit) and lit.is_key and lit.place == place
       if seen.jams.any(jam => jam.place == place) and not is_shown and not @paid.has(place) {
         @paid.push(place)
         @hints += 1

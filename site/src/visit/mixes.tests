@@ -120,7 +120,7 @@ fn Trial.run_frame(edit self, gestures: [Gesture], pace: Pace) {
   is_tapped = @visit.preview is some(shown)
     and commands.any(command => is_tap_on(shown, command, @visit.valley))
   crew_may_act = @seconds - @last_touch > 19.9 or @time_away >= 120
-  crew_may_pluck = crew_may_act and seen.report.aim?.is_key == true
+  crew_may_pluck = crew_may_act and seen.report.preview?.is_key == true
 
   was_blasted = @visit.valley.blasted is not none
   @visit.run_frame(commands, pace.seconds)
@@ -142,12 +142,13 @@ fn Trial.run_frame(edit self, gestures: [Gesture], pace: Pace) {
   expect @visit.valley.blasted is none or @visit.valley.blasted == @chosen
   is_blown_free = not was_blasted
     and @visit.valley.blasted is some(place)
-    and seen.report.aim is some(aim)
-    and aim.is_key
-    and aim.place == place
+    and seen.report.preview is some(lit)
+    and lit.is_key
+    and lit.place == place
   if is_tapped or is_blown_free or (crew_may_pluck and not freed.is_empty()) {
     expect freed == seen.lit
-    expect seen.report.aim?.count == freed.size and Report.of(@visit).release?.count == freed.size
+    expect seen.report.preview?.count == freed.size
+      and Report.of(@visit).release?.count == freed.size
     @plucks += 1
   } else {
     expect freed == []

@@ -12,7 +12,7 @@ import ./shift { JamId }
 import ./visit { Release, Visit }
 
 pub data JamReport { key place: Narrows, count: Int, charges_for_hint: Bool }
-pub data AimReport { place: Narrows, at: Vec2, count: Int, is_key: Bool }
+pub data PreviewReport { place: Narrows, at: Vec2, count: Int, is_key: Bool }
 pub data DamReport { key owner: Owner, dam: Dam }
 pub data MillReport { key owner: Owner, sawn: Sawn }
 pub data ShiftReport { seconds_left: Int, score: Score }
@@ -22,7 +22,7 @@ pub data Report {
   booms: List<Boom>,
   jams: List<JamReport>,
   mills: List<MillReport>,
-  aim: AimReport?,
+  preview: PreviewReport?,
   release: Release?,
   accounts: List<Account>,
   shift: ShiftReport?,
@@ -36,7 +36,7 @@ pub data Report {
 
 // It has logs just where there are some, and no jam or preview unless a log is jammed.
 pub spec fn Report.agrees_with(self, logs: [Timber]) -> Bool {
-  shows_jam = @aim is not none or @jams.any(jam => jam.count > 0)
+  shows_jam = @preview is not none or @jams.any(jam => jam.count > 0)
   finds_logs(@accounts, logs) and (not shows_jam or logs.any(log => log.place is :jammed(_, _)))
 }
 
@@ -65,7 +65,7 @@ pub fn Report.of(visit: Visit) -> Report {
         and not running.hinted.has(JamId.on(visit.valley, rock)),
     })),
     mills: Owner.all.map(owner => MillReport { owner, sawn: drive.ledger.sawn_at(owner) }),
-    aim: visit.preview.map(shown => AimReport {
+    preview: visit.preview.map(shown => PreviewReport {
       place: rocks[shown.target.rock].narrows,
       at: shown.at,
       count: shown.count(),

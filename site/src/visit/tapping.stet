@@ -1,7 +1,8 @@
 // Pointing at a log and plucking it, by a tap on the map or on its jam's sign.
 part of visit
 
-// The log that's to be previewed, if any, and where the pointer was when it picked that.
+// The log that's to be previewed when the frame ends, if any, and where the pointer was when it
+// picked that.
 data Aim { target: Target? = none, pointer: Vec2? = none }
 
 // A pluck, and how many seconds ago it was.

@@ -1,0 +1,1 @@
+.pin { position: absolute; translate: -50% -50%; white-space: nowrap; pointer-events: none; }
