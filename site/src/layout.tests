@@ -61,7 +61,8 @@ fn Screen.around(self, at: Vec2, radius: F32, pixels: F32 = 0) -> BoundingBox {
   }
 }
 
-// The ring pulses, and this is as large as it gets.
+// The ring pulses, and this is as large as it gets. These figures check `marks.widest_ring`, so
+// don't take them from it.
 fn Screen.ring_at(self, at: Vec2) -> BoundingBox { @around(at, 4, pixels: 10) }
 
 fn covered_by(box: BoundingBox, others: [BoundingBox]) -> List<BoundingBox> {

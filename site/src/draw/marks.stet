@@ -1,5 +1,5 @@
-// What's drawn over a jam to explain it: the chain from a log to its rock, and the burst of a
-// pluck.
+// What's drawn over a jam to explain it: the chain from a log to its rock, and the rings of a
+// preview and of a pluck.
 import gpu
 import graphics { RenderPass }
 import shading { Quad, Rgb, Vec2, fract, sin, sqrt, srgb, transparent, white }
@@ -9,6 +9,11 @@ import ../visit/visit { Release, release_seconds }
 import ./view { View, from_segment, shadow }
 
 const thread = srgb(0x5fe8ff)
+
+// A preview's ring swells and shrinks by this many pixels, and every ring has a dark outline that
+// reaches this far from its middle.
+const pulse_pixels: F32 = 1
+const outline_pixels: F32 = 2
 
 data Link { from: Vec2, to: Vec2, number: F32 }
 
@@ -23,15 +28,15 @@ pub fn draw_preview(edit pass: RenderPass, shown: Preview, view: View) {
 
   draw_links(edit pass, links, 2.4, shadow, shadow, view)
   draw_links(edit pass, links, 1.1, thread, white, view)
-  draw_rings(
-    edit pass,
-    [Ring { at: shown.at, radius: 4 + (7 + sin(view.time * 6)) * view.pixel, opacity: 1 }],
-    view,
-  )
+  radius = preview_radius(pulse_pixels * sin(view.time * 6), view.pixel)
+  draw_rings(edit pass, [Ring { at: shown.at, radius, opacity: 1 }], view)
 }
 
+// The ring clears its log, whose size is in the map's units, by seven pixels at any zoom.
+fn preview_radius(extra_pixels: F32, pixel: F32) -> F32 { 4 + (7 + extra_pixels) * pixel }
+
 // How far a preview's ring gets from its log, at the top of its pulse and with its outline.
-pub fn widest_ring(pixel: F32) -> F32 { 4 + 10 * pixel }
+pub fn widest_ring(pixel: F32) -> F32 { preview_radius(pulse_pixels + outline_pixels, pixel) }
 
 fn draw_links(
   edit pass: RenderPass,
@@ -71,11 +76,11 @@ fn draw_rings(edit pass: RenderPass, rings: [Ring], view: View) {
   pass.draw_quads(
     gpu.Buffer.of(rings),
     :premultiplied,
-    ring => Quad.square(ring.at, ring.radius + 3 * view.pixel),
+    ring => Quad.square(ring.at, ring.radius + (outline_pixels + 1) * view.pixel),
     (pixel, ring) => {
       distance = ((pixel.position_2d() - ring.at).length() - ring.radius).abs()
       var picture = transparent
-      view.paint(edit picture, distance - 2 * view.pixel, shadow, opacity: 0.7)
+      view.paint(edit picture, distance - outline_pixels * view.pixel, shadow, opacity: 0.7)
       view.paint(edit picture, distance - view.pixel, white)
       picture * ring.opacity
     },

@@ -24,6 +24,11 @@ table sign_of_mill(owner: Owner) -> Vec2 {
   :heather => vec2(895, 745)
 }
 
+// A dam's sign stands over its pond, where it hides neither the gate nor the piles. The pond's
+// middle is this many stations upstream of the gate, and the sign clears its bank.
+const stations_to_pond = 7
+const above_pond = vec2(0, -72)
+
 const boom_signs = [vec2(1800, 365), vec2(1660, 720), vec2(1520, 835)]
 
 pub view Signs(report: Report) {
@@ -38,7 +43,7 @@ pub view Signs(report: Report) {
 view DamSign(owner: Owner, dam: Dam) {
   live verb = if dam.is_open { "Shut" } else { "Open" }
 
-  <Pin at={stations[dam.station - 7].at + vec2(0, -72)}>
+  <Pin at={stations[dam.station - stations_to_pond].at + above_pond}>
     <button
       class="sign dam {owner.name}"
       aria-label="{@verb} {owner.title}'s dam"

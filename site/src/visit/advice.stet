@@ -16,6 +16,10 @@ pub table Advice | line: Str {
   done           | "The drive is in."
 }
 
+// A narrows soon jams again, so if every jam came first, the advice would hardly ever get to the
+// dams. While there are logs on the banks, only a jam of more than this does.
+const small_jam = 500
+
 pub fn Advice.given(report: Report) -> Advice {
   if report.is_fuse_lit {
     return if report.is_paused { :resume_fuse } else { :stand_back }
@@ -28,7 +32,7 @@ pub fn Advice.given(report: Report) -> Advice {
   }
 
   if report.booms.any(boom => boom.is_swamped()) { return :mind_boom }
-  if report.jams.any(jam => jam.count > 500) { return :point_at_jam }
+  if report.jams.any(jam => jam.count > small_jam) { return :point_at_jam }
   if report.accounts.any(account => account.banked > 0) { return :open_dam }
   if report.accounts.any(account => account.jammed > 0) { return :point_at_jam }
   if report.accounts.any(account => account.afloat > 0) { return :wait }

@@ -58,14 +58,22 @@ fn jam_to_break(valley: Valley, preview: Preview?) -> Narrows? {
   none
 }
 
-// A boom is swung in ahead of a rush that has few of its own logs.
+// They watch this many stations above a boom, whose logs will reach it within about six seconds.
+const watched_stations = 24
+
+// A boom's sorters can let about this many of other owners' logs by in that time. It's five seconds
+// of their work, at `booms.sorting_rate`.
+const sortable_logs = 1100
+
+// A boom is swung in ahead of a rush that would swamp it, unless that has enough of its own logs.
+// Each of those is worth two strays to the crew.
 fn is_needed(boom: Boom, valley: Valley) -> Bool {
   hinge = course.nearest_on(:main, boom.mooring.hinge)
   var own = 0, others = 0
   for drifter in valley.drifters {
-    if not (hinge - 24 < valley.bed.cells[drifter.cell].station <= hinge) { continue }
+    if not (hinge - watched_stations < valley.bed.cells[drifter.cell].station <= hinge) { continue }
     if drifter.owner == boom.mooring.owner { own += 1 } else { others += 1 }
   }
 
-  others < 1100 + own * 2
+  others < sortable_logs + own * 2
 }
