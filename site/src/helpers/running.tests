@@ -1,4 +1,4 @@
-// Opening the page in a test's tab, and letting it run.
+// Opening the page in a test's tab, perhaps with a saved board, and letting it run.
 import test_tabs { BrowserTab, open_blank_tab, wait }
 
 // In a window of the usual size, a pixel is two of the map's units, as `point_at` and `color_at`

@@ -1,4 +1,4 @@
-// Pointing at a log and plucking it, by a tap on the map or on its jam's sign.
+// Pointing at a log and plucking it, by a tap on the map or on its jam's sign, which gives hints.
 part of visit
 
 // The log that's to be previewed when the frame ends, if any, and where the pointer was when it
