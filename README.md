@@ -1,91 +1,197 @@
 # The Spring Log Drive
 
-Four companies have piled 100,000 branded logs along their creeks, and the snow is melting. Float
-each log down a branching river to the mill whose roof matches its paint. It's written in Stet, and
-needs a browser that has WebGPU.
+This is an exhibit for a logging museum. Four companies have piled 100,000 branded logs along their
+creeks, and the snow is melting. A visitor opens dams, breaks jams and swings booms, to float each
+log down a branching river to the mill whose roof matches its paint. When nobody is there, a crew
+drives the river. It's a web page written in Stet, and it needs a browser that has WebGPU.
 
-- **Click a dam** to send a surge down its creek, which lifts logs off the banks.
-- **Point at a jam.** The logs that depend on that one alone light up, and a blue thread runs
-  through its supports to the rock. Click to pluck it. A finger taps twice, and the second tap can
-  be near the first or on the ringed log. The log at the end of the thread is the key log, and
-  frees them all.
-- **Click or drag a boom** to swing it. It turns logs toward its mill, and its sorters let other
-  brands through, until a rush swamps them. Swung part way, it skims off one side of the river.
-- **Scroll, pinch or drag** to look closer, or use the arrows, + and - while the map has the focus.
-  The signs on the map are buttons, and Help lists the other keys. Only the map zooms: no pinch
-  magnifies the page, on a screen or a trackpad, though a finger still scrolls a long notice.
-- **On a phone held sideways,** or in any wide window up to 500 pixels high, the table folds away
-  behind a button. Unfolded, it lies over part of the map. The mills' signs are left out there.
+## Run it, and break a jam
 
-Each mill's sign counts the owner's own logs that it has sawn this spring, and the strays, which are
-other owners' logs.
+Start it from this folder, and open http://127.0.0.1:8080.
 
-The panel's advice is first about a fuse, a pause, the crew, a preview or a swamped boom. After
-those, while any log is on a bank, it says to point at a jam if one has over 500 logs, and else to
-open a dam. Once all four owners' banks are bare, it says to point at any jam, however small. With
-none, it reads "The last logs are on their way to the mills.", and at last "The drive is in."
+    stet run
 
-Leave it running for twenty seconds and a crew takes over, until someone presses anything. They take
-ten or twelve minutes over a drive, and get about three logs in four to the right mill. Then another
-spring begins. While it's paused, or Help, the dynamite's notice or a shift's is open, the river
-stands still and the crew waits, and afterward the visitor has a fresh twenty seconds.
+1. Press P within twenty seconds, to pause the river before the crew takes over.
+2. Click the sign "Devil's Gorge", near the top of the map. The whole jam lights up, and a label
+   reads something like "The key log! Frees 2,305 logs". The later you paused, the larger that is.
+3. Click the sign again to pluck that log. The label says that the same number came free.
+4. Press P again, and watch them fan out over the lake.
 
-When the last log is sawn, "The drive is in" gives the result. A press outside it, or a stray Space
-or Enter, is only a touch. Its button and Escape start the next spring, and so does the crew, once
-the notice has been up, and untouched, for twenty seconds.
+These two commands check the program. The second takes half an hour or more, since the page's tests
+draw in software, and it needs Chromium and Python 3.
 
-Two minutes after the last touch, the exhibit tidies itself: a pause or a shift ends, Help or one of
-those notices closes, the map goes back to its opening view, a phone's table folds away, and the
-crew drives on in the same spring. The two minutes run while the river stands still, but not while
-the tab is hidden or the browser has taken its GPU away. A touch is whatever holds off the crew: a
-press, a key, moving the mouse over the map, or turning its wheel over the map, Help or any notice.
-
-    stet run      # serves it at http://127.0.0.1:8080
-    stet test     # takes some minutes, since the page's tests draw in software
     stet prove
+    stet test --scripts
 
-`stet test --scripts` also runs site/test, which needs Python. It drives Chromium itself, since a
-page test has no trackpad, and can't see what's selected.
+## What's proved, and what's only tested
 
-## Shifts
+[The rules](#the-rules) explain the words that are used here.
 
-"Take a shift" explains the scoring, and "Start" ends the running spring. Everyone gets the river
-that the page first opens with, unpaused and at the opening view, with all of its rocks and one
-stick of dynamite. The crew keeps out of it.
+**The bookkeeping is proved,** whatever the rest of the program asks of it.
 
-- **The clock** counts down three minutes of river, rounding up, and stops whenever the river does.
+- Each owner's logs on the banks, afloat, jammed and milled add up to the number cut. Those totals,
+  and each mill's, are what a count of the logs would give, and no move changes a log's brand.
+- A jammed log keeps the supports that it was given, and has a chain of jammed ones to a rock.
+- A preview has just the logs whose every chain goes through the chosen one. A pluck sets those
+  afloat, and moves no other. So the plucked log always comes free, no other does while one of its
+  supports remains, and a key log frees its whole jam.
+- The board keeps its size and its order, and has only one day's shifts. A new one goes in once,
+  pushes off only the last, and misses only if five did at least as well.
+- The water that the ponds have collected is all stored, in a surge or drained away.
+
+**These are proved of the running world,** for any commands and any length of frame.
+
+- Only the log that the last frame previewed can be plucked, and just the previewed logs go on the
+  water and are counted. Even in a blast, no other log leaves its jam. Each frame is sent to be
+  drawn before the next is run, and within a spring no log is added, lost or branded anew.
+- While the river is held, and the visitor only points, looks around or does nothing, no log, rock,
+  pond or boom changes, even in the frame that opens a notice or tidies up.
+- When the tidying's two minutes are up, nothing holds the river, there's no shift, and the crew is
+  in charge. Each touch starts them again, and nothing else does.
+- A shift starts unpaused on the opening river, with no hints and one stick, and the crew gives no
+  order in it. Its running score follows the rule, and only a jam's first hint is charged for. It
+  gets a final score only after exactly three minutes of river, from the mills' counts at that
+  moment. No other score is sent to the board, and none twice.
+- A spring has at most one blast, where a visitor chose, and no log is jammed there afterward.
+  Choosing spends the stick for that spring, closes the notice, and blasts a clear narrows at once.
+- The advice never sends a visitor to bare banks or to a missing jam. With the banks bare and
+  nothing more pressing, it follows the rule's order.
+- A spot that's found for a label is in the window, and covers no box that it was told to avoid.
+
+The proofs don't show that anything moves, or that nothing panics. A request that makes no sense,
+such as to saw a jammed log, is checked for on every call, and panics.
+
+**The rest is only tested,** including these things, which could be mistaken for proved.
+
+- Tests check the way from the hand to the world: what counts as a touch, which log, dam or boom a
+  tap picks, and that a press leads to its command.
+- They check the way from the world to the screen: that the logs in the piles, on the water and in
+  the jams are those in the books, that they're painted and lit rightly, and that the signs, the
+  table and the notices show the world's figures.
+- They check that frames and steps keep real time, at 4 to 144 frames a second, and that every log
+  stays in the water and reaches a mill, wherever the booms are left and whatever is blasted.
+- They check when the crew takes over, and that a spring begins only with a shift or after the last
+  log. They check that the tidying comes no sooner than it should, puts the view back, and makes no
+  difference to a spring that nobody touches.
+- They check that a shift opens with nothing milled and does reach 0:00, that a new jam charges
+  afresh, and that the final score counts the hints and is entered once and saved.
+- They check that a fuse burns down, and that blasted rocks leave the river bed and the picture.
+- They check the advice's words, what's more pressing, and its choice between a dam and a large jam.
+- They check the boxes that a label avoids, and that a spot is found for it.
+
+Two sets of tests compare visitors who act at random with a plain record of the rules. Three whole
+springs each have to take 9 to 13 minutes, and bring 72% to 78% of the logs home. The page has been
+tried only in Chromium, with a software GPU, one machine's fonts, and emulated fingers and trackpad.
+The smoke, wakes, geese, drivers, spray, flying stones and spreading rings were only looked at.
+
+## The rules
+
+### Driving
+
+- **Clicking a dam** sends a surge down its creek, which lifts logs off the banks. Every log is kept
+  by itself, but a pile is ten deep, and only its top is drawn.
+- **A narrows has one jam at a time,** on one of its rocks, so each jam has one key log. Every other
+  log lies against an older one and rests on it. About one in five rests on two, and stays while
+  either does. A jam grows only in the shallows, and once they're full, logs seep under it. A log
+  that's been freed doesn't lodge in the same narrows again.
+- **Pointing at a jammed log** previews it. The logs that depend on it alone light up, and a blue
+  thread runs through its supports to the key log and the rock. A click of the left button plucks
+  it. A finger taps twice, and the second tap can be near the first or on the ringed log. A jam's
+  sign shows the key log, and then plucks it.
+- **Clicking or dragging a boom** swings it. It turns logs toward its mill, and its sorters let
+  other brands through, until a rush swamps them. Swung part way, it skims off one side of the
+  river. Heather's mill is at the river's end, so it has no boom, and takes whatever is left.
+- **A mill's sign** counts its owner's logs that it has sawn this spring, and the strays, which are
+  other owners' logs. A stray counts as milled for its own owner, and lowers their "Own mill".
+- **The panel's advice** is first about a fuse, a pause, the crew, a preview or a swamped boom, in
+  that order. After those, while any log is on a bank, it says to point at a jam if one has over 500
+  logs, and else to open a dam. Once the banks are bare, it says to point at any jam. With none, it
+  reads "The last logs are on their way to the mills.", and at last "The drive is in."
+
+### The view
+
+- Scrolling, pinching and dragging move the map, and so do the arrows, + and - while it has the
+  focus. The signs of the dams, booms and jams are buttons, and Help lists the other keys.
+- No pinch magnifies the page, on a screen or a trackpad. Nor does the wheel with Ctrl, which is how
+  a browser reports a trackpad's pinch. A finger still scrolls a long notice.
+- No words can be selected, even a notice's, since Ctrl+A in one would highlight the next.
+- In a wide window up to 500 pixels high, such as a phone held sideways, the mills' signs are left
+  out, and the table and "Dynamite" fold away behind a button. Unfolded, they cover part of the map.
+- The label of a preview or a pluck stands by its log, or as near as it can without leaving the
+  window or hiding a sign, the panel or the ringed log. If the log is out of sight, it goes too.
+- At 1440x810, 1024x768, 844x390, 667x375 and 390x844, the table's headings stand apart, and a
+  shift's clock, score, buttons and notices are in sight. So are the dynamite's notice and, unless
+  it's folded away, its button. A mill's sign hides no other sign, dam, jam or boom. At all but the
+  last size, every sign is whole, and the panel hides no dam, jam, boom, mill or sign.
+
+### Notices, and what holds the river
+
+There are five notices: Help, the offer of a shift, the dynamite's, and two results, which are a
+shift's score and "The drive is in". No shortcut works behind one. Each closes by its buttons or by
+Escape, and all but the results by a press outside. A result comes up while the visitor is busy, so
+a press outside it, or Space or Enter before moving to a button, is only a touch.
+
+A pause holds the river, and so does every notice but "The drive is in". The crew, a shift's clock
+and a fuse all wait with the river. A visitor who lets it go again has a fresh twenty seconds before
+the crew takes over. Closing a notice doesn't end a pause.
+
+### When nobody touches it
+
+A touch is a press, a key, moving the mouse over the map, or turning its wheel over the map or a
+notice.
+
+- **After twenty seconds of river** with no touch, the crew drives until the next one. They take ten
+  or twelve minutes over a drive. They always show a key log before they pluck it, never use the
+  dynamite, and keep out of a shift.
+- **When the last log is sawn,** "The drive is in" gives the result. Closing it starts the next
+  spring, and so does the crew, once it has been up, and untouched, for twenty seconds.
+- **Two minutes after the last touch,** the exhibit tidies itself. Whatever holds the river ends,
+  and so does a shift, unscored. Ending any of those drops the visitor's preview, which may have
+  been out of sight. The map goes back to its opening view, a phone's table folds away, and the crew
+  drives on in the same spring. The two minutes run while the river is held.
+- **While the tab is hidden,** or the browser has taken its GPU away, neither the river nor the two
+  minutes run. The drive goes on afterward.
+
+### Shifts
+
+- **"Take a shift"** explains the scoring, and "Start" ends the running spring. Everyone gets the
+  river that the page first opens with, unpaused and at the opening view, with a phone's table
+  folded. However it was started, the map has the focus, so the shortcuts work at once, and Space
+  and Enter do nothing until the visitor has moved to a button.
+- **The clock** counts down three minutes of river, rounding up.
 - **The score** is the own logs on the mills' signs, less their strays, less 200 for each hint. It
   can go below zero, and none of it is the crew's or an earlier visitor's work.
-- **A hint** is a sign's "Show the key log". Each jam charges once, and its sign gives the price
-  until then. Pointing and plucking are free, and so are hints outside a shift.
-- **The map has the focus** when a shift starts, however it was started. So the shortcuts work at
-  once, and Space and Enter do nothing until the visitor has moved to a button.
-- **"Give up"** ends a shift unscored, at one press. So does the tidying. The same spring runs on.
+- **A hint** is a sign's "Show the key log". Each jam charges once, and its sign gives the price. It
+  says "Free" once that's paid, or when it would pluck. Pointing, plucking and dynamite are free,
+  and so are hints outside a shift.
+- **"Give up"** ends a shift unscored, at one press, and the same spring runs on.
 - **At 0:00** a notice gives the score and its parts, says whether it's above the crew's mark of
-  16,000, and shows the board. "Another shift" starts one at once. "Back to the river", Escape and
-  the tidying close it, and the same spring runs on. A press outside it is only a touch.
-- **The board** has today's five best, with the local times at which they ended. Of equal scores,
-  the earlier stands higher. Only a shift that ran its whole three minutes gets there, once, with
-  its score at 0:00. Outside a shift, the panel shows the best of them.
-- The board outlasts a reload, and is empty again after local midnight. If the browser can't save
-  it, it lasts until a reload, and if what's saved can't be read, it starts empty.
+  16,000, and shows the board as that shift left it, even past midnight. The panel keeps 0:00 and
+  the score meanwhile. "Another shift" starts one at once, and otherwise the same spring runs on. A
+  press that's still down at 0:00 is dropped. If the tidying comes in the same frame, the shift is
+  scored, and its notice isn't shown.
+- **The board** has today's five best shifts, of those that reached 0:00, with their scores and the
+  local times at which they ended. Of equal scores, the earlier stands higher, and a shift counts
+  for the day on which it ended. Outside a shift, the panel shows the best. The board outlasts a
+  reload, and is empty again after local midnight. If it can't be saved, it lasts until a reload,
+  and if it can't be read, it starts empty.
 
-## Dynamite
+### Dynamite
 
-There's one stick each spring, in or out of a shift, and it costs no points. "Dynamite", which folds
-away with a phone's table, opens a notice with a button for each narrows. Closing that without a
-choice spends nothing.
+- **There's one stick each spring,** in or out of a shift. "Dynamite" opens a notice with a button
+  for each narrows, and closing that without a choice spends nothing. After a choice, the button
+  reads "No dynamite left", and does nothing. Only a new spring or shift brings back the stick and
+  the rocks.
+- **Choosing a narrows** blows up all of its rocks, even during a pause. It leaves open water, where
+  no log lodges for the rest of the spring. The other narrows keep their rocks, and the banks keep
+  their boulders.
+- **A jam goes with its rock,** since a shift starts with all three narrows jammed. No log comes
+  free unseen, so unless the whole jam is already lit, a fuse lights it up for half a second of
+  river. That isn't a hint.
+- **A burst** lasts three seconds, even in a pause, and its flash covers the window at any zoom. A
+  phone's unfolded table fades meanwhile.
 
-- **Choosing a narrows** blows up all of its rocks, even during a pause, and leaves open water. No
-  log lodges there for the rest of the spring. The other narrows keep their rocks.
-- **A jam goes with its rock.** No log comes free unseen, so unless the whole jam is already lit, a
-  fuse burns for half a second of river and lights it up. That isn't a hint, and costs nothing. A
-  pause or a notice holds the fuse with the river, and the panel says that it's lit.
-- **Once it's spent,** the button reads "No dynamite left", and does nothing. A new spring or shift
-  brings back the rocks and the stick, and the tidying and "Give up" bring back neither.
-- The crew never uses it.
-
-## Limits
+### Limits
 
 - The keyboard can finish a drive, but it previews and plucks only key logs, and swings a boom only
   right in or right out. It can't point, so in a shift it pays for each jam that it plucks.
@@ -95,160 +201,33 @@ choice spends nothing.
 - The board belongs to one browser, and goes by that device's clock. A shift that's finished under a
   wrong date empties it.
 - An upright screen shows only part of the map.
-- Other sizes than 1440x810, 1024x768, 844x390, 667x375 and 390x844 may have overlaps.
+- Windows of other sizes than those five under [The view](#the-view) may have overlaps.
 - A finger resting on the map blocks other taps.
 - The wheel does nothing over a sign's button.
 - A held key repeats.
 - A click that lands on a result's button just as it appears still presses it.
-- The browser's own zoom setting is left alone, so the tidying doesn't undo it.
-
-## What's proved
-
-These hold of the bookkeeping in site/src/rules, whatever the rest of the program asks of it.
-
-- Each owner's logs on the banks, afloat, jammed and milled add up to the number cut. Each of those
-  totals is what a count of the logs themselves would give, and no move changes a log's brand.
-- A log that lodges is recorded on the support that it was given, and keeps that until it's freed.
-- Every jammed log has a chain of jammed supports that leads to a rock.
-- A preview has just the logs whose every chain to the rock goes through the chosen one.
-- A pluck sets afloat just the logs in that jam's preview, and moves no other log. The plucked log
-  always comes free, and no other does while one of its supports remains.
-- Plucking a jam's key log frees the whole jam.
-- Each mill's own logs and strays are what a count of the logs themselves would give.
-- A day's board has at most five shifts, best first. A new one goes in once, below its equals, and
-  pushes off only the last. It misses only if five did at least as well. Other days have none.
-- The water that the ponds have collected is all stored, in a surge or drained away.
-
-These hold of the running world, whatever a visitor or the crew does, and however long a frame is.
-
-- Only the log that the last frame previewed can be plucked. Just the logs in that preview come
-  free and go on the water, and they're counted. The page sends each frame to be drawn before it
-  runs the next.
-- Within a spring, no log is added, lost or given another brand. Even in a blast, a log leaves its
-  jam only if it was in the last frame's preview.
-- At most one narrows is blasted in a spring, and only by a visitor's choice. For the rest of that
-  spring, the stick stays spent, and no log is jammed on the blasted rocks.
-- Choosing a narrows spends the stick and closes the notice, and one that has no jam is blasted at
-  once. That a fuse burns down, and that the rocks leave the river bed and the picture, are only
-  tested.
-- Two minutes after the last touch, any pause or shift is over, Help and the notices of a shift and
-  of the dynamite are closed, and the crew is in charge. Each touch starts the two minutes again,
-  and nothing else does. That the opening view comes back isn't proved.
-- Under Help, one of those notices or a pause, no log, rock, pond or boom changes while the visitor
-  only points, looks around or does nothing. That includes the moment when a notice opens, and the
-  moment when the tidying closes it or ends the pause.
-- A shift starts unpaused on the opening river, with no hints, nothing blasted and one stick. The
-  crew gives no order in it.
-- During a shift, the score is the mills' own logs, less their strays, less 200 for each jam whose
-  hint was asked for. Each jam charges once, and a pluck or a blast is free. That a new jam in the
-  same narrows charges afresh is only tested.
-- A shift gets a final score only after exactly three minutes of river, from the mills' counts at
-  that moment, and it's then over. No other score is sent to the board, and none twice. That the
-  final score still counts the hints, and is entered once and saved, is only tested.
-- The advice never says to open a dam when the banks are bare, and never sends a visitor to a jam
-  when no log is jammed. With the banks bare and nothing more pressing, it's about the jam if any
-  log is jammed, else the last logs if any is afloat, and else the drive's end. Its wording, what
-  counts as more pressing, and the choice between a dam and a large jam are only tested.
-
-When a spot is found for a label, it's inside the window and covers none of the boxes that it was
-told to avoid. Measuring those boxes, and finding a spot whenever there is one, are only tested.
-
-Those rules share these gaps:
-
-- **When a spring ends.** A new one brings back the logs, the rocks and the stick. It's only tested
-  that one begins just with a shift or after a drive's last log, and never with "Give up" or the
-  tidying.
-- **From the hand to the world.** What counts as a touch, which log a tap picks, and that a press
-  leads to its pluck, hint, blast or shift are only tested.
-- **From the world to the screen.** How a preview looks, and that the signs, the table and the
-  notices show the world's figures, are only tested.
-- **Time.** The proofs count frames and the river's steps. That those keep real time is only tested.
-- **Moving and panicking.** The proofs don't show that anything moves, or that nothing panics. A
-  request that makes no sense, such as to saw a jammed log or to rest one on a log that has gone, is
-  checked on every call, and panics.
-
-## What's only tested
-
-- That the logs in the piles and on the water are the ones that the books say, and that each log
-  has its owner's paint.
-- That a jammed log lies in the shallows, against the logs or the rock that it's recorded as resting
-  on, that about one in five rests on two others, and that a narrows has one jam at a time.
-- That the lit logs, and the numbers on the signs, are those that a pluck frees. One test tries
-  drawn mixes of commands, pauses, Help and frame lengths.
-- Which log, dam or boom a tap works, with drawn slips of a mouse or a finger.
-- How surges, logs and booms move, that logs stay in the water, and that they all reach a mill,
-  wherever the booms are left.
-- When the crew takes over, that they cope with the booms and dams as a visitor left them, and that
-  a new spring waits for the last log. Three whole springs at full size each have to take 9 to 13
-  minutes, and bring 72% to 78% of the logs to the right mill. Others run on the page, through the
-  advice for the last logs, the notice at the end, and each way to close it.
-- That the tidying comes no sooner than it should, closes Help's dialog, puts the map back and folds
-  the table, that it waits while the tab is hidden, and that it makes no difference to a spring that
-  nobody touches. That closing Help gives a fresh twenty seconds, and keeps a pause.
-- That the opening river has nothing milled, that a shift which isn't given up or left does reach
-  0:00, and that its clock keeps time at 4 to 144 frames a second. One test checks long drawn runs
-  of shifts, hints, pauses and absences against a plain record of the rules.
-- That logs float over where blasted rocks stood, that the other narrows go on jamming, that the
-  crew brings a whole spring in past each blasted narrows, and that the next has its rocks and a
-  stick. The dynamite's button, notice and burst, by mouse, finger and keyboard.
-- That a press outside a shift's or a drive's result, or a stray Space or Enter, leaves it up, and
-  counts as a touch. That neither key does anything when a shift starts, however it was started.
-- That no pinch magnifies the page, and that no drag, click or Ctrl+A selects words. Both were tried
-  only in Chromium, with emulated fingers and an emulated trackpad.
-- What a shift's notices and the board show, and the board after a reload, after local midnight,
-  with full storage and with unreadable text.
-- That labels hide no sign or ringed log, and that the table's headings stand apart, at 1440x810,
-  1024x768, 844x390, 667x375 and 390x844. In the first four, that every sign is whole, and that the
-  panel hides no dam, jam, boom, mill or sign. In all five, that a shift's buttons, clock, score and
-  notices are in sight, as are the dynamite's notice and, unless it's folded away, its button, and
-  that a mill's sign, where there is one, hides no other sign, dam, jam or boom. Other fonts than
-  the test machine's weren't tried.
-- That a drive outlives the loss of the GPU, even while its tab is hidden.
-- What the page shows, and its keys and gestures. Its tests look in the picture for the water, woods,
-  piles, logs, rocks, jams, previews and their rings, dams, booms and mills, and read the signs and
-  the table.
-
-The smoke, wakes, geese, drivers, a blast's spray and stones, and the rings that spread from a pluck
-or a blast were only looked at. It has only been drawn by a software GPU.
-
-## What was decided
-
-- A narrows has one jam at a time, on one of its rocks, so that each jam has one key log. Every
-  other log rests on one or two older ones, and stays while either does.
-- A jam grows only in the shallows. Once they're full, logs seep under it. A log that's been freed
-  doesn't lodge in the same narrows again.
-- A log that's sawn at the wrong mill counts as milled for its own owner, and lowers their "Own
-  mill" figure. Heather's mill is at the river's end, so it has no boom, and takes whatever is left.
-- When the tidying ends a pause or a shift, or closes Help or a notice, it drops the visitor's
-  preview, which may have been out of sight. The crew shows a key log afresh before it plucks one.
-- Starting a shift also folds a phone's table, so that every dam is in sight.
-- In a shift, a jam's sign says "Free" once its hint is paid for, or when it would pluck.
-- While a finished shift's notice is up, the panel keeps 0:00 and the score, and the notice keeps the
-  board as that shift left it, even past midnight. A shift counts for the day on which it ended.
-- A press that's still down at 0:00 is dropped, so that it can't pluck a log under the notice.
-- If 0:00 and the tidying come in the same frame, the shift is scored, and its notice isn't shown.
-- A jammed narrows can be blasted, by way of the fuse. Refusing would have left a visitor with no
-  choice at the start of a shift, when all three are jammed. Lighting the fuse spends the stick.
-- A burst lasts three seconds, even in a pause, and its flash covers the window, wherever the map is
-  zoomed. A phone's unfolded table fades meanwhile. The boulders on the banks are scenery, and stay.
-- The label of a preview or a pluck stands by its log, or as near as it can without leaving the
-  window or hiding a sign, the panel or the ringed log. If the log is out of sight, it goes too.
-- A browser reports a trackpad's pinch as the wheel turned with Ctrl, so that doesn't magnify the
-  page either. The browser's own zoom still works by its keys and its menu.
-- No words can be selected, on the signs, the labels or the panel. Nor can a notice's, since Ctrl+A
-  in one would leave the next one highlighted.
-- Every log is kept by itself, but a pile is ten deep, and only its top is drawn.
+- The browser's own zoom still works by its keys and its menu, and the tidying doesn't undo it.
 
 ## The code
 
-| In site/src | |
+A button or a gesture sends a command through page/exhibit.stet. On each frame, page/frames.stet
+gives those commands to `Visit.run_frame`, draws the result, and makes a report for the views.
+
+| In site | What it holds |
 |-|-|
-| rules | The ledger, the jams, the stored water, the score and the board, in whole numbers |
-| river | The map, and the grid of currents that's worked out from it |
-| valley | The simulation, which runs on the CPU 30 times a second. Start at valley.stet |
-| visit | What a visitor can do, their shift, their dynamite and their advice, and the crew |
-| draw | The shaders. There are no images: each shape is cut from a quad |
-| page | The canvas, the camera, the signs, the labels, the table, the notices and the saved board |
+| src/app.stet | The page is put together here. |
+| src/rules | The ledger, the jams, the stored water, the score and the board are kept in whole numbers. |
+| src/river | The map is here, with the grid of currents that's worked out from it. |
+| src/valley | The simulation runs on the CPU 30 times a second. Start at valley.stet. |
+| src/visit | visit.stet runs a frame. Its parts are obeying, tapping, fuse, handover, tidying, and promises, which has the spec functions. Beside it are the commands, the notices, the preview, the shift, the crew, the report and the advice. |
+| src/draw | The shaders use no images, and cut each shape from a quad. |
+| src/page | stage.stet is the canvas, and the signs, the labels, the panel and the notices lie over it. The frame loop, the watch on the GPU, the guard against magnifying and the saved board each have a file. |
+| src/*.tests | The page's tests have a file for each subject. Other tests are beside their code. |
+| src/helpers | The page's tests share these. The world's share visit/helpers.tests and valley/auditing.tests, and both use valley/places.tests. |
+| test | Python scripts drive Chromium, since a page test has no trackpad or middle button, and can't see what's selected. |
+
+The spec functions, the claims' own numbers, `Trial`, `Record`, valley/auditing.tests and the layout
+tests' measure of the ring all repeat the code on purpose. Don't merge them with what they check.
 
 The page uses Stet's look, data_table, gestures, icons, dialog, tooltips and shortcuts. Of zoomable
 it uses only the buttons, since its frame enlarges markup, and the canvas has to be drawn afresh at
